@@ -1,0 +1,27 @@
+// What a skill is. A form shows the message that follows each `where`.
+
+pub type SkillId = Int
+
+// A session's topic is always a skill from the calculus strand.
+pub table Strand | label: Str {
+  calculus       | "Calculus"
+  trigonometry   | "Trigonometry"
+  functions      | "Functions"
+  geometry       | "Geometry"
+  algebra        | "Algebra"
+  arithmetic     | "Arithmetic"
+}
+
+pub type SkillName = Text
+  where not it.is_blank() and it.char_count() <= 40, "Enter a name of up to 40 characters."
+
+pub type QuickCheck = Text where it.char_count() <= 200, "Keep the question to 200 characters."
+pub type Lesson = Text where it.char_count() <= 1_000, "Keep the lesson to 1,000 characters."
+
+// What the lead writes about a skill.
+pub data Details {
+  name: SkillName,
+  strand: Strand,
+  quick_check: QuickCheck = "",  // A question that shows a tutor whether the skill is shaky.
+  lesson: Lesson = "",           // What a refresher on this skill should cover.
+}
