@@ -1,6 +1,9 @@
 // What a skill is. A form shows the message that follows each `where`.
 
-pub type SkillId = Int
+// Every page is sent the whole map, so it has to stay small.
+pub const max_skills = 500
+
+pub type SkillId = Int where 1 <= it <= max_skills, "There's no such skill."
 
 // A session's topic is always a skill from the calculus strand.
 pub table Strand | label: Str {
