@@ -31,3 +31,14 @@
 .sign-in-again > .row { order: -1 }
 .sign-in-again::backdrop { background: var(--background) }
 fieldset[name=code] { display: contents }
+
+/* A strand has the same color wherever it's drawn. */
+.strand-calculus { --strand: light-dark(#3d63a0, #86a9e0) }
+.strand-trigonometry { --strand: light-dark(#8a5cb8, #b999dd) }
+.strand-functions { --strand: light-dark(#17897f, #55c2b6) }
+.strand-geometry { --strand: light-dark(#6f8f2a, #a8c466) }
+.strand-algebra { --strand: light-dark(#c98a12, #e6b450) }
+.strand-arithmetic { --strand: light-dark(#c4502f, #ec8a6c) }
+
+.dot { display: inline-block; flex: none; width: 0.6em; height: 0.6em; border-radius: 50%; background: var(--strand) }
+.dotted { display: inline-flex; align-items: baseline; gap: 0.5em }

@@ -1,9 +1,11 @@
 import server/access_test { Customer }
 import server/scenarios { anonymous }
 import server/two_worlds
+import ../share/curriculum { Details }
 import ./account { joined, signed_in }
 import ./main { play }
 import ./people { invited }
+import ./skills
 
 // This fails if a tutor can see or change what's another's, or use what's only for a lead. It finds
 // each export by itself, so what's meant to be shared is listed here.
@@ -12,7 +14,7 @@ test "each route keeps users apart" with scenarios {
   access_test.run(play, set_up_users, [
     :shared("/_calls/account/join"),
     :shared("/_calls/reset/*"),
-    :shared("/_calls/skills/list"),
+    :shared("/_calls/skills/list /_calls/skills/one"),
   ])
 }
 
@@ -32,17 +34,21 @@ test "only a lead can tell what a tutor's email address is" with scenarios {
 }
 
 // What a tutor may use comes after `except`, so that a route that's added later is refused too.
-const only_for_leads = "/_calls/people/* /_calls/skills/* except /_calls/skills/list"
+const only_for_leads =
+  "/_calls/people/* /_calls/skills/* except /_calls/skills/list /_calls/skills/one"
 
 // This is called for each of two tutors, on one server.
 fn set_up_users(name: Str) -> Customer {
   (tutor, signed_out, lead) = (joined(name), joined("old-{name}"), signed_in("lead"))
   expect signed_out.post("/_calls/sign_out", "").status() == 204
   (leaver, leaver_id) = invited("left-{name}", :lead)
+  topic = lead.send(Server.skills.add(Details { name: "Topic of {name}", strand: :calculus }))
+  skill = lead.send(Server.skills.add(Details { name: "Skill of {name}", strand: :algebra }))
+  lead.send(Server.skills.link(topic, skill))
   Customer {
     people: [copy tutor],
     staff: [copy lead],
-    staff_only: ["/_calls/people/*", "/_calls/skills/add"],
+    staff_only: [only_for_leads],
     refused: [(signed_out, "/_calls/account/my_name"), (tutor, only_for_leads)],
     leavers: [(leaver, lead.new_call(Server.people.set_disabled(leaver_id, true)))],
   }

@@ -1,14 +1,21 @@
 // The skill map, which everyone reads and only a lead changes.
-import calls
+import calls { Edit }
 import unicode
 import server/backend { Staff, User }
 import ../share/curriculum { Details, SkillId, SkillName, max_skills }
+import ./access
 import ./state { State }
 
-pub data Skill { key id: SkillId, details: Details }
+pub data Skill { key id: SkillId, details: Details, builds_on: List<SkillId>, is_retired: Bool }
 
 export query list(_: User, db: State) -> List<Skill> {
-  db.skills.all().map(row => Skill { id: row.key(), details: row.value().details })
+  db.skills.all().map(row => shown(row.key(), row.value()))
+}
+
+export query one(_: User, db: State, id: SkillId) -> Skill { shown(id, access.skill(db, id)) }
+
+fn shown(id: SkillId, saved: state.Skill) -> Skill {
+  Skill { id, details: saved.details, builds_on: saved.builds_on, is_retired: saved.is_retired }
 }
 
 export mutation add(_: Staff, edit db: State, details: Details) -> SkillId {
@@ -18,6 +25,43 @@ export mutation add(_: Staff, edit db: State, details: Details) -> SkillId {
   check_name_is_free(db, details.name, id)
   db.skills.insert(id, state.Skill { details })
   id
+}
+
+export mutation update(_: Staff, edit db: State, id: SkillId, change: Edit<Details>) -> Details {
+  saved = access.skill(db, id)
+  details = change.over(saved.details)
+  check_name_is_free(db, details.name, id)
+  db.skills.put(id, state.Skill { ..saved, details })
+  details
+}
+
+export mutation set_retired(_: Staff, edit db: State, id: SkillId, is_retired: Bool) {
+  db.skills.put(id, state.Skill { ..access.skill(db, id), is_retired })
+}
+
+export mutation link(_: Staff, edit db: State, id: SkillId, prerequisite: SkillId) {
+  add_link(edit db, id, prerequisite)
+}
+
+pub fn add_link(edit db: State, id: SkillId, prerequisite: SkillId) {
+  saved = access.skill(db, id)
+  _ = access.skill(db, prerequisite)
+
+  var map = db.prerequisites()
+  map.link(id, prerequisite) catch circle { fail calls.invalid(explain(db, circle.skills)) }
+  db.skills.put(id, state.Skill { ..saved, builds_on: map.of(id) })
+}
+
+fn explain(db: State, circle: [SkillId]) -> Text {
+  names = circle.map(id => access.skill(db, id).details.name)
+  if names.size == 2 { return "A skill can't build on itself." }
+  "That would make a circle: {names[0]} would build on {names[1..].join(", which builds on ")}."
+}
+
+export mutation unlink(_: Staff, edit db: State, id: SkillId, prerequisite: SkillId) {
+  var skill = access.skill(db, id)
+  skill.builds_on.retain(other => other != prerequisite)
+  db.skills.put(id, skill)
 }
 
 fn check_name_is_free(db: State, name: SkillName, id: SkillId) {

@@ -1,14 +1,55 @@
-import test_tabs { css }
-import server/scenarios { anonymous }
+import tasks
+import test_tabs { BrowserTab, css }
+import server/scenarios { TestClient, anonymous }
+import ../share/curriculum { Strand }
 import ./account { joined, signed_in }
 import ./main { play }
+import ./people { invited }
 
 with scenarios
+
+// The ids that `lead_with_map` gives its skills.
+pub const fractions: SkillId = 1
+pub const factoring: SkillId = 2
+pub const exponents: SkillId = 3
+pub const rational: SkillId = 4
+pub const unit_circle: SkillId = 5
+pub const limits: SkillId = 6
+pub const chain_rule: SkillId = 7
+
+// Signs the lead in, and has them make this map, in which two paths lead from Limits to Fractions.
+//
+//     Chain rule → Limits → Rational expressions → Factoring → Fractions
+//                ↘ Exponents → Fractions         ↘ Fractions
+//
+// Nothing builds on Unit circle.
+pub fn lead_with_map() -> TestClient {
+  lead = signed_in("lead")
+  add_skill(lead, "Fractions", :arithmetic, [])
+  add_skill(lead, "Factoring", :algebra, [fractions])
+  add_skill(lead, "Exponents", :algebra, [fractions])
+  add_skill(lead, "Rational expressions", :algebra, [factoring, fractions])
+  add_skill(lead, "Unit circle", :trigonometry, [])
+  add_skill(lead, "Limits", :calculus, [rational])
+  add_skill(lead, "Chain rule", :calculus, [limits, exponents])
+  lead
+}
+
+fn add_skill(lead: TestClient, name: SkillName, strand: Strand, builds_on: [SkillId]) {
+  id = lead.send(Server.skills.add(Details { name, strand }))
+  for prerequisite in builds_on { lead.send(Server.skills.link(id, prerequisite)) }
+}
+
+pub fn pick(tab: BrowserTab, field: Str, name: Str) {
+  tab.type(field, name)
+  tab.click(css("[role=option]", text: name))
+}
 
 test "a lead adds a skill, but not a second with the same name" with test_tabs {
   play(() => {
     tab = signed_in("lead").open_tab("/")
     for name in ["Fractions", " fractions"] {
+      tab.visit("/")
       tab.click("New skill")
       tab.type("Name", name)
       tab.type("Strand", "arithmetic")
@@ -20,12 +61,79 @@ test "a lead adds a skill, but not a second with the same name" with test_tabs {
   })
 }
 
-test "a tutor can't add a skill, and a visitor can't see any" with test_tabs {
+test "a lead links and unlinks a prerequisite, and both skills show it" with test_tabs {
   play(() => {
-    ann = joined("ann")
+    tab = lead_with_map().open_tab("/skills/{limits}")
+    pick(tab, "Add a prerequisite", "Unit circle")
+    expect tab.texts(css("#builds-on a")) == ["Rational expressions", "Unit circle"]
+    tab.click("Unlink Rational expressions")
+    expect tab.texts(css("#builds-on a")) == ["Unit circle"]
+    tab.click("Unit circle")
+    expect tab.texts(css("#needed-for a")) == ["Limits"]
+  })
+}
+
+test "a circular link is refused, and the lead is shown the circle" with test_tabs {
+  play(() => {
+    lead = lead_with_map()
+    tab = lead.open_tab("/skills/{fractions}")
+    pick(tab, "Add a prerequisite", "Limits")
+    expect tab.texts(css(".alert")) == [
+      "That would make a circle: Fractions would build on Limits, which builds on Rational expressions, which builds on Fractions.",
+    ]
+    expect tab.is_visible("Nothing is beneath this skill.")
+    expect lead.send(Server.skills.link(limits, limits)) fails e
+      and e.message == "A skill can't build on itself."
+    expect lead.send(Server.skills.link(limits, 99)) fails e and e.kind is :not_found
+  })
+}
+
+test "if two leads each add half of a circle at once, only one half is saved" {
+  play(() => {
+    simulate(only: [], () => {
+      leads = [lead_with_map(), invited("ann", :lead).0]
+      halves = [Server.skills.link(fractions, unit_circle), Server.skills.link(unit_circle, limits)]
+      replies = tasks.map_index(2, i => leads[i].post_call(halves[i]))
+      expect replies.count(reply => reply.status() == 200) == 1
+      expect replies.count(reply => reply.contains("would make a circle")) == 1
+    })
+  })
+}
+
+test "a lead renames a skill, but not over another lead's change" with test_tabs {
+  play(() => {
+    lead = lead_with_map()
+    as_it_was = lead.send(Server.skills.one(exponents)).details
+    tab = lead.open_tab("/skills/{exponents}")
+    tab.click("Edit")
+    tab.type("Name", "Factoring")
+    tab.click("Save")
+    expect tab.is_visible("There's already a skill called “Factoring”.")
+    tab.type("Name", "Powers")
+    tab.click("Save")
+    expect tab.texts(css("h1")) == ["Powers"] and tab.texts(css("#builds-on a")) == ["Fractions"]
+
+    late = Edit.of(as_it_was, Details { ..as_it_was, name: "Indices" })
+    expect lead.send(Server.skills.update(exponents, late)) fails e
+      and e.code == "changed_elsewhere"
+  })
+}
+
+test "a tutor is offered no way to change the map, and the server refuses each" with test_tabs {
+  play(() => {
+    (_, ann) = (lead_with_map(), joined("ann"))
+    tab = ann.open_tab("/skills/{limits}")
+    expect tab.texts(css("#builds-on a")) == ["Rational expressions"]
+    expect tab.count(css("main button")) == 0 and tab.count(css("main input")) == 0
     expect not ann.open_tab("/").is_visible("New skill")
-    expect ann.send(Server.skills.add(Details { name: "Limits", strand: :calculus })) fails e
+
+    details = ann.send(Server.skills.one(limits)).details
+    expect ann.send(Server.skills.add(details)) fails e and e.kind is :forbidden
+    expect ann.send(Server.skills.update(limits, Edit.of(details, details))) fails e
       and e.kind is :forbidden
+    expect ann.send(Server.skills.link(limits, unit_circle)) fails e and e.kind is :forbidden
+    expect ann.send(Server.skills.unlink(limits, rational)) fails e and e.kind is :forbidden
+    expect ann.send(Server.skills.set_retired(limits, true)) fails e and e.kind is :forbidden
     expect anonymous().send(Server.skills.list()) fails e and e.kind is :signed_out
   })
 }

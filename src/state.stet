@@ -5,12 +5,14 @@ import server/members
 import server/saved_state
 import server/store
 import ../share/curriculum { Details, SkillId }
+import ../share/prerequisites { Prerequisites }
 import ./roles { Role }
 
 pub type UserName = Text
   where not it.is_blank() and it.char_count() <= 100, "Enter a name of up to 100 characters."
 
-pub data Skill { details: Details }
+// A retired skill isn't offered for new reports, but keeps its links and its history.
+pub data Skill { details: Details, builds_on: List<SkillId> = [], is_retired: Bool = false }
 
 pub data SkillIndexes { name: store.Index<Text> }
 
@@ -60,4 +62,29 @@ pub State is saved_state.Stored {
     kept_skills = tx.keeps_rule("a skill is never removed", all_remain)
     proved require kept_skills
   }
+
+  // These run after every change too, and a new release tests them on the rows that it starts with.
+  fn invariants(before: State, after: State, edit checks: saved_state.Checks) {
+    State { skills, .. } = after
+
+    links_lead_somewhere = skills.all_new_values(
+      before.skills,
+      skill => skill.builds_on,
+      ids => ids.all(id => skills.has(id)),
+    )
+    checks.guard_rule("a skill only builds on skills that exist", links_lead_somewhere)
+
+    // A new circle has to pass through a skill whose links have changed.
+    no_circle = skills.all_changes(before.skills, (id, _, _) => {
+      not after.prerequisites().beneath(id).has(id)
+    })
+
+    checks.guard_rule("no skill builds on itself, however indirectly", no_circle)
+  }
+}
+
+pub fn State.prerequisites(self) -> Prerequisites {
+  var map = Prerequisites {}
+  for row in @skills.all() { map.builds_on[row.key()] = row.value().builds_on }
+  map
 }

@@ -8,6 +8,8 @@ fn skill_named(name: curriculum.SkillName) -> Skill {
 fn sample_state() -> State {
   var sample = State {}
   sample.skills.insert(1, skill_named("Limits"))
+  sample.skills.insert(2, Skill { ..skill_named("Derivatives"), builds_on: [1] })
+  sample.skills.insert(3, Skill { ..skill_named("Integrals"), builds_on: [2] })
   sample
 }
 
@@ -33,3 +35,16 @@ test "only a lead can change the skill map" {
 }
 
 test "a skill is never removed" { expect not is_allowed("lead", db => db.skills.remove(1)) }
+
+fn force_link(edit db: State, id: SkillId, prerequisite: SkillId) {
+  _ = db.skills.update(id, skill => { skill.builds_on.push(prerequisite) })
+}
+
+test "only a lead can change a prerequisite" {
+  expect is_allowed("lead", db => force_link(edit db, 3, 1))
+  expect not is_allowed("ann", db => force_link(edit db, 3, 1))
+}
+
+test "no skill builds on itself, or on one that doesn't exist" {
+  expect not is_allowed("lead", db => force_link(edit db, 1, each(1, 2, 3, 9)))
+}

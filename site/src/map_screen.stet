@@ -20,7 +20,9 @@ view MapScreen() at "/" in Shell {
     }
   </header>
   <ul class="list">
-    for skill in @all_skills { <li>{skill.details.name}</li> }
+    for skill in @all_skills {
+      <li><a href="/skills/{skill.id}">{skill.details.name}</a></li>
+    }
   </ul>
   if @is_adding { <NewSkillDialog on.close={@is_adding = false}/> }
 }

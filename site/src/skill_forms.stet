@@ -1,8 +1,9 @@
 // The lead's forms for a skill.
 import editing { Draft }
+import router
 import widgets/dialog
 import ../../share/curriculum { Details, Strand }
-import ../../src/skills
+import ../../src/skills { Skill }
 import ./layout { Field }
 
 pub view NewSkillDialog(on.close) {
@@ -14,14 +15,36 @@ pub view NewSkillDialog(on.close) {
       edits={edit @draft}
       key={1}
       on.submit={
-        _ = await Server.skills.add(form)
-        await on.close()
+        id = await Server.skills.add(form)
+        router.push("/skills/{id}")
       }
     >
       <SkillFields details={edit @draft}/>
       <footer>
         <button type="button" on.click={on.close()}>"Cancel"</button>
         <button class="primary">"Add skill"</button>
+      </footer>
+    </form>
+  </dialog.Dialog>
+}
+
+pub view EditSkillDialog(skill: Skill, on.close) {
+  var draft = Draft.of(skill.details)
+
+  <dialog.Dialog aria-label="Edit skill" on.close={on.close()}>
+    <h2>"Edit skill"</h2>
+    <form
+      edits={edit @draft}
+      key={skill.id}
+      on.submit={
+        await Server.skills.update(skill.id, form)
+        await on.close()
+      }
+    >
+      <SkillFields details={edit @draft}/>
+      <footer>
+        <button type="button" on.click={on.close()}>"Cancel"</button>
+        <button class="primary">"Save"</button>
       </footer>
     </form>
   </dialog.Dialog>

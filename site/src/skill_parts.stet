@@ -1,0 +1,52 @@
+// How the screens find, name and pick skills.
+import text_search
+import widgets/combobox
+import ../../share/curriculum { SkillId, Strand }
+import ../../share/prerequisites { Prerequisites }
+import ../../src/skills { Skill }
+
+pub fn prerequisites_of(all_skills: [Skill]) -> Prerequisites {
+  Prerequisites { builds_on: Map.of(all_skills, skill => (skill.id, skill.builds_on)) }
+}
+
+// The skills that have these ids, in the same order.
+pub fn with_ids(all_skills: [Skill], ids: [SkillId]) -> List<Skill> {
+  ids.filter_map(id => all_skills.first_where(skill => skill.id == id))
+}
+
+pub view StrandName(strand: Strand) {
+  <span class="dotted strand-{strand.name}"><span class="dot"></span>{strand.label}</span>
+}
+
+pub view SkillLink(skill: Skill) {
+  <a class="dotted strand-{skill.details.strand.name}" href="/skills/{skill.id}">
+    <span class="dot"></span>
+    {skill.details.name}
+  </a>
+}
+
+// A field that finds one of `choices` as its name is typed, and is then cleared for the next.
+pub view SkillPicker(label: Str, choices: [Skill], on.pick: SkillId) {
+  var typed = ""
+  live matches = choices.filter(skill => text_search.contains(skill.details.name, @typed))
+
+  <combobox.Combobox
+    aria-label={label}
+    placeholder="{label}…"
+    mode={:auto_highlight}
+    text={@typed}
+    options={@matches}
+    on.input={@typed = value}
+    on.pick={
+      @typed = ""
+      on.pick(value.id)
+    }
+  >
+    view row(skill) {
+      <span class="dotted strand-{skill.details.strand.name}">
+        <span class="dot"></span>
+        {skill.details.name}
+      </span>
+    }
+  </combobox.Combobox>
+}
