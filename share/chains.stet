@@ -181,3 +181,21 @@ proof fn is_old_or_uses_link(
     }
   }
 }
+
+// How many of the skills with ids up to `last` are beneath this one.
+pub spec fn count_beneath(map: Prerequisites, skill: SkillId, last: SkillId) -> Int {
+  claim result >= 0
+
+  earlier = if last > 1 { count_beneath(map, skill, last - 1) } else { 0 }
+  if rests_on(map, skill, last) { earlier + 1 } else { earlier }
+}
+
+// Each step down leaves fewer skills beneath, so no descent goes on forever.
+pub proof fn has_fewer_beneath(map: Prerequisites, upper: SkillId, lower: SkillId, last: SkillId) {
+  require rests_on(map, upper, lower) and not rests_on(map, lower, lower)
+  claim count_beneath(map, lower, last) <= count_beneath(map, upper, last)
+  claim if lower <= last { count_beneath(map, lower, last) < count_beneath(map, upper, last) }
+
+  if last > 1 { has_fewer_beneath(map, upper, lower, last - 1) }
+  if rests_on(map, lower, last) { is_transitive(map, upper, lower, last) }
+}

@@ -1,0 +1,70 @@
+// What a tutor reports of a session, and how that's traced to its roots.
+import time
+import ./chains
+import ./curriculum { SkillId, max_skills }
+import ./prerequisites { Prerequisites }
+
+pub type Mark = shaky | solid
+
+// A skill has at most one mark. Nothing here is text, so there's nowhere to name a student.
+pub data Session { topic: SkillId, day: time.Date, marks: Map<SkillId, Mark> = Map() }
+
+// The skills that have this mark.
+pub fn with_mark(marks: Map<SkillId, Mark>, wanted: Mark) -> Set<SkillId> {
+  claim every skill: SkillId { result.has(skill) == (marks.get(skill) == wanted) }
+
+  var found = Set<SkillId>()
+  for skill, mark in marks {
+    if mark == wanted { found.add(skill) }
+  }
+
+  found
+}
+
+// The deepest shaky skills. They're a set, so each is there once, however many paths lead to it.
+pub fn roots(map: Prerequisites, marks: Map<SkillId, Mark>) -> Set<SkillId> {
+  claim every skill: SkillId { result.has(skill) == is_root(map, marks, skill) }
+
+  shaky = with_mark(marks, :shaky)
+  var found = Set<SkillId>()
+  for skill in shaky {
+    beneath = map.beneath(skill)
+    if not shaky.any(other => beneath.has(other)) { found.add(skill) }
+  }
+
+  found
+}
+
+// The rule, in the brief's words: it's shaky, and the session has no shaky skill beneath it.
+pub spec fn is_root(map: Prerequisites, marks: Map<SkillId, Mark>, skill: SkillId) -> Bool {
+  marks.get(skill) == :shaky and every lower: SkillId {
+    if chains.rests_on(map, skill, lower) { marks.get(lower) != :shaky }
+  }
+}
+
+// The harm would be a student's trouble that no refresher is credited with. So every shaky skill is
+// a root or has one beneath it.
+pub proof fn no_trouble_is_lost(map: Prerequisites, marks: Map<SkillId, Mark>, skill: SkillId) {
+  require chains.has_no_circle(map) and marks.get(skill) == :shaky
+  claim any root: SkillId {
+    is_root(map, marks, root) and (root == skill or chains.rests_on(map, skill, root))
+  }
+
+  decreases chains.count_beneath(map, skill, max_skills)
+
+  prove every lower: SkillId {
+    if chains.rests_on(map, skill, lower) and marks.get(lower) == :shaky {
+      any root: SkillId {
+        is_root(map, marks, root) and chains.rests_on(map, skill, root)
+      }
+    }
+  } by {
+    chains.has_fewer_beneath(map, skill, lower, max_skills)
+    no_trouble_is_lost(map, marks, lower)
+    prove every root: SkillId {
+      if chains.rests_on(map, lower, root) { chains.rests_on(map, skill, root) }
+    } by {
+      chains.is_transitive(map, skill, lower, root)
+    }
+  }
+}
