@@ -194,7 +194,9 @@ pub spec fn count_beneath(map: Prerequisites, skill: SkillId, last: SkillId) -> 
 pub proof fn has_fewer_beneath(map: Prerequisites, upper: SkillId, lower: SkillId, last: SkillId) {
   require rests_on(map, upper, lower) and not rests_on(map, lower, lower)
   claim count_beneath(map, lower, last) <= count_beneath(map, upper, last)
-  claim if lower <= last { count_beneath(map, lower, last) < count_beneath(map, upper, last) }
+  claim if lower <= last {
+    count_beneath(map, lower, last) < count_beneath(map, upper, last)
+  }
 
   if last > 1 { has_fewer_beneath(map, upper, lower, last - 1) }
   if rests_on(map, lower, last) { is_transitive(map, upper, lower, last) }

@@ -1,10 +1,56 @@
 // Who may see and do what. Queries and mutations get their rows from these functions, and don't
 // test the user themselves. What only a lead may do takes `Staff`, which the server checks.
 import calls
+import server/backend { User }
+import server/private_rows
 import ../share/curriculum { SkillId }
-import ./state { Skill, State }
+import ../share/session { Session }
+import ./roles
+import ./state { Report, Skill, State }
 
 // Everyone who is signed in may see every skill.
 pub fn skill(db: State, id: SkillId) -> Skill {
   db.skills.get(id) else fail calls.not_found("There's no such skill.")
+}
+
+// A report, with who filed it.
+pub data Filed { id: Text, tutor_id: Text, session: Session }
+
+// Looks inside a report, if the user filed it or is a lead.
+pub fn open(user: User, report: Report) -> Session? {
+  claim (result is not none) == (report.owner == user.id or user.role >= roles.Role.lead.rank())
+
+  if report.owner != user.id and not roles.is_lead(user.role) { return none }
+  report.read(private_rows.read_as(report.owner))?.session
+}
+
+// A report that the user may read or delete. Another tutor's looks as if it doesn't exist.
+pub fn report(db: State, user: User, id: Str) -> Filed {
+  if db.reports.get(id) is some(saved) and open(user, saved) is some(opened) {
+    return Filed { id, tutor_id: saved.owner, session: opened }
+  }
+
+  fail calls.not_found("There's no such report. It may have been deleted.")
+}
+
+pub fn may_correct(user: User, filed: Filed) -> Bool { filed.tutor_id == user.id }
+
+pub fn report_to_correct(db: State, user: User, id: Str) -> Filed {
+  filed = report(db, user, id)
+  if not may_correct(user, filed) {
+    fail calls.forbidden("Only the tutor who filed a report can change it.")
+  }
+
+  filed
+}
+
+// Every report that the user may read, in the order that they were filed.
+pub fn reports(db: State, user: User) -> List<Filed> {
+  ids = if roles.is_lead(user.role) {
+    db.reports.all().keys()
+  } else {
+    db.reports.all_with_key(it => it.tutor, user.id).keys()
+  }
+
+  ids.map(id => report(db, user, id))
 }

@@ -5,6 +5,7 @@ import ../share/curriculum { Details }
 import ./account { joined, signed_in }
 import ./main { play }
 import ./people { invited }
+import ./reports { session_on }
 import ./skills
 
 // This fails if a tutor can see or change what's another's, or use what's only for a lead. It finds
@@ -15,6 +16,10 @@ test "each route keeps users apart" with scenarios {
     :shared("/_calls/account/join"),
     :shared("/_calls/reset/*"),
     :shared("/_calls/skills/list /_calls/skills/one"),
+    // Skills are everyone's.
+    // Every tutor reports on the same skills.
+    :shared_input("/_calls/reports/file /_calls/reports/correct", "topic"),
+    :shared_input("/_calls/reports/file /_calls/reports/correct", "marks"),
   ])
 }
 
@@ -45,6 +50,8 @@ fn set_up_users(name: Str) -> Customer {
   topic = lead.send(Server.skills.add(Details { name: "Topic of {name}", strand: :calculus }))
   skill = lead.send(Server.skills.add(Details { name: "Skill of {name}", strand: :algebra }))
   lead.send(Server.skills.link(topic, skill))
+  _ = tutor.send(Server.reports.file(session_on(topic, shaky: [skill])))
+  _ = leaver.send(Server.reports.file(session_on(topic, solid: [skill])))
   Customer {
     people: [copy tutor],
     staff: [copy lead],

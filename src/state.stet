@@ -2,10 +2,12 @@
 // and each change is synced to a log on disk before the reply is sent.
 import unicode
 import server/members
+import server/private_rows { Private }
 import server/saved_state
 import server/store
 import ../share/curriculum { Details, SkillId }
 import ../share/prerequisites { Prerequisites }
+import ../share/session { Session }
 import ./roles { Role }
 
 pub type UserName = Text
@@ -22,9 +24,21 @@ pub SkillIndexes is store.Indexes<SkillId, Skill> {
   }
 }
 
+pub data SavedSession { session: Session }
+
+// Its owner is the tutor who filed it. access.stet says who may look inside.
+pub type Report = Private<SavedSession>
+
+pub data ReportIndexes { tutor: store.Index<Text> }
+
+pub ReportIndexes is store.Indexes<Text, Report> {
+  fn add_keys(edit self, _id: Text, report: Report) { @tutor.add(report.owner) }
+}
+
 pub type State {
   pub names: store.Table<Text, UserName> = store.Table(),  // by user id
   pub skills: store.Table<SkillId, Skill, store.InMemory, SkillIndexes> = store.Table(),
+  pub reports: store.Table<Text, Report, store.InMemory, ReportIndexes> = store.Table(),  // by id
 }
 
 pub State is store.Tables
@@ -48,7 +62,7 @@ pub State is saved_state.Stored {
   // This runs after every change, and if a rule is broken, nothing is saved. Each `proved require`
   // has the prover show that no mutation ever gets that far.
   fn rules(before: State, after: State, edit tx: saved_state.Tx) {
-    State { names, skills } = after
+    State { names, skills, reports } = after
     is_lead = tx.role >= Role.lead.rank()
 
     only_own_name = names.all_changes(before.names, (member_id, _, _) => member_id == tx.user_id)
@@ -61,11 +75,25 @@ pub State is saved_state.Stored {
     all_remain = skills.all_changes(before.skills, (_, _, skill) => skill is not none)
     kept_skills = tx.keeps_rule("a skill is never removed", all_remain)
     proved require kept_skills
+
+    in_own_name = reports.all_changes(before.reports, (_, old_report, new_report) => {
+      report = new_report else return true
+      report.owner == tx.user_id and (old_report is none or old_report?.owner == tx.user_id)
+    })
+
+    kept_authors =
+      tx.keeps_rule("a report is only written or changed by its own tutor", in_own_name)
+    proved require kept_authors
+
+    only_own_reports = reports.all_old_rows(before.reports, report => report.owner == tx.user_id)
+    kept_reports =
+      tx.keeps_rule("only a lead can delete someone else's report", is_lead or only_own_reports)
+    proved require kept_reports
   }
 
   // These run after every change too, and a new release tests them on the rows that it starts with.
   fn invariants(before: State, after: State, edit checks: saved_state.Checks) {
-    State { skills, .. } = after
+    State { skills, reports, .. } = after
 
     links_lead_somewhere = skills.all_new_values(
       before.skills,
@@ -80,6 +108,17 @@ pub State is saved_state.Stored {
     })
 
     checks.guard_rule("no skill builds on itself, however indirectly", no_circle)
+
+    reports_make_sense = reports.all_changes(before.reports, (_, _, new_report) => {
+      report = new_report else return true
+      filed = report.read(private_rows.read_as(report.owner))?.session else return false
+      skills.has(filed.topic) and filed.marks.all((id, _) => skills.has(id) and id != filed.topic)
+    })
+
+    checks.guard_rule(
+      "a report is about skills that exist, and doesn't tick its topic",
+      reports_make_sense,
+    )
   }
 }
 

@@ -1,5 +1,6 @@
 // These tests break each rule on purpose. The mutations never do, so nothing else would notice if
 // one were weakened or removed.
+import time
 
 fn skill_named(name: curriculum.SkillName) -> Skill {
   Skill { details: Details { name, strand: :calculus } }
@@ -10,7 +11,14 @@ fn sample_state() -> State {
   sample.skills.insert(1, skill_named("Limits"))
   sample.skills.insert(2, Skill { ..skill_named("Derivatives"), builds_on: [1] })
   sample.skills.insert(3, Skill { ..skill_named("Integrals"), builds_on: [2] })
+  sample.reports.insert("first", report_by("ann"))
   sample
+}
+
+fn report_by(tutor_id: Str, topic: SkillId = 2, shaky: SkillId = 1) -> Report {
+  marks = Map.of([shaky], id => (id, session.Mark.shaky))
+  held = Session { topic, day: time.date(Moment.epoch()), marks }
+  Private(tutor_id, SavedSession { session: held })
 }
 
 // Whether the rules let someone make this edit to the sample. All but "lead" are tutors.
@@ -47,4 +55,26 @@ test "only a lead can change a prerequisite" {
 
 test "no skill builds on itself, or on one that doesn't exist" {
   expect not is_allowed("lead", db => force_link(edit db, 1, each(1, 2, 3, 9)))
+}
+
+test "a report is only written or changed by its own tutor" {
+  expect is_allowed("ann", db => db.reports.put(each("first", "new"), report_by("ann", topic: 3)))
+
+  other = each("bo", "lead")
+  expect not is_allowed(
+    other,
+    db => db.reports.put(each("first", "new"), report_by("ann", topic: 3)),
+  )
+  expect not is_allowed(other, db => db.reports.put("first", report_by(other)))
+  expect not is_allowed("ann", db => db.reports.put("first", report_by(other)))
+}
+
+test "only a lead can delete someone else's report" {
+  expect is_allowed(each("ann", "lead"), db => db.reports.remove("first"))
+  expect not is_allowed("bo", db => db.reports.remove("first"))
+}
+
+test "a report is about skills that exist, and doesn't tick its topic" {
+  expect not is_allowed("ann", db => db.reports.put("new", report_by("ann", topic: 9)))
+  expect not is_allowed("ann", db => db.reports.put("new", report_by("ann", shaky: each(2, 9))))
 }

@@ -1,0 +1,85 @@
+// Filing a report, and correcting or deleting it.
+import calls { Edit, Seen }
+import time
+import server/backend { Now, Tx, User }
+import server/private_rows { Private }
+import ../share/session { Session }
+import ./access
+import ./account
+import ./state { SavedSession, State }
+
+pub data Report { key id: Text, session: Session }
+pub data OpenReport { report: Report, tutor: Text, may_correct: Bool }
+
+export query one(user: User, db: State, id: Text) -> OpenReport {
+  filed = access.report(db, user, id)
+  OpenReport {
+    report: Report { id, session: filed.session },
+    tutor: account.name_of(db, filed.tutor_id),
+    may_correct: access.may_correct(user, filed),
+  }
+}
+
+export mutation file(user: User, now: Now, edit db: State, edit tx: Tx, held: Session) -> Text {
+  check_day(held.day, now)
+  check_topic(db, held)
+  check_marks(db, held)
+  id = tx.new_id()
+  db.reports.insert(id, Private(user.id, SavedSession { session: held }))
+  id
+}
+
+// What isn't being corrected may stay as it is, even if its topic has since been retired.
+export mutation correct(
+  user: User,
+  now: Now,
+  edit db: State,
+  id: Text,
+  change: Edit<Session>,
+) -> Session {
+  saved = access.report_to_correct(db, user, id).session
+  corrected = change.over(saved)
+  if corrected.day != saved.day { check_day(corrected.day, now) }
+  if corrected.topic != saved.topic { check_topic(db, corrected) }
+  check_marks(db, corrected)
+  db.reports.put(id, Private(user.id, SavedSession { session: corrected }))
+  corrected
+}
+
+export mutation delete(user: User, edit db: State, seen: Seen<Report>) {
+  id = seen.value.id
+  seen.check_unchanged(Report { id, session: access.report(db, user, id).session })
+  db.reports.remove(id)
+}
+
+// The server doesn't know a tutor's time zone, and the earliest is 14 hours ahead of UTC.
+pub fn latest_today(now: Moment) -> time.Date { time.date(now + 14h) }
+
+fn check_day(day: time.Date, now: Moment) {
+  if day > latest_today(now) {
+    fail calls.invalid("That day hasn't come yet. Report a session once it's over.", field: "day")
+  }
+
+  if time.date(now).day_number() - day.day_number() > 366 {
+    fail calls.invalid("That's over a year ago. Is the year right?", field: "day")
+  }
+}
+
+fn check_topic(db: State, held: Session) {
+  topic = access.skill(db, held.topic)
+  if topic.details.strand != :calculus or topic.is_retired {
+    fail calls.invalid(
+      "“{topic.details.name}” isn't one of the calculus topics now. Choose another.",
+      field: "topic",
+    )
+  }
+}
+
+// A skill needn't be beneath the topic, and may have been retired while the form was open. What the
+// tutor saw is still true.
+fn check_marks(db: State, held: Session) {
+  for id, _ in held.marks { _ = access.skill(db, id) }
+  if held.marks.has(held.topic) {
+    fail calls.invalid("Tick the earlier skills, and not the topic itself.")
+  }
+}

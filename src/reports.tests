@@ -1,0 +1,115 @@
+import server/scenarios { TestClient, anonymous, kill, start }
+import ../share/curriculum { SkillId }
+import ../share/session { Mark }
+import ./account { joined }
+import ./main { play }
+import ./skills { chain_rule, factoring, fractions, lead_with_map, limits }
+
+with scenarios
+
+// The day is counted from the one on which every scene starts, Monday, March 1, 2027.
+pub fn march_1(plus_days: Int = 0) -> time.Date {
+  time.Date.of(2027, 3, 1)?.plus_days(plus_days) else panic("that's a date")
+}
+
+pub fn session_on(
+  topic: SkillId,
+  shaky: [SkillId] = [],
+  solid: [SkillId] = [],
+  days_ago: Int = 0,
+) -> Session {
+  var marks = Map.of(shaky, skill => (skill, Mark.shaky))
+  for skill in solid { marks[skill] = :solid }
+  Session { topic, day: march_1(-days_ago), marks }
+}
+
+fn refusal(tutor: TestClient, held: Session) -> Text {
+  _ = tutor.send(Server.reports.file(held)) catch e { return e.message }
+  ""
+}
+
+test "a report needs a calculus topic, skills that exist, and a day in the past year" {
+  play(() => {
+    (_, ann) = (lead_with_map(), joined("ann"))
+    expect refusal(ann, session_on(factoring))
+      .contains("“Factoring” isn't one of the calculus topics")
+    expect refusal(ann, session_on(99)) == "There's no such skill."
+    expect refusal(ann, session_on(limits, solid: [99])) == "There's no such skill."
+    expect refusal(ann, session_on(limits, shaky: [limits])).contains("not the topic itself")
+    expect refusal(ann, session_on(limits, days_ago: -1)).contains("hasn't come yet")
+    expect refusal(ann, session_on(limits, days_ago: 367)).contains("over a year ago")
+    expect refusal(ann, session_on(limits, days_ago: 366)) == ""
+
+    scenarios.wait(1h)  // At 10:00 UTC, it's already tomorrow in Kiribati.
+    expect refusal(ann, session_on(limits, days_ago: -1)) == ""
+  })
+}
+
+test "a retired topic takes no new reports, but an earlier one can be corrected" {
+  play(() => {
+    (lead, ann, held) = (lead_with_map(), joined("ann"), session_on(limits))
+    id = ann.send(Server.reports.file(held))
+    lead.send(Server.skills.set_retired(limits, true))
+    expect refusal(ann, held).contains("“Limits” isn't one of the calculus topics")
+
+    corrected = session_on(limits, shaky: [fractions])
+    expect ann.send(Server.reports.correct(id, Edit.of(held, corrected))) == corrected
+  })
+}
+
+test "a correction is checked as a new report is" {
+  play(() => {
+    (_, ann, held) = (lead_with_map(), joined("ann"), session_on(limits))
+    id = ann.send(Server.reports.file(held))
+    for wrong in [
+      session_on(factoring),
+      session_on(limits, days_ago: -5),
+      session_on(limits, shaky: [limits]),
+    ] {
+      expect ann.send(Server.reports.correct(id, Edit.of(held, wrong))) fails e
+        and e.kind is :invalid
+    }
+  })
+}
+
+test "another tutor can't open, correct or delete a report, and a lead can't correct it" {
+  play(() => {
+    (lead, ann, bo) = (lead_with_map(), joined("ann"), joined("bo"))
+    id = ann.send(Server.reports.file(session_on(limits, shaky: [fractions])))
+    seen = lead.send(Server.reports.one(id)).report
+    correcting = Server.reports.correct(id, Edit.of(seen.session, session_on(chain_rule)))
+
+    expect bo.send(Server.reports.one(id)) fails e and e.kind is :not_found
+    expect bo.send(correcting) fails e and e.kind is :not_found
+    expect bo.send(Server.reports.delete(Seen.of(seen))) fails e and e.kind is :not_found
+    expect lead.send(correcting) fails e
+      and e.message == "Only the tutor who filed a report can change it."
+    expect anonymous().send(Server.reports.file(seen.session)) fails e and e.kind is :signed_out
+  })
+}
+
+test "a lead can't delete a report that has been corrected since they saw it" {
+  play(() => {
+    (lead, ann, held) = (lead_with_map(), joined("ann"), session_on(limits))
+    id = ann.send(Server.reports.file(held))
+    seen = lead.send(Server.reports.one(id)).report
+    _ = ann.send(Server.reports.correct(id, Edit.of(held, session_on(chain_rule))))
+    expect lead.send(Server.reports.delete(Seen.of(seen))) fails e and e.code == "changed_elsewhere"
+
+    lead.send(Server.reports.delete(Seen.of(lead.send(Server.reports.one(id)).report)))
+    expect ann.send(Server.reports.one(id)) fails e and e.kind is :not_found
+  })
+}
+
+test "a report is filed once, even if it's sent again after the server is killed" {
+  play(() => {
+    (_, ann) = (lead_with_map(), joined("ann"))
+    held = session_on(limits, shaky: [factoring], solid: [fractions])
+    same_call = ann.with_header("idempotency-key", "k1")
+    id = same_call.send(Server.reports.file(held))
+    kill()
+    start([])
+    expect same_call.send(Server.reports.file(held)) == id
+    expect ann.send(Server.reports.one(id)).report.session == held
+  })
+}
