@@ -39,8 +39,7 @@ test "only a lead can tell what a tutor's email address is" with scenarios {
 }
 
 // What a tutor may use comes after `except`, so that a route that's added later is refused too.
-const only_for_leads =
-  "/_calls/people/* /_calls/skills/* except /_calls/skills/list /_calls/skills/one"
+const only_for_leads = "/_calls/people/* /_calls/starter_map/* /_calls/skills/* except /_calls/skills/list /_calls/skills/one"
 
 // This is called for each of two tutors, on one server.
 fn set_up_users(name: Str) -> Customer {
@@ -49,8 +48,9 @@ fn set_up_users(name: Str) -> Customer {
   (leaver, leaver_id) = invited("left-{name}", :lead)
   topic = lead.send(Server.skills.add(Details { name: "Topic of {name}", strand: :calculus }))
   skill = lead.send(Server.skills.add(Details { name: "Skill of {name}", strand: :algebra }))
+  other = lead.send(Server.skills.add(Details { name: "Other of {name}", strand: :algebra }))
   lead.send(Server.skills.link(topic, skill))
-  _ = tutor.send(Server.reports.file(session_on(topic, shaky: [skill])))
+  _ = tutor.send(Server.reports.file(session_on(topic, shaky: [skill], solid: [other])))
   _ = leaver.send(Server.reports.file(session_on(topic, solid: [skill])))
   Customer {
     people: [copy tutor],

@@ -19,6 +19,10 @@ fn shown(id: SkillId, saved: state.Skill) -> Skill {
 }
 
 export mutation add(_: Staff, edit db: State, details: Details) -> SkillId {
+  add_skill(edit db, details)
+}
+
+pub fn add_skill(edit db: State, details: Details) -> SkillId {
   // No skill is ever removed, so this id is new.
   id = SkillId.of(db.skills.size() + 1)
     else fail calls.invalid("The map is full. It can have up to {max_skills} skills.")

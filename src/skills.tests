@@ -25,17 +25,17 @@ pub const chain_rule: SkillId = 7
 // Nothing builds on Unit circle.
 pub fn lead_with_map() -> TestClient {
   lead = signed_in("lead")
-  add_skill(lead, "Fractions", :arithmetic, [])
-  add_skill(lead, "Factoring", :algebra, [fractions])
-  add_skill(lead, "Exponents", :algebra, [fractions])
-  add_skill(lead, "Rational expressions", :algebra, [factoring, fractions])
-  add_skill(lead, "Unit circle", :trigonometry, [])
-  add_skill(lead, "Limits", :calculus, [rational])
-  add_skill(lead, "Chain rule", :calculus, [limits, exponents])
+  add_linked(lead, "Fractions", :arithmetic, [])
+  add_linked(lead, "Factoring", :algebra, [fractions])
+  add_linked(lead, "Exponents", :algebra, [fractions])
+  add_linked(lead, "Rational expressions", :algebra, [factoring, fractions])
+  add_linked(lead, "Unit circle", :trigonometry, [])
+  add_linked(lead, "Limits", :calculus, [rational])
+  add_linked(lead, "Chain rule", :calculus, [limits, exponents])
   lead
 }
 
-fn add_skill(lead: TestClient, name: SkillName, strand: Strand, builds_on: [SkillId]) {
+fn add_linked(lead: TestClient, name: SkillName, strand: Strand, builds_on: [SkillId]) {
   id = lead.send(Server.skills.add(Details { name, strand }))
   for prerequisite in builds_on { lead.send(Server.skills.link(id, prerequisite)) }
 }

@@ -4,6 +4,7 @@ import ../../src/account
 import ../../src/skills
 import ./layout { Shell }
 import ./skill_forms { NewSkillDialog }
+import ./skill_parts { EmptyMap }
 
 view MapScreen() at "/" in Shell {
   live all_skills = await Server.skills.list()
@@ -19,6 +20,7 @@ view MapScreen() at "/" in Shell {
       </button>
     }
   </header>
+  if @all_skills.is_empty() { <EmptyMap/> }
   <ul class="list">
     for skill in @all_skills {
       <li><a href="/skills/{skill.id}">{skill.details.name}</a></li>

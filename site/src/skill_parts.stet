@@ -1,9 +1,12 @@
 // How the screens find, name and pick skills.
+import icons { Icon }
 import text_search
 import widgets/combobox
 import ../../share/curriculum { SkillId, Strand }
 import ../../share/prerequisites { Prerequisites }
+import ../../src/account
 import ../../src/skills { Skill }
+import ../../src/starter_map
 
 pub fn prerequisites_of(all_skills: [Skill]) -> Prerequisites {
   Prerequisites { builds_on: Map.of(all_skills, skill => (skill.id, skill.builds_on)) }
@@ -49,4 +52,22 @@ pub view SkillPicker(label: Str, choices: [Skill], on.pick: SkillId) {
       </span>
     }
   </combobox.Combobox>
+}
+
+// What a screen shows until the map has skills.
+pub view EmptyMap() {
+  live is_lead = Server.account.is_lead()
+
+  <div class="empty">
+    <Icon name={icons.network}/>
+    <h2>"There are no skills yet"</h2>
+    if @is_lead == true {
+      <p>
+        "Start from a map of first-year calculus and what it builds on, and change it as you like. Or add your own skills one at a time."
+      </p>
+      <button on.click={await Server.starter_map.load()}>"Load the starter map"</button>
+    } else {
+      <p>"Your curriculum lead will list them, and you can then report sessions."</p>
+    }
+  </div>
 }
