@@ -4,7 +4,10 @@ import ./chains
 import ./curriculum { SkillId, max_skills }
 import ./prerequisites { Prerequisites }
 
-pub type Mark = shaky | solid
+pub table Mark | label: Str {
+  shaky        | "Shaky"
+  solid        | "Solid"
+}
 
 // A skill has at most one mark. Nothing here is text, so there's nowhere to name a student.
 pub data Session { topic: SkillId, day: time.Date, marks: Map<SkillId, Mark> = Map() }

@@ -7,6 +7,7 @@ import ./main { play }
 import ./people { invited }
 import ./reports { session_on }
 import ./skills
+import ./starter_map
 
 // This fails if a tutor can see or change what's another's, or use what's only for a lead. It finds
 // each export by itself, so what's meant to be shared is listed here.
@@ -31,10 +32,11 @@ test "only a lead can tell what a tutor's email address is" with scenarios {
     (lead, (bo, _)) = (signed_in("lead"), invited("bo"))
     _ = worlds.secretly_either(
       owner: lead,
-      outsiders: [bo, anonymous()],
+      outsiders: [copy bo, anonymous()],
       () => lead.post_call(Server.people.invite("Ann", "ann@example.com", :tutor)),
       () => lead.post_call(Server.people.invite("Ann", "amy@example.com", :tutor)),
     )
+    expect bo.send(Server.starter_map.load()) fails e and e.kind is :forbidden
   })
 }
 

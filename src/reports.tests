@@ -1,9 +1,12 @@
+import test_tabs { css }
 import server/scenarios { TestClient, anonymous, kill, start }
 import ../share/curriculum { SkillId }
 import ../share/session { Mark }
 import ./account { joined }
 import ./main { play }
-import ./skills { chain_rule, factoring, fractions, lead_with_map, limits }
+import ./skills {
+  chain_rule, factoring, fractions, lead_with_map, limits, pick, rational, unit_circle,
+}
 
 with scenarios
 
@@ -111,5 +114,52 @@ test "a report is filed once, even if it's sent again after the server is killed
     start([])
     expect same_call.send(Server.reports.file(held)) == id
     expect ann.send(Server.reports.one(id)).report.session == held
+  })
+}
+
+// ## Through the page
+
+test "the form lists what's beneath the topic, and shows the roots as they're ticked"
+    with test_tabs {
+  play(() => {
+    lead = lead_with_map()
+    tab = joined("ann").open_tab("/report")
+    expect tab.texts(css(".topics label")) == ["Limits", "Chain rule"]
+    tab.click("Limits")
+    expect tab.texts(css(".skill-name")) == ["Rational expressions", "Factoring", "Fractions"]
+
+    tab.click("Rational expressions was shaky")
+    tab.click("Factoring was solid")
+    expect tab.texts(css(".trace strong")) == ["Rational expressions"]
+    tab.click("Fractions was shaky")
+    expect tab.texts(css(".trace strong")) == ["Fractions"]
+    expect tab.texts(css(".trace small")) == ["Limits → Rational expressions → Fractions"]
+    tab.click("Fractions was shaky")
+    pick(tab, "Add another shaky skill", "Unit circle")
+    expect tab.texts(css(".trace strong")) == ["Rational expressions", "Unit circle"]
+
+    lead.send(Server.skills.set_retired(fractions, true))
+    expect test_tabs.becomes_true(15s, () => not tab.is_visible("Fractions"))
+    expect tab.attribute("Factoring was solid", "aria-pressed") == "true"
+  })
+}
+
+test "a day in the future is explained, and the ticks stay" with test_tabs {
+  play(() => {
+    _ = lead_with_map()
+    tab = joined("ann").open_tab("/report")
+    expect tab.value("Day of the session") == "2027-03-01"
+    tab.click("Chain rule")
+    tab.click("Limits was shaky")
+    tab.click("Factoring was shaky")
+    tab.click("Limits")  // This takes the tick off Limits, since it's now the topic.
+    tab.type("Day of the session", "2027-03-09")
+    tab.click("File report")
+    expect tab.is_visible("That day hasn't come yet. Report a session once it's over.")
+    expect tab.texts(css(".trace strong")) == ["Factoring"]
+
+    tab.type("Day of the session", "2027-02-27")
+    tab.click("File report")
+    expect tab.is_visible("Your report is filed. Thank you.")
   })
 }

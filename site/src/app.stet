@@ -5,6 +5,7 @@ import site
 import ./layout { Layout }
 import ./account_screen
 import ./map_screen
+import ./new_report_screen
 import ./people_screen
 import ./reset_screens
 import ./skill_screen

@@ -34,6 +34,9 @@ pub view Shell(children: view()) in Layout {
     <header>
       <a class="brand" href="/"><Icon name={icons.layers}/>"The Gap Beneath"</a>
       <nav>
+        <a href="/report" aria-current={page_if_in("report")}>
+          <Icon name={icons.square_pen}/>"Report"
+        </a>
         <a href="/" aria-current={page_if_in("")}><Icon name={icons.network}/>"Skills"</a>
         if @is_lead {
           <a href="/people" aria-current={page_if_in("people")}>

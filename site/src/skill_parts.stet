@@ -12,6 +12,9 @@ pub fn prerequisites_of(all_skills: [Skill]) -> Prerequisites {
   Prerequisites { builds_on: Map.of(all_skills, skill => (skill.id, skill.builds_on)) }
 }
 
+// Whether a new report can be about this skill.
+pub fn is_topic(skill: Skill) -> Bool { skill.details.strand == :calculus and not skill.is_retired }
+
 // The skills that have these ids, in the same order.
 pub fn with_ids(all_skills: [Skill], ids: [SkillId]) -> List<Skill> {
   ids.filter_map(id => all_skills.first_where(skill => skill.id == id))

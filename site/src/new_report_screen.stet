@@ -1,0 +1,47 @@
+// Where a tutor reports a session.
+import editing { Draft }
+import locale
+import time
+import widgets/toasts
+import ../../share/session { Session }
+import ../../src/reports
+import ../../src/skills
+import ./layout { Shell }
+import ./report_form { ReportFields }
+import ./skill_parts { EmptyMap, is_topic }
+
+view NewReportScreen() at "/report" in Shell {
+  live all_skills = await Server.skills.list()
+  var today = locale.local_date(Clock.now()) else time.date(Clock.now())
+  var draft = Draft<Session>.blank().preset((edit new) => {
+    new.day.set(@today)
+    new.marks.set(Map())
+  })
+
+  <title>"Report a session"</title>
+  <header>
+    <hgroup>
+      <h1>"Report a session"</h1>
+      <p>"It takes a minute, and the student is never named."</p>
+    </hgroup>
+  </header>
+  if @all_skills.is_empty() {
+    <EmptyMap/>
+  } else if not @all_skills.any(is_topic) {
+    <p class="empty">"The map has no calculus topics to report on yet."</p>
+  } else {
+    <form
+      edits={edit @draft}
+      key={1}
+      on.submit={
+        _ = await Server.reports.file(form)
+        form.reset()
+        toasts.show("Your report is filed. Thank you.", kind: :success)
+      }
+    >
+      <ReportFields draft={edit @draft} all_skills={@all_skills}>
+        <button class="primary">"File report"</button>
+      </ReportFields>
+    </form>
+  }
+}
