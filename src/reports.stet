@@ -20,6 +20,10 @@ export query one(user: User, db: State, id: Text) -> OpenReport {
   }
 }
 
+export query to_correct(user: User, db: State, id: Text) -> Session {
+  access.report_to_correct(db, user, id).session
+}
+
 export mutation file(user: User, now: Now, edit db: State, edit tx: Tx, held: Session) -> Text {
   check_day(held.day, now)
   check_topic(db, held)

@@ -7,6 +7,8 @@ import ./account_screen
 import ./map_screen
 import ./new_report_screen
 import ./people_screen
+import ./report_screens
+import ./reports_screen
 import ./reset_screens
 import ./skill_screen
 import ./sign_in { Welcome }

@@ -38,6 +38,9 @@ pub view Shell(children: view()) in Layout {
           <Icon name={icons.square_pen}/>"Report"
         </a>
         <a href="/" aria-current={page_if_in("")}><Icon name={icons.network}/>"Skills"</a>
+        <a href="/reports" aria-current={page_if_in("reports")}>
+          <Icon name={icons.history}/>"History"
+        </a>
         if @is_lead {
           <a href="/people" aria-current={page_if_in("people")}>
             <Icon name={icons.users}/>"People"

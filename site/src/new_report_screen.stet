@@ -1,6 +1,7 @@
 // Where a tutor reports a session.
 import editing { Draft }
 import locale
+import router
 import time
 import widgets/toasts
 import ../../share/session { Session }
@@ -37,6 +38,7 @@ view NewReportScreen() at "/report" in Shell {
         _ = await Server.reports.file(form)
         form.reset()
         toasts.show("Your report is filed. Thank you.", kind: :success)
+        router.push("/reports")
       }
     >
       <ReportFields draft={edit @draft} all_skills={@all_skills}>

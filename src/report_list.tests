@@ -1,0 +1,80 @@
+import test_tabs { css }
+import server/scenarios { TestClient }
+import ./account { joined }
+import ./main { play }
+import ./reports { session_on }
+import ./skills { chain_rule, exponents, factoring, fractions, lead_with_map, limits }
+
+with scenarios, test_tabs
+
+// Returns the lead, and Ann, who has filed two of the three reports.
+fn with_three_reports() -> (TestClient, TestClient) {
+  (lead, ann, bo) = (lead_with_map(), joined("ann"), joined("bo"))
+  _ = ann.send(Server.reports.file(session_on(limits, solid: [fractions], days_ago: 1)))
+  _ = bo.send(Server.reports.file(session_on(limits, shaky: [factoring, fractions])))
+  _ = ann.send(
+    Server.reports.file(
+      session_on(chain_rule, shaky: [limits, factoring, exponents], solid: [fractions], days_ago: 3)
+    )
+  )
+  (lead, ann)
+}
+
+test "a tutor's list has only their own reports, with the latest day first" {
+  play(() => {
+    tab = with_three_reports().1.open_tab("/reports")
+    expect tab.texts(css("tbody td"))
+      == ["Limits", "No gap", "Feb 28, 2027", "Chain rule", "Exponents, Factoring", "Feb 26, 2027"]
+    expect joined("cy").open_tab("/reports").is_visible("No sessions have been reported yet.")
+  })
+}
+
+test "a lead sorts and searches everyone's reports, and can delete one but not correct it" {
+  play(() => {
+    tab = with_three_reports().0.open_tab("/reports")
+    expect tab.texts(css("tbody td:nth-child(3)")) == ["bo", "ann", "ann"]
+    tab.visit("/reports?sort=topic")
+    expect tab.texts(css("tbody a")) == ["Chain rule", "Limits", "Limits"]
+    tab.visit("/reports?search=fractions")
+    expect tab.texts(css("tbody td")) == ["Limits", "Fractions", "bo", "Mar 1, 2027"]
+
+    tab.click("Limits")
+    expect tab.is_visible("Mar 1, 2027, with bo") and not tab.is_visible("Correct")
+    tab.click("Delete")
+    tab.click("Delete it")
+    expect tab.address() == "/reports" and tab.texts(css("tbody td:nth-child(3)")) == ["ann", "ann"]
+  })
+}
+
+test "a tutor opens a report and corrects it" {
+  play(() => {
+    tab = with_three_reports().1.open_tab("/reports")
+    tab.click("Chain rule")
+    expect tab.texts(css(".trace strong")) == ["Factoring", "Exponents"]
+    expect tab.texts(css(".marked-shaky a")) == ["Factoring", "Exponents", "Limits"]
+    expect tab.texts(css(".marked-solid a")) == ["Fractions"]
+
+    tab.click("Correct")
+    tab.click("Fractions was shaky")
+    tab.click("Save")
+    expect tab.texts(css(".trace strong")) == ["Fractions"]
+    expect tab.is_visible("Nothing was ticked as solid.")
+  })
+}
+
+test "a report is filed once, whatever the network does, and the form is then empty" {
+  play(() => {
+    _ = lead_with_map()
+    tab = joined("ann").open_tab("/report")
+    tab.click("Limits")
+    tab.click("Factoring was shaky")
+    tab.set_network(each(:lost_request(1), :lost_reply(1), :repeat(5s)))
+    tab.click("File report")
+    test_tabs.wait(45s)
+    expect tab.texts(css("tbody td")) == ["Limits", "Factoring", "Mar 1, 2027"]
+
+    tab.click("Report a session")
+    tab.click("Limits")
+    expect tab.count(css(".marks [aria-pressed=true]")) == 0
+  })
+}
