@@ -42,3 +42,4 @@ fieldset[name=code] { display: contents }
 
 .dot { display: inline-block; flex: none; width: 0.6em; height: 0.6em; border-radius: 50%; background: var(--strand) }
 .dotted { display: inline-flex; align-items: baseline; gap: 0.5em }
+.filters select { width: auto }

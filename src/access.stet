@@ -54,3 +54,11 @@ pub fn reports(db: State, user: User) -> List<Filed> {
 
   ids.map(id => report(db, user, id))
 }
+
+// Every session, with nothing to say whose it was. The totals that everyone sees come from these.
+pub fn unsigned_sessions(db: State) -> List<Session> {
+  db.reports.all().map(row => {
+    saved = row.value()
+    saved.read(private_rows.read_as(saved.owner))?.session else panic("its owner can read it")
+  })
+}

@@ -6,7 +6,7 @@ import ./account { joined, signed_in }
 import ./main { play }
 import ./people { invited }
 import ./reports { session_on }
-import ./skills
+import ./skills { fractions, lead_with_map, limits }
 import ./starter_map
 
 // This fails if a tutor can see or change what's another's, or use what's only for a lead. It finds
@@ -16,7 +16,7 @@ test "each route keeps users apart" with scenarios {
   access_test.run(play, set_up_users, [
     :shared("/_calls/account/join"),
     :shared("/_calls/reset/*"),
-    :shared("/_calls/skills/list /_calls/skills/one"),
+    :shared("/_calls/skills/list /_calls/skills/one /_calls/gaps/overview"),
     // Skills are everyone's.
     // Every tutor reports on the same skills.
     :shared_input("/_calls/reports/file /_calls/reports/correct", "topic"),
@@ -37,6 +37,21 @@ test "only a lead can tell what a tutor's email address is" with scenarios {
       () => lead.post_call(Server.people.invite("Ann", "amy@example.com", :tutor)),
     )
     expect bo.send(Server.starter_map.load()) fails e and e.kind is :forbidden
+  })
+}
+
+test "a tutor can't tell which other tutor filed a report" with scenarios {
+  set_time_limit(5m)
+  two_worlds.run(play, worlds => {
+    (lead, ann, bo, cy) = (lead_with_map(), joined("ann"), joined("bo"), joined("cy"))
+    filing = Server.reports.file(session_on(limits, shaky: [fractions]))
+    _ = worlds.secretly_either(
+      owner: lead,
+      outsiders: [copy cy, anonymous()],
+      () => ann.post_call(filing),
+      () => bo.post_call(filing),
+    )
+    expect cy.send(Server.starter_map.load()) fails e and e.kind is :forbidden
   })
 }
 

@@ -47,9 +47,9 @@ pub fn pick(tab: BrowserTab, field: Str, name: Str) {
 
 test "a lead adds a skill, but not a second with the same name" with test_tabs {
   play(() => {
-    tab = signed_in("lead").open_tab("/")
+    tab = signed_in("lead").open_tab("/skills")
     for name in ["Fractions", " fractions"] {
-      tab.visit("/")
+      tab.visit("/skills")
       tab.click("New skill")
       tab.type("Name", name)
       tab.type("Strand", "arithmetic")
@@ -125,7 +125,7 @@ test "a tutor is offered no way to change the map, and the server refuses each" 
     tab = ann.open_tab("/skills/{limits}")
     expect tab.texts(css("#builds-on a")) == ["Rational expressions"]
     expect tab.count(css("main button")) == 0 and tab.count(css("main input")) == 0
-    expect not ann.open_tab("/").is_visible("New skill")
+    expect not ann.open_tab("/skills").is_visible("New skill")
 
     details = ann.send(Server.skills.one(limits)).details
     expect ann.send(Server.skills.add(details)) fails e and e.kind is :forbidden

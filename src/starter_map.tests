@@ -8,10 +8,10 @@ with scenarios
 test "a lead loads the starter map, but only into an empty one" with test_tabs {
   play(() => {
     (lead, ann) = (signed_in("lead"), joined("ann"))
-    expect not ann.open_tab("/").is_visible("Load the starter map")
+    expect not ann.open_tab("/skills").is_visible("Load the starter map")
     expect ann.send(Server.starter_map.load()) fails e and e.kind is :forbidden
 
-    tab = lead.open_tab("/")
+    tab = lead.open_tab("/skills")
     tab.click("Load the starter map")
     tab.click("Rational expressions")
     expect tab.texts(css("#builds-on a")) == ["Factoring", "Fractions"]

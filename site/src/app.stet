@@ -4,6 +4,7 @@ import calls { CallError }
 import site
 import ./layout { Layout }
 import ./account_screen
+import ./gaps_screen
 import ./map_screen
 import ./new_report_screen
 import ./people_screen

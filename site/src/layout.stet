@@ -34,17 +34,12 @@ pub view Shell(children: view()) in Layout {
     <header>
       <a class="brand" href="/"><Icon name={icons.layers}/>"The Gap Beneath"</a>
       <nav>
-        <a href="/report" aria-current={page_if_in("report")}>
-          <Icon name={icons.square_pen}/>"Report"
-        </a>
-        <a href="/" aria-current={page_if_in("")}><Icon name={icons.network}/>"Skills"</a>
-        <a href="/reports" aria-current={page_if_in("reports")}>
-          <Icon name={icons.history}/>"History"
-        </a>
+        <NavLink section="" label="Gaps"><Icon name={icons.waypoints}/></NavLink>
+        <NavLink section="report" label="Report"><Icon name={icons.square_pen}/></NavLink>
+        <NavLink section="reports" label="History"><Icon name={icons.history}/></NavLink>
+        <NavLink section="skills" label="Skills"><Icon name={icons.network}/></NavLink>
         if @is_lead {
-          <a href="/people" aria-current={page_if_in("people")}>
-            <Icon name={icons.users}/>"People"
-          </a>
+          <NavLink section="people" label="People"><Icon name={icons.users}/></NavLink>
         }
       </nav>
       <div class="row">
@@ -58,8 +53,13 @@ pub view Shell(children: view()) in Layout {
   <toasts.ToastList/>
 }
 
-fn page_if_in(section: Str) -> Literal? {
-  if (router.segments().first() else "") == section { "page" } else { none }
+// `section` is the first part of the addresses that this link is current for.
+view NavLink(section: Str, label: Str, children: view()) {
+  live is_current = (router.segments().first() else "") == section
+
+  <a href="/{section}" aria-current={if @is_current { "page" }}>
+    children() {label}
+  </a>
 }
 
 // An input and its label. If what's typed is refused, Stet puts the reason after the label, inside

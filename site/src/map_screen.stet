@@ -6,7 +6,7 @@ import ./layout { Shell }
 import ./skill_forms { NewSkillDialog }
 import ./skill_parts { EmptyMap }
 
-view MapScreen() at "/" in Shell {
+view MapScreen() at "/skills" in Shell {
   live all_skills = await Server.skills.list()
   live is_lead = await Server.account.is_lead()
   var is_adding = false

@@ -10,14 +10,14 @@ import ../../src/reports { Report }
 import ../../src/skills
 import ./layout { Shell }
 import ./report_form { ReportFields }
-import ./skill_parts { SkillLink }
+import ./skill_parts { SkillLink, name_of }
 import ./trace { Trace }
 
 view ReportScreen(id: Text) at "/reports/{id}" in Shell {
   live opened = await Server.reports.one(id)
   live all_skills = await Server.skills.list()
   live held = @opened.report.session
-  live topic = @all_skills.first_where(skill => skill.id == @held.topic)?.details.name else ""
+  live topic = name_of(@all_skills, @held.topic)
 
   <title>"A session on {@topic}"</title>
   <header>

@@ -20,6 +20,11 @@ pub fn with_ids(all_skills: [Skill], ids: [SkillId]) -> List<Skill> {
   ids.filter_map(id => all_skills.first_where(skill => skill.id == id))
 }
 
+pub fn name_of(all_skills: [Skill], id: SkillId) -> Text {
+  // The list can be a moment behind another query that has a new skill in it.
+  all_skills.first_where(skill => skill.id == id)?.details.name else "…"
+}
+
 pub view StrandName(strand: Strand) {
   <span class="dotted strand-{strand.name}"><span class="dot"></span>{strand.label}</span>
 }

@@ -1,0 +1,84 @@
+// The table of refreshers, with the most helpful first.
+import fields
+import extra/data_table { Query }
+import ../../share/curriculum { SkillId }
+import ../../src/gaps { Overview }
+import ../../src/skills { Skill }
+import ./figures { percent }
+import ./skill_parts { SkillLink, name_of, with_ids }
+
+data RankedRow { place: Int, skill: SkillId, sessions: Int, reach: Int, topics: Text }
+
+RankedRow is fields.Fields
+
+const rows_in_a_page = 10
+
+pub view Ranking(overview: Overview, all_skills: [Skill]) {
+  var query = Query { page_size: rows_in_a_page }
+
+  // The rows can't be sorted, since each running total depends on those above it.
+  live columns = [
+    data_table.column("name", "Refresher", has_data: false),
+    data_table.column("helped", "Sessions helped", has_data: false),
+    data_table.column("together", "With those above", has_data: false),
+    data_table.column("topics", "Most often beneath", sortable: false, cell_class: "wrap"),
+  ]
+  live table = data_table.table(
+    rows(overview, all_skills),
+    row => "{row.skill}",
+    @columns,
+    @query,
+    on.query: @query = value,
+  )
+  live most = overview.ranking.first()?.sessions else 1
+
+  <data_table.Table table={@table} label="Refreshers">
+    view cell(row, field) {
+      skill = with_ids(all_skills, [row.skill]).first() else return
+      match field {
+        "name" => {
+          <span class="place">"{row.place}"</span>
+          <SkillLink skill={skill}/>
+        }
+        "helped" => {
+          <span class="measure strand-{skill.details.strand.name}">
+            <b class="helped">{row.sessions.with_commas()}</b>
+            <span class="track"><span style.width="{row.sessions * 100 / @most}%"></span></span>
+          </span>
+        }
+        "together" => <span class="together">
+          "{percent(row.reach, overview.with_gap)} of those with a gap"
+        </span>
+        else => <span class="muted beneath">{row.topics}</span>
+      }
+    }
+  </data_table.Table>
+  if overview.ranking.size > rows_in_a_page { <data_table.Footer table={@table}/> }
+}
+
+fn rows(overview: Overview, all_skills: [Skill]) -> List<RankedRow> {
+  var ranked = List<RankedRow>()
+  for refresher in overview.ranking {
+    ranked.push(RankedRow {
+      // Refreshers that would help as many sessions share a place.
+      place: 1 + overview.ranking.count(other => other.sessions > refresher.sessions),
+      skill: refresher.skill,
+      sessions: refresher.sessions,
+      reach: refresher.reach,
+      topics: main_topics(overview, refresher.skill).map(id => name_of(all_skills, id)).join(", "),
+    })
+  }
+
+  ranked
+}
+
+// The one or two topics that a root undermines most often.
+fn main_topics(overview: Overview, root: SkillId) -> List<SkillId> {
+  var flows = overview.topics.filter_map(tally => {
+    (tally.topic, (try tally.roots.first_where(flow => flow.skill == root)).sessions)
+  })
+
+  flows.sort_by(((_, sessions)) => -sessions)
+  flows.truncate(2)
+  flows.map(((topic, _)) => topic)
+}
