@@ -42,4 +42,6 @@ fieldset[name=code] { display: contents }
 
 .dot { display: inline-block; flex: none; width: 0.6em; height: 0.6em; border-radius: 50%; background: var(--strand) }
 .dotted { display: inline-flex; align-items: baseline; gap: 0.5em }
-.filters select { width: auto }
+.filters :is(select, input) { width: auto }
+.legend { max-width: none; justify-content: center; font-size: 0.8rem; --gap: 0.25rem 1.25rem }
+form:has(.report) { width: 100%; max-width: none }

@@ -3,19 +3,10 @@ import time
 import server/backend { Now, User }
 import ../share/curriculum { SkillId }
 import ../share/period { Period }
+import ../share/totals { Overview, Refresher }
 import ./access
 import ./state { State }
-import ./tally { TopicTally }
-
-// `reach` is how many sessions this refresher or a higher one would help.
-pub data Refresher { key skill: SkillId, sessions: Int, reach: Int }
-
-pub data Overview {
-  sessions: Int,
-  with_gap: Int,
-  topics: List<TopicTally>,
-  ranking: List<Refresher>,
-}
+import ./tally
 
 // With a `topic`, only the sessions on that are counted.
 export query overview(_: User, now: Now, db: State, period: Period, topic: SkillId?) -> Overview {

@@ -1,10 +1,10 @@
-import test_tabs { becomes_true, css }
+import test_tabs { BrowserTab, becomes_true, css }
 import server/scenarios { TestClient, anonymous }
 import ./account { joined }
 import ./main { play }
 import ./reports { session_on }
 import ./skills {
-  chain_rule, exponents, factoring, fractions, lead_with_map, limits, rational, unit_circle,
+  chain_rule, exponents, factoring, fractions, lead_with_map, limits, pick, rational, unit_circle,
 }
 
 with scenarios, test_tabs
@@ -95,5 +95,62 @@ test "the screen says why it has nothing to draw, and a visitor gets no totals" 
     _ = ann.send(Server.reports.file(session_on(limits, solid: [fractions])))
     expect ann.open_tab("/").is_visible("Nothing was shaky in 1 session.")
     expect anonymous().send(Server.gaps.overview(:ever, none)) fails e and e.kind is :signed_out
+  })
+}
+
+fn ribbons(tab: BrowserTab) -> List<Text> {
+  List.filled_by(tab.count(css(".flows path")), i => {
+    tab.attribute(css(".flows path:nth-child({i + 1})"), "data-tip") else ""
+  })
+}
+
+test "the diagram has a ribbon from each topic to each of its roots, as wide as its sessions" {
+  play(() => {
+    tab = with_reports().1.open_tab("/")
+    expect tab.texts(css(".topics a")) == ["Limits", "Chain rule"]
+    expect tab.texts(css(".topics small")) == ["3 of 4 had a gap", "2 of 2 had a gap"]
+    expect tab.texts(css(".roots a")) == ["Fractions", "Factoring", "Exponents"]
+    expect tab.texts(css(".roots small")) == ["3 sessions", "2 sessions", "1 session"]
+    expect ribbons(tab) == [
+      "Limits → Fractions: 2",
+      "Limits → Factoring: 1",
+      "Chain rule → Fractions: 1",
+      "Chain rule → Factoring: 1",
+      "Chain rule → Exponents: 1",
+    ]
+
+    // Two sessions are 56 pixels thick. The left column has 14 to spare, which its bars share.
+    expect tab.attribute(css(".flows path:first-child"), "d")
+      == "M0 7.5 C50 7.5 50 4.0 100 4.0 V60.0 C50 60.0 50 63.5 0 63.5 Z"
+  })
+}
+
+test "pointing at a bar shows its share of the others, and a topic's link narrows the totals" {
+  play(() => {
+    tab = with_reports().1.open_tab("/?period=month")
+    tab.hover(css(".roots a", text: "Fractions"))
+    expect tab.texts(css(".topics a")) == ["Limits", "Chain rule"]
+    expect tab.texts(css(".topics small")) == ["2 with this root", "1 with this root"]
+    tab.hover(css(".topics a", text: "Limits"))
+    expect tab.texts(css(".roots .lit small")) == ["2 on this topic"]
+
+    tab.click(css(".topics a", text: "Limits"))
+    expect ribbons(tab) == ["Limits → Fractions: 2"]
+  })
+}
+
+test "the map draws every link, counts each root, and lights what's beneath a skill" {
+  play(() => {
+    tab = with_reports().1.open_tab("/skills")
+    expect tab.count(css(".box")) == 7 and tab.count(css("svg:has(.box) > path")) == 7
+    expect tab.texts(css(".box:has(.count) text"))
+      == ["Fractions", "3", "Factoring", "2", "Exponents", "1"]
+
+    tab.hover(css(".box:has([aria-label=Exponents])"))
+    expect tab.texts(css(".box.lit > a > text")) == ["Fractions", "Exponents"]
+    expect tab.count(css("path.lit")) == 1
+
+    pick(tab, "Find a skill", "Unit circle")
+    expect tab.address() == "/skills/{unit_circle}"
   })
 }

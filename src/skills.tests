@@ -57,7 +57,7 @@ test "a lead adds a skill, but not a second with the same name" with test_tabs {
     }
 
     expect tab.is_visible("There's already a skill called “Fractions”.")
-    expect tab.texts(css("main li")) == ["Fractions"]
+    expect tab.texts(css(".box text")) == ["Fractions"]
   })
 }
 

@@ -3,6 +3,7 @@ import time
 import ../share/curriculum { SkillId }
 import ../share/prerequisites { Prerequisites }
 import ../share/session { Session, is_root }
+import ../share/totals { RootCount, TopicTally }
 
 pub data Traced { topic: SkillId, day: time.Date, roots: Set<SkillId> }
 
@@ -26,8 +27,6 @@ pub fn trace(map: Prerequisites, sessions: [Session]) -> List<Traced> {
 pub spec fn helped_by(sessions: [Traced], skill: SkillId) -> Int {
   sessions.count(held => held.roots.has(skill))
 }
-
-pub data RootCount { skill: SkillId, sessions: Int }
 
 // Every root, with the one that would help the most sessions first. A tie goes to the skill that
 // was listed first.
@@ -80,9 +79,6 @@ pub fn reach(sessions: [Traced], ranked: [RootCount]) -> List<Int> {
 
   reached
 }
-
-// A topic's sessions, and the roots beneath them.
-pub data TopicTally { key topic: SkillId, sessions: Int, with_gap: Int, roots: List<RootCount> }
 
 // The topic that has the most sessions with a gap comes first.
 pub fn by_topic(sessions: [Traced]) -> List<TopicTally> {

@@ -2,9 +2,11 @@
 import icons { Icon }
 import ../../share/curriculum { SkillId }
 import ../../share/period { Period }
-import ../../src/gaps { Overview }
+import ../../share/totals { Overview }
+import ../../src/gaps
 import ../../src/skills { Skill }
 import ./figures { percent }
+import ./flow_diagram { FlowDiagram }
 import ./layout { Shell }
 import ./ranking { Ranking }
 import ./skill_parts { EmptyMap, is_topic, name_of }
@@ -29,6 +31,15 @@ view GapsScreen(edit period: Period = :term, edit topic: SkillId? = none) at "/"
     <NoGaps sessions={@overview.sessions}/>
   } else {
     <Headlines overview={@overview} all_skills={@all_skills}/>
+    <section class="stack">
+      <hgroup>
+        <h2>"From topics to roots"</h2>
+        <p>
+          "A ribbon's width is its number of sessions. A session with two roots is in two ribbons."
+        </p>
+      </hgroup>
+      <FlowDiagram overview={@overview} all_skills={@all_skills} period={@period}/>
+    </section>
     <section class="stack">
       <hgroup>
         <h2>"Refreshers that would help the most"</h2>

@@ -2,7 +2,7 @@
 import fields
 import extra/data_table { Query }
 import ../../share/curriculum { SkillId }
-import ../../src/gaps { Overview }
+import ../../share/totals { Overview }
 import ../../src/skills { Skill }
 import ./figures { percent }
 import ./skill_parts { SkillLink, name_of, with_ids }

@@ -21,11 +21,12 @@ legend { margin-bottom: 0.75rem; padding: 0 }
 .topics label:has(:focus-visible) { outline: 2px solid var(--ring); outline-offset: 2px }
 
 .strand-group h3 { color: var(--muted-foreground); font: 600 0.8rem var(--font-sans) }
-.skill-row { flex-wrap: nowrap }
+.skill-row { flex-wrap: nowrap; align-items: center }
+.skill-row small { white-space: normal }
 .skill-name { font-weight: 500 }
 .marks { display: flex; flex: none; gap: 0.35rem }
-.mark-shaky[aria-pressed=true] { border-color: var(--destructive); background: var(--destructive-soft); color: var(--destructive) }
-.mark-solid[aria-pressed=true] { border-color: var(--success); background: var(--success-soft); color: var(--success) }
+.mark-shaky[aria-pressed=true] { border-color: var(--destructive); background: var(--destructive); color: var(--background) }
+.mark-solid[aria-pressed=true] { border-color: var(--success); background: var(--success); color: var(--background) }
 
 @media (width < 52rem) {
   .report { grid-template-columns: minmax(0, 1fr) }

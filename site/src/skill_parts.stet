@@ -25,8 +25,18 @@ pub fn name_of(all_skills: [Skill], id: SkillId) -> Text {
   all_skills.first_where(skill => skill.id == id)?.details.name else "…"
 }
 
+pub fn strand_of(all_skills: [Skill], id: SkillId) -> Strand? {
+  all_skills.first_where(skill => skill.id == id)?.details.strand
+}
+
 pub view StrandName(strand: Strand) {
   <span class="dotted strand-{strand.name}"><span class="dot"></span>{strand.label}</span>
+}
+
+pub view StrandLegend() {
+  <p class="row legend muted">
+    for strand in Strand.all { <StrandName strand={strand}/> }
+  </p>
 }
 
 pub view SkillLink(skill: Skill) {

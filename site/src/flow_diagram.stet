@@ -1,0 +1,126 @@
+// The flows from calculus topics to their roots. Only the ribbons are SVG, and they stretch to fit,
+// so the labels stay readable at any width.
+import ../../share/period { Period }
+import ../../share/totals { Overview }
+import ../../src/skills { Skill }
+import ./figures
+import ./flow_layout { Bar, Flows, Ribbon }
+import ./skill_parts { StrandLegend, name_of, strand_of }
+
+// The bar that the pointer or the keyboard is on, by its position.
+type Focus = nothing | topic(Int) | root(Int)
+
+fn Focus.is_on(self, ribbon: Ribbon) -> Bool {
+  self == :topic(ribbon.topic) or self == :root(ribbon.root)
+}
+
+pub view FlowDiagram(overview: Overview, all_skills: [Skill], period: Period) {
+  var focus = Focus.nothing
+  live flows = flow_layout.lay_out(overview)
+  live lit = @flows.ribbons.filter(ribbon => @focus.is_on(ribbon))
+
+  <div class="flow-headings"><span>"Topic"</span><span>"Root"</span></div>
+  <div class="flows" class.has-focus={not @lit.is_empty()} style.height="{@flows.height}px">
+    <ol class="topics" aria-label="Topics">
+      for i, bar in @flows.topics key bar.skills[0] {
+        shared = @lit.filter(ribbon => ribbon.topic == i).sum(ribbon => ribbon.count)
+
+        <BarItem
+          bar={bar}
+          all_skills={all_skills}
+          is_lit={shared > 0}
+          on.attend={@focus = if value { :topic(i) } else { :nothing }}
+        >
+          if bar.skills is [id]
+              and overview.topics.first_where(it => it.topic == id) is some(tally) {
+            <a href="/?topic={id}&period={period.name}">{name_of(all_skills, id)}</a>
+            <small>
+              if @focus is :root(_) and shared > 0 {
+                "{shared} with this root"
+              } else {
+                "{tally.with_gap} of {tally.sessions} had a gap"
+              }
+            </small>
+          } else {
+            <span>"{bar.skills.size} other topics"</span>
+          }
+        </BarItem>
+      }
+    </ol>
+    <Ribbons flows={@flows} focus={@focus} all_skills={all_skills}/>
+    <ol class="roots" aria-label="Roots">
+      for i, bar in @flows.roots key bar.skills[0] {
+        shared = @lit.filter(ribbon => ribbon.root == i).sum(ribbon => ribbon.count)
+
+        <BarItem
+          bar={bar}
+          all_skills={all_skills}
+          is_lit={shared > 0}
+          on.attend={@focus = if value { :root(i) } else { :nothing }}
+        >
+          if bar.skills is [id] and overview.ranking.get(i) is some(refresher) {
+            <a href="/skills/{id}">{name_of(all_skills, id)}</a>
+            <small>
+              if @focus is :topic(_) and shared > 0 {
+                "{shared} on this topic"
+              } else {
+                {figures.sessions(refresher.sessions)}
+              }
+            </small>
+          } else {
+            <span>"{bar.skills.size} other roots"</span>
+          }
+        </BarItem>
+      }
+    </ol>
+  </div>
+  <StrandLegend/>
+}
+
+// `on.attend` says whether the pointer or the keyboard is now on the bar.
+view BarItem(bar: Bar, all_skills: [Skill], is_lit: Bool, on.attend: Bool, children: view()) {
+  <li
+    class="strand-{color_of(bar, all_skills)}"
+    class.lit={is_lit}
+    style.top="{bar.top}px"
+    style.height="{bar.height}px"
+    on.pointerenter={on.attend(true)}
+    on.pointerleave={on.attend(false)}
+    on.focusin={on.attend(true)}
+    on.focusout={on.attend(false)}
+  >
+    <div>children()</div>
+  </li>
+}
+
+view Ribbons(flows: Flows, focus: Focus, all_skills: [Skill]) {
+  <svg
+    viewBox="0 0 100 {flows.height}"
+    preserveAspectRatio="none"
+    role="img"
+    aria-label="Flows from topics to roots"
+  >
+    for i, ribbon in flows.ribbons key i {
+      (topic, root) = (flows.topics[ribbon.topic], flows.roots[ribbon.root])
+
+      <path
+        class="strand-{color_of(root, all_skills)}"
+        class.lit={focus.is_on(ribbon)}
+        d={ribbon.outline()}
+        data-tip="{title_of(topic, all_skills)} → {title_of(root, all_skills)}: {ribbon.count}"
+      />
+    }
+  </svg>
+}
+
+fn color_of(bar: Bar, all_skills: [Skill]) -> Literal {
+  if bar.skills is [id] and strand_of(all_skills, id) is some(strand) {
+    strand.name
+  } else {
+    "mixed"
+  }
+}
+
+fn title_of(bar: Bar, all_skills: [Skill]) -> Text {
+  if bar.skills is [id] { name_of(all_skills, id) } else { "Others" }
+}
