@@ -56,7 +56,10 @@ test "a tutor can't tell which other tutor filed a report" with scenarios {
 }
 
 // What a tutor may use comes after `except`, so that a route that's added later is refused too.
-const only_for_leads = "/_calls/people/* /_calls/starter_map/* /_calls/skills/* except /_calls/skills/list /_calls/skills/one"
+const only_for_leads = """
+  /_calls/people/* /_calls/starter_map/* /_calls/missing_links/* /_calls/skills/*
+  except /_calls/skills/list /_calls/skills/one
+  """
 
 // This is called for each of two tutors, on one server.
 fn set_up_users(name: Str) -> Customer {

@@ -4,6 +4,7 @@ import server/http
 import ./account
 import ./account_mail
 import ./gaps
+import ./missing_links
 import ./people
 import ./report_list
 import ./reports
@@ -23,6 +24,7 @@ pub fn config() -> http.Config {
 pub fn add(edit router: backend.Router) {
   account.add_routes(edit router)
   gaps.add_routes(edit router)
+  missing_links.add_routes(edit router)
   people.add_routes(edit router)
   report_list.add_routes(edit router)
   reports.add_routes(edit router)

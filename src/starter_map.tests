@@ -13,7 +13,7 @@ test "a lead loads the starter map, but only into an empty one" with test_tabs {
 
     tab = lead.open_tab("/skills")
     tab.click("Load the starter map")
-    tab.click("Rational expressions")
+    tab.click(css(".box [aria-label='Rational expressions']"))
     expect tab.texts(css("#builds-on a")) == ["Factoring", "Fractions"]
     expect lead.send(Server.starter_map.load()) fails e and e.message.contains("already has skills")
     expect lead.send(Server.skills.list()).size == 30

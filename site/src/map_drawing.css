@@ -1,4 +1,5 @@
-svg { display: block; width: 100%; height: auto }
+/* The padding keeps the zoom buttons off the bottom row. */
+svg { display: block; width: 100%; height: auto; padding-bottom: 2.25rem }
 path { fill: none; stroke: var(--input); stroke-width: 1.25; opacity: 0.55; transition: opacity 0.15s }
 
 .box { transition: opacity 0.15s }

@@ -1,0 +1,34 @@
+import test_tabs { css }
+import server/scenarios
+import ./account { joined }
+import ./main { play }
+import ./reports { session_on }
+import ./skills { chain_rule, exponents, fractions, lead_with_map, limits, unit_circle }
+
+with scenarios, test_tabs
+
+test "the lead is offered a link that two recent sessions suggest, and adds it" {
+  play(() => {
+    (lead, ann) = (lead_with_map(), joined("ann"))
+    sessions = [
+      // Fractions is beneath Limits already, and Chain rule is above it.
+      session_on(limits, shaky: [unit_circle, fractions, chain_rule, exponents]),
+      session_on(limits, shaky: [unit_circle, fractions, chain_rule], solid: [exponents]),
+      session_on(limits, shaky: [unit_circle, exponents], days_ago: 84),
+    ]
+
+    for held in sessions { _ = ann.send(Server.reports.file(held)) }
+    expect not ann.open_tab("/skills").is_visible("Links that may be missing")
+    expect ann.send(Server.missing_links.list()) fails e and e.kind is :forbidden
+
+    lead.send(Server.skills.set_retired(unit_circle, true))
+    expect lead.send(Server.missing_links.list()).is_empty()
+    lead.send(Server.skills.set_retired(unit_circle, false))
+
+    tab = lead.open_tab("/skills")
+    expect tab.texts(css(".missing-link")) == ["Unit circle was shaky in 2 sessions on Limits."]
+    tab.click("Put Unit circle beneath Limits")
+    expect not tab.is_visible("Links that may be missing")
+    expect lead.send(Server.skills.one(limits)).builds_on.has(unit_circle)
+  })
+}
