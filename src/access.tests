@@ -17,6 +17,7 @@ test "each route keeps users apart" with scenarios {
     :shared("/_calls/account/join"),
     :shared("/_calls/reset/*"),
     :shared("/_calls/skills/list /_calls/skills/one /_calls/gaps/overview"),
+    :shared("/_calls/evidence/about"),
     // Skills are everyone's.
     // Every tutor reports on the same skills.
     :shared_input("/_calls/reports/file /_calls/reports/correct", "topic"),

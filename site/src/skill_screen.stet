@@ -2,14 +2,17 @@
 import icons { Icon }
 import ../../share/curriculum { SkillId }
 import ../../src/account
+import ../../src/evidence
 import ../../src/skills { Skill }
 import ./layout { Shell }
+import ./skill_evidence { SkillEvidence }
 import ./skill_forms { EditSkillDialog }
 import ./skill_parts { SkillLink, SkillPicker, StrandName, with_ids }
 
 view SkillScreen(id: SkillId) at "/skills/{id}" in Shell {
   live skill = await Server.skills.one(id)
   live all_skills = await Server.skills.list()
+  live found = await Server.evidence.about(id)
   live is_lead = await Server.account.is_lead()
 
   <title>{@skill.details.name}</title>
@@ -25,6 +28,11 @@ view SkillScreen(id: SkillId) at "/skills/{id}" in Shell {
       "This skill is retired. It isn't offered for new reports, but earlier ones still count."
     </p>
   }
+  <SkillEvidence
+    class="evidence strand-{@skill.details.strand.name}"
+    found={@found}
+    all_skills={@all_skills}
+  />
   <div class="columns">
     <section class="stack">
       <h2>"Builds on"</h2>
