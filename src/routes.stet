@@ -7,6 +7,7 @@ import ./evidence
 import ./gaps
 import ./missing_links
 import ./people
+import ./refreshers
 import ./report_list
 import ./reports
 import ./reset
@@ -28,6 +29,7 @@ pub fn add(edit router: backend.Router) {
   gaps.add_routes(edit router)
   missing_links.add_routes(edit router)
   people.add_routes(edit router)
+  refreshers.add_routes(edit router)
   report_list.add_routes(edit router)
   reports.add_routes(edit router)
   reset.add_routes(edit router)

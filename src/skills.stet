@@ -1,12 +1,19 @@
 // The skill map, which everyone reads and only a lead changes.
 import calls { Edit }
+import time
 import unicode
 import server/backend { Staff, User }
 import ../share/curriculum { Details, SkillId, SkillName, max_skills }
 import ./access
 import ./state { State }
 
-pub data Skill { key id: SkillId, details: Details, builds_on: List<SkillId>, is_retired: Bool }
+pub data Skill {
+  key id: SkillId,
+  details: Details,
+  builds_on: List<SkillId>,
+  is_retired: Bool,
+  refresher_day: time.Date?,
+}
 
 export query list(_: User, db: State) -> List<Skill> {
   db.skills.all().map(row => shown(row.key(), row.value()))
@@ -15,7 +22,13 @@ export query list(_: User, db: State) -> List<Skill> {
 export query one(_: User, db: State, id: SkillId) -> Skill { shown(id, access.skill(db, id)) }
 
 fn shown(id: SkillId, saved: state.Skill) -> Skill {
-  Skill { id, details: saved.details, builds_on: saved.builds_on, is_retired: saved.is_retired }
+  Skill {
+    id,
+    details: saved.details,
+    builds_on: saved.builds_on,
+    is_retired: saved.is_retired,
+    refresher_day: saved.refresher_day,
+  }
 }
 
 export mutation add(_: Staff, edit db: State, details: Details) -> SkillId {

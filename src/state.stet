@@ -1,5 +1,6 @@
 // What the server saves, and the rules that every change has to follow. Rows are held in memory,
 // and each change is synced to a log on disk before the reply is sent.
+import time
 import unicode
 import server/members
 import server/private_rows { Private }
@@ -14,7 +15,12 @@ pub type UserName = Text
   where not it.is_blank() and it.char_count() <= 100, "Enter a name of up to 100 characters."
 
 // A retired skill isn't offered for new reports, but keeps its links and its history.
-pub data Skill { details: Details, builds_on: List<SkillId> = [], is_retired: Bool = false }
+pub data Skill {
+  details: Details,
+  builds_on: List<SkillId> = [],
+  is_retired: Bool = false,
+  refresher_day: time.Date? = none,
+}
 
 pub data SkillIndexes { name: store.Index<Text> }
 

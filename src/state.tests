@@ -1,7 +1,5 @@
 // These tests break each rule on purpose. The mutations never do, so nothing else would notice if
 // one were weakened or removed.
-import time
-
 fn skill_named(name: curriculum.SkillName) -> Skill {
   Skill { details: Details { name, strand: :calculus } }
 }

@@ -1,5 +1,6 @@
 // The table of refreshers, with the most helpful first.
 import fields
+import locale
 import extra/data_table { Query }
 import ../../share/curriculum { SkillId }
 import ../../share/totals { Overview }
@@ -16,13 +17,21 @@ const rows_in_a_page = 10
 pub view Ranking(overview: Overview, all_skills: [Skill]) {
   var query = Query { page_size: rows_in_a_page }
 
+  live has_days = all_skills.any(skill => skill.refresher_day is not none)
+
   // The rows can't be sorted, since each running total depends on those above it.
   live columns = [
     data_table.column("name", "Refresher", has_data: false),
     data_table.column("helped", "Sessions helped", has_data: false),
     data_table.column("together", "With those above", has_data: false),
-    data_table.column("topics", "Most often beneath", sortable: false, cell_class: "wrap"),
-  ]
+    data_table.column(
+      "topics",
+      "Most often beneath",
+      sortable: false,
+      cell_class: "wrap wide-only",
+    ),
+    data_table.column("day", "Set for", has_data: false),
+  ].filter(column => column.field != "day" or @has_days)
   live table = data_table.table(
     rows(overview, all_skills),
     row => "{row.skill}",
@@ -49,6 +58,9 @@ pub view Ranking(overview: Overview, all_skills: [Skill]) {
         "together" => <span class="together">
           "{percent(row.reach, overview.with_gap)} of those with a gap"
         </span>
+        "day" => if skill.refresher_day is some(day) {
+          <span class="badge primary">{locale.date(day)}</span>
+        }
         else => <span class="muted beneath">{row.topics}</span>
       }
     }

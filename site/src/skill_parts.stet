@@ -89,3 +89,12 @@ pub view EmptyMap() {
     }
   </div>
 }
+
+// Something that the lead may have left blank.
+pub view Written(text: Str, instead: Str) {
+  if text.is_blank() {
+    <p class="muted">{instead}</p>
+  } else {
+    <p style.white-space="pre-line">{text}</p>
+  }
+}

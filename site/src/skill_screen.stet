@@ -3,16 +3,19 @@ import icons { Icon }
 import ../../share/curriculum { SkillId }
 import ../../src/account
 import ../../src/evidence
+import ../../src/refreshers
 import ../../src/skills { Skill }
 import ./layout { Shell }
+import ./refresher_panel { RefresherPanel }
 import ./skill_evidence { SkillEvidence }
 import ./skill_forms { EditSkillDialog }
-import ./skill_parts { SkillLink, SkillPicker, StrandName, with_ids }
+import ./skill_parts { SkillLink, SkillPicker, StrandName, Written, with_ids }
 
 view SkillScreen(id: SkillId) at "/skills/{id}" in Shell {
   live skill = await Server.skills.one(id)
   live all_skills = await Server.skills.list()
   live found = await Server.evidence.about(id)
+  live effect = await Server.refreshers.effect(id)
   live is_lead = await Server.account.is_lead()
 
   <title>{@skill.details.name}</title>
@@ -33,6 +36,7 @@ view SkillScreen(id: SkillId) at "/skills/{id}" in Shell {
     found={@found}
     all_skills={@all_skills}
   />
+  <RefresherPanel skill={@skill} effect={@effect} is_lead={@is_lead}/>
   <div class="columns">
     <section class="stack">
       <h2>"Builds on"</h2>
@@ -113,13 +117,4 @@ view DependentList(dependents: [Skill]) {
   <ul class="list" id="needed-for">
     for upper in dependents { <li><SkillLink skill={upper}/></li> }
   </ul>
-}
-
-// Something that the lead may have left blank.
-pub view Written(text: Str, instead: Str) {
-  if text.is_blank() {
-    <p class="muted">{instead}</p>
-  } else {
-    <p style.white-space="pre-line">{text}</p>
-  }
 }
