@@ -7,6 +7,7 @@
 
 .brand { font-family: var(--font-heading) }
 .short-form { max-width: 28rem }
+section.stack { --gap: 0.75rem }
 
 /* Signing in */
 .welcome {
@@ -45,4 +46,4 @@ fieldset[name=code] { display: contents }
 .filters :is(select, input) { width: auto }
 .legend { max-width: none; justify-content: center; font-size: 0.8rem; --gap: 0.25rem 1.25rem }
 form:has(.report) { width: 100%; max-width: none }
-.evidence { display: grid; gap: 2.5rem }
+.list:empty { display: none }

@@ -163,3 +163,16 @@ test "a day in the future is explained, and the ticks stay" with test_tabs {
     expect tab.is_visible("Your report is filed. Thank you.")
   })
 }
+
+test "Enter on a topic, or in the search for another skill, doesn't file the report"
+    with test_tabs {
+  play(() => {
+    _ = lead_with_map()
+    tab = joined("ann").open_tab("/report")
+    tab.click("Limits")
+    tab.press("enter")
+    tab.type("Add another shaky skill", "no such skill")
+    tab.press("enter")
+    expect tab.address() == "/report"
+  })
+}

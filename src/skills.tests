@@ -82,6 +82,7 @@ test "a circular link is refused, and the lead is shown the circle" with test_ta
       "That would make a circle: Fractions would build on Limits, which builds on Rational expressions, which builds on Fractions.",
     ]
     expect tab.is_visible("Nothing is beneath this skill.")
+    expect not tab.screen().contains("may not have been saved")
     expect lead.send(Server.skills.link(limits, limits)) fails e
       and e.message == "A skill can't build on itself."
     expect lead.send(Server.skills.link(limits, 99)) fails e and e.kind is :not_found

@@ -1,4 +1,5 @@
-.day-form { align-items: end }
+.day-form { max-width: 20rem }
+.day-form > button { align-self: end }
 .effect { --gap: 1rem 3rem }
 .effect > div { display: grid; gap: 0.15rem }
 .effect :is(dt, dd) { margin: 0 }

@@ -43,7 +43,8 @@ view TopicChoices(edit draft: Draft<Session>, all_skills: [Skill]) {
 
   <fieldset>
     <legend><h2>"What were you teaching?"</h2></legend>
-    <div class="topics">
+    // Enter would file the report before anything is ticked.
+    <div class="topics" on.keydown.enter={event.prevent_default()}>
       for topic in @topics {
         <label>
           <input
@@ -106,11 +107,14 @@ view Checklist(
         </ul>
       </div>
     }
-    <SkillPicker
-      label="Add another shaky skill"
-      choices={@others}
-      on.pick={on.change(with_change(marks, value, :shaky))}
-    />
+    // With no match to pick, Enter would file the report.
+    <div on.keydown.enter={event.prevent_default()}>
+      <SkillPicker
+        label="Add another shaky skill"
+        choices={@others}
+        on.pick={on.change(with_change(marks, value, :shaky))}
+      />
+    </div>
   </div>
 }
 

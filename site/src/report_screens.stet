@@ -44,7 +44,7 @@ view ReportScreen(id: Text) at "/reports/{id}" in Shell {
         <h2>{mark.label}</h2>
         if marked.is_empty() { <p class="muted">"Nothing was ticked as {mark.name}."</p> }
         <ul class="list marked-{mark.name}">
-          for skill in marked { <li><SkillLink skill={skill}/></li> }
+          for skill in marked { <li><div><SkillLink skill={skill}/></div></li> }
         </ul>
       </section>
     }

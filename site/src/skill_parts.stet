@@ -54,6 +54,7 @@ pub view SkillPicker(label: Str, choices: [Skill], on.pick: SkillId) {
   <combobox.Combobox
     aria-label={label}
     placeholder="{label}…"
+    data-never-store=""
     mode={:auto_highlight}
     text={@typed}
     options={@matches}

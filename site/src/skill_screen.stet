@@ -31,11 +31,7 @@ view SkillScreen(id: SkillId) at "/skills/{id}" in Shell {
       "This skill is retired. It isn't offered for new reports, but earlier ones still count."
     </p>
   }
-  <SkillEvidence
-    class="evidence strand-{@skill.details.strand.name}"
-    found={@found}
-    all_skills={@all_skills}
-  />
+  <SkillEvidence strand={@skill.details.strand} found={@found} all_skills={@all_skills}/>
   <RefresherPanel skill={@skill} effect={@effect} is_lead={@is_lead}/>
   <div class="columns">
     <section class="stack">
@@ -115,6 +111,6 @@ view PrerequisiteList(skill: Skill, all_skills: [Skill], is_lead: Bool) {
 view DependentList(dependents: [Skill]) {
   if dependents.is_empty() { <p class="muted">"Nothing builds on this skill."</p> }
   <ul class="list" id="needed-for">
-    for upper in dependents { <li><SkillLink skill={upper}/></li> }
+    for upper in dependents { <li><div><SkillLink skill={upper}/></div></li> }
   </ul>
 }
