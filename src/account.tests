@@ -80,3 +80,13 @@ test "nobody joins without the code that was mailed to their address" with scena
     expect anonymous().send(Server.account.sign_in("bo@example.com", "a-password")) fails _
   })
 }
+
+test "someone changes the name that they were invited by" with scenarios, test_tabs {
+  play(() => {
+    tab = joined("ann").open_tab("/account")
+    tab.type("Your name", "Ann Lee")
+    tab.click("Save name")
+    expect signed_in("lead").send(Server.people.list()).map(it => it.name)
+      == ["Curriculum lead", "Ann Lee"]
+  })
+}

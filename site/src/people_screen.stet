@@ -1,4 +1,6 @@
 // The lead's list of accounts. For anyone else the query is refused, and they get the error page.
+import avatar { Avatar }
+import widgets/toasts
 import ../../src/people { Person }
 import ../../src/roles { Role }
 import ./layout { Field, Shell }
@@ -7,16 +9,34 @@ view PeopleScreen() at "/people" in Shell {
   live everyone = await Server.people.list()
 
   <title>"People"</title>
-  <h1>"People"</h1>
-  <ul class="list">
-    for person in @everyone { <PersonRow person={person}/> }
-  </ul>
-  <h2>"Invite someone"</h2>
+  <header>
+    <hgroup>
+      <h1>"People"</h1>
+      <p>
+        "Tutors join by invitation. If someone leaves, disable them, and their reports still count."
+      </p>
+    </hgroup>
+  </header>
+  <div class="columns">
+    <section class="wide">
+      <h2>"Tutors and leads"</h2>
+      <ul class="list">
+        for person in @everyone { <PersonRow person={person}/> }
+      </ul>
+    </section>
+    <section>
+      <h2>"Invite someone"</h2>
+      <InvitationForm/>
+    </section>
+  </div>
+}
+
+view InvitationForm() {
   <form
-    class="card short-form"
     on.submit={
       await Server.people.invite(form)
       form.reset()
+      toasts.show("Their invitation is on its way.", kind: :success)
     }
   >
     <Field label="Their name" name="name" required autocomplete="off"/>
@@ -24,9 +44,7 @@ view PeopleScreen() at "/people" in Shell {
     <label>
       "Their role"
       <select name="role">
-        for role in Role.all key role {
-          <option value={role}>{role.name}</option>
-        }
+        for role in Role.all key role { <option value={role}>{role.name}</option> }
       </select>
     </label>
     <p class="muted">"A lead can demote or disable any other lead, including you."</p>
@@ -36,16 +54,18 @@ view PeopleScreen() at "/people" in Shell {
 
 view PersonRow(person: Person) {
   <li tabindex="-1">
+    <Avatar name={person.name}/>
     <div>
-      "{person.name} ({person.email})"
-      <small>
-        {person.role.name}
-        if person.is_invited { ", invited" }
-      </small>
+      {person.name}
+      if person.role is :lead { " " <span class="badge primary">"Lead"</span> }
+      if person.is_invited { " " <span class="badge">"Invited"</span> }
+      if person.is_disabled { " " <span class="badge warning">"Disabled"</span> }
+      <small>{person.email}</small>
     </div>
     if person.may_change {
       for role in Role.all.filter(it => it != person.role) key role {
         <button
+          class="ghost small"
           aria-label="Make {person.email} {role.name}"
           on.click={await Server.people.set_role(person.id, role)}
         >
@@ -54,6 +74,7 @@ view PersonRow(person: Person) {
       }
       verb = if person.is_disabled { "Enable" } else { "Disable" }
       <button
+        class="ghost small"
         aria-label="{verb} {person.email}"
         on.click={await Server.people.set_disabled(person.id, not person.is_disabled)}
       >
@@ -61,10 +82,11 @@ view PersonRow(person: Person) {
       </button>
       if person.is_invited {
         <button
-          aria-label="Delete {person.email}"
+          class="ghost small"
+          aria-label="Withdraw {person.email}"
           on.click={await Server.people.withdraw(person.id)}
         >
-          "Delete"
+          "Withdraw"
         </button>
       }
     }
