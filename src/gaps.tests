@@ -83,6 +83,9 @@ test "an open screen follows a change to the map, which traces the old reports a
     lead.send(Server.skills.unlink(exponents, fractions))
     expect becomes_true(15s, () => tab.texts(css(".helped")) == ["3", "2", "1"])
     expect tab.texts(css("tbody a")) == ["Fractions", "Exponents", "Factoring"]
+
+    _ = ann.send(Server.reports.file(session_on(limits, shaky: [exponents])))
+    expect becomes_true(15s, () => tab.is_visible("Beneath 3 sessions, tied with 1 other"))
   })
 }
 

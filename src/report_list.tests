@@ -39,7 +39,7 @@ test "a lead sorts and searches everyone's reports, and can delete one but not c
     expect tab.texts(css("tbody td")) == ["Limits", "Fractions", "bo", "Mar 1, 2027"]
 
     tab.click("Limits")
-    expect tab.is_visible("Mar 1, 2027, with bo") and not tab.is_visible("Correct")
+    expect tab.is_visible("Mar 1, 2027, reported by bo") and not tab.is_visible("Correct")
     tab.click("Delete")
     tab.click("Delete it")
     expect tab.address() == "/reports" and tab.texts(css("tbody td:nth-child(3)")) == ["ann", "ann"]

@@ -176,3 +176,20 @@ test "Enter on a topic, or in the search for another skill, doesn't file the rep
     expect tab.address() == "/report"
   })
 }
+
+test "if the topic is retired while the form is open, the tutor chooses another and keeps their ticks"
+    with test_tabs {
+  play(() => {
+    lead = lead_with_map()
+    tab = joined("ann").open_tab("/report")
+    tab.click("Limits")
+    tab.click("Factoring was shaky")
+    lead.send(Server.skills.set_retired(limits, true))
+    tab.click("File report")
+    expect tab.is_visible("“Limits” isn't one of the calculus topics now. Choose another.")
+
+    tab.click("Chain rule")
+    tab.click("File report")
+    expect tab.texts(css("tbody td")) == ["Chain rule", "Factoring", "Mar 1, 2027"]
+  })
+}

@@ -90,10 +90,15 @@ view Headlines(overview: Overview, all_skills: [Skill]) {
       </dd>
     </div>
     if overview.ranking.first() is some(first) {
+      tied = overview.ranking.count(other => other.sessions == first.sessions) - 1
+
       <div>
         <dt>"Most common root"</dt>
         <dd>{name_of(all_skills, first.skill)}</dd>
-        <dd>"Beneath {figures.sessions(first.sessions)}"</dd>
+        <dd>
+          "Beneath {figures.sessions(first.sessions)}"
+          if tied > 0 { ", tied with {tied.with_noun("other", "others")}" }
+        </dd>
       </div>
     }
     if @top_three.size > 1 and @top_three.last() is some(last) {

@@ -108,7 +108,7 @@ view Checklist(
       </div>
     }
     // With no match to pick, Enter would file the report.
-    <div on.keydown.enter={event.prevent_default()}>
+    <div class="stack" on.keydown.enter={event.prevent_default()}>
       <SkillPicker
         label="Add another shaky skill"
         choices={@others}

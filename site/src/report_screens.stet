@@ -23,7 +23,7 @@ view ReportScreen(id: Text) at "/reports/{id}" in Shell {
   <header>
     <hgroup>
       <h1>"A session on {@topic}"</h1>
-      <p>"{locale.date(@held.day)}, with {@opened.tutor}"</p>
+      <p>"{locale.date(@held.day)}, reported by {@opened.tutor}"</p>
     </hgroup>
     <div class="row">
       <DeleteButton report={@opened.report}/>

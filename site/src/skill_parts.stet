@@ -82,9 +82,11 @@ pub view EmptyMap() {
     <h2>"There are no skills yet"</h2>
     if @is_lead == true {
       <p>
-        "Start from a map of first-year calculus and what it builds on, and change it as you like. Or add your own skills one at a time."
+        "Start from a map of first-year calculus and what it builds on, and change it as you like. Or add your own, under Skills."
       </p>
-      <button on.click={await Server.starter_map.load()}>"Load the starter map"</button>
+      <button class="primary" on.click={await Server.starter_map.load()}>
+        "Load the starter map"
+      </button>
     } else {
       <p>"Your curriculum lead will list them, and you can then report sessions."</p>
     }

@@ -22,7 +22,12 @@ view SkillScreen(id: SkillId) at "/skills/{id}" in Shell {
   <header>
     <hgroup>
       <h1>{@skill.details.name}</h1>
-      <p><StrandName strand={@skill.details.strand}/></p>
+      <p class="row">
+        <StrandName strand={@skill.details.strand}/>
+        if @skill.details.strand is :calculus {
+          <a href="/?topic={id}">"See the gaps beneath it"</a>
+        }
+      </p>
     </hgroup>
     if @is_lead { <LeadButtons skill={@skill}/> }
   </header>
