@@ -7,6 +7,11 @@ pub data Prerequisites { builds_on: Map<SkillId, List<SkillId>> = Map() }
 
 // The skills that this one is linked to directly.
 pub fn Prerequisites.of(self, skill: SkillId) -> [SkillId] {
+  // The code and the claims both call this, so only this claim would notice a mistake in it.
+  claim every lower: SkillId {
+    result.has(lower) == (@builds_on.get(skill) is some(direct) and direct.has(lower))
+  }
+
   if @builds_on.get(skill) is some(direct) { direct } else { [] }
 }
 
@@ -14,6 +19,8 @@ pub fn Prerequisites.of(self, skill: SkillId) -> [SkillId] {
 pub fn Prerequisites.beneath(self, skill: SkillId) -> Set<SkillId> {
   claim every lower: SkillId { result.has(lower) == chains.rests_on(self, skill, lower) }
 
+  // The invariants say that all that's found is beneath, and that a skill which is no longer
+  // waiting has had all its links followed.
   var found = Set<SkillId>(), waiting: List<SkillId> = [skill]
   while waiting.pop() is some(upper) {
     invariant every lower in found { chains.rests_on(self, skill, lower) }
@@ -53,6 +60,9 @@ pub data Circle { skills: List<SkillId> }
 pub fn Prerequisites.link(edit self, skill: SkillId, prerequisite: SkillId) fails Circle {
   claim fails == (skill == prerequisite or chains.rests_on(old self, prerequisite, skill))
   claim if succeeds { chains.adds_link(old self, self, skill, prerequisite) }
+  claim if fails { identical(self, old self) }
+
+  // This is the harm that the refusal is for.
   claim if chains.has_no_circle(old self) { chains.has_no_circle(self) }
 
   if skill == prerequisite { fail Circle { skills: [skill, skill] } }
