@@ -22,6 +22,9 @@ test "a skill's screen counts its ticks, its weeks and the topics that it underm
     expect tab.attribute(css(".weeks li:last-child"), "data-tip")
       == "2 of 2 sessions in the week from Feb 23"
 
+    // These weeks have one session and two, but the same share, so their bars are as tall.
+    expect tab.attribute(css(".weeks li:nth-child({each(11, 12)}) .bar"), "style") == "height: 85%;"
+
     tab.visit("/skills/{factoring}")
     expect tab.texts(css(".stats dd")) == [
       "2 sessions",

@@ -51,6 +51,7 @@ test "the headlines and the ranking count each root once for each session" {
     ]
     expect tab.texts(css("tbody a")) == ["Fractions", "Factoring", "Exponents"]
     expect tab.texts(css(".helped")) == ["3", "2", "1"]
+    expect tab.attribute(css("tr:nth-child(2) .track > span"), "style") == "width: 66%;"
     expect tab.texts(css(".together")).map(text => Text(text.cut(' ').0)) == ["60%", "100%", "100%"]
     expect tab.texts(css(".beneath")) == ["Limits, Chain rule", "Limits, Chain rule", "Chain rule"]
   })
@@ -125,6 +126,7 @@ test "the diagram has a ribbon from each topic to each of its roots, as wide as 
     // Two sessions are 56 pixels thick. The left column has 14 to spare, which its bars share.
     expect tab.attribute(css(".flows path:first-child"), "d")
       == "M0 7.5 C50 7.5 50 4.0 100 4.0 V60.0 C50 60.0 50 63.5 0 63.5 Z"
+    expect tab.attribute(css(".roots li:nth-child(2)"), "style") == "top: 96px; height: 56px;"
   })
 }
 
@@ -155,5 +157,14 @@ test "the map draws every link, counts each root, and lights what's beneath a sk
 
     pick(tab, "Find a skill", "Unit circle")
     expect tab.address() == "/skills/{unit_circle}"
+  })
+}
+
+test "retiring skills changes no total, since they keep their links and their reports" {
+  play(() => {
+    (lead, ann) = with_reports()
+    before = ann.send(Server.gaps.overview(:ever, none))
+    for id in [fractions, rational, limits] { lead.send(Server.skills.set_retired(id, true)) }
+    expect ann.send(Server.gaps.overview(:ever, none)) == before
   })
 }
