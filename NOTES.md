@@ -4,13 +4,14 @@
 - **Does a solid skill hide a shaky one beneath it?** Here it doesn't. If a student is shaky on the chain rule, solid on the power rule and shaky on fractions, the root is fractions. The brief says "no shaky skill beneath it", and makes no exception.
 - **Which map is a report traced by?** Today's. When the lead changes a link, every report is traced again, so the ranking improves as the map does, and an old figure can change.
 - **May a tutor tick a skill that the map doesn't have beneath the topic?** Yes. It counts like any other, and the lead is shown it as a link that may be missing.
-- **Is there just one lead?** A lead can make someone else a lead, so that the job can be handed over.
+- **Is there just one lead?** A lead can make someone else a lead, so that the job can be handed over. Leads can demote or disable each other, but not themselves.
+- **Does a refresher "help" a session that has other roots too?** Yes. It's credited with every session that has its skill as a root.
 
 ## Rules that must always hold
 Who may see and do what:
 - A visitor sees only the sign-in form. Nobody joins without an invitation from a lead.
 - A tutor sees the skill map and the totals. They file reports, and see, correct and delete their own.
-- A tutor never learns who filed any other report.
+- A tutor is never shown who filed any other report.
 - A lead can do all that a tutor can. A lead also sees every report and who filed it, and can delete one, but can't put words in a tutor's mouth by changing it.
 - Only a lead changes skills, prerequisites and the dates of refreshers, or invites and disables people.
 
@@ -25,3 +26,17 @@ Reports:
 - A root counts once for a session, however many paths lead to it.
 - A session with a shaky skill always has a root, so no trouble goes uncounted.
 - No refresher is ranked above one that would help more sessions.
+
+## Other rules that a user would notice
+- A session's topic is a skill in the Calculus strand. Another calculus skill can be its root, but the topic itself can't be ticked.
+- A report with nothing shaky counts as a session with no gap.
+- A session's day can't be over 366 days ago, or later than today is anywhere on Earth.
+- The totals cover the last 4 weeks, the last 12 or all time. A week is seven days, counted back from today in UTC. The skill map, a skill's screen and the suggested links use 12 weeks.
+- Refreshers that would help as many sessions share a place, and are listed in the order that their skills were added.
+- A column of the flow diagram has up to 11 bars. If it needs more, the last stands for all the rest, and its ribbons count a session once for each of its roots there.
+- The map has up to 500 skills, including retired ones. No two have the same name, ignoring case.
+- A retired skill isn't offered for new reports or links, but keeps its links and still counts. A retired topic takes no new reports, but a tick on a skill that was retired while the form was open is accepted.
+- The starter map can only be loaded into an empty map. It brings no reports.
+- A link is suggested once a skill has been shaky in two sessions on a topic that it isn't beneath, unless that would close a circle. The six best supported are shown.
+- A skill has one refresher day, within 366 days of today. It's judged by the 28 days on each side, once both have sessions.
+- A disabled tutor's reports still count.
