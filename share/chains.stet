@@ -38,7 +38,7 @@ pub spec fn adds_link(
   }
 }
 
-proof fn shown_by(map: Prerequisites, chain: Chain, upper: SkillId, lower: SkillId) {
+pub proof fn shown_by(map: Prerequisites, chain: Chain, upper: SkillId, lower: SkillId) {
   require leads(map, chain.skills, upper, lower)
   claim rests_on(map, upper, lower)
 }

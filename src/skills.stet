@@ -5,6 +5,7 @@ import unicode
 import server/backend { Staff, User }
 import ../share/curriculum { Details, SkillId, SkillName, max_skills }
 import ./access
+import ./saved_links
 import ./state { State }
 
 pub data Skill {
@@ -36,6 +37,8 @@ export mutation add(_: Staff, edit db: State, details: Details) -> SkillId {
 }
 
 pub fn add_skill(edit db: State, details: Details) -> SkillId {
+  claim if saved_links.have_no_circle(old db) { saved_links.have_no_circle(db) }
+
   // No skill is ever removed, so this id is new.
   id = SkillId.of(db.skills.size() + 1)
     else fail calls.invalid("The map is full. It can have up to {max_skills} skills.")
@@ -61,12 +64,16 @@ export mutation link(_: Staff, edit db: State, id: SkillId, prerequisite: SkillI
 }
 
 pub fn add_link(edit db: State, id: SkillId, prerequisite: SkillId) {
+  claim if saved_links.have_no_circle(old db) { saved_links.have_no_circle(db) }
+
   saved = access.skill(db, id)
   _ = access.skill(db, prerequisite)
 
   var map = db.prerequisites()
+  proof saved_links.agree_on_circles(db, map)
   map.link(id, prerequisite) catch circle { fail calls.invalid(explain(db, circle.skills)) }
   db.skills.put(id, state.Skill { ..saved, builds_on: map.of(id) })
+  proof saved_links.agree_on_circles(db, map)
 }
 
 fn explain(db: State, circle: [SkillId]) -> Text {

@@ -2,6 +2,7 @@
 import calls
 import server/backend { Staff }
 import ../share/curriculum { SkillId }
+import ./saved_links
 import ./skills
 import ./starter_skills
 import ./state { State }
@@ -13,9 +14,13 @@ export mutation load(_: Staff, edit db: State) {
 
   var ids = Map<Text, SkillId>()
   for starter in starter_skills.all() {
+    invariant if saved_links.have_no_circle(old db) { saved_links.have_no_circle(db) }
+
     id = skills.add_skill(edit db, starter.details)
     ids[starter.details.name] = id
     for name in starter.builds_on {
+      invariant if saved_links.have_no_circle(old db) { saved_links.have_no_circle(db) }
+
       skills.add_link(edit db, id, ids.get(name) else panic("a prerequisite is listed first"))
     }
   }

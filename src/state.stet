@@ -6,10 +6,12 @@ import server/members
 import server/private_rows { Private }
 import server/saved_state
 import server/store
-import ../share/curriculum { Details, SkillId }
+import ../share/chains
+import ../share/curriculum { Details, SkillId, max_skills }
 import ../share/prerequisites { Prerequisites }
 import ../share/session { Session }
 import ./roles { Role }
+import ./saved_links
 
 pub type UserName = Text
   where not it.is_blank() and it.char_count() <= 100, "Enter a name of up to 100 characters."
@@ -82,6 +84,11 @@ pub State is saved_state.Stored {
     kept_skills = tx.keeps_rule("a skill is never removed", all_remain)
     proved require kept_skills
 
+    // `invariants` would stop a circle from being saved, and this says that it never has to.
+    if not tx.skips_proof {
+      proved require if saved_links.have_no_circle(before) { saved_links.have_no_circle(after) }
+    }
+
     in_own_name = reports.all_changes(before.reports, (_, old_report, new_report) => {
       report = new_report else return true
       report.owner == tx.user_id and (old_report is none or old_report?.owner == tx.user_id)
@@ -100,6 +107,14 @@ pub State is saved_state.Stored {
   // These run after every change too, and a new release tests them on the rows that it starts with.
   fn invariants(before: State, after: State, edit checks: saved_state.Checks) {
     State { skills, reports, .. } = after
+
+    // A release starts with an empty `before`. It won't start on a circle, and `rules` proves that
+    // no change makes one.
+    starts_well = before.skills.size() > 0 or after.has_no_circle()
+    checks.guard_rule("the map that the server starts with has no circle", starts_well)
+    proved require if saved_links.have_no_circle(before) and checks.have_passed() {
+      saved_links.have_no_circle(after)
+    }
 
     links_lead_somewhere = skills.all_new_values(
       before.skills,
@@ -129,7 +144,24 @@ pub State is saved_state.Stored {
 }
 
 pub fn State.prerequisites(self) -> Prerequisites {
+  // The check for circles, the refusal of a link and all the tracing read the map through this.
+  claim saved_links.match_map(self, result)
+
   var map = Prerequisites {}
   for row in @skills.all() { map.builds_on[row.key()] = row.value().builds_on }
   map
+}
+
+fn State.has_no_circle(self) -> Bool {
+  claim result == saved_links.have_no_circle(self)
+
+  map = @prerequisites()
+  proof saved_links.agree_on_circles(self, map)
+  for id in 1..max_skills + 1 {
+    invariant every done: SkillId { done >= id or not chains.rests_on(map, done, done) }
+
+    if map.beneath(id).has(id) { return false }
+  }
+
+  true
 }

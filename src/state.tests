@@ -55,6 +55,21 @@ test "no skill builds on itself, or on one that doesn't exist" {
   expect not is_allowed("lead", db => force_link(edit db, 1, each(1, 2, 3, 9)))
 }
 
+// A release checks the stored rows as if one change had added them all.
+fn would_start_on(stored: State) -> Bool {
+  var tx = saved_state.fake_tx("lead", Moment.epoch(), Role.lead.rank())
+  saved_state.run_rules(State {}, stored, edit tx)
+  tx.broken_rule is none
+}
+
+test "a release doesn't start on stored rows that have a circle" {
+  var stored = sample_state()
+  stored.reports.clear()
+  expect would_start_on(stored)
+  force_link(edit stored, 1, each(1, 2, 3))
+  expect not would_start_on(stored)
+}
+
 test "a report is only written or changed by its own tutor" {
   expect is_allowed("ann", db => db.reports.put(each("first", "new"), report_by("ann", topic: 3)))
 
