@@ -4,6 +4,7 @@
 - **Does a solid skill hide a shaky one beneath it?** Here it doesn't. If a student is shaky on the chain rule, solid on the power rule and shaky on fractions, the root is fractions. The brief says "no shaky skill beneath it", and makes no exception.
 - **Which map is a report traced by?** Today's. When the lead changes a link, every report is traced again, so the ranking improves as the map does, and an old figure can change.
 - **May a tutor tick a skill that the map doesn't have beneath the topic?** Yes. It counts like any other, and the lead is shown it as a link that may be missing.
+- **May a new link lead to a retired skill?** Yes. The page doesn't offer one, but the server accepts it, as when another lead has just retired the skill. Linking and then retiring gives the same map, and old reports that tick the skill are still traced through it.
 - **Is there just one lead?** A lead can make someone else a lead, so that the job can be handed over. Leads can demote or disable each other, but not themselves.
 - **Does a refresher "help" a session that has other roots too?** Yes. It's credited with every session that has its skill as a root.
 
@@ -35,7 +36,7 @@ Reports:
 - Refreshers that would help as many sessions share a place, and are listed in the order that their skills were added.
 - A column of the flow diagram has up to 11 bars. If it needs more, the last stands for all the rest, and its ribbons count a session once for each of its roots there.
 - The map has up to 500 skills, including retired ones. No two have the same name, ignoring case.
-- A retired skill isn't offered for new reports or links, but keeps its links and still counts. A retired topic takes no new reports, but a tick on a skill that was retired while the form was open is accepted.
+- The page doesn't offer a retired skill for new reports or as a prerequisite, but it keeps its links and still counts, and its own prerequisites can be changed. The server refuses a new report on a retired topic, and accepts a tick on a retired skill or a link to one.
 - The starter map can only be loaded into an empty map. It brings no reports.
 - A link is suggested once a skill has been shaky in two sessions on a topic that it isn't beneath, unless that would close a circle. The six best supported are shown.
 - A skill has one refresher day, within 366 days of today. It's judged by the 28 days on each side, once both have sessions.

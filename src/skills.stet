@@ -3,9 +3,10 @@ import calls { Edit }
 import time
 import unicode
 import server/backend { Staff, User }
+import ../share/chains
 import ../share/curriculum { Details, SkillId, SkillName, max_skills }
 import ./access
-import ./saved_links
+import ./saved_links { has_link }
 import ./state { State }
 
 pub data Skill {
@@ -63,7 +64,22 @@ export mutation link(_: Staff, edit db: State, id: SkillId, prerequisite: SkillI
   add_link(edit db, id, prerequisite)
 }
 
+// Either skill may be retired, since it still counts in the reports that have it.
 pub fn add_link(edit db: State, id: SkillId, prerequisite: SkillId) {
+  spec both_exist = (old db).skills.has(id) and (old db).skills.has(prerequisite)
+  claim succeeds
+    == (both_exist
+      and id != prerequisite
+      and not chains.rests_on((old db).prerequisites(), prerequisite, id))
+  claim if succeeds {
+    every upper: SkillId {
+      every lower: SkillId {
+        has_link(db, upper, lower)
+          == (has_link(old db, upper, lower) or (upper == id and lower == prerequisite))
+      }
+    }
+  }
+
   claim if saved_links.have_no_circle(old db) { saved_links.have_no_circle(db) }
 
   saved = access.skill(db, id)
@@ -83,6 +99,14 @@ fn explain(db: State, circle: [SkillId]) -> Text {
 }
 
 export mutation unlink(_: Staff, edit db: State, id: SkillId, prerequisite: SkillId) {
+  claim succeeds == (old db).skills.has(id)
+  claim every upper: SkillId {
+    every lower: SkillId {
+      has_link(db, upper, lower)
+        == (has_link(old db, upper, lower) and not (upper == id and lower == prerequisite))
+    }
+  }
+
   var skill = access.skill(db, id)
   skill.builds_on.retain(other => other != prerequisite)
   db.skills.put(id, skill)

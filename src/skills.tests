@@ -89,6 +89,31 @@ test "a circular link is refused, and the lead is shown the circle" with test_ta
   })
 }
 
+test "a retired skill isn't offered as a prerequisite, but a link to it is accepted"
+    with test_tabs {
+  play(() => {
+    lead = lead_with_map()
+    lead.send(Server.skills.set_retired(unit_circle, true))
+    tab = lead.open_tab("/skills/{limits}")
+    tab.type("Add a prerequisite", "n")
+    expect tab.texts(css("[role=option]")) == ["Fractions", "Factoring", "Exponents", "Chain rule"]
+
+    // A screen that's a moment out of date sends this.
+    lead.send(Server.skills.link(limits, unit_circle))
+    expect lead.send(Server.skills.one(limits)).builds_on == [rational, unit_circle]
+  })
+}
+
+test "a retired skill can be given a prerequisite, and a circle through it is still refused" {
+  play(() => {
+    lead = lead_with_map()
+    lead.send(Server.skills.set_retired(rational, true))
+    lead.send(Server.skills.link(rational, unit_circle))
+    expect lead.send(Server.skills.link(unit_circle, limits)) fails e
+      and e.message.starts_with("That would make a circle")
+  })
+}
+
 test "if two leads each add half of a circle at once, only one half is saved" {
   play(() => {
     simulate(only: [], () => {
