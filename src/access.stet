@@ -55,10 +55,18 @@ pub fn reports(db: State, user: User) -> List<Filed> {
   ids.map(id => report(db, user, id))
 }
 
+// What each saved report says, in the order that they were filed.
+pub spec fn saved_sessions(db: State) -> [Session] {
+  db.reports.entries().map(((_, saved)) => session_in(saved))
+}
+
+fn session_in(saved: Report) -> Session {
+  saved.read(private_rows.read_as(saved.owner))?.session else panic("its owner can read it")
+}
+
 // Every session, with nothing to say whose it was. The totals that everyone sees come from these.
 pub fn unsigned_sessions(db: State) -> List<Session> {
-  db.reports.all().map(row => {
-    saved = row.value()
-    saved.read(private_rows.read_as(saved.owner))?.session else panic("its owner can read it")
-  })
+  claim identical(result, saved_sessions(db))
+
+  db.reports.all().values().map(session_in)
 }
