@@ -25,6 +25,10 @@ export query to_correct(user: User, db: State, id: Text) -> Session {
 }
 
 export mutation file(user: User, now: Now, edit db: State, edit tx: Tx, held: Session) -> Text {
+  claim if succeeds {
+    not (old db).reports.has(result) and saves_only(old db, db, result, some(report_of(user, held)))
+  }
+
   check_day(held.day, now)
   check_topic(db, held)
   check_marks(db, held)
@@ -41,6 +45,8 @@ export mutation correct(
   id: Text,
   change: Edit<Session>,
 ) -> Session {
+  claim if succeeds { saves_only(old db, db, id, some(report_of(user, result))) }
+
   saved = access.report_to_correct(db, user, id).session
   corrected = change.over(saved)
   if corrected.day != saved.day { check_day(corrected.day, now) }
@@ -51,9 +57,23 @@ export mutation correct(
 }
 
 export mutation delete(user: User, edit db: State, seen: Seen<Report>) {
+  claim if succeeds { saves_only(old db, db, seen.value.id, none) }
+
   id = seen.value.id
   seen.check_unchanged(Report { id, session: access.report(db, user, id).session })
   db.reports.remove(id)
+}
+
+spec fn report_of(user: User, held: Session) -> state.Report {
+  Private(user.id, SavedSession { session: held })
+}
+
+// The report with this id is now `row`, and nothing else has changed. So no other table can have
+// been given a note about the student.
+spec fn saves_only(before: State, after: State, id: Str, row: state.Report?) -> Bool {
+  identical(after.reports.row(id), row)
+    and after.reports.differs_only_at(before.reports, id)
+    and identical(after, State { ..before, reports: after.reports })
 }
 
 // The server doesn't know a tutor's time zone, and the earliest is 14 hours ahead of UTC.

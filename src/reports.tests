@@ -1,5 +1,5 @@
 import test_tabs { css }
-import server/scenarios { TestClient, anonymous, kill, start }
+import server/scenarios { Reply, TestClient, anonymous, kill, start }
 import ../share/curriculum { SkillId }
 import ../share/session { Mark }
 import ./account { joined }
@@ -45,6 +45,42 @@ test "a report needs a calculus topic, skills that exist, and a day in the past 
 
     scenarios.wait(1h)  // At 10:00 UTC, it's already tomorrow in Kiribati.
     expect refusal(ann, session_on(limits, days_ago: -1)) == ""
+  })
+}
+
+// Files a report on Limits with these members, as a client other than the page could.
+fn post_report(tutor: TestClient, members: Str) -> Reply {
+  tutor.post(
+    "/_calls/reports/file",
+    "\{\"held\":\{\"topic\":{limits},\"day\":\"2027-03-01\",{members}}}",
+  )
+}
+
+test "a report that's sent with a student's name is refused, and the name isn't kept" {
+  play(() => {
+    (_, ann, since) = (lead_with_map(), joined("ann"), scenarios.checkpoint())
+    expect post_report(ann, `"marks":[[1,"shaky"]]`).status() == 200
+    for members in [
+      `"marks":[],"student":"Zelda"`,
+      `"marks":[[1,"Zelda"]]`,
+      `"marks":[["Zelda","shaky"]]`,
+    ] {
+      expect post_report(ann, members).status() == 400
+    }
+
+    expect scenarios.stored_rows("reports").size == 1
+    expect scenarios.count_writes_containing("Zelda") == 0
+    expect since.places_reached("Zelda").is_empty()
+  })
+}
+
+test "a skill can't be ticked twice, or as both shaky and solid" {
+  play(() => {
+    (_, ann) = (lead_with_map(), joined("ann"))
+    for second in ["shaky", "solid"] {
+      reply = post_report(ann, "\"marks\":[[1,\"shaky\"],[1,\"{second}\"]]")
+      expect reply.status() == 400 and reply.contains("appears twice")
+    }
   })
 }
 

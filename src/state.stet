@@ -34,6 +34,19 @@ pub SkillIndexes is store.Indexes<SkillId, Skill> {
 
 pub data SavedSession { session: Session }
 
+// A report can't name a student, since its topic, its day and its ticks are all that there is to
+// it. This stops being true if it gains a field, or a mark that holds something.
+pub proof fn report_says_nothing_else(a: SavedSession, b: SavedSession) {
+  require Int(a.session.topic) == Int(b.session.topic)
+  require a.session.day.day_number() == b.session.day.day_number()
+  require every skill: SkillId {
+    (a.session.marks.get(skill) == :shaky) == (b.session.marks.get(skill) == :shaky)
+      and (a.session.marks.get(skill) == :solid) == (b.session.marks.get(skill) == :solid)
+  }
+
+  claim a == b
+}
+
 // Its owner is the tutor who filed it. access.stet says who may look inside.
 pub type Report = Private<SavedSession>
 
