@@ -1,5 +1,6 @@
+import calls { Edit, Seen }
 import server/access_test { Customer }
-import server/scenarios { anonymous }
+import server/scenarios { Reply, TestClient, anonymous }
 import server/two_worlds
 import ../share/curriculum { Details }
 import ./account { joined, signed_in }
@@ -54,6 +55,73 @@ test "a tutor can't tell which other tutor filed a report" with scenarios {
     )
     expect cy.send(Server.starter_map.load()) fails e and e.kind is :forbidden
   })
+}
+
+type Sequel = corrected | deleted_by_tutor | deleted_by_lead | tutor_disabled
+
+// Ann files two reports in one world, and Bo in the other. Cy, who was once a lead and has a report
+// of her own, asks about the second of them after its sequel.
+fn expect_tutor_stays_hidden(sequel: Sequel) {
+  two_worlds.run(play, worlds => {
+    (lead, (ann, ann_id), bo) = (lead_with_map(), invited("ann"), joined("bo"))
+    (cy, cy_id) = invited("cy", :lead)
+    lead.send(Server.people.set_role(cy_id, :tutor))
+    (held, amended) = (session_on(limits, shaky: [fractions]), session_on(limits, days_ago: 9))
+    _ = cy.send(Server.reports.file(held))
+
+    filing = worlds.secretly_either(
+      owner: lead,
+      outsiders: [copy cy, anonymous()],
+      () => file_two(ann, held, amended, sequel),
+      () => file_two(bo, held, amended, sequel),
+    )
+
+    id = filing.text_at("")
+    as_filed = Seen.of(reports.Report { id, session: held })
+    if sequel is :deleted_by_lead { lead.send(Server.reports.delete(as_filed)) }
+    if sequel is :tutor_disabled { lead.send(Server.people.set_disabled(ann_id, true)) }
+
+    // The writes that `run` makes up wouldn't have both the right id and the right ticks.
+    for guess in [held, amended] {
+      deleting = Server.reports.delete(Seen.of(reports.Report { id, session: guess }))
+      expect cy.send(deleting) fails e and e.kind is :not_found
+      expect cy.send(Server.reports.correct(id, Edit.of(guess, held))) fails e
+        and e.kind is :not_found
+    }
+
+    expect cy.send(Server.starter_map.load()) fails e and e.kind is :forbidden
+  })
+}
+
+// Returns the reply to the second. The first is left as it is, for the lead to tell the worlds by.
+fn file_two(tutor: TestClient, held: Session, amended: Session, sequel: Sequel) -> Reply {
+  _ = tutor.send(Server.reports.file(held))
+  filing = tutor.post_call(Server.reports.file(held))
+  id = filing.text_at("")
+  if sequel is :corrected {
+    _ = tutor.send(Server.reports.correct(id, Edit.of(held, amended)))
+  }
+
+  if sequel is :deleted_by_tutor {
+    tutor.send(Server.reports.delete(Seen.of(reports.Report { id, session: held })))
+  }
+
+  filing
+}
+
+test "a tutor can't tell who filed a report that has been corrected" with scenarios {
+  set_time_limit(5m)
+  expect_tutor_stays_hidden(:corrected)
+}
+
+test "a tutor can't tell who filed a report that has been deleted" with scenarios {
+  set_time_limit(5m)
+  expect_tutor_stays_hidden(each(:deleted_by_tutor, :deleted_by_lead))
+}
+
+test "a tutor can't tell whether a report's tutor is the one who has been disabled" with scenarios {
+  set_time_limit(5m)
+  expect_tutor_stays_hidden(:tutor_disabled)
 }
 
 // What a tutor may use comes after `except`, so that a route that's added later is refused too.
