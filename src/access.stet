@@ -24,8 +24,18 @@ pub fn open(user: User, report: Report) -> Session? {
   report.read(private_rows.read_as(report.owner))?.session
 }
 
+spec fn may_read(db: State, user: User, id: Str) -> Bool {
+  db.reports.row(id) is some(saved)
+    and (saved.owner == user.id or user.role >= roles.Role.lead.rank())
+}
+
 // A report that the user may read or delete. Another tutor's looks as if it doesn't exist.
 pub fn report(db: State, user: User, id: Str) -> Filed {
+  claim succeeds == may_read(db, user, id)
+  claim if succeeds {
+    result.id == id and db.reports.row(id)?.owner == result.tutor_id
+  }
+
   if db.reports.get(id) is some(saved) and open(user, saved) is some(opened) {
     return Filed { id, tutor_id: saved.owner, session: opened }
   }
@@ -46,6 +56,10 @@ pub fn report_to_correct(db: State, user: User, id: Str) -> Filed {
 
 // Every report that the user may read, in the order that they were filed.
 pub fn reports(db: State, user: User) -> List<Filed> {
+  claim succeeds and every id: Text {
+    result.any(filed => filed.id == id) == may_read(db, user, id)
+  }
+
   ids = if roles.is_lead(user.role) {
     db.reports.all().keys()
   } else {
