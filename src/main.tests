@@ -1,4 +1,5 @@
 // Scenes run the real main on a simulated network, disk and clock.
+import test_tabs { css }
 import server/scenarios
 import ./account { joined }       // so that stet eval has it
 import ./busy_term { busy_term }  // and this
@@ -14,4 +15,17 @@ pub fn play(scene: fn()) {
   ]
 
   scenarios.run(main, settings: settings, scene)
+}
+
+test "each link in the header leads to its screen" with scenarios, test_tabs {
+  play(() => {
+    tab = account.signed_in("lead").open_tab("/account")
+    for (label, address) in [
+      ("Gaps", "/"), ("Report", "/report"), ("History", "/reports"), ("Skills", "/skills"),
+      ("People", "/people"),
+    ] {
+      tab.click(label)
+      expect tab.address() == address and tab.texts(css("nav [aria-current=page]")) == [label]
+    }
+  })
 }
