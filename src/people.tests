@@ -1,3 +1,4 @@
+import tasks
 import test_tabs { open_tab }
 import server/scenarios { TestClient, anonymous, checkpoint }
 import ./account { mailed_code, signed_in }
@@ -54,5 +55,23 @@ test "a lead can disable another, even the first, but not themselves" with scena
     ann.send(Server.people.set_disabled(id_of(ann, "lead"), true))
     expect first.send(Server.people.list()) fails e and e.kind is :signed_out
     expect ann.send(Server.people.set_disabled(ann_id, true)) fails e and e.kind is :forbidden
+  })
+}
+
+test "if two leads demote or disable each other at once, one is still a lead" with scenarios {
+  is_disabling = each(false, true)
+  play(() => {
+    simulate(only: [], () => {
+      (first, (cy, cy_id)) = (signed_in("lead"), invited("cy", :lead))
+      (leads, ids) = ([copy first, cy], [cy_id, id_of(first, "lead")])
+      replies = tasks.map_index(2, i => if is_disabling {
+        leads[i].post_call(Server.people.set_disabled(ids[i], true))
+      } else {
+        leads[i].post_call(Server.people.set_role(ids[i], :tutor))
+      })
+
+      expect replies.count(reply => reply.status() == 200) == 1
+      expect leads.count(it => it.post_call(Server.people.list()).status() == 200) == 1
+    })
   })
 }
