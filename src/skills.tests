@@ -61,6 +61,19 @@ test "a lead adds a skill, but not a second with the same name" with test_tabs {
   })
 }
 
+// test/full_map.sh fills the map of the built server.
+test "the map takes 500 skills and no more, even if one is retired" {
+  var db = State {}
+  for number in 1..=500 {
+    expect add_skill(edit db, Details { name: "Skill {number}", strand: :algebra }) == number
+  }
+
+  _ = db.skills.update(1, skill => { skill.is_retired = true })
+  expect add_skill(edit db, Details { name: "One more", strand: :algebra }) fails e
+    and e.message == "The map is full. It can have up to 500 skills."
+  expect db.skills.size() == 500
+}
+
 test "a lead links and unlinks a prerequisite, and both skills show it" with test_tabs {
   play(() => {
     tab = lead_with_map().open_tab("/skills/{limits}")

@@ -1,116 +1,19 @@
-"""Compares the built server's totals with ones that are worked out here, before and after a kill."""
-import collections
-import concurrent.futures
-import contextlib
-import datetime
-import http.client
-import json
-import os
-import random
-import socket
-import subprocess
-import sys
+"""Compares the built server's totals with a separate count, before and after a kill."""
 import tempfile
-import time
+
+from built_server import check_totals, file_reports, running_server
 
 REPORTS = 10_000
-EMAIL, PASSWORD = "lead@example.com", "a-long-test-password"
-
-
-class Lead:
-    def __init__(self, port):
-        self.port, self.cookie = port, ""
-        self.call("account/sign_in", email=EMAIL, password=PASSWORD)
-
-    def call(self, export, **arguments):
-        with contextlib.closing(http.client.HTTPConnection("127.0.0.1", self.port, timeout=60)) as link:
-            headers = {"content-type": "application/json", "cookie": self.cookie}
-            link.request("POST", f"/_calls/{export}", json.dumps(arguments), headers)
-            reply = link.getresponse()
-            body = reply.read()
-        assert reply.status == 200, (export, reply.status, body)
-        self.cookie = reply.getheader("set-cookie", self.cookie).split(";")[0]
-        return json.loads(body or "null")
-
-    def timed(self, export, **arguments):
-        start = time.monotonic()
-        result = self.call(export, **arguments)
-        print(f"{export} took {1000 * (time.monotonic() - start):.0f} ms")
-        return result
-
-
-@contextlib.contextmanager
-def running_server(data):
-    port = int(os.environ["PORT"])
-    settings = {"DATA": data, "ADMIN_EMAIL": EMAIL, "ADMIN_PASSWORD": PASSWORD}
-    server = subprocess.Popen([sys.argv[1]], env=os.environ | settings, stderr=subprocess.DEVNULL)
-    try:
-        wait_for(port)
-        yield Lead(port)
-    finally:
-        server.kill()
-        server.wait()
-
-
-def wait_for(port):
-    for _ in range(600):
-        with contextlib.suppress(OSError), socket.create_connection(("127.0.0.1", port)):
-            return
-        time.sleep(0.1)
-    sys.exit("the server didn't start")
-
-
-def made_up_sessions(skills):
-    rng = random.Random(1)
-    topics = [skill["id"] for skill in skills if skill["details"]["strand"] == "calculus"]
-    for _ in range(REPORTS):
-        topic = rng.choice(topics)
-        ticked = rng.sample([skill["id"] for skill in skills if skill["id"] != topic], rng.randrange(9))
-        day = datetime.date.today() - datetime.timedelta(days=rng.randrange(1, 360))
-        marks = [[skill, rng.choice(["shaky", "solid"])] for skill in ticked]
-        yield {"topic": topic, "day": str(day), "marks": marks}
-
-
-def expected_flows(skills, sessions):
-    builds_on = {skill["id"]: skill["builds_on"] for skill in skills}
-
-    def has_shaky_beneath(skill, shaky):
-        return any(lower in shaky or has_shaky_beneath(lower, shaky) for lower in builds_on[skill])
-
-    flows = collections.Counter()
-    for session in sessions:
-        shaky = {skill for skill, mark in session["marks"] if mark == "shaky"}
-        flows.update((session["topic"], skill) for skill in shaky if not has_shaky_beneath(skill, shaky))
-    return flows
-
-
-def check_totals(lead, flows):
-    overview = lead.timed("gaps/overview", period="ever", topic=None)
-    assert overview["sessions"] == REPORTS
-    assert flows == {
-        (tally["topic"], root["skill"]): root["sessions"]
-        for tally in overview["topics"]
-        for root in tally["roots"]
-    }
-
-    helped = collections.Counter(root for _, root in flows.elements())
-    ranking = sorted(helped.items(), key=lambda pair: (-pair[1], pair[0]))
-    assert ranking == [(row["skill"], row["sessions"]) for row in overview["ranking"]]
-
 
 with tempfile.TemporaryDirectory() as folder:
     with running_server(f"{folder}/data") as lead:
         lead.call("starter_map/load")
         skills = lead.call("skills/list")
-        sessions = list(made_up_sessions(skills))
-        with concurrent.futures.ThreadPoolExecutor(8) as senders:
-            list(senders.map(lambda held: lead.call("reports/file", held=held), sessions))
-
-        flows = expected_flows(skills, sessions)
-        check_totals(lead, flows)
+        sessions = file_reports(lead, skills, REPORTS)
+        check_totals(lead, skills, sessions)
         assert lead.timed("report_list/page", query={})["total"] == REPORTS
         lead.timed("evidence/about", id=1)
         lead.timed("missing_links/list")
 
     with running_server(f"{folder}/data") as lead:
-        check_totals(lead, flows)
+        check_totals(lead, skills, sessions)
