@@ -1,5 +1,6 @@
 import test_tabs { css }
 import server/scenarios
+import ../share/curriculum { Details }
 import ./account { joined }
 import ./main { play }
 import ./reports { session_on }
@@ -30,5 +31,23 @@ test "the lead is offered a link that two recent sessions suggest, and adds it" 
     tab.click("Put Unit circle beneath Limits")
     expect not tab.is_visible("Links that may be missing")
     expect lead.send(Server.skills.one(limits)).builds_on.has(unit_circle)
+  })
+}
+
+test "the six best supported links are suggested, and none from a retired topic" {
+  play(() => {
+    (lead, ann) = (lead_with_map(), joined("ann"))
+    loose = List.filled_by(7, i => {
+      lead.send(Server.skills.add(Details { name: "Loose {i}", strand: :algebra }))
+    })
+
+    for shaky in [loose[..], loose[..], loose[5..], loose[6..]] {
+      _ = ann.send(Server.reports.file(session_on(limits, shaky: shaky)))
+    }
+
+    expect lead.send(Server.missing_links.list()).map(it => (it.skill, it.sessions))
+      == [(loose[6], 4), (loose[5], 3), (loose[0], 2), (loose[1], 2), (loose[2], 2), (loose[3], 2)]
+    lead.send(Server.skills.set_retired(limits, true))
+    expect lead.send(Server.missing_links.list()).is_empty()
   })
 }

@@ -55,6 +55,26 @@ test "a lead can disable another, even the first, but not themselves" with scena
     ann.send(Server.people.set_disabled(id_of(ann, "lead"), true))
     expect first.send(Server.people.list()) fails e and e.kind is :signed_out
     expect ann.send(Server.people.set_disabled(ann_id, true)) fails e and e.kind is :forbidden
+    expect ann.send(Server.people.set_role(ann_id, :tutor)) fails e and e.kind is :forbidden
+  })
+}
+
+test "a member can't be invited again or withdrawn, and a withdrawn link doesn't work"
+    with scenarios {
+  play(() => {
+    (lead, (_, ann_id)) = (signed_in("lead"), invited("ann", :lead))
+    before = lead.send(Server.people.list())
+    expect lead.send(
+      Server.people.invite("Amy", each("ann@example.com", "lead@example.com"), :tutor)
+    ) fails _
+    expect lead.send(Server.people.withdraw(ann_id)) fails _
+
+    since = checkpoint()
+    lead.send(Server.people.invite("bo", "bo@example.com", :tutor))
+    code = mailed_code("bo", since)
+    lead.send(Server.people.withdraw(id_of(lead, "bo")))
+    expect anonymous().send(Server.reset.set_password(code, "a-password")) fails _
+    expect lead.send(Server.people.list()) == before
   })
 }
 

@@ -3,7 +3,7 @@ import server/scenarios
 import ./gaps { with_reports }
 import ./main { play }
 import ./reports { march_1, session_on }
-import ./skills { factoring, fractions, limits }
+import ./skills { factoring, fractions, lead_with_map, limits }
 
 with scenarios, test_tabs
 
@@ -35,6 +35,34 @@ test "a tutor can't set the day, and nor can a lead whose screen is out of date"
     _ = lead.send(scheduling)
     expect lead.send(Server.refreshers.schedule(fractions, Edit.of(none, march_1(9)))) fails e
       and e.code == "changed_elsewhere"
+  })
+}
+
+test "a refresher's day may be 366 days away on either side, and changes nothing else" {
+  play(() => {
+    (lead, side) = (lead_with_map(), each(-1, 1))
+    lead.send(Server.skills.set_retired(factoring, true))
+    before = lead.send(Server.skills.one(factoring))
+    too_far = Server.refreshers.schedule(factoring, Edit.of(none, march_1(367 * side)))
+    expect lead.send(too_far) fails e and e.message == "Choose a day within a year of today."
+
+    day = march_1(366 * side)
+    _ = lead.send(Server.refreshers.schedule(factoring, Edit.of(none, day)))
+    expect lead.send(Server.skills.one(factoring)) == skills.Skill { ..before, refresher_day: day }
+
+    scenarios.wait(24h)  // A day that has since become too old may be saved again as it is.
+    expect lead.send(Server.refreshers.schedule(factoring, Edit.of(day, day))) == day
+  })
+}
+
+test "a refresher isn't judged until it has sessions on both sides" {
+  play(() => {
+    (lead, side) = (lead_with_map(), each(-1, 1))
+    _ = lead.send(Server.refreshers.schedule(factoring, Edit.of(none, march_1(-7))))
+    _ = lead.send(Server.reports.file(session_on(limits, days_ago: 7 + side)))
+    expect lead.send(Server.refreshers.effect(factoring)) is none
+    _ = lead.send(Server.reports.file(session_on(limits, days_ago: 7 - side)))
+    expect lead.send(Server.refreshers.effect(factoring)) is not none
   })
 }
 

@@ -96,6 +96,20 @@ test "a retired topic takes no new reports, but an earlier one can be corrected"
   })
 }
 
+test "a retired skill may be ticked, and a report that has passed a year old may be corrected" {
+  play(() => {
+    (lead, ann) = (lead_with_map(), joined("ann"))
+    lead.send(Server.skills.set_retired(fractions, true))
+    held = session_on(limits, shaky: [fractions], days_ago: 366)
+    id = ann.send(Server.reports.file(held))
+
+    scenarios.wait(24h)
+    corrected = session_on(limits, solid: [fractions], days_ago: 366)
+    expect refusal(ann, corrected).contains("over a year ago")
+    expect ann.send(Server.reports.correct(id, Edit.of(held, corrected))) == corrected
+  })
+}
+
 test "a correction is checked as a new report is" {
   play(() => {
     (_, ann, held) = (lead_with_map(), joined("ann"), session_on(limits))
