@@ -2,11 +2,11 @@
 // test the user themselves. What only a lead may do takes `Staff`, which the server checks.
 import calls
 import server/backend { User }
-import server/private_rows
+import server/private_rows { Private }
 import ../share/curriculum { SkillId }
 import ../share/session { Session }
 import ./roles
-import ./state { Report, Skill, State }
+import ./state { Report, SavedSession, Skill, State }
 
 // Everyone who is signed in may see every skill.
 pub fn skill(db: State, id: SkillId) -> Skill {
@@ -75,6 +75,9 @@ pub spec fn saved_sessions(db: State) -> [Session] {
 }
 
 fn session_in(saved: Report) -> Session {
+  // The code and the claims both call this, so only this claim would notice a mistake in it.
+  claim identical(saved, Private(saved.owner, SavedSession { session: result }))
+
   saved.read(private_rows.read_as(saved.owner))?.session else panic("its owner can read it")
 }
 
