@@ -14,26 +14,35 @@ Open http://127.0.0.1:8081 and sign in with those, as the lead. Load the starter
     stet accept            # records the stored types, after they change
 
 ## What's proved, and what's tested
-Proved, for every map and every session:
-- The function that adds a link refuses exactly those that would close a circle, so a map that has no circle never gets one from it (share/prerequisites.stet).
-- A session's roots are exactly its shaky skills that have no shaky skill beneath them. In a map with no circle, every shaky skill is a root or has one beneath it (share/session.stet).
-- The ranking lists each root once, with the number of sessions that have it as a root, and never puts one above another that has more (src/tally.stet).
+The proofs take the store's own code on trust, and that the server passes each export its real caller and the time. They stop at what an export returns, so what the page draws is only tested.
 
-Reading the map and the reports from the store, choosing them by period and topic, and drawing the answers are only tested.
-
-Proved, for every mutation, taking the store's own code on trust (src/state.stet):
+**Proved of the map** (src/state.stet, src/skills.stet):
+- The saved map never has a circle. No mutation can make one, and a release doesn't start on stored rows that have one.
+- The map that links are judged by and reports are traced by has exactly the saved links.
+- A lead's link is refused just when it would close a circle or a skill doesn't exist. Linking or unlinking changes that link and no other.
 - Only a lead changes a skill, a prerequisite or a refresher's day, and no skill is removed.
+
+**Proved of the totals on the first screen** (src/gaps.stet, and src/true_counts.stet says what each figure should be):
+- They count each saved report of the chosen period and topic once, and no others. The periods reach back 28 days, 84 days or without end.
+- A session's roots are exactly its shaky skills that have no shaky skill beneath them. Every shaky skill is a root or has one beneath it, so the sessions with a gap are just those with a shaky skill.
+- Each topic has one flow to each of its roots, with the number of its sessions that have that root.
+- The ranking lists each root once, with the number of sessions that have it as a root. It goes by that number, and then by the order in which the skills were added. A running total counts a session once, however many of its roots are listed by then.
+
+**Proved of reports** (src/state.stet, src/reports.stet, src/access.stet, src/privacy.stet):
+- A saved report holds a topic, a day and ticks, and nothing else, so it has no place for a student's name. Filing, correcting or deleting one changes that report and nothing else in the app's tables.
 - A report is only written or changed by its own tutor, and only they or a lead can delete it.
+- A report is opened for just its tutor and the leads, and a person's history starts from just the reports that they may open.
+- A tutor gets the same totals, the same figures for a skill and the same answer on trying to open a report, whichever other tutor filed it. That this also holds of their history and of the replies to their changes is only tested, including after a correction, a deletion or the tutor's being disabled. How long a reply takes isn't checked at all. The totals aren't blurred, so when there are few reports they can show what one said.
 
-Checked on every change, which isn't saved if it fails: the saved map has no circle, and links and reports only mention skills that exist.
+**Checked on every change,** which isn't saved if it fails: links and reports only mention skills that exist, a report doesn't tick its own topic, no two skills have the same name, and only a lead sets someone else's name. The proved rules about who may change what, and about circles, are checked then too.
 
-The compiler checks that only three functions look inside a saved report. One is that last check, one feeds the totals, and it's proved that the third opens a report for just its tutor and the leads. That a tutor can't find out who filed another report is only tested. The totals aren't blurred, so when there are few reports they can show what one said.
+**Checked by the compiler:** no change skips its proof, and only three functions look inside a saved report. One opens it for a user, one feeds the totals, and one is the check above.
 
-Everything else is only tested, including the running totals, the weekly figures, the suggested links, the limits on dates and all of the page. The tests have stale screens, lost replies, two leads acting at once and a killed server. test/busy_year.sh files 10,000 reports with the built server, and compares its flows and ranking with a separate count.
+**Only tested:** everything else. That includes which reports are accepted, the limits on dates and on 500 skills, a skill's weekly figures, a refresher's effect, the suggested links, the wording of a refused circle, signing in, invitations and roles. The tests have stale screens, lost replies, a killed server, two leads acting at once, and a lead who is made a tutor with a screen open. test/busy_year.sh files 10,000 reports with the built server, and compares its flows and ranking with a separate count. test/full_map.sh does the same on a map of 500 skills, but no test draws a map that large.
 
 ## The code
 - share/ has the map and the tracing, which the server and the page both use. Start with session.stet.
-- src/ is the server. state.stet has the saved data and its rules, and access.stet says who may see what.
+- src/ is the server. state.stet has the saved data and its rules, and access.stet says who may see what. saved_links.stet, true_counts.stet with its lemmas, and privacy.stet are only for the proofs.
 - site/ is the page, which starts in site/src/app.stet.
 
 The page uses Stet's look, data table, zoomable frame, combobox, dialogs, toasts, tooltips and icons. It leaves out `tree_view`, since a skill can be beneath several others, and `MultiSelect`, since each link is saved or refused by itself. Stet has no part for charts, so the flows and the map are drawn here.
