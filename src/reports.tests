@@ -243,3 +243,18 @@ test "if the topic is retired while the form is open, the tutor chooses another 
     expect tab.texts(css("tbody td")) == ["Chain rule", "Factoring", "Mar 1, 2027"]
   })
 }
+
+test "a tutor is asked before a link takes them from a half-filled report" with test_tabs {
+  play(() => {
+    _ = lead_with_map()
+    tab = joined("ann").open_tab("/report")
+    tab.click("Limits")
+    tab.click("Factoring was shaky")
+    tab.click("Skills")  // A test's tab answers no.
+    expect tab.address() == "/report" and tab.texts(css(".trace strong")) == ["Factoring"]
+
+    tab.set_allowed(:dialogs, true)
+    tab.click("Skills")
+    expect tab.address() == "/skills"
+  })
+}
