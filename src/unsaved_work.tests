@@ -1,0 +1,99 @@
+// Nothing that a person has entered goes without their saying so. Add each new form to `Form`.
+import test_tabs { BrowserTab, css }
+import server/scenarios
+import ./main { play }
+import ./reports { session_on }
+import ./skills { fractions, lead_with_map, limits }
+
+with scenarios, test_tabs
+
+type Form = new_report | correction | new_skill | skill | refresher_day | invitation | own_name
+
+fn Form.is_in_dialog(self) -> Bool { self is :new_skill | :skill }
+
+// Returns a tab in which the form has been begun, and a text that shows only while that work does.
+fn Form.begin(self) -> (BrowserTab, Text) {
+  lead = lead_with_map()
+  report_id = lead.send(Server.reports.file(session_on(limits)))
+  tab = lead.open_tab("/reports")
+  match self {
+    :new_report => {
+      tab.click("Report")
+      tab.click("Limits")
+    }
+    :correction => tab.visit("/reports/{report_id}/correct")
+    :new_skill => {
+      tab.click("Skills")
+      tab.click("New skill")
+    }
+    :skill => {
+      tab.visit("/skills/{fractions}")
+      tab.click("Edit")
+    }
+    :refresher_day => tab.visit("/skills/{fractions}")
+    :invitation => tab.click("People")
+    :own_name => tab.click("Your account")
+  }
+
+  (field, text): (Text, Text) = match self {
+    :new_report | :correction => {
+      tab.click("Factoring was shaky")
+      return (tab, "Limits → Rational expressions → Factoring")
+    }
+    :new_skill | :skill => ("Refresher lesson", "Begin with a pizza.")
+    :refresher_day => ("Day of the refresher", "2027-03-09")
+    :invitation => ("Their name", "Zora")
+    :own_name => ("Your name", "Zora")
+  }
+
+  tab.type(field, text)
+  (tab, text)
+}
+
+type Slip = reload | back | link | escape
+
+// If the page asks first, a test's tab answers no. If it lets them go, they come back.
+fn Slip.make(self, tab: BrowserTab, form: Form) {
+  address = tab.address()
+  match self {
+    :reload => tab.reload()
+    :back => {
+      tab.back()
+      if tab.address() != address { tab.forward() }
+    }
+    :link => {
+      if form.is_in_dialog() { return }  // No link can be reached.
+      tab.click("History")
+      if tab.address() != address { tab.back() }
+    }
+    :escape => {
+      tab.press("escape")
+      if tab.is_visible("Keep editing") { tab.click("Keep editing") }
+    }
+  }
+}
+
+fn expect_work_survives(form: Form) {
+  slip = each(Slip.reload, Slip.back, Slip.link, Slip.escape)
+  play(() => {
+    (tab, work) = form.begin()
+    expect tab.screen().contains(work)
+    slip.make(tab, form)
+    expect tab.screen().contains(work)
+  })
+}
+
+test "after a slip, what was ticked in a report is still there" {
+  set_time_limit(2m)
+  expect_work_survives(each(:new_report, :correction))
+}
+
+test "after a slip, what was written about a skill is still there, or is quoted" {
+  set_time_limit(2m)
+  expect_work_survives(each(:new_skill, :skill))
+}
+
+test "after a slip, what was typed in any other form is still there, or is quoted" {
+  set_time_limit(2m)
+  expect_work_survives(each(:refresher_day, :invitation, :own_name))
+}
