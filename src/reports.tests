@@ -248,6 +248,8 @@ test "a tutor is asked before a link takes them from a half-filled report" with 
   play(() => {
     _ = lead_with_map()
     tab = joined("ann").open_tab("/report")
+    tab.click("History")  // A form that they haven't begun lets them go.
+    tab.click("Report")
     tab.click("Limits")
     tab.click("Factoring was shaky")
     tab.click("Skills")  // A test's tab answers no.

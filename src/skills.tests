@@ -61,6 +61,21 @@ test "a lead adds a skill, but not a second with the same name" with test_tabs {
   })
 }
 
+test "Escape closes a skill's dialog, and asks first if something was written" with test_tabs {
+  play(() => {
+    tab = signed_in("lead").open_tab("/skills")
+    tab.click("New skill")
+    tab.press("escape")
+    expect tab.count(css("dialog")) == 0
+
+    tab.click("New skill")
+    tab.type("Name", "Fractions")
+    tab.press("escape")
+    tab.click("Discard")
+    expect tab.count(css("dialog")) == 0
+  })
+}
+
 // test/full_map.sh fills the map of the built server.
 test "the map takes 500 skills and no more, even if one is retired" {
   var db = State {}

@@ -79,11 +79,13 @@ fn expect_work_survives(form: Form) {
     (tab, work) = form.begin()
     expect tab.screen().contains(work)
     slip.make(tab, form)
-    expect tab.screen().contains(work)
+
+    // The browser itself asks before a page is unloaded, and to that a test's tab always says yes.
+    expect tab.screen().contains(work) or tab.browser_messages().has("Leave site?")
   })
 }
 
-test "after a slip, what was ticked in a report is still there" {
+test "after a slip, what was ticked in a report is still there, unless they agreed" {
   set_time_limit(2m)
   expect_work_survives(each(:new_report, :correction))
 }

@@ -1,5 +1,6 @@
 // What the screens share.
 import avatar { Avatar }
+import form_state
 import icons { Icon }
 import router
 import widgets/dialog
@@ -71,3 +72,12 @@ view NavLink(section: Str, label: Str, children: view()) {
 // An input and its label. If what's typed is refused, Stet puts the reason after the label, inside
 // the div.
 pub view Field(label: Str, ...input) {<div><label>{label} <input .../></label></div>}
+
+// While the form has unsaved changes, a link, Back or a reload asks first. It draws nothing.
+pub view AskBeforeLeaving(form_id: Str) {
+  task ask {
+    run while form_state.is_dirty(form_id)
+
+    await router.ask_before_leaving("Leave without saving?")
+  }
+}

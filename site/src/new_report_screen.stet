@@ -8,7 +8,7 @@ import ../../share/session { Session }
 import ../../src/reports
 import ../../src/skills
 import ./layout { Shell }
-import ./report_form { ReportFields }
+import ./report_form { ReportFields, report_form_id }
 import ./skill_parts { EmptyMap, is_topic }
 
 view NewReportScreen() at "/report" in Shell {
@@ -32,6 +32,7 @@ view NewReportScreen() at "/report" in Shell {
     <p class="empty">"The map has no calculus topics to report on yet."</p>
   } else {
     <form
+      id={report_form_id}
       edits={edit @draft}
       key={1}
       on.submit={

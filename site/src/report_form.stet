@@ -3,13 +3,19 @@ import editing { Draft }
 import ../../share/curriculum { SkillId, Strand }
 import ../../share/session { Mark, Session }
 import ../../src/skills { Skill }
+import ./layout { AskBeforeLeaving }
 import ./skill_parts { SkillPicker, StrandName, is_topic, prerequisites_of }
 import ./trace { Trace }
+
+// The form round them has to have this id.
+pub const report_form_id = "report"
 
 // `children` are the form's buttons.
 pub view ReportFields(edit draft: Draft<Session>, all_skills: [Skill], children: view()) {
   live marks = @draft.marks.value() else Map<SkillId, Mark>()
 
+  // The ticks aren't in fields, so Stet can't put them back after a reload or a link.
+  <AskBeforeLeaving form_id={report_form_id}/>
   <div class="report">
     <div class="report-steps">
       <TopicChoices draft={edit @draft} all_skills={all_skills}/>

@@ -9,7 +9,7 @@ import ../../share/session { Mark }
 import ../../src/reports { Report }
 import ../../src/skills
 import ./layout { Shell }
-import ./report_form { ReportFields }
+import ./report_form { ReportFields, report_form_id }
 import ./skill_parts { SkillLink, name_of }
 import ./trace { Trace }
 
@@ -81,6 +81,7 @@ view CorrectionScreen(id: Text) at "/reports/{id}/correct" in Shell {
   <title>"Correct a report"</title>
   <h1>"Correct a report"</h1>
   <form
+    id={report_form_id}
     edits={edit @draft}
     key={id}
     on.submit={

@@ -1,17 +1,20 @@
 // The lead's forms for a skill.
 import editing { Draft }
+import form_state
 import router
 import widgets/dialog
 import ../../share/curriculum { Details, Strand }
 import ../../src/skills { Skill }
-import ./layout { Field }
+import ./layout { AskBeforeLeaving, Field }
+
+const form_id = "skill"
 
 pub view NewSkillDialog(on.close) {
   var draft = Draft<Details>.blank()
 
-  <dialog.Dialog aria-label="New skill" on.close={on.close()}>
-    <h2>"New skill"</h2>
+  <SkillDialog title="New skill" on.close={on.close()}>
     <form
+      id={form_id}
       edits={edit @draft}
       key={1}
       on.submit={
@@ -25,15 +28,15 @@ pub view NewSkillDialog(on.close) {
         <button class="primary">"Add skill"</button>
       </footer>
     </form>
-  </dialog.Dialog>
+  </SkillDialog>
 }
 
 pub view EditSkillDialog(skill: Skill, on.close) {
   var draft = Draft.of(skill.details)
 
-  <dialog.Dialog aria-label="Edit skill" on.close={on.close()}>
-    <h2>"Edit skill"</h2>
+  <SkillDialog title="Edit skill" on.close={on.close()}>
     <form
+      id={form_id}
       edits={edit @draft}
       key={skill.id}
       on.submit={
@@ -47,6 +50,24 @@ pub view EditSkillDialog(skill: Skill, on.close) {
         <button class="primary">"Save"</button>
       </footer>
     </form>
+  </SkillDialog>
+}
+
+// Escape or a click outside may be a slip, so this asks before it drops what was written.
+view SkillDialog(title: Str, on.close, children: view()) {
+  action close() {
+    skip if running
+
+    if not form_state.is_dirty(form_id)
+        or await dialog.confirm("Discard your changes?", accept: "Discard", decline: "Keep editing") {
+      await on.close()
+    }
+  }
+
+  <AskBeforeLeaving form_id={form_id}/>
+  <dialog.Dialog aria-label={title} on.close={close()}>
+    <h2>{title}</h2>
+    children()
   </dialog.Dialog>
 }
 
