@@ -78,3 +78,15 @@ test "a report is filed once, whatever the network does, and the form is then em
     expect tab.count(css(".marks [aria-pressed=true]")) == 0
   })
 }
+
+test "a tick survives the arrow keys passing over that skill among the topics" {
+  play(() => {
+    tab = with_three_reports().1.open_tab("/reports")
+    tab.click("Chain rule")
+    tab.click("Correct")
+    tab.press_in("Chain rule", "up")  // This is Limits, which the report has as shaky.
+    tab.press("down")
+    tab.click("Save")
+    expect tab.texts(css(".marked-shaky a")) == ["Factoring", "Exponents", "Limits"]
+  })
+}

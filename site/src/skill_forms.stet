@@ -59,7 +59,11 @@ view SkillDialog(title: Str, on.close, children: view()) {
     skip if running
 
     if not form_state.is_dirty(form_id)
-        or await dialog.confirm("Discard your changes?", accept: "Discard", decline: "Keep editing") {
+        or await dialog.confirm(
+          "Discard your changes?",
+          accept: "Discard",
+          decline: "Keep editing",
+        ) {
       await on.close()
     }
   }
