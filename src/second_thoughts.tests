@@ -1,0 +1,49 @@
+// Whatever a tutor tries in a report's form, they can take it back.
+import test_tabs { BrowserTab, css }
+import server/scenarios
+import ../share/curriculum { Details, SkillId }
+import ../share/session { Mark, Session }
+import ./account { joined }
+import ./main { play }
+import ./reports { session_on }
+import ./skills { chain_rule, factoring, lead_with_map, limits, unit_circle }
+
+with scenarios, test_tabs
+
+// The report that's being corrected is on Chain rule, and ticks both of the other topics.
+table Detour  | press: Str              | press_to_undo: Str {
+  shaky_topic | "Limits"                | "Chain rule"
+  solid_topic | "Related rates"         | "Chain rule"
+  untick      | "Factoring was shaky"   | "Factoring was shaky"
+  other_mark  | "Factoring was solid"   | "Factoring was shaky"
+  off_the_map | "Unit circle was solid" | "Unit circle was solid"
+}
+
+test "a correction that's tried and taken back leaves the report as it was" {
+  set_time_limit(3m)
+  (first, is_retired) = (each(Detour.all), each(false, true))
+  play(() => {
+    (lead, ann) = (lead_with_map(), joined("ann"))
+    rates = lead.send(Server.skills.add(Details { name: "Related rates", strand: :calculus }))
+    held = session_on(chain_rule, shaky: [limits, factoring], solid: [rates, unit_circle])
+    id = ann.send(Server.reports.file(held))
+    for skill in [chain_rule, factoring] { lead.send(Server.skills.set_retired(skill, is_retired)) }
+
+    // Each is tried alone, and with another topic or two chosen meanwhile.
+    tab = ann.open_tab("/reports/{id}/correct")
+    meanwhile: [[Str]] = [
+      [],
+      ["Related rates", "Chain rule"],
+      ["Limits", "Related rates", "Chain rule"],
+    ]
+    for topics in meanwhile {
+      tab.click(first.press)
+      for topic in topics { tab.click(topic) }
+      tab.click(first.press_to_undo)
+    }
+
+    tab.click("Save")
+    expect tab.address() == "/reports/{id}"
+    expect ann.send(Server.reports.one(id)).report.session == held
+  })
+}
