@@ -29,14 +29,14 @@ Reports:
 - No refresher is ranked above one that would help more sessions.
 
 ## Other rules that a user would notice
-- A session's topic is a skill in the Calculus strand. Another calculus skill can be its root, but the topic itself can't be ticked.
+- A session's topic is a skill in the Calculus strand. Another calculus skill can be its root, but the topic itself can't be ticked. If a ticked skill is chosen as the topic, its tick comes back when another is chosen.
 - A report with nothing shaky counts as a session with no gap.
 - A session's day can't be over 366 days ago, or later than today is anywhere on Earth.
 - The totals cover the last 4 weeks, the last 12 or all time. A week is seven days, counted back from today in UTC. The skill map, a skill's screen and the suggested links use 12 weeks.
 - Refreshers that would help as many sessions share a place, and are listed in the order that their skills were added.
 - A column of the flow diagram has up to 11 bars. If it needs more, the last stands for all the rest, and its ribbons count a session once for each of its roots there.
 - The map has up to 500 skills, including retired ones. No two have the same name, ignoring case.
-- The page doesn't offer a retired skill for new reports or as a prerequisite, but it keeps its links and still counts, and its own prerequisites can be changed. The server refuses a new report on a retired topic, and accepts a tick on a retired skill or a link to one.
+- The page doesn't offer a retired skill for new reports or as a prerequisite, but it keeps its links and still counts, and its own prerequisites can be changed. A correction still offers what its report has. The server refuses a new report on a retired topic, and accepts a tick on a retired skill or a link to one.
 - The starter map can only be loaded into an empty map. It brings no reports.
 - A link is suggested once a skill has been shaky in two sessions on a topic that it isn't beneath, unless that would close a circle. The six best supported are shown.
 - A skill has one refresher day, within 366 days of today. It's judged by the 28 days on each side, once both have sessions.

@@ -10,18 +10,20 @@ import ./trace { Trace }
 // The form round them has to have this id.
 pub const report_form_id = "report"
 
-// `children` are the form's buttons.
-pub view ReportFields(edit draft: Draft<Session>, all_skills: [Skill], children: view()) {
+// `saved` is the report that's being corrected. Its topic and the skills that it ticks stay on
+// offer, even if they've been retired. `children` are the form's buttons.
+pub view ReportFields(edit draft: Draft<Session>, saved: Session? = none, all_skills: [Skill], children: view()) {
   live marks = @draft.marks.value() else Map<SkillId, Mark>()
 
   // The ticks aren't in fields, so Stet can't put them back after a reload or a link.
   <AskBeforeLeaving form_id={report_form_id}/>
   <div class="report">
     <div class="report-steps">
-      <TopicChoices draft={edit @draft} all_skills={all_skills}/>
+      <TopicChoices draft={edit @draft} saved={saved} all_skills={all_skills}/>
       if @draft.topic.value() is some(topic) {
         <Checklist
           topic={topic}
+          saved={saved}
           all_skills={all_skills}
           marks={@marks}
           on.change={@draft.marks.set(value)}
@@ -43,9 +45,20 @@ pub view ReportFields(edit draft: Draft<Session>, all_skills: [Skill], children:
   </div>
 }
 
-view TopicChoices(edit draft: Draft<Session>, all_skills: [Skill]) {
-  // A report that's being corrected keeps its topic, even if that's no longer offered.
-  live topics = all_skills.filter(skill => is_topic(skill) or @draft.topic.value() == skill.id)
+view TopicChoices(edit draft: Draft<Session>, saved: Session?, all_skills: [Skill]) {
+  live topics = all_skills.filter(skill => {
+    is_topic(skill) or @draft.topic.value() == skill.id or saved?.topic == skill.id
+  })
+
+  // A topic can't be ticked, so its tick waits here until another topic is chosen.
+  var set_aside: (SkillId, Mark)? = none
+
+  fn set_tick_aside(topic: SkillId) {
+    var marks = @draft.marks.value() else Map<SkillId, Mark>()
+    if @set_aside is some((skill, mark)) and not marks.has(skill) { marks[skill] = mark }
+    @set_aside = marks.swap_remove(topic).map(mark => (topic, mark))
+    @draft.marks.set(marks)
+  }
 
   <fieldset>
     <legend><h2>"What were you teaching?"</h2></legend>
@@ -59,9 +72,7 @@ view TopicChoices(edit draft: Draft<Session>, all_skills: [Skill]) {
             value={topic.id}
             checked={edit @draft.topic}
             required
-            on.change={@draft.marks.set(
-              with_change(@draft.marks.value() else Map(), topic.id, none)
-            )}
+            on.change={set_tick_aside(topic.id)}
           />
           {topic.details.name}
         </label>
@@ -78,6 +89,7 @@ fn with_change(take marks: Map<SkillId, Mark>, skill: SkillId, mark: Mark?) -> M
 // Lists what's beneath the topic, and any other skill that has been ticked.
 view Checklist(
   topic: SkillId,
+  saved: Session?,
   all_skills: [Skill],
   marks: Map<SkillId, Mark>,
   on.change: Map<SkillId, Mark>,
@@ -85,9 +97,12 @@ view Checklist(
   live map = prerequisites_of(all_skills)
   live beneath = @map.beneath(topic)
   live roots = session.roots(@map, marks)
-  live listed = all_skills.filter(
-    skill => marks.has(skill.id) or (@beneath.has(skill.id) and not skill.is_retired)
-  )
+  live listed = all_skills.filter(skill => {
+    marks.has(skill.id)
+      or (saved is some(held) and held.marks.has(skill.id) and skill.id != topic)
+      or (@beneath.has(skill.id) and not skill.is_retired)
+  })
+
   live others = all_skills.filter(
     skill => skill.id != topic and not skill.is_retired and not @listed.has(skill)
   )

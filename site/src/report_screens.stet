@@ -89,7 +89,7 @@ view CorrectionScreen(id: Text) at "/reports/{id}/correct" in Shell {
       router.return_to("/reports/{id}")
     }
   >
-    <ReportFields draft={edit @draft} all_skills={@all_skills}>
+    <ReportFields draft={edit @draft} saved={@saved} all_skills={@all_skills}>
       <button class="primary">"Save"</button>
       <button type="button" on.click={router.return_to("/reports/{id}")}>"Cancel"</button>
     </ReportFields>
