@@ -260,3 +260,16 @@ test "a tutor is asked before a link takes them from a half-filled report" with 
     expect tab.address() == "/skills"
   })
 }
+
+test "a form that was left open overnight files the new day's date" with test_tabs {
+  play(() => {
+    _ = lead_with_map()
+    tab = joined("ann").open_tab("/report")
+    tab.hide()
+    test_tabs.wait(24h)
+    tab.show()
+    tab.click("Limits")
+    tab.click("File report")
+    expect tab.texts(css("tbody td")) == ["Limits", "No gap", "Mar 2, 2027"]
+  })
+}

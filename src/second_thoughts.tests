@@ -2,7 +2,6 @@
 import test_tabs { BrowserTab, css }
 import server/scenarios
 import ../share/curriculum { Details, SkillId }
-import ../share/session { Mark, Session }
 import ./account { joined }
 import ./main { play }
 import ./reports { session_on }

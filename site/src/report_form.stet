@@ -12,7 +12,12 @@ pub const report_form_id = "report"
 
 // `saved` is the report that's being corrected. Its topic and the skills that it ticks stay on
 // offer, even if they've been retired. `children` are the form's buttons.
-pub view ReportFields(edit draft: Draft<Session>, saved: Session? = none, all_skills: [Skill], children: view()) {
+pub view ReportFields(
+  edit draft: Draft<Session>,
+  saved: Session? = none,
+  all_skills: [Skill],
+  children: view(),
+) {
   live marks = @draft.marks.value() else Map<SkillId, Mark>()
 
   // The ticks aren't in fields, so Stet can't put them back after a reload or a link.
