@@ -2,7 +2,7 @@ import test_tabs { css }
 import server/scenarios { Reply, TestClient, anonymous, kill, start }
 import ../share/curriculum { SkillId }
 import ../share/session { Mark }
-import ./account { joined }
+import ./account { joined, sign_in_by_form }
 import ./main { play }
 import ./skills {
   chain_rule, factoring, fractions, lead_with_map, limits, pick, rational, unit_circle,
@@ -271,5 +271,30 @@ test "a form that was left open overnight files the new day's date" with test_ta
     tab.click("Limits")
     tab.click("File report")
     expect tab.texts(css("tbody td")) == ["Limits", "No gap", "Mar 2, 2027"]
+  })
+}
+
+// Scenes start at 09:00 UTC, so midnight comes in 15 hours there, 2 in Auckland and 1 in Honolulu.
+test "the day is the tutor's own when they begin a report, and then stays as it is" with test_tabs {
+  set_time_limit(3m)
+  (zone, offset): (Text, Duration) =
+    each(("UTC", 0h), ("Pacific/Auckland", 13h), ("Pacific/Honolulu", -10h))
+  idle = each(0h, 90m, 16h)
+  play(() => {
+    _ = lead_with_map()
+    _ = joined("ann")
+    tab = test_tabs.open_blank_tab()
+    tab.set_time_zone(zone)
+    tab.visit("/report")
+    sign_in_by_form(tab, "ann", "a-password")
+    tab.hide()
+    test_tabs.wait(idle)
+    tab.show()
+    tab.click("Limits")
+    begun_on = time.date(Clock.now() + offset)
+    expect tab.value("Day of the session") == "{begun_on}"
+
+    test_tabs.wait(3h)
+    expect tab.value("Day of the session") == "{begun_on}"
   })
 }
