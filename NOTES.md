@@ -31,6 +31,7 @@ Reports:
 ## Other rules that a user would notice
 - A session's topic is a skill in the Calculus strand. Another calculus skill can be its root, but the topic itself can't be ticked. If a ticked skill is chosen as the topic, its tick comes back when another is chosen.
 - A report with nothing shaky counts as a session with no gap.
+- A new report's day starts as the tutor's own today when they begin it, however long the form has been open.
 - A session's day can't be over 366 days ago, or later than today is anywhere on Earth.
 - The totals cover the last 4 weeks, the last 12 or all time. A week is seven days, counted back from today in UTC. The skill map, a skill's screen and the suggested links use 12 weeks.
 - Refreshers that would help as many sessions share a place, and are listed in the order that their skills were added.

@@ -11,13 +11,31 @@ import ./layout { Shell }
 import ./report_form { ReportFields, report_form_id }
 import ./skill_parts { EmptyMap, is_topic }
 
+fn local_today() -> time.Date { locale.local_date(Clock.now()) else time.date(Clock.now()) }
+
 view NewReportScreen() at "/report" in Shell {
   live all_skills = await Server.skills.list()
-  var today = locale.local_date(Clock.now()) else time.date(Clock.now())
+  var today = local_today()
   var draft = Draft<Session>.blank().preset((edit new) => {
     new.day.set(@today)
     new.marks.set(Map())
   })
+
+  // The screen may be left open for days. Once a report is begun, its draft ignores a new preset.
+  task follow_clock {
+    loop {
+      await sleep(1m)
+      @today = local_today()
+    }
+  }
+
+  // No timer runs while a device is asleep.
+  task follow_waking {
+    loop {
+      await Window.wait_for(["visibilitychange", "focus"])
+      @today = local_today()
+    }
+  }
 
   <title>"Report a session"</title>
   <header>
