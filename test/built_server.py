@@ -15,6 +15,9 @@ import time
 
 EMAIL, PASSWORD = "lead@example.com", "a-long-test-password"
 
+# A read holds up the other callers on its core. This leaves room for a slow machine.
+MOST_SECONDS = 3
+
 
 class Lead:
     def __init__(self, port):
@@ -34,7 +37,9 @@ class Lead:
     def timed(self, export, **arguments):
         start = time.monotonic()
         result = self.call(export, **arguments)
-        print(f"{export} took {1000 * (time.monotonic() - start):.0f} ms")
+        seconds = time.monotonic() - start
+        print(f"{export} took {1000 * seconds:.0f} ms")
+        assert seconds < MOST_SECONDS, f"{export} took {seconds:.1f} s"
         return result
 
 
@@ -70,10 +75,14 @@ def made_up_sessions(skills, count):
         yield {"topic": topic, "day": str(day), "marks": marks}
 
 
-def file_reports(lead, skills, count):
-    sessions = list(made_up_sessions(skills, count))
+def file_each(lead, sessions):
     with concurrent.futures.ThreadPoolExecutor(8) as senders:
         list(senders.map(lambda held: lead.call("reports/file", held=held), sessions))
+
+
+def file_reports(lead, skills, count):
+    sessions = list(made_up_sessions(skills, count))
+    file_each(lead, sessions)
     return sessions
 
 

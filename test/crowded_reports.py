@@ -1,26 +1,42 @@
 """One tutor's reports, however many skills they tick, mustn't stall everyone's screens."""
-import concurrent.futures
 import datetime
 import tempfile
-import time
 
-from built_server import running_server
+from built_server import check_totals, file_each, running_server
 
 SKILLS, REPORTS = 500, 3_000
-MOST_SECONDS = 3
+TODAY = datetime.date.today()
 
-with tempfile.TemporaryDirectory() as folder, running_server(f"{folder}/data") as lead:
-    for number in range(1, SKILLS + 1):
-        lead.call("skills/add", details={"name": f"Skill {number}", "strand": "calculus"})
-        if number > 1:
-            lead.call("skills/link", id=number, prerequisite=number - 1)
+# What each skill builds on. In the first map a report has one root, and in the others hundreds.
+MAPS = {
+    "a ladder": lambda skill: [skill - 1] if skill > 1 else [],
+    "a broom": lambda skill: [min(skill - 1, 250)] if skill > 1 else [],
+    "no links": lambda skill: [],
+}
 
-    marks = [[skill, "shaky"] for skill in range(1, SKILLS)]
-    held = {"topic": SKILLS, "day": str(datetime.date.today()), "marks": marks}
-    with concurrent.futures.ThreadPoolExecutor(8) as senders:
-        list(senders.map(lambda _: lead.call("reports/file", held=held), range(REPORTS)))
 
-    start = time.monotonic()
-    lead.call("gaps/overview", period="term", topic=None)
-    seconds = time.monotonic() - start
-    assert seconds < MOST_SECONDS, f"the overview took {seconds:.1f} s"
+def crowded_session(number):
+    """Ticks every skill but the topic as shaky, or else the upper half of them."""
+    topic, lowest = number // 2 % SKILLS + 1, 1 if number % 2 else 251
+    marks = [[skill, "shaky"] for skill in range(lowest, SKILLS + 1) if skill != topic]
+    return {"topic": topic, "day": str(TODAY - datetime.timedelta(days=number % 3)), "marks": marks}
+
+
+for name, builds_on in MAPS.items():
+    print(f"With {name}:")
+    with tempfile.TemporaryDirectory() as folder, running_server(f"{folder}/data") as lead:
+        for skill in range(1, SKILLS + 1):
+            lead.call("skills/add", details={"name": f"Skill {skill}", "strand": "calculus"})
+            for lower in builds_on(skill):
+                lead.call("skills/link", id=skill, prerequisite=lower)
+
+        yesterday = str(TODAY - datetime.timedelta(days=1))
+        lead.call("refreshers/schedule", id=1, day={"was": None, "now": yesterday})
+        sessions = [crowded_session(number) for number in range(REPORTS)]
+        file_each(lead, sessions)
+
+        check_totals(lead, lead.call("skills/list"), sessions)
+        assert lead.timed("report_list/page", query={})["total"] == REPORTS
+        assert lead.timed("refreshers/effect", id=1) is not None
+        lead.timed("evidence/about", id=1)
+        lead.timed("missing_links/list")
