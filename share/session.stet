@@ -1,4 +1,5 @@
 // What a tutor reports of a session, and how that's traced to its roots.
+import bitset { BitSet }
 import time
 import ./chains
 import ./curriculum { SkillId, max_skills }
@@ -24,18 +25,49 @@ pub fn with_mark(marks: Map<SkillId, Mark>, wanted: Mark) -> Set<SkillId> {
   found
 }
 
+// Knows what's beneath every skill, so that tracing a session takes one quick step for each tick,
+// however deep the map is.
+pub type Tracer { pub readonly map: Prerequisites, beneath: List<BitSet> }
+  claim @beneath.size == max_skills
+  claim every upper: SkillId {
+    every lower: Int {
+      @beneath[upper - 1].has(lower)
+        == (1 <= lower <= max_skills and chains.rests_on(@map, upper, lower))
+    }
+  }
+
+pub fn Tracer.new(map: Prerequisites) -> Tracer {
+  claim identical(result.map, map)
+
+  Tracer { map, beneath: List.filled_by(max_skills, i => bits_of(map.beneath(i + 1))) }
+}
+
+pub fn Tracer.is_beneath(self, lower: SkillId, upper: SkillId) -> Bool {
+  claim result == chains.rests_on(@map, upper, lower)
+
+  @beneath[upper - 1].has(lower)
+}
+
 // The deepest shaky skills. They're a set, so each is there once, however many paths lead to it.
-pub fn roots(map: Prerequisites, marks: Map<SkillId, Mark>) -> Set<SkillId> {
-  claim every skill: SkillId { result.has(skill) == is_root(map, marks, skill) }
+pub fn Tracer.roots(self, marks: Map<SkillId, Mark>) -> Set<SkillId> {
+  claim every skill: SkillId { result.has(skill) == is_root(@map, marks, skill) }
 
   shaky = with_mark(marks, :shaky)
+  shaky_bits = bits_of(shaky)
   var found = Set<SkillId>()
   for skill in shaky {
-    beneath = map.beneath(skill)
-    if not shaky.any(other => beneath.has(other)) { found.add(skill) }
+    if not @beneath[skill - 1].has_any(shaky_bits) { found.add(skill) }
   }
 
   found
+}
+
+fn bits_of(skills: Set<SkillId>) -> BitSet {
+  claim every n: Int { result.has(n) == (1 <= n <= max_skills and skills.has(n)) }
+
+  var bits = BitSet()
+  for skill in skills { bits.add(skill) }
+  bits
 }
 
 // The rule, in the brief's words: it's shaky, and the session has no shaky skill beneath it.

@@ -8,18 +8,18 @@ fn marks_of(shaky: [SkillId], solid: [SkillId] = []) -> Map<SkillId, Mark> {
 
 test "a root that two paths lead to is found once" {
   diamond = map_of([(1, 2), (1, 3), (2, 4), (3, 4)])
-  expect roots(diamond, marks_of([1, 2, 3, 4])) == Set.of<SkillId>([4])
-  expect roots(diamond, marks_of([1, 2, 3], solid: [4])) == Set.of<SkillId>([2, 3])
+  expect Tracer(diamond).roots(marks_of([1, 2, 3, 4])) == Set.of<SkillId>([4])
+  expect Tracer(diamond).roots(marks_of([1, 2, 3], solid: [4])) == Set.of<SkillId>([2, 3])
 }
 
 test "a skill that's solid or unticked doesn't hide a shaky one beneath it" {
   ladder = map_of([(1, 2), (2, 3)])
-  expect roots(ladder, marks_of([1, 3])) == Set.of<SkillId>([3])
-  expect roots(ladder, marks_of([1, 3], solid: [2])) == Set.of<SkillId>([3])
+  expect Tracer(ladder).roots(marks_of([1, 3])) == Set.of<SkillId>([3])
+  expect Tracer(ladder).roots(marks_of([1, 3], solid: [2])) == Set.of<SkillId>([3])
 }
 
 test "a session with nothing shaky has no roots" {
-  expect roots(map_of([(1, 2)]), marks_of([], solid: [1, 2])).is_empty()
+  expect Tracer(map_of([(1, 2)])).roots(marks_of([], solid: [1, 2])).is_empty()
 }
 
 test "the roots match a plain search" (
@@ -29,5 +29,5 @@ test "the roots match a plain search" (
 ) {
   map = map_of(links)
   is_deepest = shaky.has(skill) and not shaky.any(other => has_way_down(map, skill, other))
-  expect roots(map, Map.of(shaky, id => (SkillId(id), Mark.shaky))).has(skill) == is_deepest
+  expect Tracer(map).roots(Map.of(shaky, id => (SkillId(id), Mark.shaky))).has(skill) == is_deepest
 }

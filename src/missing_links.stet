@@ -3,7 +3,7 @@ import time
 import server/backend { Now, Staff }
 import ../share/curriculum { SkillId }
 import ../share/period { Period }
-import ../share/session
+import ../share/session { Tracer }
 import ./access
 import ./state { State }
 
@@ -24,12 +24,12 @@ export query list(_: Staff, now: Now, db: State) -> List<MissingLink> {
     }
   }
 
-  map = db.prerequisites()
+  tracer = Tracer(db.prerequisites())
   var found = counts.map(((topic, skill), sessions) => MissingLink { topic, skill, sessions })
   found.retain(link => {
     link.sessions >= least_sessions
-      and not map.beneath(link.topic).has(link.skill)
-      and not map.beneath(link.skill).has(link.topic)  // That link would close a circle.
+      and not tracer.is_beneath(link.skill, link.topic)
+      and not tracer.is_beneath(link.topic, link.skill)  // That link would close a circle.
       and not access.skill(db, link.topic).is_retired
       and not access.skill(db, link.skill).is_retired
   })

@@ -5,8 +5,7 @@ import time
 import extra/data_table { Query, ServerPage }
 import extra/text_order
 import server/backend { User }
-import ../share/prerequisites { Prerequisites }
-import ../share/session
+import ../share/session { Tracer }
 import ./access { Filed }
 import ./account
 import ./state { State }
@@ -16,8 +15,8 @@ pub data ListedReport { id: Text, day: time.Date, topic: Text, roots: Text, tuto
 pub ListedReport is fields.Fields
 
 export query page(user: User, db: State, query: Query) -> ServerPage<ListedReport> {
-  (map, words) = (db.prerequisites(), query.search_words())
-  var found = access.reports(db, user).map(filed => listed(db, map, filed))
+  (tracer, words) = (Tracer(db.prerequisites()), query.search_words())
+  var found = access.reports(db, user).map(filed => listed(db, tracer, filed))
   found.retain(report => {
     words.all(word => text_search.contains("{report.topic} {report.roots} {report.tutor}", word))
   })
@@ -33,9 +32,9 @@ export query page(user: User, db: State, query: Query) -> ServerPage<ListedRepor
   query.page_of(found)
 }
 
-fn listed(db: State, map: Prerequisites, filed: Filed) -> ListedReport {
+fn listed(db: State, tracer: Tracer, filed: Filed) -> ListedReport {
   var root_names = List<Text>()
-  for root in session.roots(map, filed.session.marks) {
+  for root in tracer.roots(filed.session.marks) {
     root_names.push(access.skill(db, root).details.name)
   }
 

@@ -2,7 +2,7 @@
 import time
 import ../share/curriculum { SkillId }
 import ../share/prerequisites { Prerequisites }
-import ../share/session { Session, is_root }
+import ../share/session { Session, Tracer, is_root }
 import ../share/totals { RootCount, TopicTally }
 
 pub data Traced { topic: SkillId, day: time.Date, roots: Set<SkillId> }
@@ -17,9 +17,10 @@ pub fn trace(map: Prerequisites, sessions: [Session]) -> List<Traced> {
       }
   }
 
+  tracer = Tracer(map)
   var traced = List<Traced>()
   for held in sessions {
-    traced.push(Traced { topic: held.topic, day: held.day, roots: session.roots(map, held.marks) })
+    traced.push(Traced { topic: held.topic, day: held.day, roots: tracer.roots(held.marks) })
   }
 
   traced

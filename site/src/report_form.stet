@@ -1,7 +1,7 @@
 // The fields of a report, which a new one and a correction share.
 import editing { Draft }
 import ../../share/curriculum { SkillId, Strand }
-import ../../share/session { Mark, Session }
+import ../../share/session { Mark, Session, Tracer }
 import ../../src/skills { Skill }
 import ./layout { AskBeforeLeaving }
 import ./skill_parts { SkillPicker, StrandName, is_topic, prerequisites_of }
@@ -99,13 +99,12 @@ view Checklist(
   marks: Map<SkillId, Mark>,
   on.change: Map<SkillId, Mark>,
 ) {
-  live map = prerequisites_of(all_skills)
-  live beneath = @map.beneath(topic)
-  live roots = session.roots(@map, marks)
+  live tracer = Tracer(prerequisites_of(all_skills))
+  live roots = @tracer.roots(marks)
   live listed = all_skills.filter(skill => {
     marks.has(skill.id)
       or (saved is some(held) and held.marks.has(skill.id) and skill.id != topic)
-      or (@beneath.has(skill.id) and not skill.is_retired)
+      or (@tracer.is_beneath(skill.id, topic) and not skill.is_retired)
   })
 
   live others = all_skills.filter(
