@@ -90,3 +90,11 @@ test "a tick survives the arrow keys passing over that skill among the topics" {
     expect tab.texts(css(".marked-shaky a")) == ["Factoring", "Exponents", "Limits"]
   })
 }
+
+test "a tutor's search doesn't match their own name, which their list doesn't show" {
+  play(() => {
+    (_, salim) = (lead_with_map(), joined("salim"))
+    for topic in [limits, chain_rule] { _ = salim.send(Server.reports.file(session_on(topic))) }
+    expect salim.open_tab("/reports?search=lim").texts(css("tbody a")) == ["Limits"]
+  })
+}
