@@ -98,3 +98,21 @@ test "a tutor's search doesn't match their own name, which their list doesn't sh
     expect salim.open_tab("/reports?search=lim").texts(css("tbody a")) == ["Limits"]
   })
 }
+
+test "a search finds just the rows that show its word as a topic, a root or a tutor" {
+  set_time_limit(2m)
+  is_lead = each(false, true)
+  play(() => {
+    (lead, ann) = with_three_reports()
+    tab = (if is_lead { lead } else { ann }).open_tab("/reports")
+    named = css("tbody td:not(:last-child)")  // The last column is the day.
+    rows = tab.texts(named).chunks(if is_lead { 3 } else { 2 }).map(row => row.join(" "))
+
+    // These are in topics, in roots, in ticks that aren't roots, and in names.
+    for word in ["limits", "rule", "expo", "fractions", "factoring", "ann", "bo", "an", "i"] {
+      tab.visit("/reports?search={word}")
+      expect tab.texts(named).join(" ")
+        == rows.filter(row => row.lower_ascii().contains(word)).join(" ")
+    }
+  })
+}
