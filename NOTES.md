@@ -42,5 +42,6 @@ Reports:
 - A link is suggested once a skill has been shaky in two sessions on a topic that it isn't beneath, unless that would close a circle. The six best supported are shown.
 - A skill has one refresher day, within 366 days of today. It's judged by the 28 days on each side, once both have sessions.
 - The page asks before a link, Back or a reload drops an unsaved report, correction or skill, and before Escape or a click outside closes a skill's dialog that has been changed.
+- The history's search looks in topics and roots, and for a lead, in tutors' names too.
 - A disabled tutor's reports still count.
 - When a lead is made a tutor or disabled, their open screens drop what was only for leads. A screen that's offline or in a hidden tab keeps what it was showing until it's back.

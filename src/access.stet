@@ -54,6 +54,9 @@ pub fn report_to_correct(db: State, user: User, id: Str) -> Filed {
   filed
 }
 
+// A tutor's list has only their own reports, so it doesn't say whose each is.
+pub fn is_shown_tutors(user: User) -> Bool { roles.is_lead(user.role) }
+
 // Every report that the user may read, in the order that they were filed.
 pub fn reports(db: State, user: User) -> List<Filed> {
   claim succeeds and every id: Text {

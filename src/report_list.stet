@@ -16,7 +16,7 @@ pub ListedReport is fields.Fields
 
 export query page(user: User, db: State, query: Query) -> ServerPage<ListedReport> {
   (tracer, words) = (Tracer(db.prerequisites()), query.search_words())
-  var found = access.reports(db, user).map(filed => listed(db, tracer, filed))
+  var found = access.reports(db, user).map(filed => listed(db, user, tracer, filed))
   found.retain(report => {
     words.all(word => text_search.contains("{report.topic} {report.roots} {report.tutor}", word))
   })
@@ -32,7 +32,7 @@ export query page(user: User, db: State, query: Query) -> ServerPage<ListedRepor
   query.page_of(found)
 }
 
-fn listed(db: State, tracer: Tracer, filed: Filed) -> ListedReport {
+fn listed(db: State, user: User, tracer: Tracer, filed: Filed) -> ListedReport {
   var root_names = List<Text>()
   for root in tracer.roots(filed.session.marks) {
     root_names.push(access.skill(db, root).details.name)
@@ -43,6 +43,6 @@ fn listed(db: State, tracer: Tracer, filed: Filed) -> ListedReport {
     day: filed.session.day,
     topic: access.skill(db, filed.session.topic).details.name,
     roots: root_names.sorted().join(", "),
-    tutor: account.name_of(db, filed.tutor_id),
+    tutor: if access.is_shown_tutors(user) { account.name_of(db, filed.tutor_id) } else { "" },
   }
 }
