@@ -1,6 +1,7 @@
 import calls { Edit, Seen }
 import test_tabs { BrowserTab, becomes_true, css }
 import server/scenarios { TestClient, anonymous }
+import ../share/curriculum { Details }
 import ./account { joined }
 import ./main { play }
 import ./people { invited }
@@ -182,5 +183,24 @@ test "the totals follow a correction and a deletion, and keep a disabled tutor's
     lead.send(Server.people.set_disabled(ann_id, true))
     expect lead.send(Server.gaps.overview(:month, none)).ranking.map(it => (it.skill, it.sessions))
       == [(fractions, 2), (factoring, 1)]
+  })
+}
+
+test "a map with many foundations can be zoomed until it's readable, even on a phone" {
+  set_time_limit(2m)
+  play(() => {
+    lead = lead_with_map()
+    for number in 1..=60 {
+      _ = lead.send(Server.skills.add(Details { name: "Basic {number}", strand: :arithmetic }))
+    }
+
+    tab = lead.open_tab("/skills")
+    tab.resize(390, 800)
+    for _ in 0..3 { tab.click("Zoom in") }
+    test_tabs.wait(1s)
+
+    // A box is drawn 140 wide, for text of 13 pixels.
+    expect tab.is_disabled("Zoom in")
+    expect tab.bounding_box(css("[aria-label=Fractions] > rect")).width >= 140.0
   })
 }
