@@ -17,6 +17,27 @@ test "each skill has a place of its own, below all that build on it" (
   }
 }
 
+// At full zoom, a phone shows a row of 16 boxes at their own size.
+test "a map of any size has no row of over 16 skills, and each is still below all that build on it" (
+  count: SkillId,
+  links: List<(SkillId, SkillId)>,
+) {
+  var map = Prerequisites {}
+  for (skill, prerequisite) in links {
+    map.link(skill % count + 1, prerequisite % count + 1) catch _ {}
+  }
+
+  skills = List.filled_by(count, i => SkillId(i + 1))
+  layout = lay_out(map, skills)
+  rows = skills.group_by(skill => layout.places[skill].row)
+
+  expect rows.size == layout.rows and rows.all((_, row) => row.size <= layout.widest_row)
+  expect layout.widest_row <= 16
+  for skill in skills {
+    expect map.of(skill).all(lower => layout.places[lower].row > layout.places[skill].row)
+  }
+}
+
 test "linked skills are moved so that their lines don't cross" {
   var map = Prerequisites {}
   map.link(1, 4)
