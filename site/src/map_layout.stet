@@ -11,6 +11,9 @@ pub data MapLayout { places: Map<SkillId, Place>, rows: Int, widest_row: Int }
 // How many times the rows are reordered to bring linked skills closer.
 const sweeps = 6
 
+// The drawing shrinks to fit the screen, so a longer row couldn't be read even at full zoom.
+const most_in_a_row = 16
+
 pub fn lay_out(map: Prerequisites, skills: [SkillId]) -> MapLayout {
   var rows = in_rows(map, skills), places = Map<SkillId, Place>()
   for number, row in rows { spread(edit places, row, number) }
@@ -29,16 +32,15 @@ pub fn lay_out(map: Prerequisites, skills: [SkillId]) -> MapLayout {
   MapLayout { places, rows: rows.size, widest_row: rows.map(row => row.size).max() else 0 }
 }
 
-// The bottom row has the skills that build on nothing, and each other row is laid on those below.
+// The bottom rows have the skills that build on nothing, and the others are laid on those below.
 fn in_rows(map: Prerequisites, skills: [SkillId]) -> List<List<SkillId>> {
   var rows = List<List<SkillId>>(), left = Set.of(skills)
   while not left.is_empty() {
-    row = skills.filter(
-      skill => left.has(skill) and not map.of(skill).any(lower => left.has(lower))
-    )
-    if row.is_empty() { panic("the server refuses circles") }
-    for skill in row { _ = left.swap_remove(skill) }
-    rows.push(row)
+    ready =
+      skills.filter(skill => left.has(skill) and not map.of(skill).any(lower => left.has(lower)))
+    if ready.is_empty() { panic("the server refuses circles") }
+    for skill in ready { _ = left.swap_remove(skill) }
+    for row in ready.chunks(most_in_a_row) { rows.push(row) }
   }
 
   rows.reversed()
