@@ -38,3 +38,13 @@ test "a skill's screen counts its ticks, its weeks and the topics that it underm
     expect tab.is_visible("0 sessions") and not tab.is_visible("Week by week")
   })
 }
+
+test "the keyboard can reach a week, to see how many sessions its share is of" {
+  play(() => {
+    tab = with_reports().1.open_tab("/skills/{fractions}")
+    tab.focus(css("#undermined a", text: "Limits"))
+    tab.press("shift+tab")
+    test_tabs.wait(1s)
+    expect tab.is_visible("2 of 2 sessions in the week from Feb 23")
+  })
+}
