@@ -3,6 +3,7 @@ import test_tabs { css }
 import server/scenarios
 import ./account { joined }       // so that stet eval has it
 import ./busy_term { busy_term }  // and this
+import ./gaps { with_reports }
 
 // Starts the server and runs a scene. Put any settings that the server needs here, as in "LIMIT=5".
 pub fn play(scene: fn()) {
@@ -26,6 +27,19 @@ test "each link in the header leads to its screen" with scenarios, test_tabs {
     ] {
       tab.click(label)
       expect tab.address() == address and tab.texts(css("nav [aria-current=page]")) == [label]
+    }
+  })
+}
+
+// A ribbon's count also shows beside its root while its topic has the focus.
+test "on each screen, the keyboard can reach whatever has a tooltip" with scenarios, test_tabs {
+  set_time_limit(2m)
+  play(() => {
+    tab = with_reports().0.open_tab("/account")
+    for address in ["/", "/report", "/reports", "/skills", "/skills/1", "/people"] {
+      tab.visit(address)
+      out_of_reach = css("[data-tip]:not(a, a *, button, [tabindex='0'], .flows path)")
+      expect (address, tab.count(out_of_reach)) == (address, 0)
     }
   })
 }
