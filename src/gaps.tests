@@ -204,3 +204,17 @@ test "a map with many foundations can be zoomed until it's readable, even on a p
     expect tab.bounding_box(css("[aria-label=Fractions] > rect")).width >= 140.0
   })
 }
+
+test "pointing at the other roots doesn't count a session once for each of them" {
+  play(() => {
+    lead = lead_with_map()
+    roots = List.filled_by(12, i => {
+      lead.send(Server.skills.add(Details { name: "Root {i}", strand: :algebra }))
+    })
+
+    _ = lead.send(Server.reports.file(session_on(limits, shaky: roots)))
+    tab = lead.open_tab("/")
+    tab.hover(css(".roots span", text: "2 other roots"))
+    expect tab.texts(css(".topics .lit small")) == ["1 of 1 had a gap"]
+  })
+}

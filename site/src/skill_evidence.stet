@@ -52,7 +52,10 @@ view WeekChart(weeks: [Week]) {
     for week in weeks {
       day = locale.date(week.first_day, :month_and_day)
 
-      <li tabindex="0" data-tip="{week.share.rooted} of {figures.sessions(week.share.sessions)} in the week from {day}">
+      <li
+        tabindex="0"
+        data-tip="{week.share.rooted} of {figures.sessions(week.share.sessions)} in the week from {day}"
+      >
         <div class="column">
           <span class="share">
             if week.share.sessions == 0 {
