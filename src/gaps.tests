@@ -2,7 +2,7 @@ import calls { Edit, Seen }
 import test_tabs { BrowserTab, becomes_true, css }
 import server/scenarios { TestClient, anonymous }
 import ../share/curriculum { Details }
-import ./account { joined }
+import ./account { joined, signed_in }
 import ./main { play }
 import ./people { invited }
 import ./reports { session_on }
@@ -217,4 +217,44 @@ test "pointing at the other roots doesn't count a session once for each of them"
     tab.hover(css(".roots span", text: "2 other roots"))
     expect tab.texts(css(".topics .lit small")) == ["1 of 1 had a gap"]
   })
+}
+
+test "whichever bar is pointed at, a figure across from it counts one topic's sessions with one root" {
+  set_time_limit(2m)
+  play(() => {
+    lead = signed_in("lead")
+    for id in 1..=26 {
+      _ = lead.send(Server.skills.add(Details { name: "{id}", strand: :calculus }))
+    }
+
+    // Skills 1 to 13 are the topics and the rest are the roots, so each column has a shared bar.
+    roots = List.filled_by(13, i => SkillId(14 + i))
+    sessions = List.filled_by(20, i => {
+      session_on(i % 13 + 1, shaky: roots.filter(root => (root + i) % 5 < 3))
+    })
+
+    for held in sessions { _ = lead.send(Server.reports.file(held)) }
+    tab = lead.open_tab("/")
+    for (near, far, phrase) in [
+      ("topics", "roots", "on this topic"), ("roots", "topics", "with this root"),
+    ] {
+      (pointed, across) = (ids_in(tab, near), ids_in(tab, far))
+      for i in 0..11 {
+        tab.hover(css(".{near} li:nth-child({i + 1}) > div"))
+        counts = across.filter_map(other => {
+          one = try pointed.get(i)  // The shared bar has none.
+          (topic, root) = if near == "topics" { (one, other) } else { (other, one) }
+          sessions.count(held => held.topic == topic and held.marks.has(root))
+        })
+
+        expect tab.texts(css(".{far} small")).filter(text => text.ends_with(phrase))
+          == counts.filter(count => count > 0).map(count => "{count} {phrase}")
+      }
+    }
+  })
+}
+
+// The skills in a column of the diagram, if each is named by its id.
+fn ids_in(tab: BrowserTab, column: Str) -> List<SkillId> {
+  tab.texts(css(".{column} a")).map(name => SkillId(name.to_int() else panic("it's a number")))
 }
