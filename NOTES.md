@@ -35,7 +35,7 @@ Reports:
 - A session's day can't be over 366 days ago, or later than today is anywhere on Earth.
 - The totals cover the last 4 weeks, the last 12 or all time. A week is seven days, counted back from today in UTC. The skill map, a skill's screen and the suggested links use 12 weeks.
 - Refreshers that would help as many sessions share a place, and are listed in the order that their skills were added.
-- A column of the flow diagram has up to 11 bars. If it needs more, the last stands for all the rest, and its ribbons count a session once for each of its roots there.
+- A column of the flow diagram has up to 11 bars. If it needs more, the last stands for all the rest, and its ribbons count a session once for each of its roots there. Pointing at it lights its ribbons, and changes no figure.
 - The map has up to 500 skills, including retired ones. No two have the same name, ignoring case.
 - A row of the map's drawing has up to 16 skills. If more are at one depth, they take several rows.
 - The page doesn't offer a retired skill for new reports or as a prerequisite, but it keeps its links and still counts, and its own prerequisites can be changed. A correction still offers what its report has. The server refuses a new report on a retired topic, and accepts a tick on a retired skill or a link to one.

@@ -19,6 +19,10 @@ pub view FlowDiagram(overview: Overview, all_skills: [Skill], period: Period) {
   live flows = flow_layout.lay_out(overview)
   live lit = @flows.ribbons.filter(ribbon => @focus.is_on(ribbon))
 
+  // A bar that stands for several skills gets no figures, since it may count a session twice.
+  live is_on_one_topic = @focus is :topic(i) and @flows.topics.get(i)?.skills.size == 1
+  live is_on_one_root = @focus is :root(i) and @flows.roots.get(i)?.skills.size == 1
+
   <div class="flow-headings"><span>"Topic"</span><span>"Root"</span></div>
   <div class="flows" class.has-focus={not @lit.is_empty()} style.height="{@flows.height}px">
     <ol class="topics" aria-label="Topics">
@@ -35,7 +39,7 @@ pub view FlowDiagram(overview: Overview, all_skills: [Skill], period: Period) {
               and overview.topics.first_where(it => it.topic == id) is some(tally) {
             <a href="/?topic={id}&period={period.name}">{name_of(all_skills, id)}</a>
             <small>
-              if @focus is :root(_) and shared > 0 {
+              if @is_on_one_root and shared > 0 {
                 "{shared} with this root"
               } else {
                 "{tally.with_gap} of {tally.sessions} had a gap"
@@ -61,7 +65,7 @@ pub view FlowDiagram(overview: Overview, all_skills: [Skill], period: Period) {
           if bar.skills is [id] and overview.ranking.get(i) is some(refresher) {
             <a href="/skills/{id}">{name_of(all_skills, id)}</a>
             <small>
-              if @focus is :topic(_) and shared > 0 {
+              if @is_on_one_topic and shared > 0 {
                 "{shared} on this topic"
               } else {
                 {figures.sessions(refresher.sessions)}
