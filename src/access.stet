@@ -19,6 +19,7 @@ pub data Filed { id: Text, tutor_id: Text, session: Session }
 // Looks inside a report, if the user filed it or is a lead.
 pub fn open(user: User, report: Report) -> Session? {
   claim (result is not none) == (report.owner == user.id or user.role >= roles.Role.lead.rank())
+  claim if result is some(opened) { identical(opened, session_in(report)) }
 
   if report.owner != user.id and not roles.is_lead(user.role) { return none }
   report.read(private_rows.read_as(report.owner))?.session
@@ -34,6 +35,10 @@ pub fn report(db: State, user: User, id: Str) -> Filed {
   claim succeeds == may_read(db, user, id)
   claim if succeeds {
     result.id == id and db.reports.row(id)?.owner == result.tutor_id
+  }
+
+  claim if succeeds {
+    db.reports.row(id) is some(saved) and identical(result.session, session_in(saved))
   }
 
   if db.reports.get(id) is some(saved) and open(user, saved) is some(opened) {

@@ -61,6 +61,8 @@ export mutation set_retired(_: Staff, edit db: State, id: SkillId, is_retired: B
 }
 
 export mutation link(_: Staff, edit db: State, id: SkillId, prerequisite: SkillId) {
+  claim if succeeds { has_link(db, id, prerequisite) }
+
   add_link(edit db, id, prerequisite)
 }
 
