@@ -1,9 +1,17 @@
 # Notes
 
 ## Open questions about the spec
+- **Should a lead's invitations end when that lead is removed?** They don't. A lead who is about to be disabled can invite a second address of theirs as a lead, and accept it within the week. It's listed under People, where another lead has to withdraw it. The alternative is to withdraw a lead's open invitations when they're demoted or disabled.
+- **May two people have the same name?** Yes, and anyone can change their own. A report shows only its tutor's name, so a tutor who takes a colleague's makes their reports look like that colleague's. The alternatives are to show a lead the email address too, or to let only a lead change names.
+- **Should tutors see exact totals at once?** They do, so one who compares them before and after a session can tell what its report said, however many there are. If they know whose session just ended, they know the tutor and perhaps the student. The alternative is to show tutors only the weeks that have ended.
+- **Should a tutor's reports be limited?** They aren't. One account can file thousands a minute, which skews the ranking and in the end slows the totals. A lead can disable it, but has to delete its reports one at a time. The alternatives are a daily limit, or leaving a chosen tutor's reports out.
+- **Is it enough to ask before an unsaved report is dropped?** It isn't kept on the device, so a phone that discards the tab, or reloads without asking, loses its ticks. Keeping them means that the form and the exports take the ticks as a list.
+- **Should a removed lead's screen be wiped while it's offline or hidden?** It isn't. It keeps what it was showing, which may have emails and tutors' names, until it's back.
+- **Should a retired skill still be ranked as a refresher?** It is, and the ranking doesn't say that it's retired.
+- **Are skills whose names differ only in their spaces the same?** Not here. "Unit circle" can be added again with two spaces, and the two look alike and are counted apart.
 - **Does a solid skill hide a shaky one beneath it?** Here it doesn't. If a student is shaky on the chain rule, solid on the power rule and shaky on fractions, the root is fractions. The brief says "no shaky skill beneath it", and makes no exception.
 - **Which map is a report traced by?** Today's. When the lead changes a link, every report is traced again, so the ranking improves as the map does, and an old figure can change.
-- **May a tutor tick a skill that the map doesn't have beneath the topic?** Yes. It counts like any other, and the lead is shown it as a link that may be missing.
+- **May a tutor tick a skill that the map doesn't have beneath the topic?** Yes. It counts like any other, and the lead is shown it as a link that may be missing. That even goes for a later skill, so the chain rule can be ranked as a root of limits, and then no link is suggested. The alternative is to refuse a tick on a skill that builds on the topic.
 - **May a new link lead to a retired skill?** Yes. The page doesn't offer one, but the server accepts it, as when another lead has just retired the skill. Linking and then retiring gives the same map, and old reports that tick the skill are still traced through it.
 - **Is there just one lead?** A lead can make someone else a lead, so that the job can be handed over. Leads can demote or disable each other, but not themselves.
 - **Does a refresher "help" a session that has other roots too?** Yes. It's credited with every session that has its skill as a root.
@@ -45,4 +53,4 @@ Reports:
 - The page asks before a link, Back or a reload drops an unsaved report, correction or skill, and before Escape or a click outside closes a skill's dialog that has been changed.
 - The history's search looks in topics and roots, and for a lead, in tutors' names too.
 - A disabled tutor's reports still count.
-- When a lead is made a tutor or disabled, their open screens drop what was only for leads. A screen that's offline or in a hidden tab keeps what it was showing until it's back.
+- When a lead is made a tutor or disabled, their open screens drop what was only for leads.

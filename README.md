@@ -19,7 +19,7 @@ The proofs take the store's own code on trust, and that the server passes each e
 **Proved of the map** (src/state.stet, src/skills.stet):
 - The saved map never has a circle. No mutation can make one, and a release doesn't start on stored rows that have one.
 - The map that links are judged by and reports are traced by has exactly the saved links.
-- A lead's link is refused just when it would close a circle or a skill doesn't exist. Linking or unlinking changes that link and no other.
+- The code that adds a link refuses just when it would close a circle or a skill doesn't exist. Linking or unlinking changes that link and no other.
 - Only a lead changes a skill, a prerequisite or a refresher's day, and no skill is removed.
 
 **Proved of the totals on the first screen** (src/gaps.stet, and src/true_counts.stet says what each figure should be):
@@ -31,21 +31,21 @@ The proofs take the store's own code on trust, and that the server passes each e
 **Proved of reports** (src/state.stet, src/reports.stet, src/access.stet, src/privacy.stet):
 - A saved report holds a topic, a day and ticks, and nothing else, so it has no place for a student's name. Filing, correcting or deleting one changes that report and nothing else in the app's tables.
 - A report is only written or changed by its own tutor, and only they or a lead can delete it.
-- A report is opened for just its tutor and the leads, and a person's history starts from just the reports that they may open.
-- A tutor gets the same totals, the same figures for a skill and the same answer on trying to open a report, whichever other tutor filed it. That this also holds of their history and of the replies to their changes is only tested, including after a correction, a deletion or the tutor's being disabled. How long a reply takes isn't checked at all. The totals aren't blurred, so when there are few reports they can show what one said.
+- A report is opened, as it was saved, for just its tutor and the leads, and a person's history starts from just the reports that they may open.
+- A tutor gets the same totals, the same figures for a skill and the same answer on trying to open a report, whichever other tutor filed it. That this also holds of their history and of the replies to their changes is only tested, including after a correction, a deletion or the tutor's being disabled. How long a reply takes isn't checked at all. The totals aren't blurred, so comparing them before and after a report is filed shows what it said.
 
 **Checked on every change,** which isn't saved if it fails: links and reports only mention skills that exist, a report doesn't tick its own topic, no two skills have the same name, and only a lead sets someone else's name. The proved rules about who may change what, and about circles, are checked then too.
 
 **Checked by the compiler:** no change skips its proof, and only three functions look inside a saved report. One opens it for a user, one feeds the totals, and one is the check above.
 
-**Only tested:** everything else. That includes which reports are accepted, the limits on dates and on 500 skills, a skill's weekly figures, a refresher's effect, the suggested links, the wording of a refused circle, signing in, invitations and roles. The tests have stale screens, lost replies, a killed server, two leads acting at once, and a lead who is made a tutor with a screen open. test/busy_year.sh files 10,000 reports with the built server, and compares its flows and ranking with a separate count. test/full_map.sh does the same on a map of 500 skills, but no test draws a map that large.
+**Only tested:** everything else. That includes which reports are accepted, that a correction saves what was entered, the rows of the history and its search, the limits on dates and on 500 skills, a skill's weekly figures, a refresher's effect, the suggested links, the wording of a refused circle, signing in, invitations and roles. The tests have stale screens, lost replies, a killed server, two leads acting at once, a reload or Back in each form, and a lead who is made a tutor with a screen open. test/busy_year.sh files 10,000 reports with the built server, and compares its flows and ranking with a separate count. test/full_map.sh does the same on a map of 500 skills, and test/crowded_reports.sh with reports that tick hundreds of them. Each fails if a read takes 3 seconds. The map's layout is tested with up to 500 skills, and its drawing with 67.
 
 ## The code
 - share/ has the map and the tracing, which the server and the page both use. Start with session.stet.
 - src/ is the server. state.stet has the saved data and its rules, and access.stet says who may see what. saved_links.stet, true_counts.stet with its lemmas, and privacy.stet are only for the proofs.
 - site/ is the page, which starts in site/src/app.stet.
 
-The page uses Stet's look, data table, zoomable frame, combobox, dialogs, toasts, tooltips and icons. It leaves out `tree_view`, since a skill can be beneath several others, and `MultiSelect`, since each link is saved or refused by itself. Stet has no part for charts, so the flows and the map are drawn here.
+The page uses Stet's look, data table, zoomable frame, combobox, dialogs, toasts, tooltips and icons. It leaves out `tree_view`, since a skill can be beneath several others, `MultiSelect`, since each link is saved or refused by itself, and `drafts.Autosave`, which can't keep a report's ticks. Stet has no part for charts, so the flows and the map are drawn here.
 
 ## Putting it online
 Stet's pages are experimental, and `stet doc KNOWN.pages` lists their known bugs.
