@@ -58,6 +58,9 @@ fn Slip.make(self, tab: BrowserTab, form: Form) {
   match self {
     :reload => tab.reload()
     :back => {
+      // Chromium's tab only reports a question at Back if the page then returns from its cache, and
+      // a page that was typed in during the last half second doesn't.
+      test_tabs.wait(1s)
       tab.back()
       if tab.address() != address { tab.forward() }
     }
