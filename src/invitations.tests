@@ -1,9 +1,10 @@
 // What becomes of a lead's invitations once that lead is disabled or made a tutor.
+import calls
 import test_tabs { css }
 import server/scenarios { TestClient, anonymous, checkpoint, kill, start }
 import ./account { mailed_code, signed_in }
 import ./main { play }
-import ./people { invited }
+import ./people { id_of, invited }
 import ./reset
 import ./roles { Role }
 
@@ -84,5 +85,99 @@ test "an invitation belongs to whoever sent it last" with test_tabs {
     tab.click("Disable b@example.com")
     expect accepts(latest) == not is_last_from_b
     expect tab.count(css(".alert")) == if is_last_from_b { 1 } else { 0 }
+  })
+}
+
+type Who = a | b | c | d
+
+// The first lead does whatever has no sender.
+type Step =
+  | invite(sender: Who?, invitee: Who, role: Role)
+  | accept(Who)
+  | withdraw(Who)
+  | set_disabled(Who, is_disabled: Bool)
+  | set_role(Who, role: Role)
+  | restart
+
+type Steps = List<Step> where 10 <= it.size <= 30
+
+// `sender` is none once they've accepted, and `code` is none if they have no link that should work.
+data Account { role: Role, is_disabled: Bool = false, sender: Text? = none, code: Text? = none }
+
+// A plain list of the accounts by name, beside the server's. `codes` has every link ever mailed.
+data Model { lead: TestClient, accounts: Map<Text, Account> = Map(), codes: List<Text> = [] }
+
+fn Model.is_lead(self, name: Str) -> Bool {
+  @accounts.get(name) is some(it) and it.role is :lead and not it.is_disabled and it.sender is none
+}
+
+// A step that its people are in no position to take is skipped.
+fn Model.take_step(edit self, step: Step) {
+  match step {
+    :invite(sender, invitee, role) => @invite(sender?.name else "lead", invitee.name, role)
+    :accept(who) => if edit @accounts.get(who.name) is some(it) and it.code.take() is some(code) {
+      expect accepts(code)
+      it.sender = none
+    }
+    :withdraw(who) => if @accounts.get(who.name)?.sender is not none {
+      @lead.send(Server.people.withdraw(id_of(@lead, who.name)))
+      @accounts.retain((name, _) => name != who.name)
+    }
+    :set_disabled(who, is_disabled) => if edit @accounts.get(who.name) is some(it) {
+      it.is_disabled = is_disabled
+      if is_disabled { it.code = none }
+      @expect_withdrawn(Server.people.set_disabled(id_of(@lead, who.name), is_disabled))
+    }
+    :set_role(who, role) => if edit @accounts.get(who.name) is some(it) and it.role != role {
+      it.role = role
+      @expect_withdrawn(Server.people.set_role(id_of(@lead, who.name), role))
+    }
+    :restart => {
+      kill()
+      start([])
+    }
+  }
+}
+
+fn Model.invite(edit self, sender: Str, invitee: Str, role: Role) {
+  is_taken = @accounts.get(invitee) is some(it) and (it.sender is none or it.is_disabled)
+  if is_taken or not @is_lead(sender) { return }
+  code = invite(signed_in(sender), invitee, role)
+  @codes.push(code)
+  @accounts[invitee] = Account { role, sender, code }
+}
+
+// Makes the call, which should withdraw every invitation whose sender is no longer a lead.
+fn Model.expect_withdrawn<T: Owned>(edit self, call: calls.ExportCall<T>) {
+  reply = @lead.post_call(call)
+  expect reply.status() == 200
+  for name, it in copy @accounts {
+    is_orphan = it.sender is some(sender) and not @is_lead(sender)
+    if is_orphan { @accounts.retain((other, _) => other != name) }
+    expect listed(@lead).has(name) == not is_orphan
+    expect reply.contains("{name}@example.com") == is_orphan
+  }
+}
+
+test "whatever is done to whom, an invitation lasts only while its last sender stays a lead" (
+  steps: Steps,
+) {
+  set_time_limit(3m)
+  play(() => {
+    var model = Model { lead: signed_in("lead") }
+    model.accounts["lead"] = Account { role: :lead }
+    opening: List<Step> = [
+      :invite(none, :a, :lead), :accept(:a), :invite(some(:a), :b, :lead), :accept(:b),
+      :invite(some(:a), :c, :lead), :invite(some(:b), :d, :tutor),
+    ]
+
+    for step in opening + steps {
+      model.take_step(step)
+      expect listed(model.lead) == model.accounts.keys()
+    }
+
+    for code in model.codes {
+      expect accepts(code) == model.accounts.any((_, it) => it.code == code)
+    }
   })
 }
