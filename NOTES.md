@@ -1,7 +1,6 @@
 # Notes
 
 ## Open questions about the spec
-- **Should a lead's invitations end when that lead is removed?** They don't. A lead who is about to be disabled can invite a second address of theirs as a lead, and accept it within the week. It's listed under People, where another lead has to withdraw it. The alternative is to withdraw a lead's open invitations when they're demoted or disabled.
 - **May two people have the same name?** Yes, and anyone can change their own. A report shows only its tutor's name, so a tutor who takes a colleague's makes their reports look like that colleague's. The alternatives are to show a lead the email address too, or to let only a lead change names.
 - **Should tutors see exact totals at once?** They do, so one who compares them before and after a session can tell what its report said, however many there are. If they know whose session just ended, they know the tutor and perhaps the student. The alternative is to show tutors only the weeks that have ended.
 - **Should a tutor's reports be limited?** They aren't. One account can file thousands a minute, which skews the ranking and in the end slows the totals. A lead can disable it, but has to delete its reports one at a time. The alternatives are a daily limit, or leaving a chosen tutor's reports out.
@@ -19,6 +18,7 @@
 ## Rules that must always hold
 Who may see and do what:
 - A visitor sees only the sign-in form. Nobody joins without an invitation from a lead.
+- Nobody joins by an invitation whose sender has since been disabled or made a tutor. README.md gives the exception for invitations that have no known sender.
 - A tutor sees the skill map and the totals. They file reports, and see, correct and delete their own.
 - A tutor is never shown who filed any other report.
 - A lead can do all that a tutor can. A lead also sees every report and who filed it, and can delete one, but can't put words in a tutor's mouth by changing it.
@@ -53,4 +53,6 @@ Reports:
 - The page asks before a link, Back or a reload drops an unsaved report, correction or skill, and before Escape or a click outside closes a skill's dialog that has been changed.
 - The history's search looks in topics and roots, and for a lead, in tutors' names too.
 - A disabled tutor's reports still count.
+- An invitation belongs to the lead who sent it last. When a lead is disabled or made a tutor, each of theirs that hasn't been accepted is withdrawn in the same step, whatever its role, and even if it has expired or is disabled. Enabling or promoting them brings none back.
+- The lead who does that is shown the withdrawn addresses, if any, beneath that person's row until they leave People.
 - When a lead is made a tutor or disabled, their open screens drop what was only for leads.

@@ -65,7 +65,7 @@ fn expect_tutor_stays_hidden(sequel: Sequel) {
   two_worlds.run(play, worlds => {
     (lead, (ann, ann_id), bo) = (lead_with_map(), invited("ann"), joined("bo"))
     (cy, cy_id) = invited("cy", :lead)
-    lead.send(Server.people.set_role(cy_id, :tutor))
+    _ = lead.send(Server.people.set_role(cy_id, :tutor))
     (held, amended) = (session_on(limits, shaky: [fractions]), session_on(limits, days_ago: 9))
     _ = cy.send(Server.reports.file(held))
 
@@ -79,7 +79,7 @@ fn expect_tutor_stays_hidden(sequel: Sequel) {
     id = filing.text_at("")
     as_filed = Seen.of(reports.Report { id, session: held })
     if sequel is :deleted_by_lead { lead.send(Server.reports.delete(as_filed)) }
-    if sequel is :tutor_disabled { lead.send(Server.people.set_disabled(ann_id, true)) }
+    if sequel is :tutor_disabled { _ = lead.send(Server.people.set_disabled(ann_id, true)) }
 
     // The writes that `run` makes up wouldn't have both the right id and the right ticks.
     for guess in [held, amended] {

@@ -180,7 +180,7 @@ test "the totals follow a correction and a deletion, and keep a disabled tutor's
     ids = List.filled_by(4, _ => ann.send(Server.reports.file(held)))
     _ = ann.send(Server.reports.correct(ids[0], Edit.of(held, corrected)))
     ann.send(Server.reports.delete(Seen.of(ann.send(Server.reports.one(ids[1])).report)))
-    lead.send(Server.people.set_disabled(ann_id, true))
+    _ = lead.send(Server.people.set_disabled(ann_id, true))
     expect lead.send(Server.gaps.overview(:month, none)).ranking.map(it => (it.skill, it.sessions))
       == [(fractions, 2), (factoring, 1)]
   })

@@ -1,5 +1,6 @@
 // What becomes of a lead's invitations once that lead is disabled or made a tutor.
 import calls
+import tasks
 import test_tabs { css }
 import server/scenarios { TestClient, anonymous, checkpoint, kill, start }
 import ./account { mailed_code, signed_in }
@@ -11,19 +12,19 @@ import ./roles { Role }
 with scenarios
 
 // Returns the code in the invitation's link.
-fn invite(sender: TestClient, name: Str, role: Role = :tutor) -> Text {
+pub fn invite(sender: TestClient, name: Str, role: Role = :tutor) -> Text {
   since = checkpoint()
   sender.send(Server.people.invite(name, "{name}@example.com", role))
   mailed_code(name, since)
 }
 
 // Tries a link, and returns whether it let its holder choose a password.
-fn accepts(code: Str) -> Bool {
+pub fn accepts(code: Str) -> Bool {
   anonymous().send(Server.reset.set_password(code, "a-password")) catch _ { return false }
   true
 }
 
-fn listed(lead: TestClient) -> List<Text> {
+pub fn listed(lead: TestClient) -> List<Text> {
   lead.send(Server.people.list()).map(person => Text(person.email.cut('@').0))
 }
 
@@ -49,7 +50,7 @@ test "disabling a lead ends their invitations for good, and nobody else's" with 
       start([])
     }
 
-    if each(false, true) { lead.send(Server.people.set_disabled(b_id, false)) }
+    if each(false, true) { _ = lead.send(Server.people.set_disabled(b_id, false)) }
     expect not accepts(to_c) and not accepts(to_d)
     expect notices == ["These invitations were withdrawn: c@example.com, d@example.com"]
     expect not is_mailed_a_reset("c")
@@ -85,6 +86,45 @@ test "an invitation belongs to whoever sent it last" with test_tabs {
     tab.click("Disable b@example.com")
     expect accepts(latest) == not is_last_from_b
     expect tab.count(css(".alert")) == if is_last_from_b { 1 } else { 0 }
+  })
+}
+
+test "the lead is told what was withdrawn even if the reply is lost, until they're removed too"
+    with test_tabs {
+  play(() => {
+    (lead, (a, a_id), (b, _)) = (signed_in("lead"), invited("a", :lead), invited("b", :lead))
+    _ = invite(b, "c")
+    tab = a.open_tab("/people")
+    tab.set_network(:lost_reply(1))
+    tab.click("Disable b@example.com")
+    test_tabs.wait(1m)
+    expect tab.texts(css(".alert")) == ["This invitation was withdrawn: c@example.com"]
+
+    _ = lead.send(Server.people.set_role(a_id, :tutor))
+    expect test_tabs.becomes_true(15s, () => not tab.screen().contains("c@example.com"))
+  })
+}
+
+test "an invitation that's sent or accepted as its sender is removed is either in time or gone" {
+  set_time_limit(3m)
+  is_disabling = each(false, true)
+  play(() => {
+    simulate(only: [], () => {
+      (lead, (b, b_id)) = (signed_in("lead"), invited("b", :lead))
+      to_c = invite(b, "c", :lead)
+      replies = tasks.map_index(3, i => match i {
+        0 => anonymous().post_call(Server.reset.set_password(to_c, "a-password"))
+        1 => b.post_call(Server.people.invite("d", "d@example.com", :lead))
+        _ if is_disabling => lead.post_call(Server.people.set_disabled(b_id, true))
+        else => lead.post_call(Server.people.set_role(b_id, :tutor))
+      })
+
+      (has_joined, was_sent) = (replies[0].status() == 200, replies[1].status() == 200)
+      expect replies[2].status() == 200 and replies.all(reply => reply.status() < 500)
+      expect replies[2].contains("c@example.com") == not has_joined
+      expect replies[2].contains("d@example.com") == was_sent
+      expect listed(lead) == if has_joined { ["lead", "b", "c"] } else { ["lead", "b"] }
+    })
   })
 }
 

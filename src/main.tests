@@ -5,8 +5,11 @@ import ./account { joined }       // so that stet eval has it
 import ./busy_term { busy_term }  // and this
 import ./gaps { with_reports }
 
-// Starts the server and runs a scene. Put any settings that the server needs here, as in "LIMIT=5".
-pub fn play(scene: fn()) {
+// Starts the server on an empty disk, and runs a scene.
+pub fn play(scene: fn()) { play_with_files([], scene) }
+
+// Put any settings that the server needs here, as in "LIMIT=5".
+pub fn play_with_files(files: [(Str, [u8])], scene: fn()) {
   settings: [Str] = [
     "ADMIN_EMAIL=lead@example.com",
     "ADMIN_PASSWORD=a-password",
@@ -15,7 +18,7 @@ pub fn play(scene: fn()) {
     "SITE_URL=https://app.example",
   ]
 
-  scenarios.run(main, settings: settings, scene)
+  scenarios.run(main, settings: settings, files: files, scene)
 }
 
 test "each link in the header leads to its screen" with scenarios, test_tabs {

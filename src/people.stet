@@ -11,7 +11,7 @@ import ./account { UserName }
 import ./account_mail
 import ./roles
 import ./roles { Role }
-import ./state { database, State }
+import ./state { database, Inviter, State }
 
 // If the role went to whoever joined first, a stranger could take over a new server. If no lead
 // can sign in, a new ADMIN_EMAIL adds another, who can then disable the old ones.
@@ -62,6 +62,7 @@ Invitation is backend.Change {
     member = password_reset.invite(edit tx, @email, members.as_staff(staff), database)
     members.set_role(edit tx, member.id, @role.rank(), members.as_staff(staff), database)
     db.names.put(member.id, @name)
+    db.inviters.put(member.id, Inviter { lead_id: staff.id })
   }
 }
 
@@ -69,23 +70,50 @@ Invitation is backend.Change {
 export mutation withdraw(staff: Staff, edit db: State, edit tx: Tx, id: Text) {
   members.withdraw_invitation(edit tx, id, members.as_staff(staff), database)
   db.names.remove(id)
+  db.inviters.remove(id)
 }
 
-export mutation set_role(staff: Staff, edit _db: State, edit tx: Tx, id: Text, role: Role) {
+// Returns the addresses whose invitations this withdrew.
+export mutation set_role(
+  staff: Staff,
+  edit db: State,
+  edit tx: Tx,
+  id: Text,
+  role: Role,
+) -> List<Text> {
   members.set_role(edit tx, id, role.rank(), members.as_staff(staff), database)
+  if role is :lead { [] } else { withdraw_sent_by(staff, edit db, edit tx, id) }
 }
 
-// For someone who has left. They're signed out and can't sign in, and their rows stay.
+// For someone who has left. They're signed out and can't sign in, and their reports stay. Returns
+// the addresses whose invitations this withdrew.
 export mutation set_disabled(
   staff: Staff,
-  edit _db: State,
+  edit db: State,
   edit tx: Tx,
   id: Text,
   is_disabled: Bool,
-) {
+) -> List<Text> {
   if is_disabled {
     members.disable(edit tx, id, members.as_staff(staff), database)
+    withdraw_sent_by(staff, edit db, edit tx, id)
   } else {
     members.enable(edit tx, id, members.as_staff(staff), database)
+    []
   }
+}
+
+// Otherwise a lead who was removed could come back, under an address that they had invited.
+fn withdraw_sent_by(staff: Staff, edit db: State, edit tx: Tx, lead_id: Str) -> List<Text> {
+  var addresses = List<Text>()
+  for id in db.inviters.all_with_key(it => it.lead, lead_id).keys() {
+    if tx.members.get(id) is some(invitee) and invitee.invited {
+      withdraw(staff, edit db, edit tx, id)
+      addresses.push(invitee.name)
+    } else {
+      db.inviters.remove(id)
+    }
+  }
+
+  addresses
 }

@@ -52,7 +52,7 @@ test "a tutor can't invite anyone, give a role or disable anyone" with scenarios
 test "a lead can disable another, even the first, but not themselves" with scenarios {
   play(() => {
     ((ann, ann_id), first) = (invited("ann", :lead), signed_in("lead"))
-    ann.send(Server.people.set_disabled(id_of(ann, "lead"), true))
+    _ = ann.send(Server.people.set_disabled(id_of(ann, "lead"), true))
     expect first.send(Server.people.list()) fails e and e.kind is :signed_out
     expect ann.send(Server.people.set_disabled(ann_id, true)) fails e and e.kind is :forbidden
     expect ann.send(Server.people.set_role(ann_id, :tutor)) fails e and e.kind is :forbidden

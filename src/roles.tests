@@ -21,7 +21,7 @@ fn office_with_cy() -> Office {
   Office { lead, cy, cy_id, report_id: annika.send(filing) }
 }
 
-fn Office.demote_cy(self) { @lead.send(Server.people.set_role(@cy_id, :tutor)) }
+fn Office.demote_cy(self) { _ = @lead.send(Server.people.set_role(@cy_id, :tutor)) }
 
 // Tries each screen that shows a lead more than a tutor, and returns a text that only a lead sees.
 fn Office.open_leads_screen(self) -> (BrowserTab, Text) {
@@ -42,7 +42,7 @@ test "a screen that she left open drops what was only for leads" {
     office = office_with_cy()
     (tab, secret) = office.open_leads_screen()
     if each(false, true) {
-      office.lead.send(Server.people.set_disabled(office.cy_id, true))
+      _ = office.lead.send(Server.people.set_disabled(office.cy_id, true))
     } else {
       office.demote_cy()
     }

@@ -56,10 +56,23 @@ pub ReportIndexes is store.Indexes<Text, Report> {
   fn add_keys(edit self, _id: Text, report: Report) { @tutor.add(report.owner) }
 }
 
+// The lead who last invited someone. The row stays once they've accepted, and an invitation that
+// was saved before senders were has none.
+pub data Inviter { lead_id: Text }
+
+pub data InviterIndexes { lead: store.Index<Text> }
+
+pub InviterIndexes is store.Indexes<Text, Inviter> {
+  fn add_keys(edit self, _invitee_id: Text, inviter: Inviter) { @lead.add(inviter.lead_id) }
+}
+
 pub type State {
   pub names: store.Table<Text, UserName> = store.Table(),  // by user id
   pub skills: store.Table<SkillId, Skill, store.InMemory, SkillIndexes> = store.Table(),
   pub reports: store.Table<Text, Report, store.InMemory, ReportIndexes> = store.Table(),  // by id
+
+  // by the invitee's id
+  pub inviters: store.Table<Text, Inviter, store.InMemory, InviterIndexes> = store.Table(),
 }
 
 pub State is store.Tables
@@ -83,11 +96,24 @@ pub State is saved_state.Stored {
   // This runs after every change, and if a rule is broken, nothing is saved. Each `proved require`
   // has the prover show that no mutation ever gets that far.
   fn rules(before: State, after: State, edit tx: saved_state.Tx) {
-    State { names, skills, reports } = after
+    State { names, skills, reports, inviters } = after
     is_lead = tx.role >= Role.lead.rank()
 
     only_own_name = names.all_changes(before.names, (member_id, _, _) => member_id == tx.user_id)
     tx.guard_rule("only a lead can set someone else's name", is_lead or only_own_name)
+
+    // The accounts have no `before`, so this looks at each lead who has invited anyone.
+    inviters_are_leads = after.inviting_leads().all(id => {
+      tx.members.get(id) is some(lead) and roles.is_lead(lead.role) and not lead.disabled
+    })
+
+    tx.guard_rule("an invitation's sender is still a lead", inviters_are_leads)
+
+    none_forgotten = inviters.all_changes(before.inviters, (invitee_id, _, inviter) => {
+      inviter is not none or tx.members.get(invitee_id)?.invited != true
+    })
+
+    tx.guard_rule("an open invitation keeps its sender", none_forgotten)
 
     map_is_untouched = skills.all_changes(before.skills, (_, _, _) => false)
     kept_map = tx.keeps_rule("only a lead can change the skill map", is_lead or map_is_untouched)
@@ -154,6 +180,16 @@ pub State is saved_state.Stored {
       reports_make_sense,
     )
   }
+}
+
+// This runs after every change, so it skips from one lead to the next and doesn't read every row.
+fn State.inviting_leads(self) -> List<Text> {
+  var ids = List<Text>()
+  while @inviters.all_by(it => it.lead).after(ids.last()).limit(1).values() is [next] {
+    ids.push(next.lead_id)
+  }
+
+  ids
 }
 
 pub fn State.prerequisites(self) -> Prerequisites {

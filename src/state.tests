@@ -34,6 +34,47 @@ test "only a lead can set someone else's name" {
   expect not is_allowed("bo", db => db.names.put("ann", "Ann"))
 }
 
+// Returns the id of a new account that has no password.
+fn add_account(edit tx: saved_state.Tx, name: Str, role: Role) -> Text {
+  id = members.add_account(edit tx, "{name}@example.com", members.no_password(), database).id
+  members.set_role(edit tx, id, role.rank(), members.allowed_by_app(), database)
+  id
+}
+
+test "an invitation's sender is still a lead" {
+  var tx = saved_state.fake_tx("lead", Moment.epoch(), Role.lead.rank()), db = State {}
+  senders = ["ann", "bo", "cy"].map(name => add_account(edit tx, name, :lead))
+  for i in 0..6 {
+    db.inviters.put("invitee {i}", Inviter { lead_id: senders[i % 3] })
+  }
+
+  saved_state.run_rules(db, db, edit tx)
+  expect tx.broken_rule is none
+
+  sender = senders[each(0..3)]
+  if each(false, true) {
+    members.disable(edit tx, sender, members.allowed_by_app(), database)
+  } else {
+    members.set_role(edit tx, sender, Role.tutor.rank(), members.allowed_by_app(), database)
+  }
+
+  saved_state.run_rules(db, db, edit tx)
+  expect tx.broken_rule is not none
+}
+
+test "an open invitation keeps its sender" {
+  var tx = saved_state.fake_tx("lead", Moment.epoch(), Role.lead.rank()), before = State {}
+  (sender, invitee) = (add_account(edit tx, "ann", :lead), add_account(edit tx, "bo", :tutor))
+  before.inviters.put(invitee, Inviter { lead_id: sender })
+  is_withdrawn = each(false, true)
+  if is_withdrawn {
+    members.withdraw_invitation(edit tx, invitee, members.allowed_by_app(), database)
+  }
+
+  saved_state.run_rules(before, State {}, edit tx)
+  expect (tx.broken_rule is none) == is_withdrawn
+}
+
 test "only a lead can change the skill map" {
   id = each(1, 9)
   expect is_allowed("lead", db => db.skills.put(id, skill_named("Series")))

@@ -53,6 +53,13 @@ view InvitationForm() {
 }
 
 view PersonRow(person: Person) {
+  // The addresses that this person had invited. They stay in sight, to be invited again.
+  var withdrawn = List<Text>()
+
+  fn tell(addresses: List<Text>) {
+    if not addresses.is_empty() { @withdrawn = addresses }
+  }
+
   <li tabindex="-1">
     <Avatar name={person.name}/>
     <div>
@@ -67,7 +74,7 @@ view PersonRow(person: Person) {
         <button
           class="ghost small"
           aria-label="Make {person.email} {role.name}"
-          on.click={await Server.people.set_role(person.id, role)}
+          on.click={tell(await Server.people.set_role(person.id, role))}
         >
           "Make {role.name}"
         </button>
@@ -76,7 +83,7 @@ view PersonRow(person: Person) {
       <button
         class="ghost small"
         aria-label="{verb} {person.email}"
-        on.click={await Server.people.set_disabled(person.id, not person.is_disabled)}
+        on.click={tell(await Server.people.set_disabled(person.id, not person.is_disabled))}
       >
         {verb}
       </button>
@@ -91,4 +98,11 @@ view PersonRow(person: Person) {
       }
     }
   </li>
+  if not @withdrawn.is_empty() {
+    subject = if @withdrawn.size == 1 { "This invitation was" } else { "These invitations were" }
+
+    <li>
+      <p class="alert warning" role="alert">"{subject} withdrawn: {@withdrawn.join(", ")}"</p>
+    </li>
+  }
 }

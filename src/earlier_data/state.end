@@ -1,0 +1,2 @@
+
+113865821 15910 20 2 4537
