@@ -48,3 +48,54 @@ test "a lead tells two tutors with one name apart by their addresses, and a tuto
     expect not own.received_text().contains("@example.com")
   })
 }
+
+// The first two addresses sort alike, and so do the last two names. Each is listed in its order.
+type Who = t01 | t1 | t2 | t10
+
+table Name | text: Str {
+  ann      | "Ann"
+  forged   | "Ann t1@"
+  upper    | "Tutor"
+  lower    | "tutor"
+}
+
+data Staffing { names: [Name; 4], disabled: Who?, filers: List<Who> } where 4 <= filers.size <= 12
+
+test "whatever their names, each report shows a lead its own tutor, who can be sorted and found" (
+  drawn: Staffing,
+) {
+  set_time_limit(3m)
+  play(() => {
+    lead = lead_with_map()
+    tutors = Who.all.map(who => renamed(who.name, UserName(drawn.names[Int(who)].text)))
+    filed = drawn.filers.map(who => {
+      (who, tutors[Int(who)].0.send(Server.reports.file(session_on(limits))))
+    })
+
+    if drawn.disabled is some(who) {
+      _ = lead.send(Server.people.set_disabled(tutors[Int(who)].1, true))
+    }
+
+    newest_first = drawn.filers.reversed()
+    tab = lead.open_tab("/reports")
+    expect tutors_shown(tab) == drawn.labels(newest_first)
+
+    in_order = drawn.filers.sorted_by(who => (drawn.names[Int(who)].text.lower_ascii(), Int(who)))
+    tab.visit("/reports?sort=tutor")
+    expect tutors_shown(tab) == drawn.labels(in_order)
+    tab.visit("/reports?sort=-tutor")
+    expect tutors_shown(tab) == drawn.labels(in_order.reversed())
+
+    for sought in Who.all {
+      tab.visit("/reports?search={sought.name}@example")
+      expect tutors_shown(tab) == drawn.labels(newest_first.filter(who => who == sought))
+      (_, id) = filed.first_where(it => it.0 == sought) else continue
+      tab.visit("/reports/{id}")
+      expect tab.screen().contains("({sought.name}@example.com)")
+    }
+  })
+}
+
+fn Staffing.labels(self, filers: [Who]) -> List<Text> {
+  filers.map(who => "{@names[Int(who)].text} {who.name}@example.com")
+}
