@@ -1,7 +1,6 @@
 # Notes
 
 ## Open questions about the spec
-- **May two people have the same name?** Yes, and anyone can change their own. A report shows only its tutor's name, so a tutor who takes a colleague's makes their reports look like that colleague's. The alternatives are to show a lead the email address too, or to let only a lead change names.
 - **Should tutors see exact totals at once?** They do, so one who compares them before and after a session can tell what its report said, however many there are. If they know whose session just ended, they know the tutor and perhaps the student. The alternative is to show tutors only the weeks that have ended.
 - **Should a tutor's reports be limited?** They aren't. One account can file thousands a minute, which skews the ranking and in the end slows the totals. A lead can disable it, but has to delete its reports one at a time. The alternatives are a daily limit, or leaving a chosen tutor's reports out.
 - **Is it enough to ask before an unsaved report is dropped?** It isn't kept on the device, so a phone that discards the tab, or reloads without asking, loses its ticks. Keeping them means that the form and the exports take the ticks as a list.
@@ -51,7 +50,8 @@ Reports:
 - A link is suggested once a skill has been shaky in two sessions on a topic that it isn't beneath, unless that would close a circle. The six best supported are shown.
 - A skill has one refresher day, within 366 days of today. It's judged by the 28 days on each side, once both have sessions.
 - The page asks before a link, Back or a reload drops an unsaved report, correction or skill, and before Escape or a click outside closes a skill's dialog that has been changed.
-- The history's search looks in topics and roots, and for a lead, in tutors' names too.
+- The history's search looks in topics and roots, and for a lead, in tutors' names and email addresses too.
+- People may share a name, and change their own. So wherever a lead is shown who filed a report, that account's address is with the name, even if it's disabled. Sorting by tutor goes by name and then by address.
 - A disabled tutor's reports still count.
 - An invitation belongs to the lead who sent it last. When a lead is disabled or made a tutor, each of theirs that hasn't been accepted is withdrawn in the same step, whatever its role, and even if it has expired or is disabled. Enabling or promoting them brings none back.
 - The lead who does that is shown the withdrawn addresses, if any, beneath that person's row until they leave People.

@@ -2,6 +2,7 @@
 // test the user themselves. What only a lead may do takes `Staff`, which the server checks.
 import calls
 import server/backend { User }
+import server/members { Members }
 import server/private_rows { Private }
 import ../share/curriculum { SkillId }
 import ../share/session { Session }
@@ -61,6 +62,14 @@ pub fn report_to_correct(db: State, user: User, id: Str) -> Filed {
 
 // A tutor's list has only their own reports, so it doesn't say whose each is.
 pub fn is_shown_tutors(user: User) -> Bool { roles.is_lead(user.role) }
+
+// Anyone can take any name, so a lead is also shown the address of whoever filed a report.
+pub fn tutor_email(accounts: Members, user: User, filed: Filed) -> Text? {
+  claim (result is not none) == (user.role >= roles.Role.lead.rank())
+
+  if not is_shown_tutors(user) { return none }
+  accounts.get(filed.tutor_id)?.name else panic("only an invitee's account is ever removed")
+}
 
 // Every report that the user may read, in the order that they were filed.
 pub fn reports(db: State, user: User) -> List<Filed> {

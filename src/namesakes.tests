@@ -99,3 +99,32 @@ test "whatever their names, each report shows a lead its own tutor, who can be s
 fn Staffing.labels(self, filers: [Who]) -> List<Text> {
   filers.map(who => "{@names[Int(who)].text} {who.name}@example.com")
 }
+
+test "a lead's open history follows a new report and a change of name" {
+  play(() => {
+    tab = lead_with_map().open_tab("/reports")
+    (ann, _) = invited("ann")
+    _ = ann.send(Server.reports.file(session_on(limits)))
+    expect test_tabs.becomes_true(15s, () => tutors_shown(tab) == ["ann ann@example.com"])
+    _ = ann.send(Server.account.rename(Edit.of(UserName("ann"), UserName("Bo"))))
+    expect test_tabs.becomes_true(15s, () => tutors_shown(tab) == ["Bo ann@example.com"])
+  })
+}
+
+test "the history and a report fit the screen, with the longest name and a long address" {
+  set_time_limit(2m)
+  play(() => {
+    (lead, (tutor, _)) = (lead_with_map(), renamed("w".repeat(64), UserName("W".repeat(100))))
+    id = tutor.send(Server.reports.file(session_on(limits)))
+    tab = lead.open_tab("/reports")
+    for (address, shown) in [("/reports", css("tbody small")), ("/reports/{id}", css("hgroup p"))] {
+      tab.visit(Text(address))
+      for width in [320, 390, 768, 1024] {
+        tab.resize(width, 800)
+        box = tab.bounding_box(shown)
+        expect box.x >= 0.0 and box.x + box.width <= F64(width)
+        expect not tab.overflows_horizontally(shown) and not tab.overflows_horizontally(css("html"))
+      }
+    }
+  })
+}

@@ -5,26 +5,47 @@ import time
 import extra/data_table { Query, ServerPage }
 import extra/text_order
 import server/backend { User }
+import server/http
+import server/members { Members }
 import ../share/session { Tracer }
 import ./access { Filed }
 import ./account
-import ./state { State }
+import ./state { State, database }
 
-pub data ListedReport { id: Text, day: time.Date, topic: Text, roots: Text, tutor: Text }
+// For a tutor, `tutor` and `tutor_email` are empty.
+pub data ListedReport {
+  id: Text,
+  day: time.Date,
+  topic: Text,
+  roots: Text,
+  tutor: Text,
+  tutor_email: Text,
+}
 
 pub ListedReport is fields.Fields
 
-export query page(user: User, db: State, query: Query) -> ServerPage<ListedReport> {
+// A query that takes `db` can't read the accounts.
+export query page(user: User, request: http.Request, query: Query) -> ServerPage<ListedReport> {
+  accounts = database.members()
+  database.read(request, db => find_page(user, db, accounts, query))
+}
+
+fn find_page(user: User, db: State, accounts: Members, query: Query) -> ServerPage<ListedReport> {
   (tracer, words) = (Tracer(db.prerequisites()), query.search_words())
-  var found = access.reports(db, user).map(filed => listed(db, user, tracer, filed))
+  var found = access.reports(db, user).map(filed => listed(db, accounts, user, tracer, filed))
   found.retain(report => {
-    words.all(word => text_search.contains("{report.topic} {report.roots} {report.tutor}", word))
+    words.all(word => {
+      text_search.contains(
+        "{report.topic} {report.roots} {report.tutor} {report.tutor_email}",
+        word,
+      )
+    })
   })
 
   order = query.order("-day")
   match order.field {
     "topic" => text_order.sort_by(edit found, report => report.topic)
-    "tutor" => text_order.sort_by(edit found, report => report.tutor)
+    "tutor" => sort_by_tutor(edit found)
     else => found.sort_by(report => report.day)
   }
 
@@ -32,7 +53,14 @@ export query page(user: User, db: State, query: Query) -> ServerPage<ListedRepor
   query.page_of(found)
 }
 
-fn listed(db: State, user: User, tracer: Tracer, filed: Filed) -> ListedReport {
+// Each sort settles the ties of the next. `text_order` ties two addresses such as t1@ and t01@.
+fn sort_by_tutor(edit found: List<ListedReport>) {
+  found.sort_by(report => report.tutor_email[..])
+  text_order.sort_by(edit found, report => report.tutor_email)
+  text_order.sort_by(edit found, report => report.tutor)
+}
+
+fn listed(db: State, accounts: Members, user: User, tracer: Tracer, filed: Filed) -> ListedReport {
   var root_names = List<Text>()
   for root in tracer.roots(filed.session.marks) {
     root_names.push(access.skill(db, root).details.name)
@@ -44,5 +72,6 @@ fn listed(db: State, user: User, tracer: Tracer, filed: Filed) -> ListedReport {
     topic: access.skill(db, filed.session.topic).details.name,
     roots: root_names.sorted().join(", "),
     tutor: if access.is_shown_tutors(user) { account.name_of(db, filed.tutor_id) } else { "" },
+    tutor_email: access.tutor_email(accounts, user, filed) else "",
   }
 }

@@ -32,17 +32,20 @@ test "a tutor's list has only their own reports, with the latest day first" {
 test "a lead sorts and searches everyone's reports, and can delete one but not correct it" {
   play(() => {
     tab = with_three_reports().0.open_tab("/reports")
-    expect tab.texts(css("tbody td:nth-child(3)")) == ["bo", "ann", "ann"]
+    (ann_shown, bo_shown) = ("ann ann@example.com", "bo bo@example.com")
+    expect tab.texts(css("tbody td:nth-child(3)")) == [bo_shown, ann_shown, ann_shown]
     tab.visit("/reports?sort=topic")
     expect tab.texts(css("tbody a")) == ["Chain rule", "Limits", "Limits"]
     tab.visit("/reports?search=fractions")
-    expect tab.texts(css("tbody td")) == ["Limits", "Fractions", "bo", "Mar 1, 2027"]
+    expect tab.texts(css("tbody td")) == ["Limits", "Fractions", bo_shown, "Mar 1, 2027"]
 
     tab.click("Limits")
-    expect tab.is_visible("Mar 1, 2027, reported by bo") and not tab.is_visible("Correct")
+    expect tab.is_visible("Mar 1, 2027, reported by bo (bo@example.com)")
+      and not tab.is_visible("Correct")
     tab.click("Delete")
     tab.click("Delete it")
-    expect tab.address() == "/reports" and tab.texts(css("tbody td:nth-child(3)")) == ["ann", "ann"]
+    expect tab.address() == "/reports"
+      and tab.texts(css("tbody td:nth-child(3)")) == [ann_shown, ann_shown]
   })
 }
 
@@ -108,8 +111,10 @@ test "a search finds just the rows that show its word as a topic, a root or a tu
     named = css("tbody td:not(:last-child)")  // The last column is the day.
     rows = tab.texts(named).chunks(if is_lead { 3 } else { 2 }).map(row => row.join(" "))
 
-    // These are in topics, in roots, in ticks that aren't roots, and in names.
-    for word in ["limits", "rule", "expo", "fractions", "factoring", "ann", "bo", "an", "i"] {
+    // These are in topics, in roots, in ticks that aren't roots, in names and in addresses.
+    for word in [
+      "limits", "rule", "expo", "fractions", "factoring", "ann", "bo", "an", "i", "n@", ".com",
+    ] {
       tab.visit("/reports?search={word}")
       expect tab.texts(named).join(" ")
         == rows.filter(row => row.lower_ascii().contains(word)).join(" ")

@@ -12,6 +12,8 @@ with tempfile.TemporaryDirectory() as folder:
         sessions = file_reports(lead, skills, REPORTS)
         check_totals(lead, skills, sessions)
         assert lead.timed("report_list/page", query={})["total"] == REPORTS
+        by_tutor = {"sort": "tutor", "search": "lead@"}
+        assert lead.timed("report_list/page", query=by_tutor)["total"] == REPORTS
         lead.timed("evidence/about", id=1)
         lead.timed("missing_links/list")
 

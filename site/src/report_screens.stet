@@ -23,7 +23,11 @@ view ReportScreen(id: Text) at "/reports/{id}" in Shell {
   <header>
     <hgroup>
       <h1>"A session on {@topic}"</h1>
-      <p>"{locale.date(@held.day)}, reported by {@opened.tutor}"</p>
+      <p class="filed-by">
+        "{locale.date(@held.day)}, reported by {@opened.tutor}"
+        // <bdi> keeps a direction mark in the name from writing the address backward.
+        if @opened.tutor_email is some(email) { " " <bdi>"({email})"</bdi> }
+      </p>
     </hgroup>
     <div class="row">
       <DeleteButton report={@opened.report}/>

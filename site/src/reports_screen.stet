@@ -33,7 +33,7 @@ view ReportsScreen(
   live columns = [
     data_table.column("topic", "Topic"),
     data_table.column("roots", "Roots", sortable: false, cell_class: "wrap"),
-    data_table.column("tutor", "Tutor"),
+    data_table.column("tutor", "Tutor", cell_class: "wrap"),
     data_table.column("day", "Day"),
   ].filter(column => @is_lead or column.field != "tutor")
   live table = data_table.table(
@@ -62,6 +62,10 @@ view ReportsScreen(
       match field {
         "topic" => <a class="row-link" href="/reports/{report.id}">{report.topic}</a>
         "roots" if report.roots.is_empty() => <span class="muted">"No gap"</span>
+        "tutor" => <span class="filed-by">
+          "{report.tutor} "
+          <small class="muted">{report.tutor_email}</small>
+        </span>
         "day" => "{locale.date(report.day)}"
         else => "{@table.cell_text(report, field)}"
       }
