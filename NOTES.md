@@ -6,7 +6,6 @@
 - **Is it enough to ask before an unsaved report is dropped?** It isn't kept on the device, so a phone that discards the tab, or reloads without asking, loses its ticks. Keeping them means that the form and the exports take the ticks as a list.
 - **Should a removed lead's screen be wiped while it's offline or hidden?** It isn't. It keeps what it was showing, which may have emails and tutors' names, until it's back.
 - **Should a retired skill still be ranked as a refresher?** It is, and the ranking doesn't say that it's retired.
-- **Are skills whose names differ only in their spaces the same?** Not here. "Unit circle" can be added again with two spaces, and the two look alike and are counted apart.
 - **Does a solid skill hide a shaky one beneath it?** Here it doesn't. If a student is shaky on the chain rule, solid on the power rule and shaky on fractions, the root is fractions. The brief says "no shaky skill beneath it", and makes no exception.
 - **Which map is a report traced by?** Today's. When the lead changes a link, every report is traced again, so the ranking improves as the map does, and an old figure can change.
 - **May a tutor tick a skill that the map doesn't have beneath the topic?** Yes. It counts like any other, and the lead is shown it as a link that may be missing. That even goes for a later skill, so the chain rule can be ranked as a root of limits, and then no link is suggested. The alternative is to refuse a tick on a skill that builds on the topic.
@@ -43,7 +42,9 @@ Reports:
 - The totals cover the last 4 weeks, the last 12 or all time. A week is seven days, counted back from today in UTC. The skill map, a skill's screen and the suggested links use 12 weeks.
 - Refreshers that would help as many sessions share a place, and are listed in the order that their skills were added.
 - A column of the flow diagram has up to 11 bars. If it needs more, the last stands for all the rest, and its ribbons count a session once for each of its roots there. Pointing at it lights its ribbons, and changes no figure.
-- The map has up to 500 skills, including retired ones. No two have the same name, ignoring case.
+- The map has up to 500 skills, including retired ones.
+- A skill can't be added under another's name or renamed to it, even if that one is retired. Two names are the same if they match, ignoring case, once each run of white space is read as one space and the ends are trimmed. A name is saved as it was typed, and a skill may be renamed to another spacing of its own.
+- A map that was saved with two skills of one name keeps both. Either can be changed while its name stays exactly as it is. A new name has to be free, so neither can take another spacing or case of the name that they share.
 - A row of the map's drawing has up to 16 skills. If more are at one depth, they take several rows.
 - The page doesn't offer a retired skill for new reports or as a prerequisite, but it keeps its links and still counts, and its own prerequisites can be changed. A correction still offers what its report has. The server refuses a new report on a retired topic, and accepts a tick on a retired skill or a link to one.
 - The starter map can only be loaded into an empty map. It brings no reports.

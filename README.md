@@ -23,6 +23,7 @@ The proofs take the store's own code on trust, and that the server passes each e
 - The map that links are judged by and reports are traced by has exactly the saved links.
 - The code that adds a link refuses just when it would close a circle or a skill doesn't exist. Linking or unlinking changes that link and no other.
 - Only a lead changes a skill, a prerequisite or a refresher's day, and no skill is removed.
+- No change gives a skill a name that another has. Which names count as the same, and that a free one is accepted, are only tested. A pair that an earlier version saved stays until a lead renames one.
 
 **Proved of the totals on the first screen** (src/gaps.stet, and src/true_counts.stet says what each figure should be):
 - They count each saved report of the chosen period and topic once, and no others. The periods reach back 28 days, 84 days or without end.
@@ -37,7 +38,7 @@ The proofs take the store's own code on trust, and that the server passes each e
 - The code that looks up the email address of a report's tutor gives one only to a lead. That it's the right one is only tested.
 - A tutor gets the same totals, the same figures for a skill and the same answer on trying to open a report, whichever other tutor filed it. That this also holds of their history and of the replies to their changes is only tested, including after a correction, a deletion or the tutor's being disabled. How long a reply takes isn't checked at all. The totals aren't blurred, so comparing them before and after a report is filed shows what it said.
 
-**Checked on every change,** which isn't saved if it fails: links and reports only mention skills that exist, a report doesn't tick its own topic, no two skills have the same name, only a lead sets someone else's name, an open invitation keeps its sender, and that sender is still a lead who isn't disabled. The proved rules about who may change what, and about circles, are checked then too.
+**Checked on every change,** which isn't saved if it fails: links and reports only mention skills that exist, a report doesn't tick its own topic, only a lead sets someone else's name, an open invitation keeps its sender, and that sender is still a lead who isn't disabled. The proved rules about who may change what, and about circles and skills' names, are checked then too.
 
 **Checked by the compiler:** no change skips its proof, and only three functions look inside a saved report. One opens it for a user, one feeds the totals, and one is the check above.
 

@@ -2,11 +2,16 @@
 // here. It has the starter map and these:
 // - A second lead, b, who has invited c as a tutor. That invitation has no sender.
 // - "Unit circle" again with two spaces, and a report on Trig derivatives for each of the pair.
+import test_tabs
 import server/scenarios
+import ../share/curriculum { Details, SkillId }
 import ./account { signed_in }
 import ./invitations { accepts, invite, listed }
 import ./main { play_with_files }
 import ./people { id_of }
+import ./skill_names { taken_by, try_adding, try_renaming }
+import ./gaps
+import ./skills
 
 with scenarios
 
@@ -35,5 +40,34 @@ test "an invitation with no known sender is left alone, unless it's sent again" 
     } else {
       expect withdrawn.is_empty() and listed(lead) == ["lead", "b", "c"] and accepts(code)
     }
+  })
+}
+
+const one_space: SkillId = 18
+const two_spaces: SkillId = 31
+
+test "a pair of skills with one name are both ranked, and either can be changed" with test_tabs {
+  id = each(one_space, two_spaces)
+  play_on_earlier_data(() => {
+    lead = signed_in("lead")
+    totals = lead.send(Server.gaps.overview(:ever, none))
+    expect totals.ranking.map(it => (it.skill, it.sessions)) == [(one_space, 1), (two_spaces, 1)]
+
+    saved = lead.send(Server.skills.one(id)).details
+    tab = lead.open_tab("/skills/{id}")
+    tab.click("Edit")
+    tab.type("Refresher lesson", "Walk around it.")
+    tab.click("Save")
+    tab.click("Retire")
+    lead.send(Server.skills.link(id, 1))
+    changed = lead.send(Server.skills.one(id))
+    expect changed.details == Details { ..saved, lesson: "Walk around it." } and changed.is_retired
+
+    twin = lead.send(Server.skills.one(if id == one_space { two_spaces } else { one_space }))
+    expect try_adding(lead, "Unit   circle") == taken_by("Unit circle")
+    expect try_renaming(lead, id, twin.details.name) == taken_by(twin.details.name)
+    expect try_renaming(lead, id, "Unit   circle") == taken_by(twin.details.name)
+    expect try_renaming(lead, id, "Radians") is none
+    expect lead.send(Server.gaps.overview(:ever, none)) == totals
   })
 }

@@ -1,7 +1,6 @@
 // The skill map, which everyone reads and only a lead changes.
 import calls { Edit }
 import time
-import unicode
 import server/backend { Staff, User }
 import ../share/chains
 import ../share/curriculum { Details, SkillId, SkillName, max_skills }
@@ -39,6 +38,7 @@ export mutation add(_: Staff, edit db: State, details: Details) -> SkillId {
 
 pub fn add_skill(edit db: State, details: Details) -> SkillId {
   claim if saved_links.have_no_circle(old db) { saved_links.have_no_circle(db) }
+  claim if have_own_names(old db) { have_own_names(db) }
 
   // No skill is ever removed, so this id is new.
   id = SkillId.of(db.skills.size() + 1)
@@ -51,7 +51,9 @@ pub fn add_skill(edit db: State, details: Details) -> SkillId {
 export mutation update(_: Staff, edit db: State, id: SkillId, change: Edit<Details>) -> Details {
   saved = access.skill(db, id)
   details = change.over(saved.details)
-  check_name_is_free(db, details.name, id)
+
+  // A skill may keep a name that it shares with another, as it can in an older map.
+  if details.name != saved.details.name { check_name_is_free(db, details.name, id) }
   db.skills.put(id, state.Skill { ..saved, details })
   details
 }
@@ -83,6 +85,7 @@ pub fn add_link(edit db: State, id: SkillId, prerequisite: SkillId) {
   }
 
   claim if saved_links.have_no_circle(old db) { saved_links.have_no_circle(db) }
+  claim if have_own_names(old db) { have_own_names(db) }
 
   saved = access.skill(db, id)
   _ = access.skill(db, prerequisite)
@@ -115,8 +118,18 @@ export mutation unlink(_: Staff, edit db: State, id: SkillId, prerequisite: Skil
 }
 
 fn check_name_is_free(db: State, name: SkillName, id: SkillId) {
-  (holder_id, holder) = db.skills.find(it => it.name, unicode.name_key(name)) else return
-  if holder_id != id {
-    fail calls.invalid("There's already a skill called “{holder.details.name}”.", field: "name")
+  holders = db.skills.all_with_key(it => it.name, state.name_key(name)).to_list()
+  (_, holder) = holders.first_where(((holder_id, _)) => holder_id != id) else return
+  fail calls.invalid("There's already a skill called “{holder.details.name}”.", field: "name")
+}
+
+// No two skills have the same name. Loading the starter map has to keep this true as it goes.
+pub spec fn have_own_names(db: State) -> Bool {
+  every one: SkillId {
+    every other: SkillId {
+      if db.skills.row(one) is some(first) and db.skills.row(other) is some(second) {
+        one == other or state.name_key(first.details.name) != state.name_key(second.details.name)
+      }
+    }
   }
 }

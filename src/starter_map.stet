@@ -15,11 +15,13 @@ export mutation load(_: Staff, edit db: State) {
   var ids = Map<Text, SkillId>()
   for starter in starter_skills.all() {
     invariant if saved_links.have_no_circle(old db) { saved_links.have_no_circle(db) }
+    invariant skills.have_own_names(db)
 
     id = skills.add_skill(edit db, starter.details)
     ids[starter.details.name] = id
     for name in starter.builds_on {
       invariant if saved_links.have_no_circle(old db) { saved_links.have_no_circle(db) }
+      invariant skills.have_own_names(db)
 
       skills.add_link(edit db, id, ids.get(name) else panic("a prerequisite is listed first"))
     }

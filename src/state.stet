@@ -24,12 +24,14 @@ pub data Skill {
   refresher_day: time.Date? = none,
 }
 
+// Two skills' names are the same if they differ only in case and in their white space.
+pub fn name_key(name: Str) -> Text { unicode.words(unicode.name_key(name)).join(" ") }
+
+// This isn't unique, since an older map may have two names that differ only in their spaces.
 pub data SkillIndexes { name: store.Index<Text> }
 
 pub SkillIndexes is store.Indexes<SkillId, Skill> {
-  fn add_keys(edit self, _id: SkillId, skill: Skill) {
-    @name.add_unique(unicode.name_key(skill.details.name))
-  }
+  fn add_keys(edit self, _id: SkillId, skill: Skill) { @name.add(name_key(skill.details.name)) }
 }
 
 pub data SavedSession { session: Session }
@@ -122,6 +124,15 @@ pub State is saved_state.Stored {
     all_remain = skills.all_changes(before.skills, (_, _, skill) => skill is not none)
     kept_skills = tx.keeps_rule("a skill is never removed", all_remain)
     proved require kept_skills
+
+    new_names_are_free = skills.all_changes(before.skills, (id, old_skill, new_skill) => {
+      name = new_skill?.details.name else return true
+      old_skill?.details.name == name
+        or skills.all_with_key(it => it.name, name_key(name)).keys().all(holder => holder == id)
+    })
+
+    kept_names = tx.keeps_rule("a skill is never given another's name", new_names_are_free)
+    proved require kept_names
 
     // `invariants` would stop a circle from being saved, and this says that it never has to.
     if not tx.skips_proof {

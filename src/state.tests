@@ -83,6 +83,12 @@ test "only a lead can change the skill map" {
 
 test "a skill is never removed" { expect not is_allowed("lead", db => db.skills.remove(1)) }
 
+test "a skill is never given another's name" {
+  (id, name) = (each(2, 9), each("Limits", "\u{a0}LIMITS"))
+  expect not is_allowed("lead", db => db.skills.put(id, skill_named(name)))
+  expect is_allowed("lead", db => db.skills.put(1, skill_named(name)))
+}
+
 fn force_link(edit db: State, id: SkillId, prerequisite: SkillId) {
   _ = db.skills.update(id, skill => { skill.builds_on.push(prerequisite) })
 }
