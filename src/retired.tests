@@ -1,0 +1,38 @@
+// A retired skill is still ranked, but never without a warning.
+import test_tabs { BrowserTab, becomes_true, css }
+import server/scenarios
+import ./account { joined }
+import ./main { play }
+import ./reports { session_on }
+import ./skills { factoring, fractions, lead_with_map, limits }
+
+with scenarios, test_tabs
+
+// Each row's name, its mark if it has one, and its sessions.
+fn ranking(tab: BrowserTab) -> List<Text> {
+  List.filled_by(tab.count(css("tbody tr")), i => {
+    tab.texts(css("tbody tr:nth-child({i + 1}) :is(a, .badge, .helped)")).join(" ")
+  })
+}
+
+fn most_common_root(tab: BrowserTab) -> Text {
+  tab.texts(css(".stats > :nth-child(2) dd")).join(" | ")
+}
+
+test "a retired skill keeps its place in the ranking, and is marked until it's brought back" {
+  play(() => {
+    (lead, ann) = (lead_with_map(), joined("ann"))
+    for root in [fractions, fractions, factoring] {
+      _ = ann.send(Server.reports.file(session_on(limits, shaky: [root])))
+    }
+
+    lead.send(Server.skills.set_retired(fractions, true))
+    tab = (if each(false, true) { copy lead } else { ann }).open_tab("/")
+    expect ranking(tab) == ["Fractions Retired 2", "Factoring 1"]
+    expect most_common_root(tab) == "Fractions Retired | Beneath 2 sessions"
+
+    lead.send(Server.skills.set_retired(fractions, false))
+    expect becomes_true(15s, () => ranking(tab) == ["Fractions 2", "Factoring 1"])
+    expect most_common_root(tab) == "Fractions | Beneath 2 sessions"
+  })
+}
