@@ -1,10 +1,12 @@
 // A retired skill is still ranked, but never without a warning.
 import test_tabs { BrowserTab, becomes_true, css }
 import server/scenarios
+import ../share/curriculum { SkillId }
 import ./account { joined }
+import ./gaps { with_reports }
 import ./main { play }
 import ./reports { session_on }
-import ./skills { factoring, fractions, lead_with_map, limits }
+import ./skills { chain_rule, exponents, factoring, fractions, lead_with_map, limits, unit_circle }
 
 with scenarios, test_tabs
 
@@ -34,5 +36,41 @@ test "a retired skill keeps its place in the ranking, and is marked until it's b
     lead.send(Server.skills.set_retired(fractions, false))
     expect becomes_true(15s, () => ranking(tab) == ["Fractions 2", "Factoring 1"])
     expect most_common_root(tab) == "Fractions | Beneath 2 sessions"
+  })
+}
+
+test "whichever roots are retired, just those are marked, and no place or figure changes" {
+  set_time_limit(2m)
+  play(() => {
+    (lead, ann) = with_reports()
+    for _ in 0..2 {
+      _ = ann.send(Server.reports.file(session_on(chain_rule, shaky: [exponents])))
+    }
+
+    roots: List<(SkillId, Text)> = [
+      (fractions, "Fractions"),
+      (factoring, "Factoring"),
+      (exponents, "Exponents"),
+      (unit_circle, "Unit circle"),
+    ]
+
+    // Fractions and Exponents are tied at the top of the first, and Exponents leads the second.
+    tab = ann.open_tab(each("/?period=ever", "/?topic={chain_rule}"))
+    unmarked = ranking(tab) + [most_common_root(tab)]
+    places = tab.texts(css(".place"))
+    for choice in 0..16 {
+      var expected = copy unmarked
+      for i, (id, name) in roots {
+        is_retired = (choice >> i) % 2 == 1
+        lead.send(Server.skills.set_retired(id, is_retired))
+        if is_retired {
+          expected = expected.map(line => line.replace(name, "{name} Retired"))
+        }
+      }
+
+      tab.reload()
+      expect ranking(tab) + [most_common_root(tab)] == expected
+      expect tab.texts(css(".place")) == places
+    }
   })
 }
