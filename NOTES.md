@@ -5,7 +5,6 @@
 - **Should a tutor's reports be limited?** They aren't. One account can file thousands a minute, which skews the ranking and in the end slows the totals. A lead can disable it, but has to delete its reports one at a time. The alternatives are a daily limit, or leaving a chosen tutor's reports out.
 - **Is it enough to ask before an unsaved report is dropped?** It isn't kept on the device, so a phone that discards the tab, or reloads without asking, loses its ticks. Keeping them means that the form and the exports take the ticks as a list.
 - **Should a removed lead's screen be wiped while it's offline or hidden?** It isn't. It keeps what it was showing, which may have emails and tutors' names, until it's back.
-- **Should a retired skill still be ranked as a refresher?** It is, and the ranking doesn't say that it's retired.
 - **Does a solid skill hide a shaky one beneath it?** Here it doesn't. If a student is shaky on the chain rule, solid on the power rule and shaky on fractions, the root is fractions. The brief says "no shaky skill beneath it", and makes no exception.
 - **Which map is a report traced by?** Today's. When the lead changes a link, every report is traced again, so the ranking improves as the map does, and an old figure can change.
 - **May a tutor tick a skill that the map doesn't have beneath the topic?** Yes. It counts like any other, and the lead is shown it as a link that may be missing. That even goes for a later skill, so the chain rule can be ranked as a root of limits, and then no link is suggested. The alternative is to refuse a tick on a skill that builds on the topic.
@@ -41,6 +40,7 @@ Reports:
 - A session's day can't be over 366 days ago, or later than today is anywhere on Earth.
 - The totals cover the last 4 weeks, the last 12 or all time. A week is seven days, counted back from today in UTC. The skill map, a skill's screen and the suggested links use 12 weeks.
 - Refreshers that would help as many sessions share a place, and are listed in the order that their skills were added.
+- A retired skill keeps its place and its figures in the ranking. Its row says "Retired", and so does "Most common root" when it names that skill.
 - A column of the flow diagram has up to 11 bars. If it needs more, the last stands for all the rest, and its ribbons count a session once for each of its roots there. Pointing at it lights its ribbons, and changes no figure.
 - The map has up to 500 skills, including retired ones.
 - A skill can't be added under another's name or renamed to it, even if that one is retired. Two names are the same if they match, ignoring case, once each run of white space is read as one space and the ends are trimmed. A name is saved as it was typed, and a skill may be renamed to another spacing of its own.

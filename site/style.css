@@ -47,6 +47,7 @@ fieldset[name=code] { display: contents }
 .legend { max-width: none; justify-content: center; font-size: 0.8rem; --gap: 0.25rem 1.25rem }
 form:has(.report) { width: 100%; max-width: none }
 .list:empty { display: none }
+.stats .badge { font-family: var(--font-sans); letter-spacing: normal }
 
 /* Who filed a report. When the history's rows are cards, an address needs a card's whole width. */
 .filed-by { overflow-wrap: anywhere }

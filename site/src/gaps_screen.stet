@@ -9,7 +9,7 @@ import ./figures { percent }
 import ./flow_diagram { FlowDiagram }
 import ./layout { Shell }
 import ./ranking { Ranking }
-import ./skill_parts { EmptyMap, is_topic, name_of }
+import ./skill_parts { EmptyMap, RetiredMark, is_topic, name_of, with_ids }
 
 view GapsScreen(edit period: Period = :term, edit topic: SkillId? = none) at "/" in Shell {
   live overview = await Server.gaps.overview(@period, @topic)
@@ -94,7 +94,10 @@ view Headlines(overview: Overview, all_skills: [Skill]) {
 
       <div>
         <dt>"Most common root"</dt>
-        <dd>{name_of(all_skills, first.skill)}</dd>
+        <dd>
+          {name_of(all_skills, first.skill)}
+          if with_ids(all_skills, [first.skill]) is [skill] { <RetiredMark skill={skill}/> }
+        </dd>
         <dd>
           "Beneath {figures.sessions(first.sessions)}"
           if tied > 0 { ", tied with {tied.with_noun("other", "others")}" }

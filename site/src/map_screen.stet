@@ -10,7 +10,7 @@ import ./figures
 import ./layout { Shell }
 import ./map_drawing { MapDrawing }
 import ./skill_forms { NewSkillDialog }
-import ./skill_parts { EmptyMap, SkillLink, SkillPicker, name_of }
+import ./skill_parts { EmptyMap, RetiredMark, SkillLink, SkillPicker, name_of }
 
 view MapScreen() at "/skills" in Shell {
   live all_skills = await Server.skills.list()
@@ -97,7 +97,7 @@ view SkillIndex(all_skills: [Skill]) {
           for skill in all_skills if skill.details.strand == strand {
             <p>
               <SkillLink skill={skill}/>
-              if skill.is_retired { " " <span class="badge">"Retired"</span> }
+              <RetiredMark skill={skill}/>
             </p>
           }
         </div>

@@ -6,7 +6,7 @@ import ../../share/curriculum { SkillId }
 import ../../share/totals { Overview }
 import ../../src/skills { Skill }
 import ./figures { percent }
-import ./skill_parts { SkillLink, name_of, with_ids }
+import ./skill_parts { RetiredMark, SkillLink, name_of, with_ids }
 
 data RankedRow { place: Int, skill: SkillId, sessions: Int, reach: Int, topics: Text }
 
@@ -48,6 +48,7 @@ pub view Ranking(overview: Overview, all_skills: [Skill]) {
         "name" => {
           <span class="place">"{row.place}"</span>
           <SkillLink skill={skill}/>
+          <RetiredMark skill={skill}/>
         }
         "helped" => {
           <span class="measure strand-{skill.details.strand.name}">

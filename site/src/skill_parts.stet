@@ -46,6 +46,11 @@ pub view SkillLink(skill: Skill) {
   </a>
 }
 
+// Follows a skill's name, and draws nothing unless it's retired.
+pub view RetiredMark(skill: Skill) {
+  if skill.is_retired { " " <span class="badge">"Retired"</span> }
+}
+
 // A field that finds one of `choices` as its name is typed, and is then cleared for the next.
 pub view SkillPicker(label: Str, choices: [Skill], on.pick: SkillId) {
   var typed = ""
