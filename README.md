@@ -2,7 +2,7 @@
 
 A web app for a tutoring service, written in Stet. The curriculum lead keeps a map of which math skills build on which. After a session, a tutor picks the calculus topic and ticks the earlier skills that were shaky or solid. The app traces each report to its *roots*, the deepest shaky skills, draws the flows from topics to roots, and ranks the refreshers that would help the most sessions.
 
-The lead can also set a day for a refresher and compare the weeks before and after it, and is shown links that the reports suggest and the map lacks. NOTES.md has the rules, and the questions that the brief left open.
+The lead can also set a day for a refresher and compare the weeks before and after it, and is shown links that the reports suggest and the map lacks. NOTES.md has the rules, and the limits that the owner has accepted.
 
 ## Starting it
     ADMIN_EMAIL=you@example.com ADMIN_PASSWORD=a-long-password stet run --watch
