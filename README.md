@@ -42,7 +42,7 @@ The proofs take the store's own code on trust, and that the server passes each e
 
 **Checked by the compiler:** no change skips its proof, and only three functions look inside a saved report. One opens it for a user, one feeds the totals, and one is the check above.
 
-**Only tested:** everything else. That includes which reports are accepted, that a correction saves what was entered, the rows of the history, its order and its search, the limits on dates and on 500 skills, a skill's weekly figures, a refresher's effect, the suggested links, the wording of a refused circle, signing in, invitations and roles. The tests have stale screens, lost replies, a killed server, two leads acting at once, a reload or Back in each form, a lead who is made a tutor with a screen open, an invitation that's sent or accepted as its sender is removed, and data that an earlier version saved. test/busy_year.sh files 10,000 reports with the built server, and compares its flows and ranking with a separate count. test/full_map.sh does the same on a map of 500 skills, and test/crowded_reports.sh with reports that tick hundreds of them. Each fails if a read takes 3 seconds. The map's layout is tested with up to 500 skills, and its drawing with 67.
+**Only tested:** everything else. That includes which reports are accepted, that a correction saves what was entered, the rows of the history, its order and its search, the limits on dates and on 500 skills, a skill's weekly figures, a refresher's effect, the suggested links, the wording of a refused circle, signing in, invitations and roles. The tests have stale screens, lost replies, a killed server, two leads acting at once, a reload or Back in each form, a lead who is made a tutor with a screen open, an invitation that's sent or accepted as its sender is removed, and data that an earlier version saved. test/busy_year.sh files 10,000 reports with the built server, and compares its flows and ranking with a separate count. test/full_map.sh does the same on a map of 500 skills, and test/crowded_reports.sh with reports that tick hundreds of them. Each fails if a read takes 3 seconds. test/many_invitations.sh disables a lead who has 10,000 open invitations. The map's layout is tested with up to 500 skills, and its drawing with 67.
 
 ## The code
 - share/ has the map and the tracing, which the server and the page both use. Start with session.stet.

@@ -20,9 +20,9 @@ MOST_SECONDS = 3
 
 
 class Lead:
-    def __init__(self, port):
+    def __init__(self, port, email):
         self.port, self.cookie = port, ""
-        self.call("account/sign_in", email=EMAIL, password=PASSWORD)
+        self.call("account/sign_in", email=email, password=PASSWORD)
 
     def call(self, export, status=200, **arguments):
         with contextlib.closing(http.client.HTTPConnection("127.0.0.1", self.port, timeout=60)) as link:
@@ -44,13 +44,13 @@ class Lead:
 
 
 @contextlib.contextmanager
-def running_server(data):
+def running_server(data, email=EMAIL):
     port = int(os.environ["PORT"])
-    settings = {"DATA": data, "ADMIN_EMAIL": EMAIL, "ADMIN_PASSWORD": PASSWORD}
+    settings = {"DATA": data, "ADMIN_EMAIL": email, "ADMIN_PASSWORD": PASSWORD}
     server = subprocess.Popen([sys.argv[1]], env=os.environ | settings, stderr=subprocess.DEVNULL)
     try:
         wait_for(port)
-        yield Lead(port)
+        yield Lead(port, email)
     finally:
         server.kill()
         server.wait()
