@@ -1,6 +1,7 @@
 // A lead can tell who filed each report, whatever the tutors call themselves.
 import calls { Edit }
 import test_tabs { BrowserTab, css }
+import extra/data_table { Query }
 import server/scenarios { TestClient }
 import ./main { play }
 import ./people { invited }
@@ -8,6 +9,7 @@ import ./reports { session_on }
 import ./skills { lead_with_map, limits }
 import ./state { UserName }
 import ./account
+import ./report_list
 
 with scenarios, test_tabs
 
@@ -77,23 +79,25 @@ test "whatever their names, each report shows a lead its own tutor, who can be s
     }
 
     newest_first = drawn.filers.reversed()
-    tab = lead.open_tab("/reports")
-    expect tutors_shown(tab) == drawn.labels(newest_first)
+    expect tutors_sent(lead, Query {}) == drawn.labels(newest_first)
 
     in_order = drawn.filers.sorted_by(who => (drawn.names[Int(who)].text.lower_ascii(), Int(who)))
-    tab.visit("/reports?sort=tutor")
-    expect tutors_shown(tab) == drawn.labels(in_order)
-    tab.visit("/reports?sort=-tutor")
-    expect tutors_shown(tab) == drawn.labels(in_order.reversed())
+    expect tutors_sent(lead, Query { sort: "tutor" }) == drawn.labels(in_order)
+    expect tutors_sent(lead, Query { sort: "-tutor" }) == drawn.labels(in_order.reversed())
 
     for sought in Who.all {
-      tab.visit("/reports?search={sought.name}@example")
-      expect tutors_shown(tab) == drawn.labels(newest_first.filter(who => who == sought))
-      (_, id) = filed.first_where(it => it.0 == sought) else continue
-      tab.visit("/reports/{id}")
-      expect tab.screen().contains("({sought.name}@example.com)")
+      expect tutors_sent(lead, Query { search: "{sought.name}@example" })
+        == drawn.labels(newest_first.filter(who => who == sought))
+    }
+
+    for (who, id) in filed {
+      expect lead.send(Server.reports.one(id)).tutor_email == "{who.name}@example.com"
     }
   })
+}
+
+fn tutors_sent(lead: TestClient, query: Query) -> List<Text> {
+  lead.send(Server.report_list.page(query)).rows.map(row => "{row.tutor} {row.tutor_email}")
 }
 
 fn Staffing.labels(self, filers: [Who]) -> List<Text> {
