@@ -89,6 +89,21 @@ test "an invitation belongs to whoever sent it last" with test_tabs {
   })
 }
 
+test "an invitation that has expired or been disabled is withdrawn too, which frees its address" {
+  play(() => {
+    (lead, (b, b_id)) = (signed_in("lead"), invited("b", :lead))
+    _ = invite(b, "c")
+    if each(false, true) {
+      scenarios.wait(scenarios.day * 8)
+    } else {
+      _ = lead.send(Server.people.set_disabled(id_of(lead, "c"), true))
+    }
+
+    expect lead.send(Server.people.set_disabled(b_id, true)) == ["c@example.com"]
+    expect accepts(invite(lead, "c"))
+  })
+}
+
 test "the lead is told what was withdrawn even if the reply is lost, until they're removed too"
     with test_tabs {
   play(() => {
