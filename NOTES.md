@@ -4,10 +4,10 @@
 Who may see and do what:
 - A visitor sees only the sign-in form. Nobody joins without an invitation from a lead.
 - Nobody joins by an invitation whose sender has since been disabled or made a tutor. README.md gives the exception for invitations that have no known sender.
-- A tutor sees the skill map and the totals. They file reports, and see, correct and delete their own.
-- A tutor is never shown who filed any other report.
+- A tutor sees the skill map, the totals and the plan. They file reports, and see, correct and delete their own.
+- A tutor is never shown who filed any other report, by the plan or by anything else.
 - A lead can do all that a tutor can. A lead also sees every report and who filed it, and can delete one, but can't put words in a tutor's mouth by changing it.
-- Only a lead changes skills, prerequisites and the dates of refreshers, or invites and disables people.
+- Only a lead changes skills, prerequisites and the plan, or invites and disables people.
 
 The map:
 - No skill builds on itself, directly or through any number of others. A link that would close a circle is refused.
@@ -21,12 +21,17 @@ Reports:
 - A session with a shaky skill always has a root, so no trouble goes uncounted.
 - No refresher is ranked above one that would help more sessions.
 
+The plan:
+- No session is counted as helped or covered by a refresher that isn't in time for its topic, which means 1 to 28 days before its start.
+- No session is counted twice in one figure.
+- If no compared topic's share changed, Before equals After.
+
 ## Other rules that a user would notice
 - A session's topic is a skill in the Calculus strand. Another calculus skill can be its root, but the topic itself can't be ticked. If a ticked skill is chosen as the topic, its tick comes back when another is chosen.
 - Any skill but the topic may be ticked, even one that the map doesn't have beneath it, and it counts like any other. So a later skill can be a root of an earlier topic.
 - A solid skill hides nothing. If a student is shaky on the chain rule, solid on the power rule and shaky on fractions, the root is fractions.
 - Every report is traced by today's map, so changing a link can change an old figure.
-- A refresher is credited with every session that has its skill as a root, even one that has other roots too.
+- The ranking credits a refresher with every session that has its skill as a root, even one that has other roots too.
 - A report with nothing shaky counts as a session with no gap.
 - A new report's day starts as the tutor's own today when they begin it, however long the form has been open.
 - A session's day can't be over 366 days ago, or later than today is anywhere on Earth.
@@ -36,13 +41,11 @@ Reports:
 - A column of the flow diagram has up to 11 bars. If it needs more, the last stands for all the rest, and its ribbons count a session once for each of its roots there. Pointing at it lights its ribbons, and changes no figure.
 - The map has up to 500 skills, including retired ones.
 - A skill can't be added under another's name or renamed to it, even if that one is retired. Two names are the same if they match, ignoring case, once each run of white space is read as one space and the ends are trimmed. A name is saved as it was typed, and a skill may be renamed to another spacing of its own.
-- A map that was saved with two skills of one name keeps both. Either can be changed while its name stays exactly as it is. A new name has to be free, so neither can take another spacing or case of the name that they share.
-- A row of the map's drawing has up to 16 skills. If more are at one depth, they take several rows.
+- A row of the map's drawing has up to 16 skills. If more are at one depth, they take several rows. A link goes between the boxes of the rows that it crosses.
 - The page doesn't offer a retired skill for new reports or as a prerequisite, but it keeps its links and still counts, and its own prerequisites can be changed. A correction still offers what its report has. The server refuses a new report on a retired topic, and accepts a tick on a retired skill or a new link to one.
 - The starter map can only be loaded into an empty map. It brings no reports.
 - A link is suggested once a skill has been shaky in two sessions on a topic that it isn't beneath, unless that would close a circle. The six best supported are shown.
-- A skill has one refresher day, within 366 days of today. It's judged by the 28 days on each side, once both have sessions.
-- The page asks before a link, Back or a reload drops an unsaved report, correction or skill, and before Escape or a click outside closes a skill's dialog that has been changed.
+- The page asks before a link, Back or a reload drops an unsaved report, correction, skill or day in the plan, and before Escape or a click outside closes a dialog that has been changed.
 - The history's search looks in topics and roots, and for a lead, in tutors' names and email addresses too.
 - People may share a name, and change their own. So wherever a lead is shown who filed a report, that account's address is with the name, even if it's disabled. Sorting by tutor goes by name and then by address.
 - A disabled tutor's reports still count.
@@ -51,7 +54,28 @@ Reports:
 - The lead who does that is shown the withdrawn addresses, if any, beneath that person's row until they leave People.
 - When a lead is made a tutor or disabled, their open screens drop what was only for leads.
 
+The calendar:
+- A calculus topic has one start day or none, and a skill has up to 100 refresher days, including those that have passed. It can't have one day twice.
+- A new day is within 366 days of today, in UTC, and a retired skill gets none. Moving a day makes a new one. A day that's already saved stays, however old, and can always be cleared or cancelled.
+- A topic that's retired or moved to another strand keeps its start day, which the calendar marks. It's coming again if it's brought back in time.
+- A lead who changes a start day or a refresher that another has since changed is told, and nothing is saved. Changes to two different refreshers of one skill don't clash.
+- The calendar lists today and the days to come, and folds the past away, so that it's only printed if it's open. On one day, starts come before refreshers, each in the order that their skills were added.
+- The ranking's "Set for" has a skill's next refresher day, counting today, or else its last.
+
+The forecast:
+- A topic is coming if it starts after today and is an unretired calculus skill. The forecast uses every report on those, however old.
+- A session with a gap is helped if any of its roots has a refresher in time for its topic, and covered if all do. It lacks each root that has none. A refresher counts even if it has passed, or its skill is retired.
+- A refresher shows the sessions that have its skill as a root and a coming topic that it's in time for, even if another refresher is in time for them too.
+- Each unretired skill that a session lacks is suggested once. Of the days just before those sessions' topics start, it gets the one that's in time for the most of them, or the earliest on a tie. Suggestions are ranked by that number, with ties as in the ranking.
+- A skill that has 100 refresher days is still suggested, and booking it is refused until one is cancelled.
+
+Did it help?
+- Each refresher day is judged by the 366 days before it and the 28 after, without the day itself, and whatever other refreshers fall in those.
+- Only the topics with at least five sessions on each side are compared, whether or not they're retired. If there's none, it can't tell yet.
+- After is the share of their later sessions that have the root. Before averages each topic's earlier share, weighted by its number of later sessions.
+
 Limits that the owner has accepted:
+- A map that was saved with two skills of one name keeps both. Either keeps its exact name or takes a free one, so neither can take another spacing or case of the name that they share.
 - Tutors see exact totals at once. One who compares them before and after a session can tell what its report said, and may know whose session it was.
 - Reports aren't limited. One account can file enough to skew the ranking and slow the totals. A lead can disable it, and has to delete its reports one at a time.
 - Unsaved ticks aren't kept on the device, so a phone that discards the tab, or reloads without asking, loses them.
