@@ -16,7 +16,7 @@ Disabling a lead, or making them a tutor, withdraws the invitations of theirs th
     stet accept            # records the stored types, after they change
 
 ## What's proved, and what's tested
-The proofs take the store's own code on trust, and that the server passes each export its real caller and the time. They stop at what an export returns, so what the page draws is only tested. For opening a report they stop just before that, at the function whose answer the export passes on.
+The proofs take the store's own code on trust, and that the server passes each export its real caller and the time. They stop at what an export returns, so what the page draws is only tested.
 
 **Proved of the map** (src/state.stet, src/skills.stet):
 - The saved map never has a circle. No mutation can make one, and a release doesn't start on stored rows that have one.
@@ -35,8 +35,8 @@ The proofs take the store's own code on trust, and that the server passes each e
 - A saved report holds a topic, a day and ticks, and nothing else, so it has no place for a student's name. Filing, correcting or deleting one changes that report and nothing else in the app's tables.
 - A report is only written or changed by its own tutor, and only they or a lead can delete it.
 - A report is opened, as it was saved, for just its tutor and the leads, and a person's history starts from just the reports that they may open.
-- The code that looks up the email address of a report's tutor gives one only to a lead. That it's the right one is only tested.
-- A tutor gets the same totals, the same figures for a skill and the same answer on trying to open a report, whichever other tutor filed it. That this also holds of their history and of the replies to their changes is only tested, including after a correction, a deletion or the tutor's being disabled. How long a reply takes isn't checked at all. The totals aren't blurred, so comparing them before and after a report is filed shows what it said.
+- The page asks separately for the email address of a report's tutor, and a tutor's reply to that is always empty. The code that looks one up for the history gives it only to a lead too. That it's the right one is only tested.
+- A tutor gets the same totals, the same figures for a skill and the same reply on trying to open a report, whichever other tutor filed it. That this also holds of their history and of the replies to their changes is only tested, including after a correction, a deletion or the tutor's being disabled. How long a reply takes isn't checked at all. The totals aren't blurred, so comparing them before and after a report is filed shows what it said.
 
 **Checked on every change,** which isn't saved if it fails: links and reports only mention skills that exist, a report doesn't tick its own topic, only a lead sets someone else's name, an open invitation keeps its sender, and that sender is still a lead who isn't disabled. The proved rules about who may change what, and about circles and skills' names, are checked then too.
 

@@ -91,7 +91,7 @@ test "whatever their names, each report shows a lead its own tutor, who can be s
     }
 
     for (who, id) in filed {
-      expect lead.send(Server.reports.one(id)).tutor_email == "{who.name}@example.com"
+      expect lead.send(Server.reports.tutor_email(id)) == "{who.name}@example.com"
     }
   })
 }
@@ -102,6 +102,17 @@ fn tutors_sent(lead: TestClient, query: Query) -> List<Text> {
 
 fn Staffing.labels(self, filers: [Who]) -> List<Text> {
   filers.map(who => "{@names[Int(who)].text} {who.name}@example.com")
+}
+
+test "a tutor who asks for a report's address gets none, whoever filed it and if nobody did" {
+  play(() => {
+    (_, (ann, _), (bo, _)) = (lead_with_map(), invited("ann"), invited("bo"))
+    id = ann.send(Server.reports.file(session_on(limits)))
+    for asked in [id, "no-such-report"] {
+      expect ann.send(Server.reports.tutor_email(asked)) is none
+      expect bo.send(Server.reports.tutor_email(asked)) is none
+    }
+  })
 }
 
 test "a lead's open history follows a new report and a change of name" {

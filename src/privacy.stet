@@ -1,7 +1,6 @@
 // Proves that these queries don't tell a tutor who filed someone else's report. Nothing calls this
 // code, and main.stet imports it so that `stet prove` finds it.
 import server/backend { Now, User }
-import server/members { Members }
 import server/private_rows { Private }
 import ../share/curriculum { SkillId }
 import ../share/period { Period }
@@ -16,6 +15,7 @@ import ./state { SavedSession, State }
 
 // The queries that a tutor may call and that read reports. Add a case for each new one.
 // `report_list.page` is missing, since a proof doesn't know the order of a walk by an index.
+// `reports.tutor_email` has a claim of its own, that a tutor's reply is always none.
 pub type Question =
   | overview(period: Period, topic: SkillId?)
   | evidence(SkillId)
@@ -29,7 +29,6 @@ pub data Secret { id: Text, session: Session, one_tutor: Text, another_tutor: Te
 // Whichever of them did, anyone else but a lead gets the same reply, or the same refusal.
 pub fn tutor_changes_no_reply(
   db: State,
-  accounts: Members,
   secret: Secret,
   user: User,
   now: Now,
@@ -50,7 +49,7 @@ pub fn tutor_changes_no_reply(
       agree(one, another, world => gaps.overview(user, now, world, period, topic))
     :evidence(id) => agree(one, another, world => evidence.about(user, now, world, id))
     :effect(id) => agree(one, another, world => refreshers.effect(user, world, id))
-    :report(id) => agree(one, another, world => reports.opened(user, world, accounts, id))
+    :report(id) => agree(one, another, world => reports.one(user, world, id))
     :report_to_correct(id) => agree(one, another, world => reports.to_correct(user, world, id))
   }
 }

@@ -3,30 +3,33 @@ import calls { Edit, Seen }
 import time
 import server/backend { Now, Tx, User }
 import server/http
-import server/members { Members }
 import server/private_rows { Private }
 import ../share/session { Session }
 import ./access
 import ./account
+import ./roles { Role }
 import ./state { SavedSession, State, database }
 
 pub data Report { key id: Text, session: Session }
-pub data OpenReport { report: Report, tutor: Text, tutor_email: Text?, may_correct: Bool }
+pub data OpenReport { report: Report, tutor: Text, may_correct: Bool }
 
-// A query that takes `db` can't read the accounts.
-export query one(user: User, request: http.Request, id: Text) -> OpenReport {
-  accounts = database.members()
-  database.read(request, db => opened(user, db, accounts, id))
-}
-
-pub fn opened(user: User, db: State, accounts: Members, id: Text) -> OpenReport {
+export query one(user: User, db: State, id: Text) -> OpenReport {
   filed = access.report(db, user, id)
   OpenReport {
     report: Report { id, session: filed.session },
     tutor: account.name_of(db, filed.tutor_id),
-    tutor_email: access.tutor_email(accounts, user, filed),
     may_correct: access.may_correct(user, filed),
   }
+}
+
+// This isn't part of `one`, since a query that reads the accounts can't take `db`, and privacy.stet
+// can only compare the replies of those that do.
+export query tutor_email(user: User, request: http.Request, id: Text) -> Text? {
+  claim if user.role < Role.lead.rank() { succeeds and result is none }
+
+  if not access.is_shown_tutors(user) { return none }
+  accounts = database.members()
+  database.read(request, db => access.tutor_email(accounts, user, access.report(db, user, id)))
 }
 
 export query to_correct(user: User, db: State, id: Text) -> Session {

@@ -15,6 +15,7 @@ import ./trace { Trace }
 
 view ReportScreen(id: Text) at "/reports/{id}" in Shell {
   live opened = await Server.reports.one(id)
+  live tutor_email = await Server.reports.tutor_email(id)
   live all_skills = await Server.skills.list()
   live held = @opened.report.session
   live topic = name_of(@all_skills, @held.topic)
@@ -26,7 +27,7 @@ view ReportScreen(id: Text) at "/reports/{id}" in Shell {
       <p class="filed-by">
         "{locale.date(@held.day)}, reported by {@opened.tutor}"
         // <bdi> keeps a direction mark in the name from writing the address backward.
-        if @opened.tutor_email is some(email) { " " <bdi>"({email})"</bdi> }
+        if @tutor_email is some(email) { " " <bdi>"({email})"</bdi> }
       </p>
     </hgroup>
     <div class="row">
