@@ -5,12 +5,10 @@ import ../../share/totals { Refresher }
 import ../../src/skills { Skill }
 import ./figures
 import ./map_layout { Place }
+import ./map_links { box_height, box_width, row_height }
 import ./skill_parts { StrandLegend, prerequisites_of }
 
-const box_width = 140.0
-const box_height = 46.0
 const column_width = 160.0
-const row_height = 100.0
 const least_width = 1100.0
 const letters_in_a_line = 18
 
@@ -20,6 +18,7 @@ pub view MapDrawing(all_skills: [Skill], ranking: [Refresher]) {
   live map = prerequisites_of(all_skills)
   live layout = map_layout.lay_out(@map, all_skills.map(skill => skill.id))
   live width = max(least_width, F64(@layout.widest_row) * column_width)
+  live links = map_links.route(@map, @layout, @width)
 
   // The skill that the pointer or the keyboard is on, and all that's beneath it.
   live lit: List<SkillId> = if @focus is some(id) { [id] + @map.beneath(id).keys() } else { [] }
@@ -29,13 +28,8 @@ pub view MapDrawing(all_skills: [Skill], ranking: [Refresher]) {
       viewBox="0 0 {@width} {F64(@layout.rows) * row_height}"
       class.has-focus={@focus is not none}
     >
-      for skill in all_skills {
-        for lower in skill.builds_on {
-          <path
-            class.lit={@lit.has(skill.id)}
-            d={line(@layout.places[skill.id], @layout.places[lower], @width)}
-          />
-        }
+      for link in @links key (link.upper, link.lower) {
+        <path class.lit={@lit.has(link.upper)} d={link.path()}/>
       }
       for skill in all_skills {
         <SkillBox
@@ -99,13 +93,5 @@ view SkillBox(skill: Skill, middle: (F64, F64), root_of: Int, is_lit: Bool, on.a
 }
 
 fn middle_of(place: Place, width: F64) -> (F64, F64) {
-  (place.across * width, (F64(place.row) + 0.5) * row_height)
-}
-
-// An SVG path from the bottom of one box to the top of another.
-fn line(upper: Place, lower: Place, width: F64) -> Text {
-  ((x1, upper_y), (x2, lower_y)) = (middle_of(upper, width), middle_of(lower, width))
-  (y1, y2) = (upper_y + box_height / 2.0, lower_y - box_height / 2.0)
-  bend = (y1 + y2) / 2.0
-  "M{x1} {y1} C{x1} {bend} {x2} {bend} {x2} {y2}"
+  (place.across * width, map_links.middle_of_row(place.row))
 }
