@@ -3,6 +3,8 @@
 // Every page is sent the whole map, so it has to stay small.
 pub const max_skills = 500
 
+pub const max_refresher_days = 100
+
 pub type SkillId = Int where 1 <= it <= max_skills, "There's no such skill."
 
 // A session's topic is always a skill from the calculus strand.

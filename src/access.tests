@@ -18,7 +18,7 @@ test "each route keeps users apart" with scenarios {
     :shared("/_calls/account/join"),
     :shared("/_calls/reset/*"),
     :shared("/_calls/skills/list /_calls/skills/one /_calls/gaps/overview"),
-    :shared("/_calls/evidence/about /_calls/refreshers/effect"),
+    :shared("/_calls/evidence/about /_calls/refreshers/effects"),
     // Skills are everyone's.
     // Every tutor reports on the same skills.
     :shared_input("/_calls/reports/file /_calls/reports/correct", "topic"),
@@ -127,7 +127,7 @@ test "a tutor can't tell whether a report's tutor is the one who has been disabl
 // What a tutor may use comes after `except`, so that a route that's added later is refused too.
 const only_for_leads = """
   /_calls/people/* /_calls/starter_map/* /_calls/missing_links/* /_calls/skills/*
-  /_calls/refreshers/schedule except /_calls/skills/list /_calls/skills/one
+  /_calls/calendar/* except /_calls/skills/list /_calls/skills/one
   """
 
 // This is called for each of two tutors, on one server.

@@ -6,10 +6,12 @@ import test_tabs
 import server/scenarios
 import ../share/curriculum { Details, SkillId }
 import ./account { signed_in }
+import ./calendar { refresher_days }
 import ./invitations { accepts, invite, listed }
 import ./main { play_with_files }
 import ./people { id_of }
 import ./skill_names { taken_by, try_adding, try_renaming }
+import ./starter_skills { exponent_rules, factoring, fractions, logarithms }
 import ./gaps
 import ./skills
 
@@ -18,10 +20,19 @@ with scenarios
 const saved_files = embed "earlier_data/"
 const code_of_c = "07223884cc9d947adcaecdf8665c35an"
 
-fn play_on_earlier_data(scene: fn()) {
-  paths = saved_files.map(((name, _)) => "data/{name}")
+fn play_on_earlier_data(scene: fn()) { play_on(saved_files, scene) }
+
+// The folder earlier_refreshers/ was saved in the same way, by commit 9a3e71f. It has the starter
+// map, with a refresher of Factoring on day -40, and one on day -367 of Logarithms, which is
+// retired.
+const saved_refreshers = embed "earlier_refreshers/"
+
+pub fn play_on_earlier_refreshers(scene: fn()) { play_on(saved_refreshers, scene) }
+
+fn play_on(saved: [(Str, [u8])], scene: fn()) {
+  paths = saved.map(((name, _)) => "data/{name}")
   var files = List<(Str, [u8])>()
-  for i, (_, bytes) in saved_files { files.push((paths[i], bytes)) }
+  for i, (_, bytes) in saved { files.push((paths[i], bytes)) }
   play_with_files(files, () => {
     // Every scene gives its calls the same idempotency keys, and the saved ones last a day.
     scenarios.wait(25h)
@@ -69,5 +80,21 @@ test "a pair of skills with one name are both ranked, and either can be changed"
     expect try_renaming(lead, id, "Unit   circle") == taken_by(twin.details.name)
     expect try_renaming(lead, id, "Radians") is none
     expect lead.send(Server.gaps.overview(:ever, none)) == totals
+  })
+}
+
+test "a skill's one refresher day is kept, however old, with all else about the skill" {
+  play_on_earlier_refreshers(() => {
+    lead = signed_in("lead")
+    expect refresher_days(lead, factoring) == [-40] and refresher_days(lead, fractions).is_empty()
+    calendar.add(lead, factoring, [9])
+    scenarios.kill()
+    scenarios.start([])
+
+    expect refresher_days(lead, factoring) == [-40, 9]
+      and refresher_days(lead, logarithms) == [-367]
+    kept = lead.send(Server.skills.one(logarithms))
+    expect kept.is_retired and kept.builds_on == [exponent_rules]
+    expect kept.details == starter_skills.all()[logarithms - 1].details
   })
 }

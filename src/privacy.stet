@@ -19,7 +19,7 @@ import ./state { SavedSession, State }
 pub type Question =
   | overview(period: Period, topic: SkillId?)
   | evidence(SkillId)
-  | effect(SkillId)
+  | effects(SkillId)
   | report(id: Text)
   | report_to_correct(id: Text)
 
@@ -48,7 +48,7 @@ pub fn tutor_changes_no_reply(
     :overview(period, topic) =>
       agree(one, another, world => gaps.overview(user, now, world, period, topic))
     :evidence(id) => agree(one, another, world => evidence.about(user, now, world, id))
-    :effect(id) => agree(one, another, world => refreshers.effect(user, world, id))
+    :effects(id) => agree(one, another, world => refreshers.effects(user, world, id))
     :report(id) => agree(one, another, world => reports.one(user, world, id))
     :report_to_correct(id) => agree(one, another, world => reports.to_correct(user, world, id))
   }

@@ -3,6 +3,7 @@ import server/backend
 import server/http
 import ./account
 import ./account_mail
+import ./calendar
 import ./evidence
 import ./gaps
 import ./missing_links
@@ -25,6 +26,7 @@ pub fn config() -> http.Config {
 // A file's add_routes serves its queries and mutations.
 pub fn add(edit router: backend.Router) {
   account.add_routes(edit router)
+  calendar.add_routes(edit router)
   evidence.add_routes(edit router)
   gaps.add_routes(edit router)
   missing_links.add_routes(edit router)

@@ -7,7 +7,7 @@ import server/private_rows { Private }
 import server/saved_state
 import server/store
 import ../share/chains
-import ../share/curriculum { Details, SkillId, max_skills }
+import ../share/curriculum { Details, SkillId, max_refresher_days, max_skills }
 import ../share/prerequisites { Prerequisites }
 import ../share/session { Session }
 import ./roles { Role }
@@ -21,8 +21,31 @@ pub data Skill {
   details: Details,
   builds_on: List<SkillId> = [],
   is_retired: Bool = false,
+  refresher_days: List<time.Date> = [],  // The earliest comes first.
+}
+
+pub Skill is store.Row {
+  version = 2
+
+  fn upgrade(take old: SkillV1) -> Skill {
+    Skill {
+      details: old.details,
+      builds_on: old.builds_on,
+      is_retired: old.is_retired,
+      refresher_days: if old.refresher_day is some(day) { [day] } else { [] },
+    }
+  }
+}
+
+// A skill as it was saved when it could have only one refresher.
+data SkillV1 {
+  details: Details,
+  builds_on: List<SkillId> = [],
+  is_retired: Bool = false,
   refresher_day: time.Date? = none,
 }
+
+pub SkillV1 is store.Row
 
 // Two skills' names are the same if they differ only in case and in their white space.
 pub fn name_key(name: Str) -> Text { unicode.words(unicode.name_key(name)).join(" ") }
@@ -179,6 +202,16 @@ pub State is saved_state.Stored {
     })
 
     checks.guard_rule("no skill builds on itself, however indirectly", no_circle)
+
+    days_are_in_order = skills.all_new_values(
+      before.skills,
+      skill => skill.refresher_days,
+      days => days.size <= max_refresher_days and days == Set.of(days).keys().sorted(),
+    )
+    checks.guard_rule(
+      "a skill has up to 100 refresher days, each once and in order",
+      days_are_in_order,
+    )
 
     reports_make_sense = reports.all_changes(before.reports, (_, _, new_report) => {
       report = new_report else return true

@@ -102,6 +102,23 @@ test "no skill builds on itself, or on one that doesn't exist" {
   expect not is_allowed("lead", db => force_link(edit db, 1, each(1, 2, 3, 9)))
 }
 
+fn force_days(edit db: State, numbers: [time.DayNumber]) {
+  _ = db.skills.update(1, skill => {
+    skill.refresher_days = numbers.map(time.Date.from_day_number)
+  })
+}
+
+test "only a lead can change a refresher" {
+  expect is_allowed("lead", db => force_days(edit db, [1]))
+  expect not is_allowed("ann", db => force_days(edit db, [1]))
+}
+
+test "a skill has up to 100 refresher days, each once and in order" {
+  expect is_allowed("lead", db => force_days(edit db, List.filled_by(100, i => i)))
+  expect not is_allowed("lead", db => force_days(edit db, List.filled_by(101, i => i)))
+  expect not is_allowed("lead", db => force_days(edit db, [1, 3, each(2, 3)]))
+}
+
 // A release checks the stored rows as if one change had added them all.
 fn would_start_on(stored: State) -> Bool {
   var tx = saved_state.fake_tx("lead", Moment.epoch(), Role.lead.rank())

@@ -31,12 +31,12 @@ for name, builds_on in MAPS.items():
                 lead.call("skills/link", id=skill, prerequisite=lower)
 
         yesterday = str(TODAY - datetime.timedelta(days=1))
-        lead.call("refreshers/schedule", id=1, day={"was": None, "now": yesterday})
+        lead.call("calendar/add_refresher", id=1, day=yesterday)
         sessions = [crowded_session(number) for number in range(REPORTS)]
         file_each(lead, sessions)
 
         check_totals(lead, lead.call("skills/list"), sessions)
         assert lead.timed("report_list/page", query={})["total"] == REPORTS
-        assert lead.timed("refreshers/effect", id=1) is not None
+        assert len(lead.timed("refreshers/effects", id=1)) == 1
         lead.timed("evidence/about", id=1)
         lead.timed("missing_links/list")

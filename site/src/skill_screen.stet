@@ -15,7 +15,7 @@ view SkillScreen(id: SkillId) at "/skills/{id}" in Shell {
   live skill = await Server.skills.one(id)
   live all_skills = await Server.skills.list()
   live found = await Server.evidence.about(id)
-  live effect = await Server.refreshers.effect(id)
+  live effects = await Server.refreshers.effects(id)
   live is_lead = await Server.account.is_lead()
 
   <title>{@skill.details.name}</title>
@@ -37,7 +37,7 @@ view SkillScreen(id: SkillId) at "/skills/{id}" in Shell {
     </p>
   }
   <SkillEvidence strand={@skill.details.strand} found={@found} all_skills={@all_skills}/>
-  <RefresherPanel skill={@skill} effect={@effect} is_lead={@is_lead}/>
+  <RefresherPanel skill={@skill} effects={@effects} is_lead={@is_lead}/>
   <div class="columns">
     <section class="stack">
       <h2>"Builds on"</h2>
