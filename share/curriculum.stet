@@ -5,6 +5,9 @@ pub const max_skills = 500
 
 pub const max_refresher_days = 100
 
+// A refresher is only judged by the topics that have this many sessions on each side of it.
+pub const least_sessions_compared = 5
+
 pub type SkillId = Int where 1 <= it <= max_skills, "There's no such skill."
 
 // A session's topic is always a skill from the calculus strand.

@@ -1,16 +1,23 @@
-// Whether a skill's root has been rarer since each of its refreshers.
+// Whether a skill's root has been rarer since each of its refreshers. Topics differ in how often
+// they have a root, so each is only compared with itself.
 import time
 import server/backend { User }
-import ../share/curriculum { SkillId }
+import ../share/curriculum { SkillId, least_sessions_compared }
 import ./access
 import ./evidence { Share }
 import ./state { State }
-import ./tally
+import ./tally { Traced }
 
-// The four weeks on each side of a refresher. Its own day is in neither.
-pub data Effect { key day: time.Date, before: Share, after: Share }
+// Of the sessions after a refresher, `compared` are on topics that have enough on each side, and
+// the rest are `left_out`. `after` is the share of those compared that have the root, and `before`
+// is what it would be if each topic had kept its earlier share.
+pub data Effect { key day: time.Date, compared: Int, left_out: Int, before: Share, after: Share }
 
-const days_compared = 28
+const days_before = 366
+const days_after = 28
+
+// A weighted share isn't a whole number of sessions, so an Effect's shares count millionths of one.
+const parts = 1_000_000
 
 // The earliest refresher comes first.
 export query effects(_: User, db: State, id: SkillId) -> List<Effect> {
@@ -18,13 +25,56 @@ export query effects(_: User, db: State, id: SkillId) -> List<Effect> {
   if days.is_empty() { return [] }
 
   traced = tally.trace(db.prerequisites(), access.unsigned_sessions(db))
-  days.map(day => Effect {
-    day,
-    before: evidence.share_of(traced.filter(held => is_soon_after(held.day, day)), id),
-    after: evidence.share_of(traced.filter(held => is_soon_after(day, held.day)), id),
-  })
+  topics = traced.group_by(held => held.topic).values()
+  days.map(day => compare(day, topics.map(on_topic => sides(on_topic, id, day))))
 }
 
-fn is_soon_after(first: time.Date, second: time.Date) -> Bool {
-  1 <= second.day_number() - first.day_number() <= days_compared
+// One topic's sessions on each side of a refresher.
+data Sides { earlier: Share, later: Share }
+
+fn sides(on_topic: [Traced], id: SkillId, day: time.Date) -> Sides {
+  Sides {
+    earlier: share_within(on_topic, id, day, -days_before, -1),
+    later: share_within(on_topic, id, day, 1, days_after),
+  }
+}
+
+// The sessions that were from `first` to `last` days after `day`.
+fn share_within(sessions: [Traced], id: SkillId, day: time.Date, first: Int, last: Int) -> Share {
+  var share = Share { rooted: 0, sessions: 0 }
+  for held in sessions {
+    if first <= time.days_between(day, held.day) <= last {
+      share.sessions += 1
+      if held.roots.has(id) { share.rooted += 1 }
+    }
+  }
+
+  share
+}
+
+fn compare(day: time.Date, topics: [Sides]) -> Effect {
+  var compared = 0, left_out = 0, before = 0, after = 0
+  for topic in topics {
+    if min(topic.earlier.sessions, topic.later.sessions) < least_sessions_compared {
+      left_out += topic.later.sessions
+    } else {
+      compared += topic.later.sessions
+      before += expected_parts(topic)
+      after += topic.later.rooted * parts
+    }
+  }
+
+  Effect {
+    day,
+    compared,
+    left_out,
+    before: Share { rooted: before, sessions: compared * parts },
+    after: Share { rooted: after, sessions: compared * parts },
+  }
+}
+
+// How many of the later sessions would have the root, at the earlier share. It's rounded up, so
+// that a total of exactly half a percent is rounded up on the page, as it would be for `after`.
+fn expected_parts(topic: Sides) -> Int {
+  (topic.earlier.rooted * topic.later.sessions * parts).ceil_div(topic.earlier.sessions)
 }

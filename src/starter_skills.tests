@@ -5,6 +5,7 @@ import ./account { signed_in }
 import ./starter_map
 
 pub const fractions: SkillId = 1
+pub const expanding_brackets: SkillId = 3
 pub const exponent_rules: SkillId = 5
 pub const factoring: SkillId = 6
 pub const rational: SkillId = 7

@@ -1,6 +1,7 @@
 // A skill's refreshers: what they cover, when they are, and how sessions have gone since.
 import locale
 import widgets/toasts
+import ../../share/curriculum { least_sessions_compared }
 import ../../src/calendar
 import ../../src/refreshers { Effect }
 import ../../src/skills { Skill }
@@ -19,7 +20,9 @@ pub view RefresherPanel(skill: Skill, effects: [Effect], is_lead: Bool) {
       <section class="stack">
         <hgroup>
           <h2>"Did it help?"</h2>
-          <p>"How often this was a root, in the four weeks on each side of the refresher."</p>
+          <p>
+            "How often this was a root in the four weeks after each refresher, and in the year before it for the same mix of topics."
+          </p>
         </hgroup>
         <ul class="list" id="effects">
           for effect in effects { <li><Verdict effect={effect}/></li> }
@@ -32,19 +35,38 @@ pub view RefresherPanel(skill: Skill, effects: [Effect], is_lead: Bool) {
 view Verdict(effect: Effect) {
   <div class="verdict">
     <p><span class="badge primary">"Set for {locale.date(effect.day)}"</span></p>
-    if effect.before.sessions > 0 and effect.after.sessions > 0 {
+    if effect.compared == 0 {
+      <p class="basis">
+        <b>"Can't tell yet."</b>
+        " No topic has {least_sessions_compared} sessions on each side of it"
+        if effect.left_out == 0 {
+          ", since none has been reported for the four weeks after."
+        } else {
+          ", which leaves out {later_sessions(effect.left_out)}."
+        }
+      </p>
+    } else {
       <dl class="row effect">
         for (label, share) in [("Before", effect.before), ("After", effect.after)] key label {
           <div>
             <dt class="muted">{label}</dt>
             <dd class="figure">{percent(share.rooted, share.sessions)}</dd>
-            <dd class="muted">"{share.rooted} of {figures.sessions(share.sessions)}"</dd>
           </div>
         }
       </dl>
+      <p class="basis muted">
+        "{later_sessions(effect.compared)} compared, and {effect.left_out.with_commas()} left out"
+        if effect.left_out == 0 {
+          "."
+        } else {
+          " on topics with fewer than {least_sessions_compared} on either side."
+        }
+      </p>
     }
   </div>
 }
+
+fn later_sessions(count: Int) -> Text { count.with_noun("later session", "later sessions") }
 
 view DayForm(skill: Skill) {
   <form
