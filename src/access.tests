@@ -18,7 +18,7 @@ test "each route keeps users apart" with scenarios {
     :shared("/_calls/account/join"),
     :shared("/_calls/reset/*"),
     :shared("/_calls/skills/list /_calls/skills/one /_calls/gaps/overview"),
-    :shared("/_calls/evidence/about /_calls/refreshers/effects"),
+    :shared("/_calls/evidence/about /_calls/refreshers/effects /_calls/plan/whole"),
     // Skills are everyone's.
     // Every tutor reports on the same skills.
     :shared_input("/_calls/reports/file /_calls/reports/correct", "topic"),

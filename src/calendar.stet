@@ -1,11 +1,33 @@
 // The days of the plan, which only a lead changes. A day may have passed, so that a lead can record
 // what has been taught.
-import calls
+import calls { Edit }
 import time
 import server/backend { Now, Staff }
 import ../share/curriculum { SkillId, max_refresher_days }
 import ./access
 import ./state { Skill, State }
+
+// None clears it.
+export mutation set_start(
+  _: Staff,
+  now: Now,
+  edit db: State,
+  id: SkillId,
+  day: Edit<time.Date?>,
+) -> time.Date? {
+  saved = access.skill(db, id)
+  start_day = day.over(saved.start_day)
+  if start_day is some(chosen) and start_day != saved.start_day {
+    if saved.details.strand != :calculus {
+      fail calls.invalid("“{saved.details.name}” isn't a calculus topic, so it has no start day.")
+    }
+
+    check_new_day(saved, chosen, now)
+  }
+
+  db.skills.put(id, Skill { ..saved, start_day })
+  start_day
+}
 
 export mutation add_refresher(_: Staff, now: Now, edit db: State, id: SkillId, day: time.Date) {
   db.skills.put(id, with_refresher(access.skill(db, id), day, now))

@@ -1,12 +1,16 @@
 import calls { ExportCall }
 import tasks
-import test_tabs { css }
+import test_tabs { BrowserTab, css }
 import server/scenarios { TestClient }
+import ../share/curriculum { Details }
 import ./account { joined }
 import ./main { play }
 import ./people { invited }
 import ./reports { session_on }
-import ./starter_skills { factoring, fractions, lead_with_starter_map, limits }
+import ./starter_skills {
+  chain_rule, factoring, fractions, lead_with_starter_map, limits, power_rule,
+}
+import ./plan
 import ./refreshers
 import ./skills
 
@@ -23,6 +27,25 @@ pub fn add(lead: TestClient, id: SkillId, numbers: [Int]) {
 
 pub fn refresher_days(user: TestClient, id: SkillId) -> List<Int> {
   user.send(Server.refreshers.effects(id)).map(it => time.days_between(day(0), it.day))
+}
+
+// Sets, moves or clears a topic's start, as a lead who is up to date would.
+pub fn start_on(lead: TestClient, id: SkillId, number: Int?) {
+  _ = lead.send(starting(id, start_of(lead, id), number))
+}
+
+fn starting(id: SkillId, was: Int?, number: Int?) -> ExportCall<time.Date?> {
+  Server.calendar.set_start(id, Edit.of(was.map(day), number.map(day)))
+}
+
+pub fn start_of(user: TestClient, id: SkillId) -> Int? {
+  start = try user.send(Server.plan.whole()).starts.first_where(it => it.topic == id)
+  time.days_between(day(0), start.day)
+}
+
+pub fn change_strand(lead: TestClient, id: SkillId, strand: curriculum.Strand) {
+  saved = lead.send(Server.skills.one(id)).details
+  _ = lead.send(Server.skills.update(id, Edit.of(saved, Details { ..saved, strand })))
 }
 
 fn refusal<T: Owned>(user: TestClient, call: ExportCall<T>) -> Text {
@@ -137,5 +160,104 @@ test "a lead adds days on a skill's screen, and the ranking has the next or else
     seen = ann.open_tab("/skills/{fractions}")
     expect seen.is_visible("Set for Mar 9, 2027") and seen.count(css("#effects > li")) == 5
     expect not seen.is_visible("Add day")
+  })
+}
+
+test "only a lead sets a start, on a calculus topic and within 366 days" {
+  play(() => {
+    (lead, ann, side) = (lead_with_starter_map(), joined("ann"), each(-1, 1))
+    expect ann.send(starting(limits, none, 10)) fails e and e.kind is :forbidden
+    expect refusal(lead, starting(fractions, none, 10))
+      == "“Fractions” isn't a calculus topic, so it has no start day."
+    expect refusal(lead, starting(limits, none, 367 * side)) == too_far
+    expect ann.send(Server.plan.whole()).starts.is_empty()
+
+    start_on(lead, limits, 366 * side)
+    expect ann.send(starting(limits, 366 * side, none)) fails e and e.kind is :forbidden
+    scenarios.wait(24h)  // A day that has since become too old may be saved again as it is.
+    start_on(lead, limits, 366 * side - 1)
+    expect start_of(ann, limits) == 366 * side - 1
+  })
+}
+
+test "a skill that's no longer a topic keeps its start, which can be cleared but not moved" {
+  play(() => {
+    lead = lead_with_starter_map()
+    start_on(lead, limits, 10)
+    if each(false, true) {
+      lead.send(Server.skills.set_retired(limits, true))
+    } else {
+      change_strand(lead, limits, :functions)
+    }
+
+    expect lead.send(starting(limits, 10, 12)) fails e and e.kind is :invalid
+    expect start_of(lead, limits) == 10
+    start_on(lead, limits, none)
+    expect start_of(lead, limits) is none
+  })
+}
+
+test "a start isn't set, moved or cleared by a lead who hasn't seen its latest day" {
+  play(() => {
+    (lead, (bo, _)) = (lead_with_starter_map(), invited("bo", :lead))
+    start_on(lead, limits, 12)
+    for stale in [
+      starting(limits, none, 14),
+      starting(limits, 10, 14),
+      starting(limits, 10, none),
+    ] {
+      expect bo.send(stale) fails e and e.code == "changed_elsewhere"
+    }
+
+    expect start_of(bo, limits) == 12
+  })
+}
+
+pub fn entries(tab: BrowserTab, part: Str = "ahead") -> List<Text> {
+  days = tab.texts(css("#{part} time"))
+  names = tab.texts(css("#{part} .entry"))
+  List.filled_by(days.size, i => "{days[i]}: {names[i]}")
+}
+
+test "the calendar goes by day, folds the past away, and marks what's retired" with test_tabs {
+  play(() => {
+    (lead, ann) = (lead_with_starter_map(), joined("ann"))
+    tab = ann.open_tab("/plan")
+    expect tab.is_visible("Nothing is planned for today or later.") and tab.count(css("#past")) == 0
+
+    add(lead, factoring, [10, -1, 0])
+    add(lead, fractions, [10, 3])
+    for (topic, number) in [(chain_rule, 37), (limits, 10), (power_rule, -5)] {
+      start_on(lead, topic, number)
+    }
+
+    lead.send(Server.skills.set_retired(fractions, true))
+    change_strand(lead, chain_rule, :algebra)
+    test_tabs.wait(5s)
+    expect entries(tab) == [
+      "Mar 1, 2027: Factoring refresher",
+      "Mar 4, 2027: Fractions refresher Retired",
+      "Mar 11, 2027: Limits starts",
+      "Mar 11, 2027: Fractions refresher Retired",
+      "Mar 11, 2027: Factoring refresher",
+      "Apr 7, 2027: Chain rule starts No longer a topic",
+    ]
+
+    expect not tab.is_visible("Feb 28, 2027")
+    tab.click("Past (2)")
+    expect entries(tab, "past")
+      == ["Feb 24, 2027: Power rule starts", "Feb 28, 2027: Factoring refresher"]
+  })
+}
+
+test "a plan that's left open moves on at midnight" with test_tabs {
+  play(() => {
+    lead = lead_with_starter_map()
+    add(lead, factoring, [0])
+    scenarios.wait(14h + 58m)
+    tab = lead.open_tab("/plan")
+    expect entries(tab).size == 1
+    test_tabs.wait(4m)
+    expect entries(tab).is_empty() and tab.is_visible("Past (1)")
   })
 }

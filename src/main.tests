@@ -26,7 +26,7 @@ test "each link in the header leads to its screen" with scenarios, test_tabs {
     tab = account.signed_in("lead").open_tab("/account")
     for (label, address) in [
       ("Gaps", "/"), ("Report", "/report"), ("History", "/reports"), ("Skills", "/skills"),
-      ("People", "/people"),
+      ("People", "/people"), ("Plan", "/plan"),
     ] {
       tab.click(label)
       expect tab.address() == address and tab.texts(css("nav [aria-current=page]")) == [label]
@@ -39,7 +39,7 @@ test "on each screen, the keyboard can reach whatever has a tooltip" with scenar
   set_time_limit(2m)
   play(() => {
     tab = with_reports().0.open_tab("/account")
-    for address in ["/", "/report", "/reports", "/skills", "/skills/1", "/people"] {
+    for address in ["/", "/plan", "/report", "/reports", "/skills", "/skills/1", "/people"] {
       tab.visit(address)
       out_of_reach = css("[data-tip]:not(a, a *, button, [tabindex='0'], .flows path)")
       expect (address, tab.count(out_of_reach)) == (address, 0)

@@ -8,6 +8,7 @@ import ./evidence
 import ./gaps
 import ./missing_links
 import ./people
+import ./plan
 import ./refreshers
 import ./report_list
 import ./reports
@@ -31,6 +32,7 @@ pub fn add(edit router: backend.Router) {
   gaps.add_routes(edit router)
   missing_links.add_routes(edit router)
   people.add_routes(edit router)
+  plan.add_routes(edit router)
   refreshers.add_routes(edit router)
   report_list.add_routes(edit router)
   reports.add_routes(edit router)

@@ -22,6 +22,7 @@ pub data Skill {
   builds_on: List<SkillId> = [],
   is_retired: Bool = false,
   refresher_days: List<time.Date> = [],  // The earliest comes first.
+  start_day: time.Date? = none,          // It stays if the skill stops being a topic.
 }
 
 pub Skill is store.Row {

@@ -108,7 +108,10 @@ fn force_days(edit db: State, numbers: [time.DayNumber]) {
   })
 }
 
-test "only a lead can change a refresher" {
+test "only a lead can change a refresher or a start day" {
+  starting = Skill { ..skill_named("Limits"), start_day: time.Date.from_day_number(1) }
+  expect is_allowed("lead", db => db.skills.put(1, starting))
+  expect not is_allowed("ann", db => db.skills.put(1, starting))
   expect is_allowed("lead", db => force_days(edit db, [1]))
   expect not is_allowed("ann", db => force_days(edit db, [1]))
 }

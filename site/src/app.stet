@@ -8,6 +8,7 @@ import ./gaps_screen
 import ./map_screen
 import ./new_report_screen
 import ./people_screen
+import ./plan_screen
 import ./report_screens
 import ./reports_screen
 import ./reset_screens

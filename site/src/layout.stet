@@ -37,6 +37,7 @@ pub view Shell(children: view()) in Layout {
       <a class="brand" href="/"><Icon name={icons.layers}/>"The Gap Beneath"</a>
       <nav>
         <NavLink section="" label="Gaps"><Icon name={icons.waypoints}/></NavLink>
+        <NavLink section="plan" label="Plan"><Icon name={icons.calendar_days}/></NavLink>
         <NavLink section="report" label="Report"><Icon name={icons.square_pen}/></NavLink>
         <NavLink section="reports" label="History"><Icon name={icons.history}/></NavLink>
         <NavLink section="skills" label="Skills"><Icon name={icons.network}/></NavLink>
