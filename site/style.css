@@ -53,3 +53,6 @@ form:has(.report) { width: 100%; max-width: none }
 .filed-by { overflow-wrap: anywhere }
 .filed-by small { display: block }
 td:has(.filed-by) { flex-basis: 100%; order: 1 }
+
+/* What only a lead can use is left off a printed plan. */
+@media print { .controls { display: none } }

@@ -16,7 +16,10 @@ export mutation set_start(
   day: Edit<time.Date?>,
 ) -> time.Date? {
   saved = access.skill(db, id)
-  start_day = day.over(saved.start_day)
+  start_day = day.over(
+    saved.start_day,
+    message: "Someone else has changed that start day, so nothing was saved.",
+  )
   if start_day is some(chosen) and start_day != saved.start_day {
     if saved.details.strand != :calculus {
       fail calls.invalid("“{saved.details.name}” isn't a calculus topic, so it has no start day.")

@@ -254,10 +254,10 @@ test "a plan that's left open moves on at midnight" with test_tabs {
   play(() => {
     lead = lead_with_starter_map()
     add(lead, factoring, [0])
-    scenarios.wait(14h + 58m)
+    scenarios.wait(14h + 43m)
     tab = lead.open_tab("/plan")
     expect entries(tab).size == 1
-    test_tabs.wait(4m)
+    test_tabs.wait(18m)
     expect entries(tab).is_empty() and tab.is_visible("Past (1)")
   })
 }

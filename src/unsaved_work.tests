@@ -1,15 +1,28 @@
 // Nothing that a person has entered goes without their saying so. Add each new form to `Form`.
 import test_tabs { BrowserTab, css }
 import server/scenarios
+import ./calendar
 import ./main { play }
 import ./reports { session_on }
-import ./skills { fractions, lead_with_map, limits }
+import ./skills { fractions, lead_with_map, limits, pick }
 
 with scenarios, test_tabs
 
-type Form = new_report | correction | new_skill | skill | refresher_day | invitation | own_name
+type Form =
+  | new_report
+  | correction
+  | new_skill
+  | skill
+  | refresher_day
+  | start
+  | new_refresher
+  | moved_refresher
+  | invitation
+  | own_name
 
-fn Form.is_in_dialog(self) -> Bool { self is :new_skill | :skill }
+fn Form.is_in_dialog(self) -> Bool {
+  self is :new_skill | :skill | :start | :new_refresher | :moved_refresher
+}
 
 // Returns a tab in which the form has been begun, and a text that shows only while that work does.
 fn Form.begin(self) -> (BrowserTab, Text) {
@@ -31,6 +44,19 @@ fn Form.begin(self) -> (BrowserTab, Text) {
       tab.click("Edit")
     }
     :refresher_day => tab.visit("/skills/{fractions}")
+    :start => {
+      tab.click("Plan")
+      pick(tab, "Set a topic's start", "Limits")
+    }
+    :new_refresher => {
+      tab.click("Plan")
+      pick(tab, "Add a refresher", "Fractions")
+    }
+    :moved_refresher => {
+      calendar.add(lead, fractions, [1])
+      tab.click("Plan")
+      tab.click("Move the refresher of Fractions on Mar 2, 2027")
+    }
     :invitation => tab.click("People")
     :own_name => tab.click("Your account")
   }
@@ -42,6 +68,7 @@ fn Form.begin(self) -> (BrowserTab, Text) {
     }
     :new_skill | :skill => ("Refresher lesson", "Begin with a pizza.")
     :refresher_day => ("Day of the refresher", "2027-03-09")
+    :start | :new_refresher | :moved_refresher => ("Day", "2027-03-09")
     :invitation => ("Their name", "Zora")
     :own_name => ("Your name", "Zora")
   }
@@ -96,6 +123,11 @@ test "after a slip, what was ticked in a report is still there, unless they agre
 test "after a slip, what was written about a skill is still there, or is quoted" {
   set_time_limit(2m)
   expect_work_survives(each(:new_skill, :skill))
+}
+
+test "after a slip, a day that was typed in the plan is still there, unless they agreed" {
+  set_time_limit(3m)
+  expect_work_survives(each(:start, :new_refresher, :moved_refresher))
 }
 
 test "after a slip, what was typed in any other form is still there, or is quoted" {

@@ -82,3 +82,25 @@ pub view AskBeforeLeaving(form_id: Str) {
     await router.ask_before_leaving("Leave without saving?")
   }
 }
+
+// Escape or a click outside may be a slip, so this asks before it drops what was written.
+pub view FormDialog(title: Str, form_id: Str, on.close, children: view()) {
+  action close() {
+    skip if running
+
+    if not form_state.is_dirty(form_id)
+        or await dialog.confirm(
+          "Discard your changes?",
+          accept: "Discard",
+          decline: "Keep editing",
+        ) {
+      await on.close()
+    }
+  }
+
+  <AskBeforeLeaving form_id={form_id}/>
+  <dialog.Dialog aria-label={title} on.close={close()}>
+    <h2>{title}</h2>
+    children()
+  </dialog.Dialog>
+}

@@ -1,22 +1,17 @@
 // When each topic starts and each refresher is, and what that should do for the sessions to come.
-import time
+import ../../src/account
 import ../../src/plan
 import ../../src/skills
 import ./layout { Shell }
 import ./plan_calendar { PlanCalendar }
-import ./skill_parts { EmptyMap }
+import ./plan_forms { Choosing, DayDialog }
+import ./skill_parts { EmptyMap, SkillPicker, is_topic }
 
 view PlanScreen() at "/plan" in Shell {
   live planned = await Server.plan.whole()
   live all_skills = await Server.skills.list()
-
-  // The plan changes at midnight, though nothing is saved then.
-  task follow_the_date {
-    loop {
-      await sleep(1m)
-      if time.date(Clock.now()) != @planned.today { Server.refresh() }
-    }
-  }
+  live is_lead = await Server.account.is_lead()
+  var choosing: Choosing? = none
 
   <title>"Plan"</title>
   <header>
@@ -24,13 +19,46 @@ view PlanScreen() at "/plan" in Shell {
       <h1>"The plan"</h1>
       <p>"A refresher is in time for a topic if it's 1 to 28 days before the topic starts."</p>
     </hgroup>
+    if @is_lead and not @all_skills.is_empty() {
+      <div class="row filters controls">
+        <SkillPicker
+          label="Set a topic's start"
+          choices={@all_skills.filter(is_topic)}
+          on.pick={@choosing = :start(value)}
+        />
+        <SkillPicker
+          label="Add a refresher"
+          choices={@all_skills.filter(skill => not skill.is_retired)}
+          on.pick={@choosing = :new_refresher(value)}
+        />
+      </div>
+    }
   </header>
   if @all_skills.is_empty() {
     <EmptyMap/>
   } else {
     <section class="stack">
       <h2>"Calendar"</h2>
-      <PlanCalendar planned={@planned} all_skills={@all_skills}/>
+      <PlanCalendar
+        planned={@planned}
+        all_skills={@all_skills}
+        is_lead={@is_lead}
+        on.move={
+          @choosing = if value.is_start {
+            :start(value.skill)
+          } else {
+            :refresher(value.skill, value.day)
+          }
+        }
+      />
     </section>
+  }
+  if @is_lead and @choosing is some(choosing) {
+    <DayDialog
+      choosing={choosing}
+      planned={@planned}
+      all_skills={@all_skills}
+      on.close={@choosing = none}
+    />
   }
 }

@@ -15,6 +15,9 @@ pub view RefresherPanel(skill: Skill, effects: [Effect], is_lead: Bool) {
       <h2>"Refresher lesson"</h2>
       <Written text={skill.details.lesson} instead="The lead hasn't said what it should cover."/>
       if is_lead and not skill.is_retired { <DayForm skill={skill}/> }
+      if is_lead and not effects.is_empty() {
+        <p><a href="/plan">"Move or cancel a day in the plan"</a></p>
+      }
     </section>
     if not effects.is_empty() {
       <section class="stack">

@@ -1,18 +1,16 @@
 // The lead's forms for a skill.
 import editing { Draft }
-import form_state
 import router
-import widgets/dialog
 import ../../share/curriculum { Details, Strand }
 import ../../src/skills { Skill }
-import ./layout { AskBeforeLeaving, Field }
+import ./layout { Field, FormDialog }
 
 const form_id = "skill"
 
 pub view NewSkillDialog(on.close) {
   var draft = Draft<Details>.blank()
 
-  <SkillDialog title="New skill" on.close={on.close()}>
+  <FormDialog title="New skill" form_id={form_id} on.close={on.close()}>
     <form
       id={form_id}
       edits={edit @draft}
@@ -28,13 +26,13 @@ pub view NewSkillDialog(on.close) {
         <button class="primary">"Add skill"</button>
       </footer>
     </form>
-  </SkillDialog>
+  </FormDialog>
 }
 
 pub view EditSkillDialog(skill: Skill, on.close) {
   var draft = Draft.of(skill.details)
 
-  <SkillDialog title="Edit skill" on.close={on.close()}>
+  <FormDialog title="Edit skill" form_id={form_id} on.close={on.close()}>
     <form
       id={form_id}
       edits={edit @draft}
@@ -50,29 +48,7 @@ pub view EditSkillDialog(skill: Skill, on.close) {
         <button class="primary">"Save"</button>
       </footer>
     </form>
-  </SkillDialog>
-}
-
-// Escape or a click outside may be a slip, so this asks before it drops what was written.
-view SkillDialog(title: Str, on.close, children: view()) {
-  action close() {
-    skip if running
-
-    if not form_state.is_dirty(form_id)
-        or await dialog.confirm(
-          "Discard your changes?",
-          accept: "Discard",
-          decline: "Keep editing",
-        ) {
-      await on.close()
-    }
-  }
-
-  <AskBeforeLeaving form_id={form_id}/>
-  <dialog.Dialog aria-label={title} on.close={close()}>
-    <h2>{title}</h2>
-    children()
-  </dialog.Dialog>
+  </FormDialog>
 }
 
 view SkillFields(edit details: Draft<Details>) {

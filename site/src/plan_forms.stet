@@ -1,0 +1,88 @@
+// The lead's forms for the days of the plan.
+import editing { Draft }
+import locale
+import time
+import ../../share/curriculum { SkillId }
+import ../../src/calendar
+import ../../src/plan { Plan }
+import ../../src/skills { Skill }
+import ./layout { Field, FormDialog }
+import ./skill_parts { name_of }
+
+// The day that the lead is choosing. The screen keeps this, and not a row of the calendar, so that
+// the dialog stays open if another lead moves that row.
+pub type Choosing =
+  | start(topic: SkillId)
+  | new_refresher(skill: SkillId)
+  | refresher(skill: SkillId, old_day: time.Date)
+
+const form_id = "day"
+
+pub view DayDialog(choosing: Choosing, planned: Plan, all_skills: [Skill], on.close) {
+  live title = match choosing {
+    :start(topic) => "Start of {name_of(all_skills, topic)}"
+    :new_refresher(skill) => "New refresher of {name_of(all_skills, skill)}"
+    :refresher(skill, old_day) =>
+      "Move the {locale.date(old_day)} refresher of {name_of(all_skills, skill)}"
+  }
+
+  <FormDialog title={@title} form_id={form_id} on.close={on.close()}>
+    match choosing {
+      :start(topic) => <StartForm
+        topic={topic}
+        saved={planned.starts.first_where(it => it.topic == topic)?.day}
+        on.close={on.close()}
+      />
+      :new_refresher(skill) => <RefresherForm skill={skill} old_day={none} on.close={on.close()}/>
+      :refresher(skill, old_day) => <RefresherForm
+        skill={skill}
+        old_day={old_day}
+        on.close={on.close()}
+      />
+    }
+  </FormDialog>
+}
+
+view StartForm(topic: SkillId, saved: time.Date?, on.close) {
+  var draft = Draft.of(saved)
+
+  <form
+    id={form_id}
+    edits={edit @draft}
+    key={topic}
+    on.submit={
+      await Server.calendar.set_start(topic, form)
+      await on.close()
+    }
+  >
+    <Field label="Day" type="date" value={edit @draft} required autofocus/>
+    <Buttons on.close={on.close()}/>
+  </form>
+}
+
+view RefresherForm(skill: SkillId, old_day: time.Date?, on.close) {
+  <form
+    id={form_id}
+    key={(skill, old_day)}
+    on.submit={
+      if old_day is some(from) {
+        await Server.calendar.move_refresher(skill, from, form)
+      } else {
+        await Server.calendar.add_refresher(skill, form)
+      }
+
+      await on.close()
+    }
+  >
+    <Field label="Day" type="date" name="day" value={old_day} required autofocus/>
+    <Buttons on.close={on.close()}/>
+  </form>
+}
+
+// "Cancel" would read as cancelling the refresher.
+view Buttons(on.close) {
+  <footer>
+    <button type="button" on.click={on.close()}>"Close"</button>
+    <button class="primary">"Save"</button>
+  </footer>
+}
