@@ -11,7 +11,6 @@ import ./starter_skills {
   chain_rule, factoring, fractions, lead_with_starter_map, limits, power_rule,
 }
 import ./plan
-import ./refreshers
 import ./skills
 
 with scenarios
@@ -26,7 +25,7 @@ pub fn add(lead: TestClient, id: SkillId, numbers: [Int]) {
 }
 
 pub fn refresher_days(user: TestClient, id: SkillId) -> List<Int> {
-  user.send(Server.refreshers.effects(id)).map(it => time.days_between(day(0), it.day))
+  user.send(Server.skills.one(id)).refresher_days.map(it => time.days_between(day(0), it))
 }
 
 // Sets, moves or clears a topic's start, as a lead who is up to date would.
@@ -90,7 +89,7 @@ test "a refresher's day may be 366 days away on either side, and changes nothing
     scenarios.wait(24h)  // A day that has since become too old may be saved again as it is.
     lead.send(Server.calendar.move_refresher(factoring, saved, saved))
     expect lead.send(Server.skills.one(factoring))
-      == skills.Skill { ..before, refresher_day: saved }
+      == skills.Skill { ..before, refresher_days: [saved] }
   })
 }
 

@@ -1,7 +1,7 @@
 // The skill map, which everyone reads and only a lead changes.
 import calls { Edit }
 import time
-import server/backend { Now, Staff, User }
+import server/backend { Staff, User }
 import ../share/chains
 import ../share/curriculum { Details, SkillId, SkillName, max_skills }
 import ./access
@@ -13,25 +13,22 @@ pub data Skill {
   details: Details,
   builds_on: List<SkillId>,
   is_retired: Bool,
-  refresher_day: time.Date?,  // The next, counting today's, or else the last.
+  refresher_days: List<time.Date>,  // The earliest comes first.
 }
 
-export query list(_: User, now: Now, db: State) -> List<Skill> {
-  db.skills.all().map(row => shown(row.key(), row.value(), time.date(now)))
+export query list(_: User, db: State) -> List<Skill> {
+  db.skills.all().map(row => shown(row.key(), row.value()))
 }
 
-export query one(_: User, now: Now, db: State, id: SkillId) -> Skill {
-  shown(id, access.skill(db, id), time.date(now))
-}
+export query one(_: User, db: State, id: SkillId) -> Skill { shown(id, access.skill(db, id)) }
 
-fn shown(id: SkillId, saved: state.Skill, today: time.Date) -> Skill {
-  next = saved.refresher_days.first_where(day => day >= today)
+fn shown(id: SkillId, saved: state.Skill) -> Skill {
   Skill {
     id,
     details: saved.details,
     builds_on: saved.builds_on,
     is_retired: saved.is_retired,
-    refresher_day: next else saved.refresher_days.last(),
+    refresher_days: saved.refresher_days,
   }
 }
 

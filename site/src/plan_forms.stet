@@ -61,6 +61,7 @@ view StartForm(topic: SkillId, saved: time.Date?, on.close) {
 }
 
 view RefresherForm(skill: SkillId, old_day: time.Date?, on.close) {
+  // allow(unchecked-edit): a move sends the old day, and is refused if that has gone
   <form
     id={form_id}
     key={(skill, old_day)}

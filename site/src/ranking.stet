@@ -1,6 +1,7 @@
 // The table of refreshers, with the most helpful first.
 import fields
 import locale
+import time
 import extra/data_table { Query }
 import ../../share/curriculum { SkillId }
 import ../../share/totals { Overview }
@@ -16,8 +17,9 @@ const rows_in_a_page = 10
 
 pub view Ranking(overview: Overview, all_skills: [Skill]) {
   var query = Query { page_size: rows_in_a_page }
+  var today = time.date(Clock.now())
 
-  live has_days = all_skills.any(skill => skill.refresher_day is not none)
+  live has_days = all_skills.any(skill => not skill.refresher_days.is_empty())
 
   // The rows can't be sorted, since each running total depends on those above it.
   live columns = [
@@ -59,7 +61,7 @@ pub view Ranking(overview: Overview, all_skills: [Skill]) {
         "together" => <span class="together">
           "{percent(row.reach, overview.with_gap)} of those with a gap"
         </span>
-        "day" => if skill.refresher_day is some(day) {
+        "day" => if next_or_last(skill.refresher_days, @today) is some(day) {
           <span class="badge primary">{locale.date(day)}</span>
         }
         else => <span class="muted beneath">{row.topics}</span>
@@ -67,6 +69,10 @@ pub view Ranking(overview: Overview, all_skills: [Skill]) {
     }
   </data_table.Table>
   if overview.ranking.size > rows_in_a_page { <data_table.Footer table={@table}/> }
+}
+
+fn next_or_last(days: [time.Date], today: time.Date) -> time.Date? {
+  days.first_where(day => day >= today) else days.last()
 }
 
 fn rows(overview: Overview, all_skills: [Skill]) -> List<RankedRow> {
