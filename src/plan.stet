@@ -1,21 +1,51 @@
-// The plan, which everyone may see.
+// The plan and its forecast, which everyone may see.
 import time
 import server/backend { Now, User }
 import ../share/curriculum { SkillId }
+import ./access
+import ./forecast { Figures }
 import ./state { State }
 
 pub data Start { topic: SkillId, day: time.Date }
-pub data Booking { skill: SkillId, day: time.Date }
+pub data ComingTopic { topic: SkillId, start: time.Date, figures: Figures }
 
-// The starts and the refreshers are in the order that their skills were added.
-pub data Plan { today: time.Date, starts: List<Start>, refreshers: List<Booking> }
+// `sessions` have the skill as a root, and a coming topic that the day is in time for.
+pub data Booking { skill: SkillId, day: time.Date, sessions: Int }
+
+// Each list is in the order that its skills were added.
+pub data Plan {
+  today: time.Date,
+  starts: List<Start> = [],
+  refreshers: List<Booking> = [],
+  topics: List<ComingTopic> = [],
+  total: Figures,
+}
 
 export query whole(_: User, now: Now, db: State) -> Plan {
-  var starts = List<Start>(), refreshers = List<Booking>()
+  today = time.date(now)
+  schedule = forecast.schedule_of(db, today)
+  coming = forecast.outlooks(schedule, db.prerequisites(), access.unsigned_sessions(db))
+
+  var plan = Plan { today, total: forecast.figures(coming, none) }
   for row in db.skills.all() {
-    if row.value().start_day is some(day) { starts.push(Start { topic: row.key(), day }) }
-    for day in row.value().refresher_days { refreshers.push(Booking { skill: row.key(), day }) }
+    (id, skill) = (row.key(), row.value())
+    if skill.start_day is some(day) {
+      plan.starts.push(Start { topic: id, day })
+      if schedule.starts.has(id) {
+        plan.topics.push(ComingTopic {
+          topic: id,
+          start: day,
+          figures: forecast.figures(coming, id),
+        })
+      }
+    }
+
+    needs = forecast.needs_of(coming, id)
+    for day in skill.refresher_days {
+      sessions = forecast.met_by(needs, day.day_number())
+      plan.refreshers.push(Booking { skill: id, day, sessions })
+    }
   }
 
-  Plan { today: time.date(now), starts, refreshers }
+  plan
 }

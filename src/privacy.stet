@@ -8,6 +8,7 @@ import ../share/session { Session }
 import ./access
 import ./evidence
 import ./gaps
+import ./plan
 import ./refreshers
 import ./reports
 import ./roles { Role }
@@ -20,6 +21,7 @@ pub type Question =
   | overview(period: Period, topic: SkillId?)
   | evidence(SkillId)
   | effects(SkillId)
+  | plan
   | report(id: Text)
   | report_to_correct(id: Text)
 
@@ -49,6 +51,7 @@ pub fn tutor_changes_no_reply(
       agree(one, another, world => gaps.overview(user, now, world, period, topic))
     :evidence(id) => agree(one, another, world => evidence.about(user, now, world, id))
     :effects(id) => agree(one, another, world => refreshers.effects(user, world, id))
+    :plan => agree(one, another, world => plan.whole(user, now, world))
     :report(id) => agree(one, another, world => reports.one(user, world, id))
     :report_to_correct(id) => agree(one, another, world => reports.to_correct(user, world, id))
   }

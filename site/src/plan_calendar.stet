@@ -7,13 +7,20 @@ import ../../share/curriculum { SkillId }
 import ../../src/calendar
 import ../../src/plan { Plan }
 import ../../src/skills { Skill }
+import ./figures
 import ./skill_parts { RetiredMark, SkillLink, is_topic, with_ids }
 
-pub data Entry { day: time.Date, skill: SkillId, is_start: Bool }
+pub data Entry { day: time.Date, skill: SkillId, is_start: Bool, sessions: Int = 0 }
 
 fn entries_of(planned: Plan) -> List<Entry> {
   starts = planned.starts.map(it => Entry { day: it.day, skill: it.topic, is_start: true })
-  refreshers = planned.refreshers.map(it => Entry { day: it.day, skill: it.skill, is_start: false })
+  refreshers = planned.refreshers.map(it => Entry {
+    day: it.day,
+    skill: it.skill,
+    is_start: false,
+    sessions: it.sessions,
+  })
+
   (starts + refreshers).sorted_by(entry => entry.day.day_number())
 }
 
@@ -53,6 +60,9 @@ view Agenda(entries: [Entry], all_skills: [Skill], is_lead: Bool, on.move: Entry
         <time datetime="{entry.day}">{locale.date(entry.day)}</time>
         if with_ids(all_skills, [entry.skill]) is [skill] {
           <EntryName entry={entry} skill={skill}/>
+          if not entry.is_start {
+            <span class="reach muted">{figures.sessions(entry.sessions)}</span>
+          }
           if is_lead {
             <Controls entry={entry} skill={skill} on.move={on.move(entry)}/>
           }

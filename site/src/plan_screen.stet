@@ -4,6 +4,7 @@ import ../../src/plan
 import ../../src/skills
 import ./layout { Shell }
 import ./plan_calendar { PlanCalendar }
+import ./plan_forecast { Forecast }
 import ./plan_forms { Choosing, DayDialog }
 import ./skill_parts { EmptyMap, SkillPicker, is_topic }
 
@@ -38,7 +39,19 @@ view PlanScreen() at "/plan" in Shell {
     <EmptyMap/>
   } else {
     <section class="stack">
-      <h2>"Calendar"</h2>
+      <hgroup>
+        <h2>"Forecast"</h2>
+        <p>"From every report on the topics that start after today, however old."</p>
+      </hgroup>
+      <Forecast planned={@planned} all_skills={@all_skills}/>
+    </section>
+    <section class="stack">
+      <hgroup>
+        <h2>"Calendar"</h2>
+        <p>
+          "A refresher's sessions have its skill as a root, and a coming topic that it's in time for."
+        </p>
+      </hgroup>
       <PlanCalendar
         planned={@planned}
         all_skills={@all_skills}

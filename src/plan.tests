@@ -1,0 +1,126 @@
+import test_tabs { BrowserTab, css }
+import server/scenarios { TestClient }
+import ./account { joined }
+import ./calendar { add, change_strand, day, start_on }
+import ./main { play }
+import ./refreshers { report }
+import ./starter_skills {
+  chain_rule, composition, exponent_rules, factoring, fractions, lead_with_starter_map, limits,
+  power_rule, rational, related_rates,
+}
+import ./skills
+
+with scenarios, test_tabs
+
+// Returns the lead and Ann, with three topics coming and reports on two of them.
+pub fn with_coming_topics() -> (TestClient, TestClient) {
+  (lead, ann) = (lead_with_starter_map(), joined("ann"))
+  for (topic, number) in [(limits, 10), (related_rates, 20), (chain_rule, 37)] {
+    start_on(lead, topic, number)
+  }
+
+  report(ann, 3, limits, -200, shaky: [factoring])
+  report(ann, 2, limits, -200, shaky: [fractions, factoring])
+  report(ann, 1, limits, -200, shaky: [fractions, rational])
+  report(ann, 1, limits, -200)
+  report(ann, 4, chain_rule, -200, shaky: [composition])
+  report(ann, 2, chain_rule, -200, shaky: [fractions])
+  report(ann, 9, power_rule, -200, shaky: [exponent_rules])
+  (lead, ann)
+}
+
+// Each coming topic's sessions with a gap, helped and covered, and then the total's. The screen is
+// first given time to follow a change.
+fn forecast_on(tab: BrowserTab) -> List<Text> {
+  test_tabs.wait(3s)
+  var lines = List<Text>()
+  for i, name in tab.texts(css("#topics tbody a")) {
+    lines.push("{name} {tab.texts(css("#topics tbody tr:nth-child({i + 1}) .count")).join("/")}")
+  }
+
+  lines + [tab.texts(css("#total .count")).join("/")]
+}
+
+fn expected(on_limits: Str, on_chain_rule: Str, total: Str) -> List<Text> {
+  ["Limits {on_limits}", "Related rates No reports", "Chain rule {on_chain_rule}", total]
+}
+
+test "a session is helped once any of its roots has a refresher in time, and covered once all do" {
+  set_time_limit(2m)
+  play(() => {
+    (lead, ann) = with_coming_topics()
+    tab = ann.open_tab("/plan")
+    expect forecast_on(tab) == expected("6/0/0", "6/0/0", "12/0/0")
+    add(lead, fractions, [9])
+    expect forecast_on(tab) == expected("6/3/1", "6/2/2", "12/5/3")
+    add(lead, factoring, [9])
+    expect forecast_on(tab) == expected("6/6/6", "6/2/2", "12/8/8")
+    add(lead, fractions, [30])
+    expect forecast_on(tab) == expected("6/6/6", "6/2/2", "12/8/8")
+    expect tab.texts(css(".reach")) == ["5 sessions", "5 sessions", "2 sessions"]
+  })
+}
+
+test "a refresher is in time from 28 days before its topic until the day before" {
+  set_time_limit(2m)
+  play(() => {
+    (lead, _) = with_coming_topics()
+    tab = lead.open_tab("/plan")
+    add(lead, factoring, [10])
+    expect forecast_on(tab) == expected("6/0/0", "6/0/0", "12/0/0")
+    lead.send(Server.calendar.move_refresher(factoring, day(10), day(-19)))
+    expect forecast_on(tab) == expected("6/0/0", "6/0/0", "12/0/0")
+    lead.send(Server.calendar.move_refresher(factoring, day(-19), day(-18)))
+    expect forecast_on(tab) == expected("6/5/3", "6/0/0", "12/5/3")
+    lead.send(Server.calendar.cancel_refresher(factoring, day(-18)))
+    expect forecast_on(tab) == expected("6/0/0", "6/0/0", "12/0/0")
+  })
+}
+
+test "the forecast follows today's map, and drops a topic that's retired or has started" {
+  set_time_limit(2m)
+  play(() => {
+    (lead, _) = with_coming_topics()
+    tab = lead.open_tab("/plan")
+    add(lead, factoring, [9])
+    lead.send(Server.skills.link(factoring, fractions))
+    expect forecast_on(tab) == expected("6/3/3", "6/0/0", "12/3/3")
+    lead.send(Server.skills.set_retired(fractions, true))
+    expect forecast_on(tab) == expected("6/3/3", "6/0/0", "12/3/3")
+    lead.send(Server.skills.set_retired(chain_rule, true))
+    expect forecast_on(tab) == ["Limits 6/3/3", "Related rates No reports", "6/3/3"]
+
+    tab.close()
+    scenarios.wait(9 * 24h + 14h + 58m)
+    later = lead.open_tab("/plan")
+    expect forecast_on(later) == ["Limits 6/3/3", "Related rates No reports", "6/3/3"]
+    test_tabs.wait(2m)
+    expect forecast_on(later) == ["Related rates No reports", ""]
+    expect later.is_visible("There are no reports on the coming topics yet.")
+  })
+}
+
+test "a retired skill's refresher still counts, and a topic in another strand isn't coming" {
+  set_time_limit(2m)
+  play(() => {
+    (lead, _) = with_coming_topics()
+    add(lead, fractions, [9])
+    lead.send(Server.skills.set_retired(fractions, true))
+    change_strand(lead, chain_rule, :algebra)
+    tab = lead.open_tab("/plan")
+    expect forecast_on(tab) == ["Limits 6/3/1", "Related rates No reports", "6/3/1"]
+    expect tab.texts(css(".reach")) == ["3 sessions"]
+  })
+}
+
+test "a topic whose reports have no gap shows zeros, and a plan with no topics says so" {
+  set_time_limit(2m)
+  play(() => {
+    lead = lead_with_starter_map()
+    report(lead, 1, limits, 0)
+    tab = lead.open_tab("/plan")
+    expect tab.screen().contains("No topic is coming.")
+    start_on(lead, limits, 1)
+    expect forecast_on(tab) == ["Limits 0/0/0", "0/0/0"]
+  })
+}
