@@ -43,6 +43,7 @@ fieldset[name=code] { display: contents }
 
 .dot { display: inline-block; flex: none; width: 0.6em; height: 0.6em; border-radius: 50%; background: var(--strand) }
 .dotted { display: inline-flex; align-items: baseline; gap: 0.5em }
+.place { display: inline-block; width: 1.75rem; color: var(--muted-foreground); font-variant-numeric: tabular-nums }
 .filters :is(select, input) { width: auto }
 .legend { max-width: none; justify-content: center; font-size: 0.8rem; --gap: 0.25rem 1.25rem }
 form:has(.report) { width: 100%; max-width: none }
@@ -54,5 +55,5 @@ form:has(.report) { width: 100%; max-width: none }
 .filed-by small { display: block }
 td:has(.filed-by) { flex-basis: 100%; order: 1 }
 
-/* What only a lead can use is left off a printed plan. */
+/* These are left off a printout. */
 @media print { .controls { display: none } }

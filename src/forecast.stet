@@ -84,3 +84,24 @@ pub fn needs_of(coming: [Outlook], skill: SkillId) -> List<DayNumber> {
 pub fn met_by(needs: [DayNumber], day: DayNumber) -> Int {
   needs.count(start => is_in_time(day, start))
 }
+
+// `sessions` lack the skill, and have a topic that the day is in time for.
+pub data Suggestion { skill: SkillId, day: time.Date, sessions: Int }
+
+// It's none unless some session lacks the skill.
+pub fn suggest(schedule: Schedule, skill: SkillId, needs: [DayNumber]) -> Suggestion? {
+  unmet = needs.filter(start => not schedule.has_in_time(skill, start))
+  var best: (DayNumber, Int)? = none
+  for start in Set.of(unmet) {
+    day = DayNumber.of(start - 1) else panic("a coming topic starts after today")
+    sessions = met_by(unmet, day)
+    if best is some((best_day, most))
+        and (most > sessions or (most == sessions and best_day < day)) {
+      continue
+    }
+
+    best = (day, sessions)
+  }
+
+  best.map(((day, sessions)) => Suggestion { skill, day: time.Date.from_day_number(day), sessions })
+}

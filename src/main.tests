@@ -4,6 +4,7 @@ import server/scenarios
 import ./account { joined }       // so that stet eval has it
 import ./busy_term { busy_term }  // and this
 import ./gaps { with_reports }
+import ./plan { with_coming_topics }  // and this
 
 // Starts the server on an empty disk, and runs a scene.
 pub fn play(scene: fn()) { play_with_files([], scene) }

@@ -3,7 +3,7 @@ import time
 import server/backend { Now, User }
 import ../share/curriculum { SkillId }
 import ./access
-import ./forecast { Figures }
+import ./forecast { Figures, Suggestion }
 import ./state { State }
 
 pub data Start { topic: SkillId, day: time.Date }
@@ -12,13 +12,15 @@ pub data ComingTopic { topic: SkillId, start: time.Date, figures: Figures }
 // `sessions` have the skill as a root, and a coming topic that the day is in time for.
 pub data Booking { skill: SkillId, day: time.Date, sessions: Int }
 
-// Each list is in the order that its skills were added.
+// The suggestion for the most sessions comes first. Its ties and the other lists are in the order
+// that the skills were added.
 pub data Plan {
   today: time.Date,
   starts: List<Start> = [],
   refreshers: List<Booking> = [],
   topics: List<ComingTopic> = [],
   total: Figures,
+  suggestions: List<Suggestion> = [],
 }
 
 export query whole(_: User, now: Now, db: State) -> Plan {
@@ -45,7 +47,12 @@ export query whole(_: User, now: Now, db: State) -> Plan {
       sessions = forecast.met_by(needs, day.day_number())
       plan.refreshers.push(Booking { skill: id, day, sessions })
     }
+
+    if not skill.is_retired and forecast.suggest(schedule, id, needs) is some(suggestion) {
+      plan.suggestions.push(suggestion)
+    }
   }
 
+  plan.suggestions.sort_by(it => (-it.sessions, it.skill))
   plan
 }

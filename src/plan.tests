@@ -1,5 +1,7 @@
+import calls { Edit }
 import test_tabs { BrowserTab, css }
 import server/scenarios { TestClient }
+import ../share/curriculum { Details }
 import ./account { joined }
 import ./calendar { add, change_strand, day, start_on }
 import ./main { play }
@@ -45,19 +47,77 @@ fn expected(on_limits: Str, on_chain_rule: Str, total: Str) -> List<Text> {
   ["Limits {on_limits}", "Related rates No reports", "Chain rule {on_chain_rule}", total]
 }
 
-test "a session is helped once any of its roots has a refresher in time, and covered once all do" {
+// Each suggestion's place, skill, day and sessions. March 10 is day 9, and April 6 is day 36.
+fn suggestions_on(tab: BrowserTab) -> List<Text> {
+  List.filled_by(tab.count(css("#suggestions tbody tr")), i => {
+    row: Text = "#suggestions tbody tr:nth-child({i + 1})"
+    tab.texts(css("{row} :is(.place, a, time, .count)")).join(" ")
+  })
+}
+
+fn expect_nothing_booked(tab: BrowserTab) {
+  expect forecast_on(tab) == expected("6/0/0", "6/0/0", "12/0/0")
+  expect suggestions_on(tab)
+    == ["1 Fractions Mar 10, 2027 5", "1 Factoring Mar 10, 2027 5", "3 Composition Apr 6, 2027 4"]
+}
+
+test "each lacking skill is suggested for the day that's in time for the most sessions" {
   set_time_limit(2m)
   play(() => {
     (lead, ann) = with_coming_topics()
     tab = ann.open_tab("/plan")
+    expect_nothing_booked(tab)
+    start_on(lead, chain_rule, 38)
     expect forecast_on(tab) == expected("6/0/0", "6/0/0", "12/0/0")
-    add(lead, fractions, [9])
+    expect suggestions_on(tab)
+      == ["1 Factoring Mar 10, 2027 5", "2 Composition Apr 7, 2027 4", "3 Fractions Mar 10, 2027 3"]
+  })
+}
+
+test "a tie between days goes to the earliest, and a later day wins with more sessions" {
+  play(() => {
+    (lead, _) = with_coming_topics()
+    start_on(lead, limits, 38)
+    start_on(lead, chain_rule, 1)
+    for number in [37, 0] {
+      best = lead.send(Server.plan.whole()).suggestions.first_where(it => it.skill == fractions)
+      expect best == Suggestion { skill: fractions, day: day(number), sessions: 3 }
+      report(lead, 1, chain_rule, 0, shaky: [fractions])
+    }
+  })
+}
+
+fn expect_all_booked(tab: BrowserTab) {
+  expect forecast_on(tab) == expected("6/6/6", "6/2/2", "12/8/8")
+  expect suggestions_on(tab) == ["1 Composition Apr 6, 2027 4"]
+  expect tab.texts(css(".reach")) == ["5 sessions", "5 sessions", "2 sessions"]
+}
+
+const controls = css("main :is(button, input, select)")
+
+test "a session is helped once any of its roots has a refresher in time, and covered once all do" {
+  set_time_limit(2m)
+  play(() => {
+    (lead, ann) = with_coming_topics()
+    tab = lead.open_tab("/plan")
+    tab.click("Book Fractions on Mar 10, 2027")
     expect forecast_on(tab) == expected("6/3/1", "6/2/2", "12/5/3")
-    add(lead, factoring, [9])
+    tab.click("Book Factoring on Mar 10, 2027")
     expect forecast_on(tab) == expected("6/6/6", "6/2/2", "12/8/8")
     add(lead, fractions, [30])
-    expect forecast_on(tab) == expected("6/6/6", "6/2/2", "12/8/8")
-    expect tab.texts(css(".reach")) == ["5 sessions", "5 sessions", "2 sessions"]
+    expect_all_booked(tab)
+    expect tab.is_visible(css("button, input, select"))
+
+    tab.set_printing(true)
+    expect_all_booked(tab)
+    expect not tab.is_visible(css("button, input, select"))
+
+    tab.close()
+    scenarios.kill()
+    scenarios.start([])
+    tutors = ann.open_tab("/plan")
+    expect_all_booked(tutors)
+    expect tutors.count(controls) == 0
   })
 }
 
@@ -72,8 +132,9 @@ test "a refresher is in time from 28 days before its topic until the day before"
     expect forecast_on(tab) == expected("6/0/0", "6/0/0", "12/0/0")
     lead.send(Server.calendar.move_refresher(factoring, day(-19), day(-18)))
     expect forecast_on(tab) == expected("6/5/3", "6/0/0", "12/5/3")
+    expect tab.texts(css("#suggestions a")) == ["Fractions", "Composition"]
     lead.send(Server.calendar.cancel_refresher(factoring, day(-18)))
-    expect forecast_on(tab) == expected("6/0/0", "6/0/0", "12/0/0")
+    expect_nothing_booked(tab)
   })
 }
 
@@ -87,8 +148,10 @@ test "the forecast follows today's map, and drops a topic that's retired or has 
     expect forecast_on(tab) == expected("6/3/3", "6/0/0", "12/3/3")
     lead.send(Server.skills.set_retired(fractions, true))
     expect forecast_on(tab) == expected("6/3/3", "6/0/0", "12/3/3")
+    expect suggestions_on(tab) == ["1 Composition Apr 6, 2027 4"]
     lead.send(Server.skills.set_retired(chain_rule, true))
     expect forecast_on(tab) == ["Limits 6/3/3", "Related rates No reports", "6/3/3"]
+    expect tab.is_visible("There's nothing to suggest.")
 
     tab.close()
     scenarios.wait(9 * 24h + 14h + 58m)
@@ -122,5 +185,27 @@ test "a topic whose reports have no gap shows zeros, and a plan with no topics s
     expect tab.screen().contains("No topic is coming.")
     start_on(lead, limits, 1)
     expect forecast_on(tab) == ["Limits 0/0/0", "0/0/0"]
+  })
+}
+
+test "the plan fits a phone, with the longest names and its past unfolded" {
+  set_time_limit(2m)
+  play(() => {
+    (lead, _) = with_coming_topics()
+    for id in [limits, factoring] {
+      saved = lead.send(Server.skills.one(id)).details
+      name = curriculum.SkillName.of("{id}".pad_end(40, fill: 'm')) else panic("that's 40 letters")
+      _ = lead.send(Server.skills.update(id, Edit.of(saved, Details { ..saved, name })))
+    }
+
+    add(lead, factoring, [-40, 40])
+    tab = lead.open_tab("/plan")
+    tab.resize(each(320, 390, 768), 800)
+    tab.click("Past (1)")
+    for part in ["html", "nav", "#topics", "#suggestions", "#ahead", "#past"] {
+      expect (part, tab.overflows_horizontally(css(part))) == (part, false)
+    }
+
+    expect tab.bounding_boxes(css(".entry")).all(box => box.width >= 140.0)
   })
 }

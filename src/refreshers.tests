@@ -33,7 +33,7 @@ fn verdicts(user: TestClient) -> List<Text> {
 
 fn basis(compared: Int, left_out: Int) -> Text {
   "{compared} later sessions compared, and {left_out} left out"
-    + if left_out == 0 { "." } else { " on topics with fewer than 5 on either side." }
+    + if left_out == 0 { "." } else { " on topics with fewer than 5 before or after." }
 }
 
 const cannot_tell = "Can't tell yet. No topic has 5 sessions on each side of it"

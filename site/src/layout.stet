@@ -45,7 +45,7 @@ pub view Shell(children: view()) in Layout {
           <NavLink section="people" label="People"><Icon name={icons.users}/></NavLink>
         }
       </nav>
-      <div class="row">
+      <div class="row controls">
         <a href="/account" aria-label="Your account"><Avatar name={@name}/></a>
         <button class="ghost" on.click={Server.sign_out("/")}>"Sign out"</button>
       </div>

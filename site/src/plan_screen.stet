@@ -6,6 +6,7 @@ import ./layout { Shell }
 import ./plan_calendar { PlanCalendar }
 import ./plan_forecast { Forecast }
 import ./plan_forms { Choosing, DayDialog }
+import ./plan_suggestions { Suggestions }
 import ./skill_parts { EmptyMap, SkillPicker, is_topic }
 
 view PlanScreen() at "/plan" in Shell {
@@ -45,6 +46,23 @@ view PlanScreen() at "/plan" in Shell {
       </hgroup>
       <Forecast planned={@planned} all_skills={@all_skills}/>
     </section>
+    if not @planned.topics.is_empty() {
+      <section class="stack">
+        <hgroup>
+          <h2>"Suggestions"</h2>
+          <p>"For each root that sessions lack, the day that's in time for the most of them."</p>
+        </hgroup>
+        if @planned.suggestions.is_empty() {
+          <p class="muted">"There's nothing to suggest."</p>
+        } else {
+          <Suggestions
+            suggestions={@planned.suggestions}
+            all_skills={@all_skills}
+            is_lead={@is_lead}
+          />
+        }
+      </section>
+    }
     <section class="stack">
       <hgroup>
         <h2>"Calendar"</h2>

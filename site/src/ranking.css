@@ -1,4 +1,3 @@
-.place { display: inline-block; width: 1.75rem; color: var(--muted-foreground); font-variant-numeric: tabular-nums }
 .measure { display: inline-flex; align-items: center; gap: 0.6rem }
 .helped { min-width: 2rem; text-align: end; font-variant-numeric: tabular-nums }
 .track { width: clamp(6rem, 14vw, 12rem) }

@@ -62,7 +62,7 @@ view Verdict(effect: Effect) {
         if effect.left_out == 0 {
           "."
         } else {
-          " on topics with fewer than {least_sessions_compared} on either side."
+          " on topics with fewer than {least_sessions_compared} before or after."
         }
       </p>
     }
