@@ -11,7 +11,7 @@ import ./starter_skills {
   chain_rule, factoring, fractions, lead_with_starter_map, limits, power_rule,
 }
 import ./plan
-import ./skills
+import ./skills { lead_with_map }
 
 with scenarios
 
@@ -258,5 +258,25 @@ test "a plan that's left open moves on at midnight" with test_tabs {
     expect entries(tab).size == 1
     test_tabs.wait(18m)
     expect entries(tab).is_empty() and tab.is_visible("Past (1)")
+  })
+}
+
+test "of two leads who change one day at once, just one does, and two new days are both kept" {
+  play(() => {
+    simulate(only: [], () => {
+      leads = [lead_with_map(), invited("bo", :lead).0]
+      topic = skills.limits
+      start_on(leads[0], topic, 10)
+      add(leads[0], topic, [9])
+      saved = tasks.map_index(2, i => {
+        moving = Server.calendar.move_refresher(topic, day(9), day(12 + i))
+        add(leads[i], topic, [20 + i])
+        (refusal(leads[i], starting(topic, 10, 12 + i)) == "", refusal(leads[i], moving) == "")
+      })
+
+      expect saved.count(it => it.0) == 1 and saved.count(it => it.1) == 1
+      expect start_of(leads[0], topic) == if saved[0].0 { 12 } else { 13 }
+      expect refresher_days(leads[0], topic) == [if saved[0].1 { 12 } else { 13 }, 20, 21]
+    })
   })
 }

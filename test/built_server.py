@@ -86,7 +86,7 @@ def file_reports(lead, skills, count):
     return sessions
 
 
-def expected_flows(skills, sessions):
+def roots_of(skills, sessions):
     builds_on = {skill["id"]: skill["builds_on"] for skill in skills}
 
     @functools.cache
@@ -96,11 +96,14 @@ def expected_flows(skills, sessions):
     for skill in builds_on:  # From the foundations up, so that the recursion stays shallow.
         beneath(skill)
 
-    flows = collections.Counter()
     for session in sessions:
         shaky = {skill for skill, mark in session["marks"] if mark == "shaky"}
-        flows.update((session["topic"], skill) for skill in shaky if shaky.isdisjoint(beneath(skill)))
-    return flows
+        yield {skill for skill in shaky if shaky.isdisjoint(beneath(skill))}
+
+
+def expected_flows(skills, sessions):
+    traced = zip(sessions, roots_of(skills, sessions))
+    return collections.Counter((session["topic"], root) for session, roots in traced for root in roots)
 
 
 def check_totals(lead, skills, sessions):

@@ -2,6 +2,7 @@
 import tempfile
 
 from built_server import check_totals, file_reports, running_server
+from plain_plan import check_effects, check_plan, fill_calendar
 
 REPORTS = 10_000
 
@@ -16,6 +17,12 @@ with tempfile.TemporaryDirectory() as folder:
         assert lead.timed("report_list/page", query=by_tutor)["total"] == REPORTS
         lead.timed("evidence/about", id=1)
         lead.timed("missing_links/list")
+
+        starts = {topic: 14 * (topic - 21) for topic in range(20, 31)}
+        refreshers = {1: range(-360, 40, 4), 2: [13, 70], 5: [-14], 6: [14, 100]}
+        fill_calendar(lead, starts, refreshers)
+        check_plan(lead, skills, sessions, starts, refreshers)
+        assert any(effect["compared"] for effect in check_effects(lead, skills, sessions, 1, refreshers[1]))
 
     with running_server(f"{folder}/data") as lead:
         check_totals(lead, skills, sessions)

@@ -3,6 +3,7 @@ import datetime
 import tempfile
 
 from built_server import check_totals, file_each, running_server
+from plain_plan import check_plan, fill_calendar
 
 SKILLS, REPORTS = 500, 3_000
 TODAY = datetime.date.today()
@@ -30,13 +31,15 @@ for name, builds_on in MAPS.items():
             for lower in builds_on(skill):
                 lead.call("skills/link", id=skill, prerequisite=lower)
 
-        yesterday = str(TODAY - datetime.timedelta(days=1))
-        lead.call("calendar/add_refresher", id=1, day=yesterday)
+        starts = {topic: topic % 366 + 1 for topic in range(1, SKILLS + 1)}
+        refreshers = {1: [-1], 251: [100]}
+        fill_calendar(lead, starts, refreshers)
         sessions = [crowded_session(number) for number in range(REPORTS)]
         file_each(lead, sessions)
 
         check_totals(lead, lead.call("skills/list"), sessions)
         assert lead.timed("report_list/page", query={})["total"] == REPORTS
         assert len(lead.timed("refreshers/effects", id=1)) == 1
+        check_plan(lead, lead.call("skills/list"), sessions, starts, refreshers)
         lead.timed("evidence/about", id=1)
         lead.timed("missing_links/list")
