@@ -7,6 +7,7 @@ import extra/text_order
 import server/backend { User }
 import server/http
 import server/members { Members }
+import ../share/curriculum { SkillId }
 import ../share/session { Tracer }
 import ./access { Filed }
 import ./account
@@ -32,7 +33,11 @@ export query page(user: User, request: http.Request, query: Query) -> ServerPage
 
 fn find_page(user: User, db: State, accounts: Members, query: Query) -> ServerPage<ListedReport> {
   (tracer, words) = (Tracer(db.prerequisites()), query.search_words())
-  var found = access.reports(db, user).map(filed => listed(db, accounts, user, tracer, filed))
+
+  // Getting a skill copies all of its refresher days, so that isn't done for each root.
+  names = Map.of(db.skills.all().to_list(), ((id, skill)) => (id, Text(skill.details.name)))
+  var found =
+    access.reports(db, user).map(filed => listed(db, accounts, user, tracer, names, filed))
   found.retain(report => {
     words.all(word => {
       text_search.contains(
@@ -60,16 +65,21 @@ fn sort_by_tutor(edit found: List<ListedReport>) {
   text_order.sort_by(edit found, report => report.tutor)
 }
 
-fn listed(db: State, accounts: Members, user: User, tracer: Tracer, filed: Filed) -> ListedReport {
+fn listed(
+  db: State,
+  accounts: Members,
+  user: User,
+  tracer: Tracer,
+  names: Map<SkillId, Text>,
+  filed: Filed,
+) -> ListedReport {
   var root_names = List<Text>()
-  for root in tracer.roots(filed.session.marks) {
-    root_names.push(access.skill(db, root).details.name)
-  }
+  for root in tracer.roots(filed.session.marks) { root_names.push(names[root]) }
 
   ListedReport {
     id: filed.id,
     day: filed.session.day,
-    topic: access.skill(db, filed.session.topic).details.name,
+    topic: names[filed.session.topic],
     roots: root_names.sorted().join(", "),
     tutor: if access.is_shown_tutors(user) { account.name_of(db, filed.tutor_id) } else { "" },
     tutor_email: access.tutor_email(accounts, user, filed) else "",
