@@ -1,12 +1,13 @@
 // What the planned refreshers would do for the sessions that have been reported on the coming
 // topics. Days are numbers here, since a busy plan compares a great many of them.
 import time { DayNumber }
-import ../share/curriculum { SkillId }
+import ../share/curriculum { SkillId, max_skills }
 import ../share/prerequisites { Prerequisites }
 import ../share/session { Session, Tracer }
-import ./state { State }
+import ./state { Skills }
+import ./true_plan
 
-fn is_in_time(day: DayNumber, start: DayNumber) -> Bool { 1 <= start - day <= 28 }
+pub fn is_in_time(day: DayNumber, start: DayNumber) -> Bool { 1 <= start - day <= 28 }
 
 // When each coming topic starts, and each skill's refreshers.
 pub data Schedule {
@@ -14,21 +15,39 @@ pub data Schedule {
   refreshers: Map<SkillId, List<DayNumber>> = Map(),
 }
 
-pub fn schedule_of(db: State, today: time.Date) -> Schedule {
+pub fn schedule_of(skills: Skills, today: time.Date) -> Schedule {
+  claim true_plan.is_schedule(result, skills, today)
+
   var schedule = Schedule {}
-  for row in db.skills.all() {
-    skill = row.value()
-    schedule.refreshers[row.key()] = skill.refresher_days.map(day => day.day_number())
+  for id in 1..max_skills + 1 {
+    invariant every other: SkillId {
+      schedule.starts.get(other)
+        == if other < id { true_plan.coming_start(skills, today, other) } else { none }
+    }
+
+    invariant every other: SkillId {
+      every day: DayNumber {
+        true_plan.is_booked(schedule, other, day)
+          == (other < id and true_plan.is_saved(skills, other, day))
+      }
+    }
+
+    skill = skills.get(id) else continue
+    schedule.refreshers[id] = skill.refresher_days.map(day => day.day_number())
     is_topic = skill.details.strand == :calculus and not skill.is_retired
     if is_topic and skill.start_day is some(start) and start.day_number() > today.day_number() {
-      schedule.starts[row.key()] = start.day_number()
+      schedule.starts[id] = start.day_number()
     }
   }
 
   schedule
 }
 
-fn Schedule.has_in_time(self, skill: SkillId, start: DayNumber) -> Bool {
+pub fn Schedule.has_in_time(self, skill: SkillId, start: DayNumber) -> Bool {
+  claim every topic: SkillId {
+    if @starts.get(topic) == start { result == true_plan.is_refreshed(self, skill, topic) }
+  }
+
   @refreshers.get(skill) is some(days) and days.any(day => is_in_time(day, start))
 }
 
@@ -42,23 +61,33 @@ pub data Outlook {
 }
 
 pub fn outlooks(schedule: Schedule, map: Prerequisites, sessions: [Session]) -> List<Outlook> {
-  tracer = Tracer(map)
-  var found = List<Outlook>()
-  for held in sessions {
-    start = schedule.starts.get(held.topic) else continue
-    roots = tracer.roots(held.marks)
-    is_helped = roots.any(root => schedule.has_in_time(root, start))
-    is_covered = is_helped and roots.all(root => schedule.has_in_time(root, start))
-    found.push(Outlook { topic: held.topic, start, roots, is_helped, is_covered })
-  }
+  require sessions.all(held => schedule.starts.has(held.topic))
+  claim true_plan.are_outlooks(result, schedule, map, sessions)
 
-  found
+  tracer = Tracer(map)
+  sessions.map(held => outlook_of(schedule, tracer, held))
+}
+
+fn outlook_of(schedule: Schedule, tracer: Tracer, held: Session) -> Outlook {
+  require schedule.starts.has(held.topic)
+  claim true_plan.is_outlook(result, schedule, tracer.map, held)
+
+  (start, roots) = (schedule.starts[held.topic], tracer.roots(held.marks))
+  is_helped = roots.any(root => schedule.has_in_time(root, start))
+  is_covered = is_helped and roots.all(root => schedule.has_in_time(root, start))
+  Outlook { topic: held.topic, start, roots, is_helped, is_covered }
 }
 
 pub data Figures { sessions: Int = 0, with_gap: Int = 0, helped: Int = 0, covered: Int = 0 }
 
 // With a `topic`, only the sessions on that are counted.
 pub fn figures(coming: [Outlook], topic: SkillId?) -> Figures {
+  claim result.sessions == coming.count(it => true_plan.is_on(it.topic, topic))
+  claim result.with_gap
+    == coming.count(it => true_plan.is_on(it.topic, topic) and not it.roots.is_empty())
+  claim result.helped == coming.count(it => true_plan.is_on(it.topic, topic) and it.is_helped)
+  claim result.covered == coming.count(it => true_plan.is_on(it.topic, topic) and it.is_covered)
+
   var counted = Figures {}
   for held in coming {
     if topic is not none and topic != held.topic { continue }
@@ -73,6 +102,8 @@ pub fn figures(coming: [Outlook], topic: SkillId?) -> Figures {
 
 // For each session that has this root, the day that its topic starts.
 pub fn needs_of(coming: [Outlook], skill: SkillId) -> List<DayNumber> {
+  claim identical(result, true_plan.needs_in(coming, skill))
+
   var needs = List<DayNumber>()
   for held in coming {
     if held.roots.has(skill) { needs.push(held.start) }
@@ -90,18 +121,27 @@ pub data Suggestion { skill: SkillId, day: time.Date, sessions: Int }
 
 // It's none unless some session lacks the skill.
 pub fn suggest(schedule: Schedule, skill: SkillId, needs: [DayNumber]) -> Suggestion? {
-  unmet = needs.filter(start => not schedule.has_in_time(skill, start))
-  var best: (DayNumber, Int)? = none
-  for start in Set.of(unmet) {
-    day = DayNumber.of(start - 1) else panic("a coming topic starts after today")
-    sessions = met_by(unmet, day)
-    if best is some((best_day, most))
-        and (most > sessions or (most == sessions and best_day < day)) {
-      continue
-    }
-
-    best = (day, sessions)
+  spec lacking = true_plan.unmet_in(needs, schedule, skill)
+  claim (result is none) == lacking.is_empty()
+  claim if result is some(found) {
+    found.skill == skill and is_best_day(lacking, found.day.day_number(), found.sessions)
   }
 
-  best.map(((day, sessions)) => Suggestion { skill, day: time.Date.from_day_number(day), sessions })
+  unmet = needs.filter(start => not schedule.has_in_time(skill, start))
+  start = try Set.of(unmet).keys().min_by(start => (-met_by(unmet, start - 1), start))
+  Suggestion {
+    skill,
+    day: time.Date.from_day_number(start - 1),
+    sessions: met_by(unmet, start - 1),
+  }
+}
+
+pub spec fn is_best_day(unmet: [DayNumber], day: DayNumber, sessions: Int) -> Bool {
+  unmet.any(start => start == day + 1)
+    and sessions == met_by(unmet, day)
+    and every rival: DayNumber {
+      if unmet.any(start => start == rival + 1) {
+        met_by(unmet, rival) < sessions or (met_by(unmet, rival) == sessions and day <= rival)
+      }
+    }
 }

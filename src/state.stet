@@ -58,6 +58,8 @@ pub SkillIndexes is store.Indexes<SkillId, Skill> {
   fn add_keys(edit self, _id: SkillId, skill: Skill) { @name.add(name_key(skill.details.name)) }
 }
 
+pub type Skills = store.Table<SkillId, Skill, store.InMemory, SkillIndexes>
+
 pub data SavedSession { session: Session }
 
 // A report can't name a student, since its topic, its day and its ticks are all that there is to
