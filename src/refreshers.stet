@@ -1,8 +1,12 @@
 // Whether a skill's root has been rarer since each of its refreshers. Topics differ in how often
 // they have a root, so each is only compared with itself.
+part true_effects
+
 import time
 import server/backend { User }
 import ../share/curriculum { SkillId, least_sessions_compared }
+import ../share/prerequisites { Prerequisites }
+import ../share/session { Session, is_root }
 import ./access
 import ./evidence { Share }
 import ./state { State }
@@ -21,12 +25,46 @@ const parts = 1_000_000
 
 // The earliest refresher comes first.
 export query effects(_: User, db: State, id: SkillId) -> List<Effect> {
+  // The harm would be a change that only comes from which topics were taught.
+  claim if succeeds {
+    every effect in result {
+      if no_share_changed(db.prerequisites(), access.saved_sessions(db), id, effect.day) {
+        effect.before == effect.after
+      }
+    }
+  }
+
   days = access.skill(db, id).refresher_days
   if days.is_empty() { return [] }
+  judge(db.prerequisites(), access.unsigned_sessions(db), id, days)
+}
 
-  traced = tally.trace(db.prerequisites(), access.unsigned_sessions(db))
-  topics = traced.group_by(held => held.topic).values()
-  days.map(day => compare(day, topics.map(on_topic => sides(on_topic, id, day))))
+fn judge(map: Prerequisites, sessions: [Session], id: SkillId, days: [time.Date]) -> List<Effect> {
+  claim every effect in result {
+    if no_share_changed(map, sessions, id, effect.day) { effect.before == effect.after }
+  }
+
+  traced = tally.trace(map, sessions)
+  topics = traced.group_by(held => held.topic)
+  var found = List<Effect>()
+  for day in days {
+    invariant every effect in found {
+      if no_share_changed(map, sessions, id, effect.day) { effect.before == effect.after }
+    }
+
+    var each_topic = List<Sides>()
+    for topic, on_topic in topics {
+      invariant if no_share_changed(map, sessions, id, day) { each_topic.all(is_steady) }
+
+      proof share_agrees(map, sessions, traced, topic, id, day, -366, -1)
+      proof share_agrees(map, sessions, traced, topic, id, day, 1, 28)
+      each_topic.push(sides(on_topic, id, day))
+    }
+
+    found.push(compare(day, each_topic))
+  }
+
+  found
 }
 
 // One topic's sessions on each side of a refresher.
@@ -41,6 +79,10 @@ fn sides(on_topic: [Traced], id: SkillId, day: time.Date) -> Sides {
 
 // The sessions that were from `first` to `last` days after `day`.
 fn share_within(sessions: [Traced], id: SkillId, day: time.Date, first: Int, last: Int) -> Share {
+  claim result.sessions == sessions.count(held => is_within(held.day, day, first, last))
+  claim result.rooted
+    == sessions.count(held => is_within(held.day, day, first, last) and held.roots.has(id))
+
   var share = Share { rooted: 0, sessions: 0 }
   for held in sessions {
     if first <= time.days_between(day, held.day) <= last {
@@ -53,8 +95,12 @@ fn share_within(sessions: [Traced], id: SkillId, day: time.Date, first: Int, las
 }
 
 fn compare(day: time.Date, topics: [Sides]) -> Effect {
+  claim result.day == day and if topics.all(is_steady) { result.before == result.after }
+
   var compared = 0, left_out = 0, before = 0, after = 0
   for topic in topics {
+    invariant if topics.all(is_steady) { before == after }
+
     if min(topic.earlier.sessions, topic.later.sessions) < least_sessions_compared {
       left_out += topic.later.sessions
     } else {
@@ -76,5 +122,8 @@ fn compare(day: time.Date, topics: [Sides]) -> Effect {
 // How many of the later sessions would have the root, at the earlier share. It's rounded up, so
 // that a total of exactly half a percent is rounded up on the page, as it would be for `after`.
 fn expected_parts(topic: Sides) -> Int {
+  require topic.earlier.sessions > 0
+  claim if have_one_share(topic.earlier, topic.later) { result == topic.later.rooted * parts }
+
   (topic.earlier.rooted * topic.later.sessions * parts).ceil_div(topic.earlier.sessions)
 }
