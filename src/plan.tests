@@ -209,3 +209,15 @@ test "the plan fits a phone, with the longest names and its past unfolded" {
     expect tab.bounding_boxes(css(".entry")).all(box => box.width >= 140.0)
   })
 }
+
+test "a long calendar is printed whole, and a folded past is left off" {
+  set_time_limit(2m)
+  play(() => {
+    lead = lead_with_starter_map()
+    add(lead, factoring, List.filled_by(100, i => i - 1))
+    tab = lead.open_tab("/plan")
+    tab.set_printing(true)
+    test_tabs.wait(1s)
+    expect calendar.entries(tab).size == 99 and not tab.is_visible("Past (1)")
+  })
+}
