@@ -60,6 +60,8 @@ The calendar:
 - A topic that's retired or moved to another strand keeps its start day, which the calendar marks. It's coming again if it's brought back in time.
 - A lead who changes a start day or a refresher that another has since changed is told, and nothing is saved. Changes to two different refreshers of one skill don't clash.
 - The calendar lists today and the days to come, and folds the past away, so that it's only printed if it's open. On one day, starts come before refreshers, each in the order that their skills were added.
+- A printout has up to 10,000 of the calendar's rows.
+- A lead can also add a refresher day on a skill's screen, but moves or cancels one only in the plan. Clearing a start or cancelling a refresher asks first.
 - The ranking's "Set for" has a skill's next refresher day, counting today, or else its last.
 
 The forecast:

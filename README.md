@@ -2,7 +2,7 @@
 
 A web app for a tutoring service, written in Stet. The curriculum lead keeps a map of which math skills build on which. After a session, a tutor picks the calculus topic and ticks the earlier skills that were shaky or solid. The app traces each report to its *roots*, the deepest shaky skills, draws the flows from topics to roots, and ranks the refreshers that would help the most sessions.
 
-The lead can also set a day for a refresher and compare the weeks before and after it, and is shown links that the reports suggest and the map lacks. NOTES.md has the rules, and the limits that the owner has accepted.
+Under Plan, the lead sets the day that each topic starts and the days of each skill's refreshers. From past reports, the app forecasts how many sessions those would help, and suggests the refreshers that are missing. A skill's screen says whether each of its refreshers helped, comparing each topic with itself. The lead is also shown links that the reports suggest and the map lacks. NOTES.md has the rules, and the limits that the owner has accepted.
 
 ## Starting it
     ADMIN_EMAIL=you@example.com ADMIN_PASSWORD=a-long-password stet run --watch
@@ -10,6 +10,8 @@ The lead can also set a day for a refresher and compare the weeks before and aft
 Open http://127.0.0.1:8081 and sign in with those, as the lead. Load the starter map or add your own skills, and invite tutors under People. `stet run` prints each invitation's link in place of mailing it. It and the tests need Node 22.15 or later, and the tests also use Chromium and Python 3.
 
 Disabling a lead, or making them a tutor, withdraws the invitations of theirs that haven't been accepted. **An invitation that was saved before the app recorded senders has no known sender, and is left alone.** Withdraw it under People, or send it again, which makes it yours.
+
+**Back up before deploying the version that added the plan.** It keeps each saved refresher day, but an earlier version can't open the data afterward.
 
     stet prove             # proves the claims
     stet test --scripts    # runs the tests, and tries the built server
@@ -22,7 +24,7 @@ The proofs take the store's own code on trust, and that the server passes each e
 - The saved map never has a circle. No mutation can make one, and a release doesn't start on stored rows that have one.
 - The map that links are judged by and reports are traced by has exactly the saved links.
 - The code that adds a link refuses just when it would close a circle or a skill doesn't exist. Linking or unlinking changes that link and no other.
-- Only a lead changes a skill, a prerequisite or a refresher's day, and no skill is removed.
+- Only a lead changes a skill, a prerequisite, a topic's start or a refresher's day, and no skill is removed.
 - No change gives a skill a name that another has. Which names count as the same, and that a free one is accepted, are only tested. A pair that an earlier version saved stays until a lead renames one.
 
 **Proved of the totals on the first screen** (src/gaps.stet, and src/true_counts.stet says what each figure should be):
@@ -31,25 +33,31 @@ The proofs take the store's own code on trust, and that the server passes each e
 - Each topic has one flow to each of its roots, with the number of its sessions that have that root.
 - The ranking lists each root once, with the number of sessions that have it as a root. It goes by that number, and then by the order in which the skills were added. A running total counts a session once, however many of its roots are listed by then.
 
+**Proved of the plan** (src/plan.stet, src/forecast.stet, src/refreshers.stet, and src/true_plan.stet and src/true_effects.stet say what each figure should be):
+- The forecast has just the unretired calculus skills that start after today. For each and in total, it counts the saved reports on them that have a gap, are helped and are covered. A refresher only helps or covers if it's 1 to 28 days before the topic's start, and no session is counted twice in one figure.
+- A listed refresher's number is the sessions that have its skill as a root and a coming topic that it's in time for. That the calendar lists every saved day is only tested.
+- Each unretired skill that a session lacks is suggested once, and no other is. Its day is the candidate that's in time for the most of those sessions, or the earliest on a tie, and its number is how many. Suggestions go by that number, and then by the order in which the skills were added.
+- If no compared topic's share changed, Before equals After. Their values, and the numbers compared and left out, are only tested. Before is worked out in millionths of a session, so it can be up to 0.00002 of a percentage point too high before the page rounds it.
+
 **Proved of reports** (src/state.stet, src/reports.stet, src/access.stet, src/privacy.stet):
 - A saved report holds a topic, a day and ticks, and nothing else, so it has no place for a student's name. Filing, correcting or deleting one changes that report and nothing else in the app's tables.
 - A report is only written or changed by its own tutor, and only they or a lead can delete it.
 - A report is opened, as it was saved, for just its tutor and the leads, and a person's history starts from just the reports that they may open.
 - The page asks separately for the email address of a report's tutor, and a tutor's reply to that is always empty. The code that looks one up for the history gives it only to a lead too. That it's the right one is only tested.
-- A tutor gets the same totals, the same figures for a skill and the same reply on trying to open a report, whichever other tutor filed it. That this also holds of their history and of the replies to their changes is only tested, including after a correction, a deletion or the tutor's being disabled. How long a reply takes isn't checked at all. The totals aren't blurred, so comparing them before and after a report is filed shows what it said.
+- A tutor gets the same totals, the same plan, the same figures for a skill and the same reply on trying to open a report, whichever other tutor filed it. That this also holds of their history and of the replies to their changes is only tested, including after a correction, a deletion or the tutor's being disabled. How long a reply takes isn't checked at all. The totals aren't blurred, so comparing them before and after a report is filed shows what it said.
 
-**Checked on every change,** which isn't saved if it fails: links and reports only mention skills that exist, a report doesn't tick its own topic, only a lead sets someone else's name, an open invitation keeps its sender, and that sender is still a lead who isn't disabled. The proved rules about who may change what, and about circles and skills' names, are checked then too.
+**Checked on every change,** which isn't saved if it fails: links and reports only mention skills that exist, a report doesn't tick its own topic, a skill has up to 100 refresher days and none twice, only a lead sets someone else's name, an open invitation keeps its sender, and that sender is still a lead who isn't disabled. The proved rules about who may change what, and about circles and skills' names, are checked then too.
 
-**Checked by the compiler:** no change skips its proof, and only three functions look inside a saved report. One opens it for a user, one feeds the totals, and one is the check above.
+**Checked by the compiler:** no change skips its proof, and only three functions look inside a saved report. One opens it for a user, one feeds the totals and the plan, and one is the check above.
 
-**Only tested:** everything else. That includes which reports are accepted, that a correction saves what was entered, the rows of the history, its order and its search, the limits on dates and on 500 skills, a skill's weekly figures, a refresher's effect, the suggested links, the wording of a refused circle, signing in, invitations and roles. The tests have stale screens, lost replies, a killed server, two leads acting at once, a reload or Back in each form, a lead who is made a tutor with a screen open, an invitation that's sent or accepted as its sender is removed, and data that an earlier version saved. test/busy_year.sh files 10,000 reports with the built server, and compares its flows and ranking with a separate count. test/full_map.sh does the same on a map of 500 skills, and test/crowded_reports.sh with reports that tick hundreds of them. Each fails if a read takes 3 seconds. test/many_invitations.sh disables a lead who has 10,000 open invitations. The map's layout is tested with up to 500 skills, and its drawing with 67.
+**Only tested:** everything else. That includes which reports are accepted, that a correction saves what was entered, the rows of the history, its order and its search, the limits on dates and on 500 skills, which changes to the calendar are accepted and what they save, a skill's weekly figures, the suggested links, the wording of a refused circle, signing in, invitations and roles. The tests have stale screens, lost replies, a killed server, two leads acting at once, a reload or Back in each form, a lead who is made a tutor with a screen open, an invitation that's sent or accepted as its sender is removed, and data that an earlier version saved. test/busy_year.sh files 10,000 reports with the built server, and compares its flows and ranking with a separate count. test/full_map.sh does the same on a map of 500 skills, and test/crowded_reports.sh with reports that tick hundreds of them. Each fails if a read takes 3 seconds. The first and the last also compare the plan with a separate count, and the first does each refresher's effect too. slow/full_plan.sh, which takes over a minute and is run by hand, does both with 500 starts and 50,000 refreshers. test/many_invitations.sh disables a lead who has 10,000 open invitations. The map's layout is tested with up to 500 skills, and its drawing with 67. That no link touches another box is tested on the starter map's drawing, and on the layout of generated maps of 40 skills.
 
 ## The code
 - share/ has the map and the tracing, which the server and the page both use. Start with session.stet.
-- src/ is the server. state.stet has the saved data and its rules, and access.stet says who may see what. saved_links.stet, true_counts.stet with its lemmas, and privacy.stet are only for the proofs.
+- src/ is the server. state.stet has the saved data and its rules, and access.stet says who may see what. calendar.stet changes the plan, and plan.stet reads it. saved_links.stet, privacy.stet and the files that begin with true_ are only for the proofs.
 - site/ is the page, which starts in site/src/app.stet.
 
-The page uses Stet's look, data table, zoomable frame, combobox, dialogs, toasts, tooltips and icons. It leaves out `tree_view`, since a skill can be beneath several others, `MultiSelect`, since each link is saved or refused by itself, and `drafts.Autosave`, which can't keep a report's ticks. Stet has no part for charts, so the flows and the map are drawn here.
+The page uses Stet's look, data table, zoomable frame, combobox, dialogs, toasts, tooltips and icons. It leaves out `tree_view`, since a skill can be beneath several others, `MultiSelect`, since each link is saved or refused by itself, and `drafts.Autosave`, which can't keep a report's ticks. Stet has no part for charts, so the flows and the map are drawn here. The plan's calendar is the look's list and not a data table, since it's always in the order of its days, and shows each date once.
 
 ## Putting it online
 Stet's pages are experimental, and `stet doc KNOWN.pages` lists their known bugs.
