@@ -19,11 +19,11 @@ pub data Booking { skill: SkillId, day: time.Date, sessions: Int }
 // that the skills were added.
 pub data Plan {
   today: time.Date,
-  starts: List<Start> = [],
-  refreshers: List<Booking> = [],
-  topics: List<ComingTopic> = [],
+  starts: List<Start>,
+  refreshers: List<Booking>,
+  topics: List<ComingTopic>,
   total: Figures,
-  suggestions: List<Suggestion> = [],
+  suggestions: List<Suggestion>,
 }
 
 export query whole(_: User, now: Now, db: State) -> Plan {
