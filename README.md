@@ -56,6 +56,7 @@ The proofs take the store's own code on trust, and that the server passes each e
 - share/ has the map and the tracing, which the server and the page both use. Start with session.stet.
 - src/ is the server. state.stet has the saved data and its rules, and access.stet says who may see what. calendar.stet changes the plan, and plan.stet reads it. saved_links.stet, privacy.stet and the files that begin with true_ are only for the proofs.
 - site/ is the page, which starts in site/src/app.stet.
+- dev/chromium.sh starts Chromium for test/play.sh, so that cleaning up after it doesn't fail on a busy machine.
 
 The page uses Stet's look, data table, zoomable frame, combobox, dialogs, toasts, tooltips and icons. It leaves out `tree_view`, since a skill can be beneath several others, `MultiSelect`, since each link is saved or refused by itself, and `drafts.Autosave`, which can't keep a report's ticks. Stet has no part for charts, so the flows and the map are drawn here. The plan's calendar is the look's list and not a data table, since it's always in the order of its days, and shows each date once.
 
