@@ -1,5 +1,8 @@
 # Notes
 
+## Open question
+- **Should a tutor be able to choose other people under "Filed by"?** The ticket lists everyone who has a report, without saying for whom. A colleague's figures would show a tutor who filed those reports, and the list alone shows who has filed any, which a rule below forbids. So a lead gets the whole list, and a tutor gets only Everyone and themselves. Offering more means giving up that rule.
+
 ## Rules that must always hold
 Who may see and do what:
 - A visitor sees only the sign-in form. Nobody joins without an invitation from a lead.
@@ -20,6 +23,7 @@ Reports:
 - A root counts once for a session, however many paths lead to it.
 - A session with a shaky skill always has a root, so no trouble goes uncounted.
 - No refresher is ranked above one that would help more sessions.
+- With a person chosen under "Filed by", the figures count each of their reports on that topic and period once, and nobody else's. With Everyone chosen, they count everyone's.
 
 The plan:
 - No session is counted as helped or covered by a refresher that isn't in time for its topic, which means 1 to 28 days before its start.
@@ -36,6 +40,9 @@ The plan:
 - A new report's day starts as the tutor's own today when they begin it, however long the form has been open.
 - A session's day can't be over 366 days ago, or later than today is anywhere on Earth.
 - The totals cover the last 4 weeks, the last 12 or all time. A week is seven days, counted back from today in UTC. The skill map, a skill's screen and the suggested links use 12 weeks.
+- "Filed by" offers a lead each person who has a saved report of any date, whatever their role and even if they're disabled, by name and then by address. It offers a tutor only themselves, once they have a report. Whoever is chosen stays in the list while they're chosen, even with no report.
+- The choice is in the first screen's address, and a topic's link in the flows keeps it. The plan, the map and a skill's screen always use everyone's reports.
+- A tutor who opens an address that chooses someone else is refused, in the same words whoever that is. So is a lead's open screen once they're made a tutor. A lead whose address chooses nobody who exists is told that there's no such person.
 - Refreshers that would help as many sessions share a place, and are listed in the order that their skills were added.
 - A retired skill keeps its place and its figures in the ranking. Its row says "Retired", and so does "Most common root" when it names that skill.
 - A column of the flow diagram has up to 11 bars. If it needs more, the last stands for all the rest, and its ribbons count a session once for each of its roots there. Pointing at it lights its ribbons, and changes no figure.
@@ -60,6 +67,7 @@ The calendar:
 - A topic that's retired or moved to another strand keeps its start day, which the calendar marks. It's coming again if it's brought back in time.
 - A lead who changes a start day or a refresher that another has since changed is told, and nothing is saved. Changes to two different refreshers of one skill don't clash.
 - The calendar lists today and the days to come, and folds the past away, so that it's only printed if it's open. On one day, starts come before refreshers, each in the order that their skills were added.
+- A link at the top of the Plan screen leads to the calendar, and isn't printed.
 - A printout has up to 10,000 of the calendar's rows.
 - A lead can also add a refresher day on a skill's screen, but moves or cancels one only in the plan. Clearing a start or cancelling a refresher asks first.
 - The ranking's "Set for" has a skill's next refresher day, counting today, or else its last.
@@ -68,7 +76,7 @@ The forecast:
 - A topic is coming if it starts after today and is an unretired calculus skill. The forecast uses every report on those, however old.
 - A session with a gap is helped if any of its roots has a refresher in time for its topic, and covered if all do. It lacks each root that has none. A refresher counts even if it has passed, or its skill is retired.
 - A refresher shows the sessions that have its skill as a root and a coming topic that it's in time for, even if another refresher is in time for them too.
-- Each unretired skill that a session lacks is suggested once. Of the days just before those sessions' topics start, it gets the one that's in time for the most of them, or the earliest on a tie. Suggestions are ranked by that number, with ties as in the ranking.
+- Each unretired skill that a session lacks is suggested once. Of the days just before those sessions' topics start, it gets the one that's in time for the most of them, or the earliest on a tie. Suggestions are ranked by that number, which is headed "Sessions it would reach", with ties as in the ranking.
 - A skill that has 100 refresher days is still suggested, and booking it is refused until one is cancelled.
 
 Did it help?
