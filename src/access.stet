@@ -104,3 +104,37 @@ pub fn unsigned_sessions(db: State) -> List<Session> {
 
   db.reports.all().values().map(session_in)
 }
+
+// One person's totals show who filed those reports, so only they and the leads may choose them.
+pub spec fn may_choose(user: User, person_id: Str) -> Bool {
+  person_id == user.id or user.role >= roles.Role.lead.rank()
+}
+
+// The refusal is the same whether or not the person exists, or has filed anything.
+fn check_may_choose(user: User, person_id: Str) {
+  claim succeeds == may_choose(user, person_id)
+
+  if person_id != user.id and not roles.is_lead(user.role) {
+    fail calls.forbidden("Only a lead can see the gaps in someone else's sessions.")
+  }
+}
+
+// What each of a person's saved reports says, in the order that they were filed.
+pub spec fn saved_sessions_of(db: State, person_id: Str) -> [Session] {
+  db.reports.entries()
+    .filter(((_, saved)) => saved.owner == person_id)
+    .map(((_, saved)) => session_in(saved))
+}
+
+pub fn sessions_of(db: State, user: User, person_id: Str) -> List<Session> {
+  claim succeeds == may_choose(user, person_id)
+  claim if succeeds { identical(result, saved_sessions_of(db, person_id)) }
+
+  check_may_choose(user, person_id)
+  db.reports.all()
+    .values()
+    .filter(saved => saved.owner == person_id)
+    .map(
+      saved => open(user, saved) else panic("whoever may choose a person may open their reports")
+    )
+}

@@ -9,6 +9,7 @@ import ./people { invited }
 import ./reports { session_on }
 import ./skills { fractions, lead_with_map, limits }
 import ./starter_map
+import ./gaps
 
 // This fails if a tutor can see or change what's another's, or use what's only for a lead. It finds
 // each export by itself, so what's meant to be shared is listed here.
@@ -132,7 +133,7 @@ const only_for_leads = """
 
 // This is called for each of two tutors, on one server.
 fn set_up_users(name: Str) -> Customer {
-  (tutor, signed_out, lead) = (joined(name), joined("old-{name}"), signed_in("lead"))
+  ((tutor, tutor_id), signed_out, lead) = (invited(name), joined("old-{name}"), signed_in("lead"))
   expect signed_out.post("/_calls/sign_out", "").status() == 204
   (leaver, leaver_id) = invited("left-{name}", :lead)
   topic = lead.send(Server.skills.add(Details { name: "Topic of {name}", strand: :calculus }))
@@ -141,6 +142,7 @@ fn set_up_users(name: Str) -> Customer {
   lead.send(Server.skills.link(topic, skill))
   _ = tutor.send(Server.reports.file(session_on(topic, shaky: [skill], solid: [other])))
   _ = leaver.send(Server.reports.file(session_on(topic, solid: [skill])))
+  _ = tutor.send(Server.gaps.of_person(:ever, none, tutor_id))
   Customer {
     people: [copy tutor],
     staff: [copy lead],

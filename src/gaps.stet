@@ -1,4 +1,4 @@
-// The totals on the first screen, which everyone may see.
+// The totals on the first screen, for everyone's reports or for one person's.
 import time
 import server/backend { Now, User }
 import ../share/curriculum { SkillId }
@@ -12,11 +12,10 @@ import ./state { State }
 import ./tally
 import ./true_counts
 
-// With a `topic`, only the sessions on that are counted.
+// With a `topic`, only the sessions on that are counted. This doesn't read the user, so the server
+// runs it once for all the screens that follow it.
 export query overview(_: User, now: Now, db: State, period: Period, topic: SkillId?) -> Overview {
-  spec chosen = access.saved_sessions(db).filter(held => {
-    period.has(held.day, time.date(now)) and (topic is none or topic == held.topic)
-  })
+  spec chosen = within(access.saved_sessions(db), now, period, topic)
 
   claim succeeds and true_counts.is_overview(result, db.prerequisites(), chosen)
 
@@ -25,9 +24,45 @@ export query overview(_: User, now: Now, db: State, period: Period, topic: Skill
     result.with_gap == true_counts.with_shaky_skill(chosen)
   }
 
+  count(db, access.unsigned_sessions(db), now, period, topic)
+}
+
+pub data PersonsOverview { person_id: Text, overview: Overview }
+
+// The same, for just the reports that one person filed. It's none if nobody is chosen.
+export query of_person(
+  user: User,
+  now: Now,
+  db: State,
+  period: Period,
+  topic: SkillId?,
+  filed_by: Text?,
+) -> PersonsOverview? {
+  claim succeeds == (filed_by is not some(id) or access.may_choose(user, id))
+  claim if succeeds { result?.person_id == filed_by }
+  claim if succeeds and result is some(sent) {
+    chosen = within(access.saved_sessions_of(db, sent.person_id), now, period, topic)
+    true_counts.is_overview(sent.overview, db.prerequisites(), chosen)
+      and if saved_links.have_no_circle(db) {
+        sent.overview.with_gap == true_counts.with_shaky_skill(chosen)
+      }
+  }
+
+  person_id = try filed_by
+  sessions = access.sessions_of(db, user, person_id)
+  PersonsOverview { person_id, overview: count(db, sessions, now, period, topic) }
+}
+
+spec fn within(sessions: [Session], now: Moment, period: Period, topic: SkillId?) -> [Session] {
+  sessions.filter(held => {
+    period.has(held.day, time.date(now)) and (topic is none or topic == held.topic)
+  })
+}
+
+fn count(db: State, sessions: [Session], now: Moment, period: Period, topic: SkillId?) -> Overview {
   today = time.date(now)
-  counted = access.unsigned_sessions(db)
-    .filter(held => period.has(held.day, today) and (topic is none or topic == held.topic))
+  counted =
+    sessions.filter(held => period.has(held.day, today) and (topic is none or topic == held.topic))
   map = db.prerequisites()
   proof saved_links.agree_on_circles(db, map)
   proof true_counts.every_trouble_is_counted(map, counted)

@@ -14,7 +14,7 @@ import ./report_list
 with scenarios, test_tabs
 
 // Returns someone who has joined as `user`@example.com and then taken this name, and their id.
-fn renamed(user: Str, name: UserName) -> (TestClient, Text) {
+pub fn renamed(user: Str, name: UserName) -> (TestClient, Text) {
   (tutor, id) = invited(user)
   _ = tutor.send(Server.account.rename(Edit.of(tutor.send(Server.account.my_name()), name)))
   (tutor, id)

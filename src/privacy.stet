@@ -19,6 +19,7 @@ import ./state { SavedSession, State }
 // `reports.tutor_email` has a claim of its own, that a tutor's reply is always none.
 pub type Question =
   | overview(period: Period, topic: SkillId?)
+  | of_person(period: Period, topic: SkillId?, filed_by: Text?)
   | evidence(SkillId)
   | effects(SkillId)
   | plan
@@ -49,6 +50,8 @@ pub fn tutor_changes_no_reply(
   match question {
     :overview(period, topic) =>
       agree(one, another, world => gaps.overview(user, now, world, period, topic))
+    :of_person(period, topic, filed_by) =>
+      agree(one, another, world => gaps.of_person(user, now, world, period, topic, filed_by))
     :evidence(id) => agree(one, another, world => evidence.about(user, now, world, id))
     :effects(id) => agree(one, another, world => refreshers.effects(user, world, id))
     :plan => agree(one, another, world => plan.whole(user, now, world))
