@@ -110,11 +110,15 @@ pub spec fn may_choose(user: User, person_id: Str) -> Bool {
   person_id == user.id or user.role >= roles.Role.lead.rank()
 }
 
+fn can_choose(user: User, person_id: Str) -> Bool {
+  person_id == user.id or roles.is_lead(user.role)
+}
+
 // The refusal is the same whether or not the person exists, or has filed anything.
 fn check_may_choose(user: User, person_id: Str) {
   claim succeeds == may_choose(user, person_id)
 
-  if person_id != user.id and not roles.is_lead(user.role) {
+  if not can_choose(user, person_id) {
     fail calls.forbidden("Only a lead can see the gaps in someone else's sessions.")
   }
 }
@@ -137,4 +141,29 @@ pub fn sessions_of(db: State, user: User, person_id: Str) -> List<Session> {
     .map(
       saved => open(user, saved) else panic("whoever may choose a person may open their reports")
     )
+}
+
+spec fn has_filed(db: State, person_id: Str) -> Bool {
+  any id: Text { db.reports.row(id)?.owner == person_id }
+}
+
+// Those whom the user may choose and who have a report. Whoever is `chosen` needn't have one, so
+// that they stay chosen when their last is deleted.
+pub fn filer_ids(db: State, user: User, chosen: Text?) -> List<Text> {
+  claim succeeds == (chosen is not some(id) or (may_choose(user, id) and db.names.has(id)))
+  claim if succeeds {
+    every id: Text {
+      result.has(id)
+        == (may_choose(user, id) and db.names.has(id) and (has_filed(db, id) or chosen == id))
+    }
+  }
+
+  if chosen is some(id) {
+    check_may_choose(user, id)
+    if not db.names.has(id) { fail calls.not_found("There's no such person.") }
+  }
+
+  db.names.all().keys().filter(id => {
+    can_choose(user, id) and (chosen == id or db.reports.count_by(it => it.tutor, id) > 0)
+  })
 }

@@ -10,6 +10,7 @@ import ./reports { session_on }
 import ./skills { fractions, lead_with_map, limits }
 import ./starter_map
 import ./gaps
+import ./filers
 
 // This fails if a tutor can see or change what's another's, or use what's only for a lead. It finds
 // each export by itself, so what's meant to be shared is listed here.
@@ -143,6 +144,7 @@ fn set_up_users(name: Str) -> Customer {
   _ = tutor.send(Server.reports.file(session_on(topic, shaky: [skill], solid: [other])))
   _ = leaver.send(Server.reports.file(session_on(topic, solid: [skill])))
   _ = tutor.send(Server.gaps.of_person(:ever, none, tutor_id))
+  _ = tutor.send(Server.filers.list(tutor_id))
   Customer {
     people: [copy tutor],
     staff: [copy lead],

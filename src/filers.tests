@@ -14,6 +14,7 @@ import ./starter_skills {
 }
 import ./state { UserName }
 import ./gaps
+import ./account
 
 with scenarios, test_tabs
 
@@ -73,9 +74,45 @@ test "a tutor can't choose anyone else, and the refusal doesn't say who has repo
       expect a.client.send(Server.gaps.of_person(:ever, none, id)) fails e
         and e.kind is :forbidden
         and e.message == refusal
+      expect a.client.send(Server.filers.list(id)) fails e
+        and e.kind is :forbidden
+        and e.message == refusal
     }
 
     expect anonymous().send(Server.gaps.of_person(:ever, none, a.id)) fails e
       and e.kind is :signed_out
+  })
+}
+
+fn offered(user: TestClient, chosen: Text? = none) -> List<Text> {
+  user.send(Server.filers.list(chosen)).map(filer => "{filer.name} {filer.email}")
+}
+
+test "a lead is offered each person who has a report, and a tutor only themselves" {
+  play(() => {
+    Team { lead, a, b, c } = team()
+    expect offered(lead) == ["A a@example.com", "B b@example.com"]
+    expect offered(lead, a.id) == offered(lead)
+    expect offered(lead, c.id) == ["A a@example.com", "B b@example.com", "C c@example.com"]
+    expect lead.send(Server.filers.list("nobody")) fails e and e.kind is :not_found
+
+    expect offered(b.client) == ["B b@example.com"]
+    expect offered(c.client).is_empty() and offered(c.client, c.id) == ["C c@example.com"]
+    expect anonymous().send(Server.filers.list(none)) fails e and e.kind is :signed_out
+
+    report(c.client, 1, limits, -366)
+    expect offered(lead) == ["A a@example.com", "B b@example.com", "C c@example.com"]
+  })
+}
+
+test "the people go by name, whatever its case, and then by address" {
+  play(() => {
+    lead = lead_with_starter_map()
+    people: List<(Text, UserName)> = [
+      ("t10", "Sam"), ("a", "Zoe"), ("t2", "sam"), ("t1", "Sam"), ("t01", "Sam"), ("z", "ann"),
+    ]
+    for (address, name) in people { report(renamed(address, name).0, 1, limits, 0) }
+    expect lead.send(Server.filers.list(none)).map(filer => Text(filer.email.cut('@').0))
+      == ["z", "t01", "t1", "t2", "t10", "a"]
   })
 }

@@ -1,12 +1,14 @@
 // Proves that these queries don't tell a tutor who filed someone else's report. Nothing calls this
 // code, and main.stet imports it so that `stet prove` finds it.
 import server/backend { Now, User }
+import server/members { Members }
 import server/private_rows { Private }
 import ../share/curriculum { SkillId }
 import ../share/period { Period }
 import ../share/session { Session }
 import ./access
 import ./evidence
+import ./filers
 import ./gaps
 import ./plan
 import ./refreshers
@@ -20,6 +22,7 @@ import ./state { SavedSession, State }
 pub type Question =
   | overview(period: Period, topic: SkillId?)
   | of_person(period: Period, topic: SkillId?, filed_by: Text?)
+  | filers(chosen: Text?)
   | evidence(SkillId)
   | effects(SkillId)
   | plan
@@ -32,6 +35,7 @@ pub data Secret { id: Text, session: Session, one_tutor: Text, another_tutor: Te
 // Whichever of them did, anyone else but a lead gets the same reply, or the same refusal.
 pub fn tutor_changes_no_reply(
   db: State,
+  accounts: Members,
   secret: Secret,
   user: User,
   now: Now,
@@ -52,6 +56,7 @@ pub fn tutor_changes_no_reply(
       agree(one, another, world => gaps.overview(user, now, world, period, topic))
     :of_person(period, topic, filed_by) =>
       agree(one, another, world => gaps.of_person(user, now, world, period, topic, filed_by))
+    :filers(chosen) => agree(one, another, world => filers.listed(user, world, accounts, chosen))
     :evidence(id) => agree(one, another, world => evidence.about(user, now, world, id))
     :effects(id) => agree(one, another, world => refreshers.effects(user, world, id))
     :plan => agree(one, another, world => plan.whole(user, now, world))

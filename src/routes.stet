@@ -5,6 +5,7 @@ import ./account
 import ./account_mail
 import ./calendar
 import ./evidence
+import ./filers
 import ./gaps
 import ./missing_links
 import ./people
@@ -29,6 +30,7 @@ pub fn add(edit router: backend.Router) {
   account.add_routes(edit router)
   calendar.add_routes(edit router)
   evidence.add_routes(edit router)
+  filers.add_routes(edit router)
   gaps.add_routes(edit router)
   missing_links.add_routes(edit router)
   people.add_routes(edit router)
