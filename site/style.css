@@ -45,6 +45,7 @@ fieldset[name=code] { display: contents }
 .dotted { display: inline-flex; align-items: baseline; gap: 0.5em }
 .place { display: inline-block; width: 1.75rem; color: var(--muted-foreground); font-variant-numeric: tabular-nums }
 .filters :is(select, input) { width: auto }
+.filters select.person { max-width: min(18rem, 85vw) }
 .legend { max-width: none; justify-content: center; font-size: 0.8rem; --gap: 0.25rem 1.25rem }
 form:has(.report) { width: 100%; max-width: none }
 .list:empty { display: none }
@@ -54,6 +55,9 @@ form:has(.report) { width: 100%; max-width: none }
 .filed-by { overflow-wrap: anywhere }
 .filed-by small { display: block }
 td:has(.filed-by) { flex-basis: 100%; order: 1 }
+
+/* A person's name in the subtitle doesn't move the choices that are beside it. */
+.gaps-heading { flex: 1 1 22rem }
 
 /* These are left off a printout. */
 @media print { .controls { display: none } }

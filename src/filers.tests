@@ -1,5 +1,6 @@
 // The "Filed by" choice on the first screen.
-import test_tabs
+import calls { Edit, Seen }
+import test_tabs { BrowserTab, becomes_true, css }
 import server/scenarios { TestClient, anonymous }
 import ../share/curriculum { SkillId }
 import ../share/period { Period }
@@ -8,6 +9,7 @@ import ./main { play }
 import ./namesakes { renamed }
 import ./people
 import ./refreshers { report }
+import ./reports { session_on }
 import ./starter_skills {
   chain_rule, composition, factoring, fractions, lead_with_starter_map, limits, power_rule,
   rational,
@@ -15,6 +17,7 @@ import ./starter_skills {
 import ./state { UserName }
 import ./gaps
 import ./account
+import ./busy_term
 
 with scenarios, test_tabs
 
@@ -114,5 +117,215 @@ test "the people go by name, whatever its case, and then by address" {
     for (address, name) in people { report(renamed(address, name).0, 1, limits, 0) }
     expect lead.send(Server.filers.list(none)).map(filer => Text(filer.email.cut('@').0))
       == ["z", "t01", "t1", "t2", "t10", "a"]
+  })
+}
+
+fn choices(tab: BrowserTab) -> List<Text> { tab.texts(css("[aria-label='Filed by'] option")) }
+
+fn subtitle(tab: BrowserTab) -> Text { tab.texts(css("h1 + p")).join("") }
+
+fn subtitle_for(person: Str) -> Text {
+  "Every report filed by {person}, traced down to its deepest shaky skills."
+}
+
+// The sessions with a gap, of how many, and then the ranking.
+fn figures_on(tab: BrowserTab) -> Text {
+  [with_gap, share, ..] = tab.texts(css(".stats dd")) else return "none"
+  (names, counts) = (tab.texts(css("tbody a")), tab.texts(css(".helped")))
+  ranking = List.filled_by(names.size, i => "{names[i]} {counts[i]}")
+  "{with_gap} of {share.words().list()[2]}: {ranking.join(", ")}"
+}
+
+const everyones = "11 of 12: Fractions 6, Factoring 4, Composition 2"
+const of_a = "6 of 6: Factoring 3, Composition 2, Fractions 1"
+const of_b = "5 of 6: Fractions 5, Factoring 1"
+
+test "choosing a person changes the headlines, the flows, the ranking and the subtitle" {
+  play(() => {
+    Team { lead, a, b, .. } = team()
+    tab = lead.open_tab("/")
+    expect choices(tab) == ["Everyone", "A (a@example.com)", "B (b@example.com)"]
+    expect tab.value("Filed by") == "" and figures_on(tab) == everyones
+
+    tab.type("Filed by", a.id)
+    expect figures_on(tab) == of_a and subtitle(tab) == subtitle_for("A (a@example.com)")
+    expect tab.texts(css(".together")).map(text => Text(text.cut(' ').0)) == ["50%", "83%", "100%"]
+
+    tab.type("Filed by", b.id)
+    expect figures_on(tab) == of_b and subtitle(tab) == subtitle_for("B (b@example.com)")
+    expect gaps.ribbons(tab) == ["Limits → Fractions: 5", "Limits → Factoring: 1"]
+
+    tab.type("Filed by", "")
+    expect figures_on(tab) == everyones and tab.address() == "/"
+    expect subtitle(tab) == "Every report, traced down to its deepest shaky skills."
+  })
+}
+
+test "the person stays chosen through a topic's link, a reload, Back and an empty screen" {
+  play(() => {
+    Team { lead, a, b, .. } = team()
+    tab = lead.open_tab("/")
+    tab.type("Filed by", a.id)
+    tab.type("Period", "month")
+    expect figures_on(tab) == "4 of 4: Factoring 3, Fractions 1"
+    tab.click(css(".topics a", text: "Chain rule"))
+    expect figures_on(tab) == "1 of 1: Fractions 1"
+
+    tab.reload()
+    bookmarked = lead.open_tab(tab.address())
+    for shown in [tab, bookmarked] {
+      expect ["Topic", "Period", "Filed by"].map(label => shown.value(label))
+        == ["{chain_rule}", "month", a.id]
+      expect figures_on(shown) == "1 of 1: Fractions 1"
+    }
+
+    tab.back()
+    expect figures_on(tab) == "4 of 4: Factoring 3, Fractions 1" and tab.value("Filed by") == a.id
+
+    tab.type("Filed by", b.id)
+    tab.type("Topic", "{chain_rule}")
+    expect tab.is_visible("Nothing was shaky in 1 session.")
+    tab.type("Topic", "{power_rule}")
+    expect tab.is_visible("No sessions to trace") and tab.value("Filed by") == b.id
+    expect tab.is_visible("None has been reported by this person for these topics and dates.")
+  })
+}
+
+test "a tutor chooses themselves on a phone, and each open screen follows their reports" {
+  set_time_limit(2m)
+  play(() => {
+    Team { lead, a, .. } = team()
+    (phone, desk) = (a.client.open_tab("/"), lead.open_tab("/?filed_by={a.id}"))
+    phone.resize(390, 800)
+    expect choices(phone) == ["Everyone", "A (a@example.com)"] and figures_on(phone) == everyones
+    phone.type("Filed by", a.id)
+    expect figures_on(phone) == of_a
+
+    held = session_on(limits, shaky: [factoring])
+    id = a.client.send(Server.reports.file(held))
+    expect_figures([phone, desk], "7 of 7: Factoring 4, Composition 2, Fractions 1")
+    corrected = session_on(limits)
+    _ = a.client.send(Server.reports.correct(id, Edit.of(held, corrected)))
+    expect_figures([phone, desk], "6 of 7: Factoring 3, Composition 2, Fractions 1")
+    a.client.send(Server.reports.delete(Seen.of(reports.Report { id, session: corrected })))
+    expect_figures([phone, desk], of_a)
+  })
+}
+
+fn expect_figures(tabs: [BrowserTab], expected: Str) {
+  for tab in tabs { expect becomes_true(15s, () => figures_on(tab) == expected) }
+}
+
+test "two people with one name are both offered, even if one is disabled" {
+  play(() => {
+    Team { lead, a, b, .. } = team()
+    tab = lead.open_tab("/")
+    _ = b.client.send(Server.account.rename(Edit.of(UserName("B"), UserName("A"))))
+    _ = lead.send(Server.people.set_disabled(b.id, true))
+    expect becomes_true(15s, () => {
+      choices(tab) == ["Everyone", "A (a@example.com)", "A (b@example.com)"]
+    })
+
+    tab.type("Filed by", a.id)
+    expect figures_on(tab) == of_a and subtitle(tab) == subtitle_for("A (a@example.com)")
+    tab.type("Filed by", b.id)
+    expect figures_on(tab) == of_b and subtitle(tab) == subtitle_for("A (b@example.com)")
+  })
+}
+
+test "a person whose last report is deleted stays chosen, until another choice is made" {
+  play(() => {
+    (lead, label) = (team().lead, "Curriculum lead (lead@example.com)")
+    (tab, lead_id) = (lead.open_tab("/"), people.id_of(lead, "lead"))
+    id = report(lead, 1, limits, 0, shaky: [fractions])[0]
+    expect becomes_true(15s, () => choices(tab).last() == label)
+    tab.type("Filed by", lead_id)
+    expect figures_on(tab) == "1 of 1: Fractions 1"
+
+    lead.send(Server.reports.delete(Seen.of(lead.send(Server.reports.one(id)).report)))
+    expect becomes_true(15s, () => tab.is_visible("No sessions to trace"))
+    if each(false, true) { tab.reload() }
+    expect tab.value("Filed by") == lead_id and subtitle(tab) == subtitle_for(label)
+
+    tab.type("Filed by", "")
+    expect figures_on(tab) == everyones and not choices(tab).has(label)
+  })
+}
+
+test "a tutor who opens a lead's bookmark is refused, and is sent nothing about that person" {
+  play(() => {
+    Team { a, b, .. } = team()
+    tab = a.client.open_tab("/?filed_by={b.id}")
+    expect tab.is_visible(refusal) and figures_on(tab) == "none"
+    tab.click("Go to the first screen")
+    expect figures_on(tab) == everyones and not tab.received_text().contains("b@example.com")
+  })
+}
+
+test "a lead who is made a tutor loses the other people, and a chosen one's figures" {
+  play(() => {
+    Team { lead, b, c, .. } = team()
+    _ = lead.send(Server.people.set_role(c.id, :lead))
+    (whole, chosen) = (c.client.open_tab("/"), c.client.open_tab("/?filed_by={b.id}"))
+    expect choices(whole).size == 3 and figures_on(chosen) == of_b
+
+    _ = lead.send(Server.people.set_role(c.id, :tutor))
+    expect becomes_true(15s, () => choices(whole) == ["Everyone"] and chosen.is_visible(refusal))
+    expect figures_on(whole) == everyones and figures_on(chosen) == "none"
+    expect not chosen.screen().contains("b@example.com")
+  })
+}
+
+test "while a choice can't reach the server, the subtitle still says whose figures are showing" {
+  play(() => {
+    Team { lead, a, b, .. } = team()
+    tab = lead.open_tab("/?filed_by={a.id}")
+    tab.set_network(:offline)
+    tab.type("Filed by", b.id)
+    expect figures_on(tab) == of_a and subtitle(tab) == subtitle_for("A (a@example.com)")
+    tab.set_network(:ok)
+    expect_figures([tab], of_b)
+    expect subtitle(tab) == subtitle_for("B (b@example.com)")
+  })
+}
+
+test "the three choices fit a phone, with the longest name and a long address" {
+  set_time_limit(2m)
+  play(() => {
+    (lead, (tutor, id)) = (team().lead, renamed("w".repeat(64), UserName("W".repeat(100))))
+    report(tutor, 1, limits, 0, shaky: [fractions])
+    tab = lead.open_tab("/?filed_by={id}")
+    for width in [320, 390, 768, 1024] {
+      tab.resize(width, 800)
+      boxes = tab.bounding_boxes(css(".filters select, h1 + p"))
+      expect boxes.size == 4 and not tab.overflows_horizontally(css("html"))
+      for box in boxes {
+        expect box.x >= 0.0 and box.width >= 100.0 and box.x + box.width <= F64(width)
+      }
+    }
+  })
+}
+
+test "a person's short ranking shows, even if a later page of everyone's was open" {
+  set_time_limit(2m)
+  play(() => {
+    lead = busy_term.busy_term()
+    report(lead, 1, limits, 0, shaky: [fractions])
+    tab = lead.open_tab("/")
+    tab.click("Next page")
+    tab.type("Filed by", people.id_of(lead, "lead"))
+    expect figures_on(tab) == "1 of 1: Fractions 1"
+  })
+}
+
+test "on a wide screen, choosing a person doesn't move the choices to another row" {
+  set_time_limit(2m)
+  play(() => {
+    Team { lead, a, .. } = team()
+    tab = lead.open_tab("/")
+    tab.resize(1100, 800)
+    before = tab.bounding_box("Filed by").x
+    tab.type("Filed by", a.id)
+    expect tab.bounding_box("Filed by").x == before
   })
 }

@@ -105,7 +105,7 @@ test "the screen says why it has nothing to draw, and a visitor gets no totals" 
   })
 }
 
-fn ribbons(tab: BrowserTab) -> List<Text> {
+pub fn ribbons(tab: BrowserTab) -> List<Text> {
   List.filled_by(tab.count(css(".flows path")), i => {
     tab.attribute(css(".flows path:nth-child({i + 1})"), "data-tip") else ""
   })

@@ -14,7 +14,7 @@ fn Focus.is_on(self, ribbon: Ribbon) -> Bool {
   self == :topic(ribbon.topic) or self == :root(ribbon.root)
 }
 
-pub view FlowDiagram(overview: Overview, all_skills: [Skill], period: Period) {
+pub view FlowDiagram(overview: Overview, all_skills: [Skill], period: Period, filed_by: Text?) {
   var focus = Focus.nothing
   live flows = flow_layout.lay_out(overview)
   live lit = @flows.ribbons.filter(ribbon => @focus.is_on(ribbon))
@@ -37,7 +37,17 @@ pub view FlowDiagram(overview: Overview, all_skills: [Skill], period: Period) {
         >
           if bar.skills is [id]
               and overview.topics.first_where(it => it.topic == id) is some(tally) {
-            <a href="/?topic={id}&period={period.name}">{name_of(all_skills, id)}</a>
+            <a
+              href={
+                if filed_by is some(person_id) {
+                  "/?topic={id}&period={period.name}&filed_by={person_id}"
+                } else {
+                  "/?topic={id}&period={period.name}"
+                }
+              }
+            >
+              {name_of(all_skills, id)}
+            </a>
             <small>
               if @is_on_one_root and shared > 0 {
                 "{shared} with this root"

@@ -3,6 +3,7 @@ import icons { Icon }
 import ../../share/curriculum { SkillId }
 import ../../share/period { Period }
 import ../../share/totals { Overview }
+import ../../src/filers { Filer }
 import ../../src/gaps
 import ../../src/skills { Skill }
 import ./figures { percent }
@@ -11,24 +12,37 @@ import ./layout { Shell }
 import ./ranking { Ranking }
 import ./skill_parts { EmptyMap, RetiredMark, is_topic, name_of, with_ids }
 
-view GapsScreen(edit period: Period = :term, edit topic: SkillId? = none) at "/" in Shell {
-  live overview = await Server.gaps.overview(@period, @topic)
+view GapsScreen(
+  edit period: Period = :term,
+  edit topic: SkillId? = none,
+  edit filed_by: Text? = none,
+) at "/" in Shell {
+  live everyones = await Server.gaps.overview(@period, @topic)
+  live persons = await Server.gaps.of_person(@period, @topic, @filed_by)
+  live people = await Server.filers.list(@filed_by)
   live all_skills = await Server.skills.list()
+  live overview = @persons?.overview else @everyones
 
   <title>"Gaps"</title>
   <header>
-    <hgroup>
+    <hgroup class="gaps-heading">
       <h1>"What's beneath the trouble"</h1>
-      <p>"Every report, traced down to its deepest shaky skills."</p>
+      <WhoseReports person_id={@persons?.person_id} people={@people}/>
     </hgroup>
     if not @all_skills.is_empty() {
-      <Filters period={edit @period} topic={edit @topic} all_skills={@all_skills}/>
+      <Filters
+        period={edit @period}
+        topic={edit @topic}
+        filed_by={edit @filed_by}
+        all_skills={@all_skills}
+        people={@people}
+      />
     }
   </header>
   if @all_skills.is_empty() {
     <EmptyMap/>
   } else if @overview.with_gap == 0 {
-    <NoGaps sessions={@overview.sessions}/>
+    <NoGaps sessions={@overview.sessions} is_one_person={@persons is not none}/>
   } else {
     <Headlines overview={@overview} all_skills={@all_skills}/>
     <section class="stack">
@@ -38,7 +52,12 @@ view GapsScreen(edit period: Period = :term, edit topic: SkillId? = none) at "/"
           "A ribbon's width is its number of sessions. A session with two roots is in two ribbons."
         </p>
       </hgroup>
-      <FlowDiagram overview={@overview} all_skills={@all_skills} period={@period}/>
+      <FlowDiagram
+        overview={@overview}
+        all_skills={@all_skills}
+        period={@period}
+        filed_by={@filed_by}
+      />
     </section>
     <section class="stack">
       <hgroup>
@@ -50,7 +69,28 @@ view GapsScreen(edit period: Period = :term, edit topic: SkillId? = none) at "/"
   }
 }
 
-view Filters(edit period: Period, edit topic: SkillId?, all_skills: [Skill]) {
+// The id comes with the figures, so this doesn't name a new choice while the last one's are
+// showing.
+view WhoseReports(person_id: Text?, people: [Filer]) {
+  <p class="filed-by">
+    "Every report"
+    if people.first_where(it => person_id == it.id) is some(person) {
+      " filed by {label_of(person)}"
+    }
+    ", traced down to its deepest shaky skills."
+  </p>
+}
+
+// People may share a name.
+fn label_of(person: Filer) -> Text { "{person.name} ({person.email})" }
+
+view Filters(
+  edit period: Period,
+  edit topic: SkillId?,
+  edit filed_by: Text?,
+  all_skills: [Skill],
+  people: [Filer],
+) {
   <div class="row filters">
     <select aria-label="Topic" value={edit @topic}>
       <option value="">"Every topic"</option>
@@ -61,15 +101,23 @@ view Filters(edit period: Period, edit topic: SkillId?, all_skills: [Skill]) {
     <select aria-label="Period" value={edit @period}>
       for choice in Period.all { <option value={choice.name}>{choice.label}</option> }
     </select>
+    <select class="person" aria-label="Filed by" value={edit @filed_by}>
+      <option value="">"Everyone"</option>
+      for person in people { <option value={person.id}>{label_of(person)}</option> }
+    </select>
   </div>
 }
 
-view NoGaps(sessions: Int) {
+view NoGaps(sessions: Int, is_one_person: Bool) {
   <div class="empty">
     <Icon name={icons.waypoints}/>
     if sessions == 0 {
       <h2>"No sessions to trace"</h2>
-      <p>"None has been reported for these topics and dates."</p>
+      <p>
+        "None has been reported"
+        if is_one_person { " by this person" }
+        " for these topics and dates."
+      </p>
     } else {
       <h2>"No gaps found"</h2>
       <p>"Nothing was shaky in {figures.sessions(sessions)}."</p>
