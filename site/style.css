@@ -59,5 +59,8 @@ td:has(.filed-by) { flex-basis: 100%; order: 1 }
 /* A person's name in the subtitle doesn't move the choices that are beside it. */
 .gaps-heading { flex: 1 1 22rem }
 
+/* The link to the calendar stops clear of the bar at the top. */
+#calendar { scroll-margin-top: 4rem }
+
 /* These are left off a printout. */
 @media print { .controls { display: none } }

@@ -18,6 +18,7 @@ import ./state { UserName }
 import ./gaps
 import ./account
 import ./busy_term
+import ./calendar
 
 with scenarios, test_tabs
 
@@ -327,5 +328,31 @@ test "on a wide screen, choosing a person doesn't move the choices to another ro
     before = tab.bounding_box("Filed by").x
     tab.type("Filed by", a.id)
     expect tab.bounding_box("Filed by").x == before
+  })
+}
+
+test "the plan, the map and a skill's screen use everyone's reports, whoever was chosen" {
+  set_time_limit(2m)
+  play(() => {
+    Team { lead, a, .. } = team()
+    calendar.start_on(lead, limits, 10)
+    calendar.start_on(lead, chain_rule, 38)
+    tab = lead.open_tab("/")
+    tab.type("Filed by", a.id)
+    tab.click("Plan")
+    expect tab.texts(css("#total .count")) == ["11", "0", "0"]
+
+    // Six sessions lack Fractions, but day 9 is too early for the one on Chain rule.
+    expect tab.texts(css("#suggestions th"))[..3] == ["Refresher", "Day", "Sessions it would reach"]
+    expect tab.texts(css("#suggestions tbody tr:first-child :is(a, time, .count)"))
+      == ["Fractions", "Mar 10, 2027", "5"]
+
+    tab.back()
+    expect figures_on(tab) == of_a
+    tab.click(css(".roots a", text: "Fractions"))
+    expect tab.screen() == lead.open_tab("/skills/{fractions}").screen()
+    tab.click("Skills")
+    expect tab.texts(css(".box:has(.count) text"))
+      == ["Fractions", "6", "Factoring", "4", "Composition", "2"]
   })
 }

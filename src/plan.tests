@@ -221,3 +221,26 @@ test "a long calendar is printed whole, and a folded past is left off" {
     expect calendar.entries(tab).size == 99 and not tab.is_visible("Past (1)")
   })
 }
+
+test "a link at the top brings the calendar into view on a phone, and isn't printed" {
+  set_time_limit(2m)
+  play(() => {
+    (lead, ann) = with_coming_topics()
+    for topic in [21, 22, 23, 25, 26, 28] { start_on(lead, topic, topic) }
+    tab = each(lead, ann).open_tab("/plan")
+    tab.resize(390, 800)
+    (link, heading) = ("Go to the calendar", css("#calendar h2"))
+    expect tab.bounding_box(link).y < 200.0 and tab.bounding_box(heading).y > 1600.0
+
+    // The second time, the address already ends in the link's.
+    for _ in 0..2 {
+      tab.click(link)
+      test_tabs.wait(2s)
+      bar = tab.bounding_box(css(".shell > header"))
+      expect max(0.0, bar.y + bar.height) <= tab.bounding_box(heading).y < 400.0
+    }
+
+    tab.set_printing(true)
+    expect tab.is_visible(heading) and not tab.is_visible(link)
+  })
+}

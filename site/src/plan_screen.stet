@@ -20,6 +20,9 @@ view PlanScreen() at "/plan" in Shell {
     <hgroup>
       <h1>"The plan"</h1>
       <p>"A refresher is in time for a topic if it's 1 to 28 days before the topic starts."</p>
+      if not @all_skills.is_empty() {
+        <p class="controls"><a href="#calendar">"Go to the calendar"</a></p>
+      }
     </hgroup>
     if @is_lead and not @all_skills.is_empty() {
       <div class="row filters controls">
@@ -63,7 +66,7 @@ view PlanScreen() at "/plan" in Shell {
         }
       </section>
     }
-    <section class="stack">
+    <section class="stack" id="calendar">
       <hgroup>
         <h2>"Calendar"</h2>
         <p>

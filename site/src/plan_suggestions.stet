@@ -17,7 +17,7 @@ pub view Suggestions(suggestions: [Suggestion], all_skills: [Skill], is_lead: Bo
   live columns = [
     data_table.column("name", "Refresher", has_data: false),
     data_table.column("day", "Day", has_data: false),
-    data_table.column("sessions", "Sessions that lack it", numeric: true, has_data: false),
+    data_table.column("sessions", "Sessions it would reach", numeric: true, has_data: false),
     data_table.actions_column("Booking", width: 88),
   ].filter(column => is_lead or not column.is_actions)
 
