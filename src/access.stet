@@ -110,15 +110,11 @@ pub spec fn may_choose(user: User, person_id: Str) -> Bool {
   person_id == user.id or user.role >= roles.Role.lead.rank()
 }
 
-fn can_choose(user: User, person_id: Str) -> Bool {
-  person_id == user.id or roles.is_lead(user.role)
-}
-
 // The refusal is the same whether or not the person exists, or has filed anything.
 fn check_may_choose(user: User, person_id: Str) {
   claim succeeds == may_choose(user, person_id)
 
-  if not can_choose(user, person_id) {
+  if person_id != user.id and not roles.is_lead(user.role) {
     fail calls.forbidden("Only a lead can see the gaps in someone else's sessions.")
   }
 }
@@ -136,15 +132,19 @@ pub fn sessions_of(db: State, user: User, person_id: Str) -> List<Session> {
 
   check_may_choose(user, person_id)
   db.reports.all()
-    .values()
-    .filter(saved => saved.owner == person_id)
-    .map(
-      saved => open(user, saved) else panic("whoever may choose a person may open their reports")
-    )
+    .to_list()
+    .filter(((_, saved)) => saved.owner == person_id)
+    .map(((_, saved)) => open(user, saved) else panic("the user is its tutor or a lead"))
 }
 
-spec fn has_filed(db: State, person_id: Str) -> Bool {
+pub spec fn has_filed(db: State, person_id: Str) -> Bool {
   any id: Text { db.reports.row(id)?.owner == person_id }
+}
+
+fn has_report(db: State, person_id: Text) -> Bool {
+  claim result == has_filed(db, person_id)
+
+  db.reports.count_by(it => it.tutor, person_id) > 0
 }
 
 // Those whom the user may choose and who have a report. Whoever is `chosen` needn't have one, so
@@ -153,8 +153,8 @@ pub fn filer_ids(db: State, user: User, chosen: Text?) -> List<Text> {
   claim succeeds == (chosen is not some(id) or (may_choose(user, id) and db.names.has(id)))
   claim if succeeds {
     every id: Text {
-      result.has(id)
-        == (may_choose(user, id) and db.names.has(id) and (has_filed(db, id) or chosen == id))
+      is_offered = may_choose(user, id) and (has_filed(db, id) or chosen == id)
+      if result.has(id) { is_offered } else { not is_offered or not db.names.has(id) }
     }
   }
 
@@ -163,7 +163,9 @@ pub fn filer_ids(db: State, user: User, chosen: Text?) -> List<Text> {
     if not db.names.has(id) { fail calls.not_found("There's no such person.") }
   }
 
-  db.names.all().keys().filter(id => {
-    can_choose(user, id) and (chosen == id or db.reports.count_by(it => it.tutor, id) > 0)
-  })
+  if not roles.is_lead(user.role) {
+    return if chosen == user.id or has_report(db, user.id) { [user.id] } else { [] }
+  }
+
+  db.names.all().keys().filter(id => chosen == id or has_report(db, id))
 }

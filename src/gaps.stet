@@ -60,6 +60,12 @@ spec fn within(sessions: [Session], now: Moment, period: Period, topic: SkillId?
 }
 
 fn count(db: State, sessions: [Session], now: Moment, period: Period, topic: SkillId?) -> Overview {
+  spec chosen = within(sessions, now, period, topic)
+  claim true_counts.is_overview(result, db.prerequisites(), chosen)
+  claim if saved_links.have_no_circle(db) {
+    result.with_gap == true_counts.with_shaky_skill(chosen)
+  }
+
   today = time.date(now)
   counted =
     sessions.filter(held => period.has(held.day, today) and (topic is none or topic == held.topic))

@@ -19,6 +19,7 @@ import ./state { SavedSession, State }
 // The queries that a tutor may call and that read reports. Add a case for each new one.
 // `report_list.page` is missing, since a proof doesn't know the order of a walk by an index.
 // `reports.tutor_email` has a claim of its own, that a tutor's reply is always none.
+// `filers.list` reads the accounts, so this asks `filers.listed`, which makes its reply.
 pub type Question =
   | overview(period: Period, topic: SkillId?)
   | of_person(period: Period, topic: SkillId?, filed_by: Text?)
@@ -54,9 +55,17 @@ pub fn tutor_changes_no_reply(
   match question {
     :overview(period, topic) =>
       agree(one, another, world => gaps.overview(user, now, world, period, topic))
-    :of_person(period, topic, filed_by) =>
+    :of_person(period, topic, filed_by) => {
+      prove identical(
+        access.saved_sessions_of(one, user.id),
+        access.saved_sessions_of(another, user.id),
+      )
       agree(one, another, world => gaps.of_person(user, now, world, period, topic, filed_by))
-    :filers(chosen) => agree(one, another, world => filers.listed(user, world, accounts, chosen))
+    }
+    :filers(chosen) => {
+      prove access.has_filed(one, user.id) == access.has_filed(another, user.id)
+      agree(one, another, world => filers.listed(user, world, accounts, chosen))
+    }
     :evidence(id) => agree(one, another, world => evidence.about(user, now, world, id))
     :effects(id) => agree(one, another, world => refreshers.effects(user, world, id))
     :plan => agree(one, another, world => plan.whole(user, now, world))
