@@ -107,8 +107,19 @@ def expected_flows(skills, sessions):
 
 
 def check_totals(lead, skills, sessions):
-    flows = expected_flows(skills, sessions)
+    """If one person filed them all, that person's figures are everyone's."""
     overview = lead.timed("gaps/overview", period="ever", topic=None)
+    check_overview(overview, skills, sessions)
+    [filer] = lead.timed("filers/list", chosen=None)
+    assert overview_of(lead, filer) == overview
+
+
+def overview_of(lead, filer):
+    return lead.timed("gaps/of_person", period="ever", topic=None, filed_by=filer["id"])["overview"]
+
+
+def check_overview(overview, skills, sessions):
+    flows = expected_flows(skills, sessions)
     assert overview["sessions"] == len(sessions)
     assert flows == {
         (tally["topic"], root["skill"]): root["sessions"]

@@ -1,7 +1,7 @@
 """Compares the built server's totals with a separate count, before and after a kill."""
 import tempfile
 
-from built_server import check_totals, file_reports, running_server
+from built_server import check_overview, check_totals, file_each, file_reports, overview_of, running_server
 from plain_plan import check_effects, check_plan, fill_calendar
 
 REPORTS = 10_000
@@ -26,3 +26,11 @@ with tempfile.TemporaryDirectory() as folder:
 
     with running_server(f"{folder}/data") as lead:
         check_totals(lead, skills, sessions)
+
+    # A second lead, who has the same name, files some of the same sessions.
+    with running_server(f"{folder}/data", "another@example.com") as another:
+        file_each(another, sessions[::5])
+        second, first = another.timed("filers/list", chosen=None)
+        check_overview(overview_of(another, first), skills, sessions)
+        check_overview(overview_of(another, second), skills, sessions[::5])
+        check_overview(another.timed("gaps/overview", period="ever", topic=None), skills, sessions + sessions[::5])

@@ -17,6 +17,7 @@ with tempfile.TemporaryDirectory() as folder:
             list(senders.map(lambda to: leaver.call("people/invite", name="Ann", email=to, role="lead"), ADDRESSES))
 
     with running_server(f"{folder}/data") as lead:
+        assert lead.timed("filers/list", chosen=None) == []
         withdrawn = lead.timed("people/set_disabled", id=leaver_id, is_disabled=True)
         assert sorted(withdrawn) == sorted(ADDRESSES)
 
