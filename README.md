@@ -1,6 +1,6 @@
 # The Gap Beneath the Calculus
 
-A web app for a tutoring service, written in Stet. The curriculum lead keeps a map of which math skills build on which. After a session, a tutor picks the calculus topic and ticks the earlier skills that were shaky or solid. The app traces each report to its *roots*, the deepest shaky skills, draws the flows from topics to roots, and ranks the refreshers that would help the most sessions.
+A web app for a tutoring service, written in Stet. The curriculum lead keeps a map of which math skills build on which. After a session, a tutor picks the calculus topic and ticks the earlier skills that were shaky or solid. The app traces each report to its *roots*, the deepest shaky skills, draws the flows from topics to roots, and ranks the refreshers that would help the most sessions. "Filed by" narrows those to one person's reports. A lead can choose anyone who has filed one, and a tutor only themselves.
 
 Under Plan, the lead sets the day that each topic starts and the days of each skill's refreshers. From past reports, the app forecasts how many sessions those would help, and suggests the refreshers that are missing. A skill's screen says whether each of its refreshers helped, comparing each topic with itself. The lead is also shown links that the reports suggest and the map lacks. NOTES.md has the rules, and the limits that the owner has accepted.
 
@@ -29,6 +29,7 @@ The proofs take the store's own code on trust, and that the server passes each e
 
 **Proved of the totals on the first screen** (src/gaps.stet, and src/true_counts.stet says what each figure should be):
 - They count each saved report of the chosen period and topic once, and no others. The periods reach back 28 days, 84 days or without end.
+- With a person chosen, they count each of that person's reports of the period and topic once, and nobody else's. The rest of this list holds for those too.
 - A session's roots are exactly its shaky skills that have no shaky skill beneath them. Every shaky skill is a root or has one beneath it, so the sessions with a gap are just those with a shaky skill.
 - Each topic has one flow to each of its roots, with the number of its sessions that have that root.
 - The ranking lists each root once, with the number of sessions that have it as a root. It goes by that number, and then by the order in which the skills were added. A running total counts a session once, however many of its roots are listed by then.
@@ -44,21 +45,23 @@ The proofs take the store's own code on trust, and that the server passes each e
 - A report is only written or changed by its own tutor, and only they or a lead can delete it.
 - A report is opened, as it was saved, for just its tutor and the leads, and a person's history starts from just the reports that they may open.
 - The page asks separately for the email address of a report's tutor, and a tutor's reply to that is always empty. The code that looks one up for the history gives it only to a lead too. That it's the right one is only tested.
-- A tutor gets the same totals, the same plan, the same figures for a skill and the same reply on trying to open a report, whichever other tutor filed it. That this also holds of their history and of the replies to their changes is only tested, including after a correction, a deletion or the tutor's being disabled. How long a reply takes isn't checked at all. The totals aren't blurred, so comparing them before and after a report is filed shows what it said.
+- One person's totals are given to just that person and the leads.
+- "Filed by" offers a tutor nobody but themselves. It offers a lead just the people who have a saved report, and whoever is chosen. That takes every account to have a name, which is only tested, as are the list's names, addresses and order.
+- A tutor gets the same totals, with or without a person chosen, the same choices under "Filed by", the same plan, the same figures for a skill and the same reply on trying to open a report, whichever other tutor filed it. That this also holds of their history and of the replies to their changes is only tested, including after a correction, a deletion or the tutor's being disabled. How long a reply takes isn't checked at all. The totals aren't blurred, so comparing them before and after a report is filed shows what it said.
 
 **Checked on every change,** which isn't saved if it fails: links and reports only mention skills that exist, a report doesn't tick its own topic, a skill has up to 100 refresher days and none twice, only a lead sets someone else's name, an open invitation keeps its sender, and that sender is still a lead who isn't disabled. The proved rules about who may change what, and about circles and skills' names, are checked then too.
 
 **Checked by the compiler:** no change skips its proof, and only three functions look inside a saved report. One opens it for a user, one feeds the totals and the plan, and one is the check above.
 
-**Only tested:** everything else. That includes which reports are accepted, that a correction saves what was entered, the rows of the history, its order and its search, the limits on dates and on 500 skills, which changes to the calendar are accepted and what they save, a skill's weekly figures, the suggested links, the wording of a refused circle, signing in, invitations and roles. The tests have stale screens, lost replies, a killed server, two leads acting at once, a reload or Back in each form, a lead who is made a tutor with a screen open, an invitation that's sent or accepted as its sender is removed, and data that an earlier version saved. test/busy_year.sh files 10,000 reports with the built server, and compares its flows and ranking with a separate count. test/full_map.sh does the same on a map of 500 skills, and test/crowded_reports.sh with reports that tick hundreds of them. Each fails if a read takes 3 seconds. The first and the last also compare the plan with a separate count, and the first does each refresher's effect too. slow/full_plan.sh, which takes over a minute and is run by hand, does both with 500 starts and 50,000 refreshers. test/many_invitations.sh disables a lead who has 10,000 open invitations. The map's layout is tested with up to 500 skills, and its drawing with 67. That no link touches another box is tested on the starter map's drawing, and on the layout of generated maps of 40 skills.
+**Only tested:** everything else. That includes which reports are accepted, that a correction saves what was entered, the rows of the history, its order and its search, the limits on dates and on 500 skills, which changes to the calendar are accepted and what they save, a skill's weekly figures, the suggested links, the wording of a refused circle, signing in, invitations and roles. The tests have stale screens, lost replies, a killed server, two leads acting at once, a reload or Back in each form, a lead who is made a tutor with a screen open, an invitation that's sent or accepted as its sender is removed, and data that an earlier version saved. test/busy_year.sh files 10,000 reports with the built server, and compares its flows and ranking with a separate count, for everyone and by person. test/full_map.sh does the same on a map of 500 skills, and test/crowded_reports.sh with reports that tick hundreds of them. Each fails if a read takes 3 seconds. The first and the last also compare the plan with a separate count, and the first does each refresher's effect too. slow/full_plan.sh, which takes over a minute and is run by hand, does both with 500 starts and 50,000 refreshers. test/many_invitations.sh disables a lead who has 10,000 open invitations. The map's layout is tested with up to 500 skills, and its drawing with 67. That no link touches another box is tested on the starter map's drawing, and on the layout of generated maps of 40 skills.
 
 ## The code
 - share/ has the map and the tracing, which the server and the page both use. Start with session.stet.
-- src/ is the server. state.stet has the saved data and its rules, and access.stet says who may see what. calendar.stet changes the plan, and plan.stet reads it. saved_links.stet, privacy.stet and the files that begin with true_ are only for the proofs.
+- src/ is the server. state.stet has the saved data and its rules, and access.stet says who may see what. gaps.stet has the first screen's totals, and filers.stet its list of people. calendar.stet changes the plan, and plan.stet reads it. saved_links.stet, privacy.stet and the files that begin with true_ are only for the proofs.
 - site/ is the page, which starts in site/src/app.stet.
 - dev/chromium.sh starts Chromium for test/play.sh, so that cleaning up after it doesn't fail on a busy machine.
 
-The page uses Stet's look, data table, zoomable frame, combobox, dialogs, toasts, tooltips and icons. It leaves out `tree_view`, since a skill can be beneath several others, `MultiSelect`, since each link is saved or refused by itself, and `drafts.Autosave`, which can't keep a report's ticks. Stet has no part for charts, so the flows and the map are drawn here. The plan's calendar is the look's list and not a data table, since it's always in the order of its days, and shows each date once.
+The page uses Stet's look, data table, zoomable frame, combobox, dialogs, toasts, tooltips and icons. It leaves out `tree_view`, since a skill can be beneath several others, `MultiSelect`, since each link is saved or refused by itself, and `drafts.Autosave`, which can't keep a report's ticks. "Filed by" is a plain select and not a combobox, to match Topic and Period beside it. Stet has no part for charts, so the flows and the map are drawn here. The plan's calendar is the look's list and not a data table, since it's always in the order of its days, and shows each date once.
 
 ## Putting it online
 Stet's pages are experimental, and `stet doc KNOWN.pages` lists their known bugs.
