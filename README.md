@@ -46,7 +46,7 @@ The proofs take the store's own code on trust, and that the server passes each e
 - A report is opened, as it was saved, for just its tutor and the leads, and a person's history starts from just the reports that they may open.
 - The page asks separately for the email address of a report's tutor, and a tutor's reply to that is always empty. The code that looks one up for the history gives it only to a lead too. That it's the right one is only tested.
 - One person's totals are given to just that person and the leads.
-- "Filed by" offers a tutor nobody but themselves. It offers a lead just the people who have a saved report, and whoever is chosen. That takes every account to have a name, which is only tested, as are the list's names, addresses and order.
+- The code that picks the people for "Filed by" gives a tutor nobody but themselves, and a lead just those who have a saved report, and whoever is chosen. It could miss an account with no saved name, and that there's none is only tested. So are the list's names, addresses and order, and the two lines that pass that code its caller.
 - A tutor gets the same totals, with or without a person chosen, the same choices under "Filed by", the same plan, the same figures for a skill and the same reply on trying to open a report, whichever other tutor filed it. That this also holds of their history and of the replies to their changes is only tested, including after a correction, a deletion or the tutor's being disabled. How long a reply takes isn't checked at all. The totals aren't blurred, so comparing them before and after a report is filed shows what it said.
 
 **Checked on every change,** which isn't saved if it fails: links and reports only mention skills that exist, a report doesn't tick its own topic, a skill has up to 100 refresher days and none twice, only a lead sets someone else's name, an open invitation keeps its sender, and that sender is still a lead who isn't disabled. The proved rules about who may change what, and about circles and skills' names, are checked then too.
