@@ -18,40 +18,45 @@ Disabling a lead, or making them a tutor, withdraws the invitations of theirs th
     stet accept            # records the stored types, after they change
 
 ## What's proved, and what's tested
-The proofs take the store's own code on trust, and that the server passes each export its real caller and the time. They stop at what an export returns, so what the page draws is only tested.
+The proofs are about the server. They take on trust Stet's store, and that each call comes with its real caller and the right time. Everything in the page is only tested, including its percentages, the ranking's "Set for", and the roots that it shows for a single report.
 
 **Proved of the map** (src/state.stet, src/skills.stet):
-- The saved map never has a circle. No mutation can make one, and a release doesn't start on stored rows that have one.
-- The map that links are judged by and reports are traced by has exactly the saved links.
-- The code that adds a link refuses just when it would close a circle or a skill doesn't exist. Linking or unlinking changes that link and no other.
+- The saved map never has a circle. No change can make one, and a release doesn't start on data that has one.
+- The server checks new links and traces reports by exactly the saved links.
+- The code that adds a link refuses just when it would close a circle or a skill doesn't exist. Adding or removing a link changes no other.
 - Only a lead changes a skill, a prerequisite, a topic's start or a refresher's day, and no skill is removed.
 - No change gives a skill a name that another has. Which names count as the same, and that a free one is accepted, are only tested. A pair that an earlier version saved stays until a lead renames one.
 
-**Proved of the totals on the first screen** (src/gaps.stet, and src/true_counts.stet says what each figure should be):
-- They count each saved report of the chosen period and topic once, and no others. The periods reach back 28 days, 84 days or without end.
-- With a person chosen, they count each of that person's reports of the period and topic once, and nobody else's. The rest of this list holds for those too.
-- A session's roots are exactly its shaky skills that have no shaky skill beneath them. Every shaky skill is a root or has one beneath it, so the sessions with a gap are just those with a shaky skill.
+**Proved of the totals on the first screen** (src/gaps.stet, src/true_counts.stet):
+- They count each saved report of the chosen period and topic once, and no others. With a person chosen, they count just that person's. The periods reach back 28 days, 84 days or without end.
+- A session's roots are exactly its shaky skills that have no shaky skill beneath them. Every shaky skill is a root or has one beneath it, so a session has a gap just when something was shaky.
 - Each topic has one flow to each of its roots, with the number of its sessions that have that root.
-- The ranking lists each root once, with the number of sessions that have it as a root. It goes by that number, and then by the order in which the skills were added. A running total counts a session once, however many of its roots are listed by then.
+- The ranking lists each root once, with its number of sessions. The highest comes first, and a tie goes to the skill that was added first. A running total counts a session once, however many of its roots are listed by then.
 
-**Proved of the plan** (src/plan.stet, src/forecast.stet, src/refreshers.stet, and src/true_plan.stet and src/true_effects.stet say what each figure should be):
-- The forecast has just the unretired calculus skills that start after today. For each and in total, it counts the saved reports on them that have a gap, are helped and are covered. A refresher only helps or covers if it's 1 to 28 days before the topic's start, and no session is counted twice in one figure.
-- A listed refresher's number is the sessions that have its skill as a root and a coming topic that it's in time for. That the calendar lists every saved day is only tested.
-- Each unretired skill that a session lacks is suggested once, and no other is. Its day is the candidate that's in time for the most of those sessions, or the earliest on a tie, and its number is how many. Suggestions go by that number, and then by the order in which the skills were added.
-- If no compared topic's share changed, Before equals After. Their values, and the numbers compared and left out, are only tested. Before is worked out in millionths of a session, so it can be up to 0.00002 of a percentage point too high before the page rounds it.
+**Proved of the plan** (src/plan.stet, src/true_plan.stet, src/refreshers.stet):
+- The forecast has just the *coming* topics, which are the unretired calculus skills that start after today, in UTC.
+- A refresher only counts for a topic if it's *in time*, which is 1 to 28 days before the start.
+- For each coming topic and in total, the forecast counts the sessions that have a gap, those with a refresher in time for some root (helped), and those with one for every root (covered). No session is counted twice in one figure.
+- The number beside a refresher counts the sessions that have its skill as a root, on the coming topics that it's in time for. That the plan shows every saved refresher and each topic's right start day is only tested.
+- An unretired skill is suggested, once, just when a session on a coming topic has it as a root with no refresher in time. The suggested day is the day before one of those topics starts: the one that reaches the most such sessions, or the earliest on a tie. Suggestions show that number, and are ranked by it as above.
+- "Did it help?" never shows a change that only comes from which topics were taught. If each compared topic has the root as often after the refresher as before it, Before equals After. The figures themselves are only tested.
 
-**Proved of reports** (src/state.stet, src/reports.stet, src/access.stet, src/privacy.stet):
-- A saved report holds a topic, a day and ticks, and nothing else, so it has no place for a student's name. Filing, correcting or deleting one changes that report and nothing else in the app's tables.
-- A report is only written or changed by its own tutor, and only they or a lead can delete it.
-- A report is opened, as it was saved, for just its tutor and the leads, and a person's history starts from just the reports that they may open.
-- The page asks separately for the email address of a report's tutor, and a tutor's reply to that is always empty. The code that looks one up for the history gives it only to a lead too. That it's the right one is only tested.
+**Proved of reports** (src/state.stet, src/reports.stet):
+- A saved report holds a topic, a day and ticks, so it has no place for a student's name. Filing, correcting or deleting one changes nothing else in the app's tables.
+- Only its own tutor writes or changes a report, and only they or a lead can delete it.
+
+**Proved of who sees what** (src/access.stet, src/privacy.stet):
 - One person's totals are given to just that person and the leads.
-- The code that picks the people for "Filed by" gives a tutor nobody but themselves, and a lead just those who have a saved report, and whoever is chosen. It could miss an account with no saved name, and that there's none is only tested. So are the list's names, addresses and order, and the two lines that pass that code its caller.
-- A tutor gets the same totals, with or without a person chosen, the same choices under "Filed by", the same plan, the same figures for a skill and the same reply on trying to open a report, whichever other tutor filed it. That this also holds of their history and of the replies to their changes is only tested, including after a correction, a deletion or the tutor's being disabled. How long a reply takes isn't checked at all. The totals aren't blurred, so comparing them before and after a report is filed shows what it said.
+- A tutor gets the same answers whichever colleague filed a report. That's proved of the totals, "Filed by", the plan, a skill's figures and trying to open the report. It's only tested of their history and of the replies to their changes, and how long a reply takes isn't checked at all. The totals are exact, so comparing them before and after a report is filed shows its topic and roots.
+
+Three more rules are proved of the functions that decide them. That each screen's query asks those functions, and sends just what they allow, is only tested.
+- A report is opened, as it was saved, for just its tutor and the leads. A person's history is drawn from just the reports that they may open.
+- Only a lead is given the email address of a report's tutor. That it's the right address is only tested.
+- "Filed by" offers a tutor nobody but themselves. It offers a lead just those who have a report, and whoever is chosen. That needs every account to have a saved name, which is only tested, as are the list's names, addresses and order.
 
 **Checked on every change,** which isn't saved if it fails: links and reports only mention skills that exist, a report doesn't tick its own topic, a skill has up to 100 refresher days and none twice, only a lead sets someone else's name, an open invitation keeps its sender, and that sender is still a lead who isn't disabled. The proved rules about who may change what, and about circles and skills' names, are checked then too.
 
-**Checked by the compiler:** no change skips its proof, and only three functions look inside a saved report. One opens it for a user, one feeds the totals and the plan, and one is the check above.
+**Checked by the compiler:** no change skips its proof, and only three functions look inside a saved report. One opens it for its tutor or a lead, one gives every report, without its tutor, to the code that counts them, and one is the check above.
 
 **Only tested:** everything else. That includes which reports are accepted, that a correction saves what was entered, the rows of the history, its order and its search, the limits on dates and on 500 skills, which changes to the calendar are accepted and what they save, a skill's weekly figures, the suggested links, the wording of a refused circle, signing in, invitations and roles. The tests have stale screens, lost replies, a killed server, two leads acting at once, a reload or Back in each form, a lead who is made a tutor with a screen open, an invitation that's sent or accepted as its sender is removed, and data that an earlier version saved. test/busy_year.sh files 10,000 reports with the built server, and compares its flows and ranking with a separate count, for everyone and by person. test/full_map.sh does the same on a map of 500 skills, and test/crowded_reports.sh with reports that tick hundreds of them. Each fails if a read takes 3 seconds. The first and the last also compare the plan with a separate count, and the first does each refresher's effect too. slow/full_plan.sh, which takes over a minute and is run by hand, does both with 500 starts and 50,000 refreshers. test/many_invitations.sh disables a lead who has 10,000 open invitations. The map's layout is tested with up to 500 skills, and its drawing with 67. That no link touches another box is tested on the starter map's drawing, and on the layout of generated maps of 40 skills.
 
