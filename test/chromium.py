@@ -39,11 +39,11 @@ class Tab:
         assert "result" in reply, (method, reply)
         return reply["result"]
 
-    def lines(self, address):
-        """Each line of a screen, as it's written and as it's drawn from left to right, without its spaces."""
+    def lines(self, address, also=()):
+        """Each line of a screen and of `also`, as it's written and as it's drawn, without its spaces."""
         self.call("Page.navigate", url=self.site + address)
         self.wait_for(lambda message: message.get("method") == "Page.loadEventFired")
-        script = (HERE / "drawn_lines.js").read_text()
+        script = f"({(HERE / 'drawn_lines.js').read_text()})({json.dumps(also)})"
         reply = self.call("Runtime.evaluate", expression=script, awaitPromise=True, returnByValue=True)
         assert "exceptionDetails" not in reply, reply
         return reply["result"]["value"]

@@ -1,14 +1,21 @@
 // Runs in the page, for chromium.py, and gives each line as [written, drawn].
-(async () => {
+async also => {
   // The server doesn't draw every screen, so this may have to wait for the page's script.
   while (!document.querySelector("h1")?.checkVisibility({ visibilityProperty: true })) {
     if (performance.now() > 60_000) throw Error("nothing was drawn")
     await new Promise(requestAnimationFrame)
   }
 
-  // A choice's text and a tooltip's can't be measured where they are, so each gets a paragraph.
-  for (const element of document.querySelectorAll("option, [data-tip]")) {
-    document.body.appendChild(document.createElement("p")).textContent = element.dataset.tip ?? element.textContent
+  // These can't be measured where they are, so each gets a paragraph. A button's label has the
+  // words of the question that it asks.
+  const all = selector => [...document.querySelectorAll(selector)]
+  for (const text of [
+    ...all("option").map(it => it.textContent),
+    ...all("[data-tip]").map(it => it.dataset.tip),
+    ...all("button[aria-label]").map(it => it.ariaLabel),
+    ...also,
+  ]) {
+    document.body.appendChild(document.createElement("p")).textContent = text
   }
 
   const lines = [], latestLines = new Map(), range = new Range()
@@ -34,4 +41,4 @@
 
   const spell = line => line.map(it => it.char).join("")
   return lines.map(line => [spell(line), spell(line.sort((a, b) => a.box.left - b.box.left))])
-})()
+}
