@@ -30,6 +30,9 @@ The plan:
 - No session is counted twice in one figure.
 - If no compared topic's share changed, Before equals After.
 
+The screens:
+- No name changes how the address or the words beside it read.
+
 ## Other rules that a user would notice
 - A session's topic is a skill in the Calculus strand. Another calculus skill can be its root, but the topic itself can't be ticked. If a ticked skill is chosen as the topic, its tick comes back when another is chosen.
 - Any skill but the topic may be ticked, even one that the map doesn't have beneath it, and it counts like any other. So a later skill can be a root of an earlier topic.
@@ -55,6 +58,7 @@ The plan:
 - The page asks before a link, Back or a reload drops an unsaved report, correction, skill or day in the plan, and before Escape or a click outside closes a dialog that has been changed.
 - The history's search looks in topics and roots, and for a lead, in tutors' names and email addresses too.
 - People may share a name, and change their own. So wherever a lead is shown who filed a report, that account's address is with the name, even if it's disabled. Sorting by tutor goes by name and then by address.
+- A person's or a skill's name may be in any script, and is saved as it was typed. Its direction, and any invisible character that changes that, go no further than the name.
 - A disabled tutor's reports still count.
 - There may be several leads. A lead can make someone else a lead, and can demote or disable another, but not themselves.
 - An invitation belongs to the lead who sent it last. When a lead is disabled or made a tutor, each of theirs that hasn't been accepted is withdrawn in the same step, whatever its role, and even if it has expired or is disabled. Enabling or promoting them brings none back.

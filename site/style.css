@@ -45,7 +45,7 @@ fieldset[name=code] { display: contents }
 .dotted { display: inline-flex; align-items: baseline; gap: 0.5em }
 .place { display: inline-block; width: 1.75rem; color: var(--muted-foreground); font-variant-numeric: tabular-nums }
 .filters :is(select, input) { width: auto }
-.filters select.person { max-width: min(18rem, 85vw) }
+.filters select.person { max-width: min(24em, 90vw) }
 .legend { max-width: none; justify-content: center; font-size: 0.8rem; --gap: 0.25rem 1.25rem }
 form:has(.report) { width: 100%; max-width: none }
 .list:empty { display: none }

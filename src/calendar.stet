@@ -4,6 +4,7 @@ import calls { Edit }
 import time
 import server/backend { Now, Staff }
 import ../share/curriculum { SkillId, max_refresher_days }
+import ../share/names { contained }
 import ./access
 import ./state { Skill, State }
 
@@ -22,7 +23,9 @@ export mutation set_start(
   )
   if start_day is some(chosen) and start_day != saved.start_day {
     if saved.details.strand != :calculus {
-      fail calls.invalid("“{saved.details.name}” isn't a calculus topic, so it has no start day.")
+      fail calls.invalid(
+        "“{contained(saved.details.name)}” isn't a calculus topic, so it has no start day."
+      )
     }
 
     check_new_day(saved, chosen, now)
@@ -55,7 +58,7 @@ export mutation cancel_refresher(_: Staff, edit db: State, id: SkillId, day: tim
 fn with_refresher(skill: Skill, day: time.Date, now: Moment) -> Skill {
   check_new_day(skill, day, now)
   if skill.refresher_days.has(day) {
-    fail calls.invalid("“{skill.details.name}” already has a refresher on that day.")
+    fail calls.invalid("“{contained(skill.details.name)}” already has a refresher on that day.")
   }
 
   if skill.refresher_days.size >= max_refresher_days {
@@ -78,7 +81,9 @@ fn without_refresher(skill: Skill, day: time.Date) -> Skill {
 
 fn check_new_day(skill: Skill, day: time.Date, now: Moment) {
   if skill.is_retired {
-    fail calls.invalid("“{skill.details.name}” is retired, so it can't be given a new day.")
+    fail calls.invalid(
+      "“{contained(skill.details.name)}” is retired, so it can't be given a new day."
+    )
   }
 
   if time.days_between(time.date(now), day).abs() > 366 {

@@ -234,6 +234,21 @@ test "two people with one name are both offered, even if one is disabled" {
   })
 }
 
+// test/reading_order.py checks the order in which this is drawn.
+test "a person who takes another's name and address is shown with their own, and their own figures" {
+  name = UserName("A (a@example.com)" + each("\u{202e}", "\u{2069}\u{202e}", "\u{2067}"))
+  play(() => {
+    (lead, a, (b, b_id)) = (lead_with_starter_map(), tutor("A"), renamed("b", name))
+    report(a.client, 3, limits, 0, shaky: [factoring])
+    report(b, 4, limits, 0, shaky: [fractions])
+    tab = lead.open_tab("/")
+    tab.type("Filed by", b_id)
+    expect figures_on(tab) == "4 of 4: Fractions 4"
+    expect subtitle(tab).ends_with(" (b@example.com), traced down to its deepest shaky skills.")
+    expect b.send(Server.account.my_name()) == name
+  })
+}
+
 test "a person whose last report is deleted stays chosen, until another choice is made" {
   play(() => {
     (lead, label) = (team().lead, "Curriculum lead (lead@example.com)")

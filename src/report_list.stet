@@ -8,6 +8,7 @@ import server/backend { User }
 import server/http
 import server/members { Members }
 import ../share/curriculum { SkillId }
+import ../share/names { contained }
 import ../share/session { Tracer }
 import ./access { Filed }
 import ./account
@@ -35,7 +36,7 @@ fn find_page(user: User, db: State, accounts: Members, query: Query) -> ServerPa
   (tracer, words) = (Tracer(db.prerequisites()), query.search_words())
 
   // Getting a skill copies all of its refresher days, so that isn't done for each root.
-  names = Map.of(db.skills.all().to_list(), ((id, skill)) => (id, Text(skill.details.name)))
+  names = Map.of(db.skills.all().to_list(), ((id, skill)) => (id, contained(skill.details.name)))
   var found =
     access.reports(db, user).map(filed => listed(db, accounts, user, tracer, names, filed))
   found.retain(report => {

@@ -4,6 +4,7 @@ import time
 import server/backend { Now, Tx, User }
 import server/http
 import server/private_rows { Private }
+import ../share/names { contained }
 import ../share/session { Session }
 import ./access
 import ./account
@@ -105,7 +106,7 @@ fn check_topic(db: State, held: Session) {
   topic = access.skill(db, held.topic)
   if topic.details.strand != :calculus or topic.is_retired {
     fail calls.invalid(
-      "“{topic.details.name}” isn't one of the calculus topics now. Choose another.",
+      "“{contained(topic.details.name)}” isn't one of the calculus topics now. Choose another.",
       field: "topic",
     )
   }

@@ -4,6 +4,7 @@ import time
 import server/backend { Staff, User }
 import ../share/chains
 import ../share/curriculum { Details, SkillId, SkillName, max_skills }
+import ../share/names { contained }
 import ./access
 import ./saved_links { has_link }
 import ./state { State }
@@ -98,7 +99,7 @@ pub fn add_link(edit db: State, id: SkillId, prerequisite: SkillId) {
 }
 
 fn explain(db: State, circle: [SkillId]) -> Text {
-  names = circle.map(id => access.skill(db, id).details.name)
+  names = circle.map(id => contained(access.skill(db, id).details.name))
   if names.size == 2 { return "A skill can't build on itself." }
   "That would make a circle: {names[0]} would build on {names[1..].join(", which builds on ")}."
 }
@@ -120,7 +121,10 @@ export mutation unlink(_: Staff, edit db: State, id: SkillId, prerequisite: Skil
 fn check_name_is_free(db: State, name: SkillName, id: SkillId) {
   holders = db.skills.all_with_key(it => it.name, state.name_key(name)).to_list()
   (_, holder) = holders.first_where(((holder_id, _)) => holder_id != id) else return
-  fail calls.invalid("There's already a skill called “{holder.details.name}”.", field: "name")
+  fail calls.invalid(
+    "There's already a skill called “{contained(holder.details.name)}”.",
+    field: "name",
+  )
 }
 
 // No two skills have the same name. Loading the starter map has to keep this true as it goes.

@@ -1,6 +1,7 @@
 // The first screen, which shows what undermines the most sessions and what to teach about it.
 import icons { Icon }
 import ../../share/curriculum { SkillId }
+import ../../share/names { contained }
 import ../../share/period { Period }
 import ../../share/totals { Overview }
 import ../../src/filers { Filer }
@@ -82,7 +83,7 @@ view WhoseReports(person_id: Text?, people: [Filer]) {
 }
 
 // People may share a name.
-fn label_of(person: Filer) -> Text { "{person.name} ({person.email})" }
+fn label_of(person: Filer) -> Text { "{contained(person.name)} ({person.email})" }
 
 view Filters(
   edit period: Period,

@@ -1,6 +1,7 @@
 // The lead's list of accounts. For anyone else the query is refused, and they get the error page.
 import avatar { Avatar }
 import widgets/toasts
+import ../../share/names { contained }
 import ../../src/people { Person }
 import ../../src/roles { Role }
 import ./layout { Field, Shell }
@@ -63,7 +64,7 @@ view PersonRow(person: Person) {
   <li tabindex="-1">
     <Avatar name={person.name}/>
     <div>
-      {person.name}
+      {contained(person.name)}
       if person.role is :lead { " " <span class="badge primary">"Lead"</span> }
       if person.is_invited { " " <span class="badge">"Invited"</span> }
       if person.is_disabled { " " <span class="badge warning">"Disabled"</span> }

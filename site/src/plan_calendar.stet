@@ -4,6 +4,7 @@ import locale
 import time
 import widgets/dialog
 import ../../share/curriculum { SkillId }
+import ../../share/names { contained }
 import ../../src/calendar
 import ../../src/plan { Plan }
 import ../../src/skills { Skill }
@@ -85,7 +86,7 @@ view EntryName(entry: Entry, skill: Skill) {
 
 view Controls(entry: Entry, skill: Skill, on.move) {
   live kind = if entry.is_start { "start" } else { "refresher" }
-  live what = "the {@kind} of {skill.details.name} on {locale.date(entry.day)}"
+  live what = "the {@kind} of {contained(skill.details.name)} on {locale.date(entry.day)}"
   live removal = if entry.is_start { "Clear" } else { "Cancel" }
   live can_move = if entry.is_start { is_topic(skill) } else { not skill.is_retired }
 

@@ -4,6 +4,7 @@ import locale
 import extra/data_table { Query }
 import widgets/toasts
 import ../../share/curriculum { max_skills }
+import ../../share/names { contained }
 import ../../src/calendar
 import ../../src/forecast { Suggestion }
 import ../../src/skills { Skill }
@@ -35,7 +36,7 @@ pub view Suggestions(suggestions: [Suggestion], all_skills: [Skill], is_lead: Bo
   <data_table.Table table={@table} label="Suggestions" id="suggestions">
     view cell(row, field) {
       skill = with_ids(all_skills, [row.suggestion.skill]).first() else return
-      day = locale.date(row.suggestion.day)
+      (name, day) = (contained(skill.details.name), locale.date(row.suggestion.day))
       match field {
         "name" => {
           <span class="place">"{row.place}"</span>
@@ -45,10 +46,10 @@ pub view Suggestions(suggestions: [Suggestion], all_skills: [Skill], is_lead: Bo
         "sessions" => <b class="count">{row.suggestion.sessions.with_commas()}</b>
         else => <button
           class="small controls"
-          aria-label="Book {skill.details.name} on {day}"
+          aria-label="Book {name} on {day}"
           on.click={
             await Server.calendar.add_refresher(skill.id, row.suggestion.day)
-            toasts.show("{skill.details.name} is booked for {day}.", kind: :success)
+            toasts.show("{name} is booked for {day}.", kind: :success)
           }
         >
           "Book"

@@ -1,6 +1,7 @@
 // The fields of a report, which a new one and a correction share.
 import editing { Draft }
 import ../../share/curriculum { SkillId, Strand }
+import ../../share/names { contained }
 import ../../share/session { Mark, Session, Tracer }
 import ../../src/skills { Skill }
 import ./layout { AskBeforeLeaving }
@@ -145,9 +146,11 @@ view Checklist(
 
 // Pressing the mark that a skill has takes it off.
 view SkillRow(skill: Skill, mark: Mark?, is_root: Bool, on.mark: Mark?) {
+  live name = contained(skill.details.name)
+
   <li class="skill-row">
     <div>
-      <span class="skill-name">{skill.details.name}</span>
+      <span class="skill-name">{@name}</span>
       if is_root { " " <span class="badge danger">"Root"</span> }
       <small>{skill.details.quick_check}</small>
     </div>
@@ -156,7 +159,7 @@ view SkillRow(skill: Skill, mark: Mark?, is_root: Bool, on.mark: Mark?) {
         <button
           type="button"
           class="small mark-{choice.name}"
-          aria-label="{skill.details.name} was {choice.name}"
+          aria-label="{@name} was {choice.name}"
           aria-pressed={mark == choice}
           on.click={on.mark(if mark == choice { none } else { choice })}
         >

@@ -5,6 +5,7 @@ import icons { Icon }
 import locale
 import router
 import widgets/dialog
+import ../../share/names { contained }
 import ../../share/session { Mark }
 import ../../src/reports { Report }
 import ../../src/skills
@@ -25,8 +26,8 @@ view ReportScreen(id: Text) at "/reports/{id}" in Shell {
     <hgroup>
       <h1>"A session on {@topic}"</h1>
       <p class="filed-by">
-        "{locale.date(@held.day)}, reported by {@opened.tutor}"
-        // <bdi> keeps a direction mark in the name from writing the address backward.
+        "{locale.date(@held.day)}, reported by {contained(@opened.tutor)}"
+        // An address may have right-to-left letters too.
         if @tutor_email is some(email) { " " <bdi>"({email})"</bdi> }
       </p>
     </hgroup>

@@ -3,6 +3,7 @@ import icons { Icon }
 import text_search
 import widgets/combobox
 import ../../share/curriculum { SkillId, Strand }
+import ../../share/names { contained }
 import ../../share/prerequisites { Prerequisites }
 import ../../src/account
 import ../../src/skills { Skill }
@@ -20,9 +21,10 @@ pub fn with_ids(all_skills: [Skill], ids: [SkillId]) -> List<Skill> {
   ids.filter_map(id => all_skills.first_where(skill => skill.id == id))
 }
 
+// The name is ready to go among other words.
 pub fn name_of(all_skills: [Skill], id: SkillId) -> Text {
   // The list can be a moment behind another query that has a new skill in it.
-  all_skills.first_where(skill => skill.id == id)?.details.name else "…"
+  contained(all_skills.first_where(skill => skill.id == id)?.details.name else "…")
 }
 
 pub fn strand_of(all_skills: [Skill], id: SkillId) -> Strand? {

@@ -1,5 +1,6 @@
 // One session's roots, each with a way down to it from the topic.
 import ../../share/curriculum { SkillId }
+import ../../share/names { contained }
 import ../../share/session { Mark, Tracer }
 import ../../src/skills { Skill }
 import ./skill_parts { prerequisites_of, with_ids }
@@ -20,7 +21,7 @@ pub view Trace(topic: SkillId, marks: Map<SkillId, Mark>, all_skills: [Skill]) {
         if chain.is_empty() {
           "The map doesn't have this beneath the topic. It still counts."
         } else {
-          {chain.map(skill => skill.details.name).join(" → ")}
+          {chain.map(skill => contained(skill.details.name)).join(" → ")}
         }
       </small>
     </div>
