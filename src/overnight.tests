@@ -2,6 +2,7 @@
 import test_tabs { BrowserTab, css, wait }
 import time
 import server/scenarios
+import ./account { sign_in_by_form }
 import ./calendar
 import ./main { play }
 import ./refreshers { report }
@@ -33,5 +34,32 @@ test "an open ranking moves on to the next refresher at midnight, or stays on th
     report(lead, 1, limits, 0, shaky: [fractions])
     tab.type("Period", "month")
     expect sessions_and_day(tab) == ["2", next]
+  })
+}
+
+test "a minute after midnight in UTC, a screen that was left open shows what a new one does" {
+  set_time_limit(3m)
+  address = Text(each("/", "/plan", "/skills", "/skills/{fractions}"))
+  (zone, is_hidden): (Text, Bool) = each(("Pacific/Auckland", true), ("Pacific/Honolulu", false))
+  play(() => {
+    // At midnight a refresher passes, a topic starts and a report leaves the last 12 weeks.
+    lead = lead_with_starter_map()
+    for day in [0, -83] { report(lead, 1, limits, day, shaky: [fractions]) }
+    calendar.add(lead, fractions, [0, 1, 7])
+    calendar.start_on(lead, limits, 1)
+
+    wait_until(-2m)
+    tab = test_tabs.open_blank_tab()
+    tab.set_time_zone(zone)
+    tab.visit(address)
+    sign_in_by_form(tab, "lead", "a-password")
+    yesterdays = tab.screen()
+
+    if is_hidden { tab.hide() }
+    wait_until(1m)
+    if is_hidden { tab.show() }
+    left_open = tab.screen()
+    tab.reload()
+    expect left_open == tab.screen() and left_open != yesterdays
   })
 }
