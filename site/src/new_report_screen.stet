@@ -1,8 +1,6 @@
 // Where a tutor reports a session.
 import editing { Draft }
-import locale
 import router
-import time
 import widgets/toasts
 import ../../share/session { Session }
 import ../../src/reports
@@ -10,32 +8,17 @@ import ../../src/skills
 import ./layout { Shell }
 import ./report_form { ReportFields, report_form_id }
 import ./skill_parts { EmptyMap, is_topic }
-
-fn local_today() -> time.Date { locale.local_date(Clock.now()) else time.date(Clock.now()) }
+import ./today { current_day }
 
 view NewReportScreen() at "/report" in Shell {
   live all_skills = await Server.skills.list()
-  var today = local_today()
+  live today = current_day()
+
+  // Once a report is begun, its draft ignores a new preset.
   var draft = Draft<Session>.blank().preset((edit new) => {
-    new.day.set(@today)
+    new.day.set(@today.local)
     new.marks.set(Map())
   })
-
-  // The screen may be left open for days. Once a report is begun, its draft ignores a new preset.
-  task follow_clock {
-    loop {
-      await sleep(1m)
-      @today = local_today()
-    }
-  }
-
-  // No timer runs while a device is asleep.
-  task follow_waking {
-    loop {
-      await Window.wait_for(["visibilitychange", "focus"])
-      @today = local_today()
-    }
-  }
 
   <title>"Report a session"</title>
   <header>

@@ -8,6 +8,7 @@ import ../../share/totals { Overview }
 import ../../src/skills { Skill }
 import ./figures { percent }
 import ./skill_parts { RetiredMark, SkillLink, name_of, with_ids }
+import ./today { current_day }
 
 data RankedRow { place: Int, skill: SkillId, sessions: Int, reach: Int, topics: Text }
 
@@ -17,8 +18,8 @@ const rows_in_a_page = 10
 
 pub view Ranking(overview: Overview, all_skills: [Skill]) {
   var query = Query { page_size: rows_in_a_page }
-  var today = time.date(Clock.now())
 
+  live today = current_day()
   live has_days = all_skills.any(skill => not skill.refresher_days.is_empty())
 
   // The rows can't be sorted, since each running total depends on those above it.
@@ -61,7 +62,7 @@ pub view Ranking(overview: Overview, all_skills: [Skill]) {
         "together" => <span class="together">
           "{percent(row.reach, overview.with_gap)} of those with a gap"
         </span>
-        "day" => if next_or_last(skill.refresher_days, @today) is some(day) {
+        "day" => if next_or_last(skill.refresher_days, @today.in_utc) is some(day) {
           <span class="badge primary">{locale.date(day)}</span>
         }
         else => <span class="muted beneath">{row.topics}</span>
