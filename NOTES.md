@@ -33,6 +33,7 @@ The plan:
 The screens:
 - No name changes how the address or the words beside it read.
 - An open first screen shows the same "Set for" as a new one, within a minute of midnight in UTC.
+- No lesson or quick check that the app accepts makes a screen wider than a phone.
 
 ## Other rules that a user would notice
 - A session's topic is a skill in the Calculus strand. Another calculus skill can be its root, but the topic itself can't be ticked. If a ticked skill is chosen as the topic, its tick comes back when another is chosen.

@@ -51,6 +51,12 @@ form:has(.report) { width: 100%; max-width: none }
 .list:empty { display: none }
 .stats .badge { font-family: var(--font-sans); letter-spacing: normal }
 
+/* A lesson or a quick check may have a long link in it. */
+.written { white-space: pre-line; overflow-wrap: anywhere }
+
+/* A few scripts have runs that can't be broken at all. One is cut off, and doesn't widen the screen. */
+main { overflow-x: clip }
+
 /* Who filed a report. When the history's rows are cards, an address needs a card's whole width. */
 .filed-by { overflow-wrap: anywhere }
 .filed-by small { display: block }
