@@ -1,13 +1,17 @@
 // What's lit in the flows, as reports come and go beneath the keyboard.
 import calls { Seen }
+import random
 import test_tabs { BrowserTab, css, wait }
 import server/scenarios { TestClient }
+import ../share/curriculum { Details, SkillId }
+import ./account { signed_in }
 import ./main { play }
 import ./refreshers { report }
 import ./starter_skills {
   chain_rule, composition, exponent_rules, fractions, lead_with_starter_map, limits, power_rule,
 }
 import ./reports
+import ./skills
 
 with scenarios, test_tabs
 
@@ -64,5 +68,65 @@ test "the highlight ends when its topic leaves the flows, and doesn't come back 
     report(lead, 2, chain_rule, 0, shaky: [composition])
     wait(5s)
     expect tab.count(css(".topics a")) == 3 and lit(tab).is_empty()
+  })
+}
+
+// Skills 1 to 13 are the topics and 14 to 26 the roots, and each is named by its id.
+data Filed { id: Text, topic: SkillId, root: SkillId }
+
+fn file(lead: TestClient, topic: SkillId, root: SkillId) -> Filed {
+  Filed { id: report(lead, 1, topic, 0, shaky: [root])[0], topic, root }
+}
+
+fn ids_of(names: [Text]) -> List<SkillId> {
+  names.map(name => SkillId(name.to_int() else panic("it's a number")))
+}
+
+// What each bar that has a link should be like, going by where the keyboard really is.
+fn expect_highlight_of_focus(tab: BrowserTab, filed: [Filed]) {
+  shown = ids_of(tab.texts(css(".flows a")))
+  focused = shown.first_where(id => tab.is_focused(css(".flows a", text: "{id}")))
+  of_focus = filed.filter(it => focused == it.topic or focused == it.root)
+  expect ids_of(lit(tab)) == shown.filter(id => of_focus.any(it => it.topic == id or it.root == id))
+  expect tab.count(css(".has-focus")) == if focused is none { 0 } else { 1 }
+  expect tab.texts(css(".flows small")) == shown.map(id => {
+    all = filed.count(it => it.topic == id or it.root == id)
+    shared = of_focus.count(it => focused != id and (it.topic == id or it.root == id))
+    match (id <= 13, shared > 0) {
+      (true, true) => "{shared} with this root"
+      (true, false) => "{all} of {all} had a gap"
+      (false, true) => "{shared} on this topic"
+      (false, false) => all.with_noun("session", "sessions")
+    }
+  })
+}
+
+// A column has room for 11 bars, so skills also join the shared bar and leave it.
+test "however reports come and go, what's lit and its figures belong to where the keyboard is" {
+  set_time_limit(3m)
+  var rng = random.new(each(1..=4))
+  play(() => {
+    lead = signed_in("lead")
+    for id in 1..=26 {
+      _ = lead.send(Server.skills.add(Details { name: "{id}", strand: :calculus }))
+    }
+
+    var filed = List.filled_by(11, i => file(lead, SkillId(1 + i), SkillId(14 + i)))
+    tab = lead.open_tab("/")
+    for step in 0..30 {
+      if step % 3 == 0 {
+        links = tab.texts(css(".flows a"))
+        tab.focus(css(".flows a", text: links[rng.below(links.size)]))
+      }
+
+      if rng.below(2) == 0 or filed.size < 8 {
+        filed.push(file(lead, SkillId(1 + rng.below(13)), SkillId(14 + rng.below(13))))
+      } else {
+        delete(lead, [filed.remove(rng.below(filed.size)).id])
+      }
+
+      wait(3s)
+      expect_highlight_of_focus(tab, filed)
+    }
   })
 }
