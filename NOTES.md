@@ -33,6 +33,7 @@ The plan:
 The screens:
 - No name changes how the address or the words beside it read.
 - An open first screen shows the same "Set for" as a new one, within a minute of midnight in UTC.
+- A highlight in the flows, and its figures, belong to the topic or root that the keyboard or the pointer is on.
 - No lesson or quick check that the app accepts makes a screen wider than a phone.
 
 ## Other rules that a user would notice
@@ -50,7 +51,7 @@ The screens:
 - A tutor who opens an address that chooses someone else is refused, in the same words whoever that is. So is a lead's open screen once they're made a tutor. A lead whose address chooses nobody who exists is told that there's no such person.
 - Refreshers that would help as many sessions share a place, and are listed in the order that their skills were added.
 - A retired skill keeps its place and its figures in the ranking. Its row says "Retired", and so does "Most common root" when it names that skill.
-- A column of the flow diagram has up to 11 bars. If it needs more, the last stands for all the rest, and its ribbons count a session once for each of its roots there. Pointing at it lights its ribbons, and changes no figure.
+- A column of the flow diagram has up to 11 bars. If it needs more, the last stands for all the rest, and its ribbons count a session once for each of its roots there. Pointing at it lights its ribbons, and changes no figure. A highlight ends when its topic or root joins that bar or leaves the diagram.
 - The map has up to 500 skills, including retired ones.
 - A skill can't be added under another's name or renamed to it, even if that one is retired. Two names are the same if they match, ignoring case, once each run of white space is read as one space and the ends are trimmed. A name is saved as it was typed, and a skill may be renamed to another spacing of its own.
 - A row of the map's drawing has up to 16 skills. If more are at one depth, they take several rows. A link goes between the boxes of the rows that it crosses.

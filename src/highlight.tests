@@ -71,6 +71,20 @@ test "the highlight ends when its topic leaves the flows, and doesn't come back 
   })
 }
 
+test "the pointer doesn't end the keyboard's highlight by leaving another bar" {
+  set_time_limit(2m)
+  play(() => {
+    lead = lead_with_starter_map()
+    report(lead, 3, limits, 0, shaky: [fractions])
+    report(lead, 2, chain_rule, 0, shaky: [composition])
+    tab = lead.open_tab("/")
+    tab.hover(css(".flows a", text: "Chain rule"))
+    tab.focus(css(".flows a", text: "Limits"))
+    tab.hover(css("h1"))
+    expect lit(tab) == ["Limits", "Fractions"]
+  })
+}
+
 // Skills 1 to 13 are the topics and 14 to 26 the roots, and each is named by its id.
 data Filed { id: Text, topic: SkillId, root: SkillId }
 
@@ -85,7 +99,7 @@ fn ids_of(names: [Text]) -> List<SkillId> {
 // What each bar that has a link should be like, going by where the keyboard really is.
 fn expect_highlight_of_focus(tab: BrowserTab, filed: [Filed]) {
   shown = ids_of(tab.texts(css(".flows a")))
-  focused = shown.first_where(id => tab.is_focused(css(".flows a", text: "{id}")))
+  focused = ids_of(tab.texts(css(".flows a:focus"))).first()
   of_focus = filed.filter(it => focused == it.topic or focused == it.root)
   expect ids_of(lit(tab)) == shown.filter(id => of_focus.any(it => it.topic == id or it.root == id))
   expect tab.count(css(".has-focus")) == if focused is none { 0 } else { 1 }
@@ -119,6 +133,7 @@ test "however reports come and go, what's lit and its figures belong to where th
         tab.focus(css(".flows a", text: links[rng.below(links.size)]))
       }
 
+      was_on = tab.texts(css(".flows a:focus"))
       if rng.below(2) == 0 or filed.size < 8 {
         filed.push(file(lead, SkillId(1 + rng.below(13)), SkillId(14 + rng.below(13))))
       } else {
@@ -126,6 +141,8 @@ test "however reports come and go, what's lit and its figures belong to where th
       }
 
       wait(3s)
+      expect tab.texts(css(".flows a:focus"))
+        == tab.texts(css(".flows a")).filter(it => was_on.has(it))
       expect_highlight_of_focus(tab, filed)
     }
   })

@@ -1,5 +1,6 @@
 // The flows from calculus topics to their roots. Only the ribbons are SVG, and they stretch to fit,
 // so the labels stay readable at any width.
+import ../../share/curriculum { SkillId }
 import ../../share/period { Period }
 import ../../share/totals { Overview }
 import ../../src/skills { Skill }
@@ -7,33 +8,47 @@ import ./figures
 import ./flow_layout { Bar, Flows, Ribbon }
 import ./skill_parts { StrandLegend, name_of, strand_of }
 
-// The bar that the pointer or the keyboard is on, by its position.
-type Focus = nothing | topic(Int) | root(Int)
+// The bar that the pointer or the keyboard is on. It goes by its skill, since bars change places,
+// and the bar that stands for several has none.
+type Focus = nothing | topic(SkillId?) | root(SkillId?)
 
-fn Focus.is_on(self, ribbon: Ribbon) -> Bool {
-  self == :topic(ribbon.topic) or self == :root(ribbon.root)
+fn Focus.is_on(self, flows: Flows, ribbon: Ribbon) -> Bool {
+  self == :topic(flows.topics[ribbon.topic].skill())
+    or self == :root(flows.roots[ribbon.root].skill())
 }
 
 pub view FlowDiagram(overview: Overview, all_skills: [Skill], period: Period, filed_by: Text?) {
   var focus = Focus.nothing
   live flows = flow_layout.lay_out(overview)
-  live lit = @flows.ribbons.filter(ribbon => @focus.is_on(ribbon))
+  live lit = @flows.ribbons.filter(ribbon => @focus.is_on(@flows, ribbon))
 
   // A bar that stands for several skills gets no figures, since it may count a session twice.
-  live is_on_one_topic = @focus is :topic(i) and @flows.topics.get(i)?.skills.size == 1
-  live is_on_one_root = @focus is :root(i) and @flows.roots.get(i)?.skills.size == 1
+  live is_on_one_topic = @focus is :topic(some(_))
+  live is_on_one_root = @focus is :root(some(_))
+
+  // The pointer may leave one bar after the keyboard has come to another.
+  fn attend(bar: Focus, is_on: Bool) {
+    if is_on { @focus = bar } else if @focus == bar { @focus = :nothing }
+  }
+
+  // A bar that's removed isn't told that it was left.
+  task forget_removed_bar {
+    run while @focus is not :nothing and @lit.is_empty()
+
+    @focus = :nothing
+  }
 
   <div class="flow-headings"><span>"Topic"</span><span>"Root"</span></div>
   <div class="flows" class.has-focus={not @lit.is_empty()} style.height="{@flows.height}px">
     <ol class="topics" aria-label="Topics">
-      for i, bar in @flows.topics key bar.skills[0] {
+      for i, bar in @flows.topics key bar.skill() {
         shared = @lit.filter(ribbon => ribbon.topic == i).sum(ribbon => ribbon.count)
 
         <BarItem
           bar={bar}
           all_skills={all_skills}
           is_lit={shared > 0}
-          on.attend={@focus = if value { :topic(i) } else { :nothing }}
+          on.attend={attend(:topic(bar.skill()), value)}
         >
           if bar.skills is [id]
               and overview.topics.first_where(it => it.topic == id) is some(tally) {
@@ -63,14 +78,14 @@ pub view FlowDiagram(overview: Overview, all_skills: [Skill], period: Period, fi
     </ol>
     <Ribbons flows={@flows} focus={@focus} all_skills={all_skills}/>
     <ol class="roots" aria-label="Roots">
-      for i, bar in @flows.roots key bar.skills[0] {
+      for i, bar in @flows.roots key bar.skill() {
         shared = @lit.filter(ribbon => ribbon.root == i).sum(ribbon => ribbon.count)
 
         <BarItem
           bar={bar}
           all_skills={all_skills}
           is_lit={shared > 0}
-          on.attend={@focus = if value { :root(i) } else { :nothing }}
+          on.attend={attend(:root(bar.skill()), value)}
         >
           if bar.skills is [id] and overview.ranking.get(i) is some(refresher) {
             <a href="/skills/{id}">{name_of(all_skills, id)}</a>
@@ -119,7 +134,7 @@ view Ribbons(flows: Flows, focus: Focus, all_skills: [Skill]) {
 
       <path
         class="strand-{color_of(root, all_skills)}"
-        class.lit={focus.is_on(ribbon)}
+        class.lit={focus.is_on(flows, ribbon)}
         d={ribbon.outline()}
         data-tip="{title_of(topic, all_skills)} → {title_of(root, all_skills)}: {ribbon.count}"
       />
