@@ -90,3 +90,19 @@ test "whatever the longest lesson and quick check are made of, each screen that 
     expect_fits(tab, filler)
   })
 }
+
+test "the three choices fit a phone, whether or not a topic with a long name is chosen" {
+  set_time_limit(2m)
+  play(() => {
+    lead = lead_with_starter_map()
+    details = Details { name: "FUNDAMENTAL THEOREM OF CALCULUS PART TWO", strand: :calculus }
+    id = lead.send(Server.skills.add(details))
+    tab = lead.open_tab("/")
+    for topic in ["", "{id}"] {
+      tab.type("Topic", topic)
+      expect_fit(tab, 390)
+      boxes = tab.bounding_boxes(css(".filters select"))
+      expect boxes.size == 3 and boxes.all(box => box.x >= 0.0 and box.x + box.width <= 390.0)
+    }
+  })
+}
