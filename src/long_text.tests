@@ -2,27 +2,36 @@
 import calls { Edit }
 import test_tabs { BrowserTab, css }
 import server/scenarios { TestClient }
-import ../share/curriculum { Details, Lesson, QuickCheck }
+import ../share/curriculum { Details, Lesson, QuickCheck, SkillId, SkillName }
 import ./account { sign_in_by_form }
+import ./calendar
 import ./main { play }
+import ./namesakes { renamed }
 import ./starter_skills { fractions, lead_with_starter_map, limits }
+import ./state { UserName }
 import ./refreshers { report }
-import ./skills
+import ./skills { pick }
 
 with scenarios, test_tabs
 
-// The screen doesn't scroll sideways, and on a phone the navigation bar is along its bottom.
-// Nothing is cut off either, if it can wrap.
+// The screen doesn't scroll sideways, and text that can wrap isn't cut off. On a phone, no table
+// scrolls either, each control is in sight, and the navigation bar is along the bottom.
 fn expect_fit(tab: BrowserTab, width: Int, can_wrap: Bool = true) {
   tab.resize(width, 800)
-  frames: List<Text> = if can_wrap { ["html", "main", "main p", "dialog"] } else { ["html"] }
+  (is_phone, place) = (width <= 390, "{tab.address()} at {width}")
+  var frames: List<Text> = ["html"]
+  if can_wrap { frames += ["main", "main p", "dialog"] }
+  if can_wrap and is_phone { frames.push(":has(> table)") }
   too_wide = frames.filter(it => tab.count(css(it)) > 0 and tab.overflows_horizontally(css(it)))
-  expect too_wide.map(it => "{it} of {tab.address()} at {width}").is_empty()
+  expect too_wide.map(it => "{it} of {place}").is_empty()
+  if not is_phone { return }
 
-  if width <= 390 {
-    bar = tab.bounding_box(css("header nav"))
-    expect (bar.x, bar.width, bar.y + bar.height) == (0.0, F64(width), 800.0)
-  }
+  controls = tab.bounding_boxes(css("button, select, input, [role=listbox]"))
+  out_of_sight = controls.filter(box => box.x < 0.0 or box.x + box.width > F64(width))
+  expect out_of_sight.map(box => "{box.x} across {place}").is_empty()
+
+  bar = tab.bounding_box(css("header nav"))
+  expect (bar.x, bar.width, bar.y + bar.height) == (0.0, F64(width), 800.0)
 }
 
 fn write_about_fractions(lead: TestClient, lesson: Lesson, quick_check: QuickCheck) {
@@ -104,5 +113,74 @@ test "the three choices fit a phone, whether or not a topic with a long name is 
       boxes = tab.bounding_boxes(css(".filters select"))
       expect boxes.size == 3 and boxes.all(box => box.x >= 0.0 and box.x + box.width <= 390.0)
     }
+  })
+}
+
+fn rename(lead: TestClient, id: SkillId, name: SkillName) {
+  saved = lead.send(Server.skills.one(id)).details
+  _ = lead.send(Server.skills.update(id, Edit.of(saved, Details { ..saved, name })))
+}
+
+test "whatever the longest names are made of, each screen fits, with its dialogs and messages" {
+  set_time_limit(5m)
+  filler = each(Filler.all)
+  play(() => {
+    lead = lead_with_starter_map()
+    (root, topic) = (SkillName(filler.text(40)), SkillName("M" + filler.text(39)))
+    rename(lead, fractions, root)
+    rename(lead, limits, topic)
+
+    // This gets a suggested link and a suggested refresher.
+    other = SkillName("Q" + filler.text(39))
+    unlinked = lead.send(Server.skills.add(Details { name: other, strand: :algebra }))
+    (tutor, tutor_id) = renamed("w".repeat(64), UserName(filler.text(100)))
+    id = report(tutor, 3, limits, 0, shaky: [fractions, unlinked])[0]
+    calendar.start_on(lead, limits, 10)
+    calendar.add(lead, fractions, [3])
+
+    tab = leads_phone()
+    for address in [
+      "/",
+      "/?filed_by={tutor_id}&topic={limits}",
+      "/reports",
+      "/reports/{id}",
+      "/people",
+      "/skills",
+      "/skills/{limits}",
+      "/skills/{fractions}",
+    ] {
+      tab.visit(address)
+      expect_fits(tab, filler)
+    }
+
+    // A list of matches, and the refusal of a circle.
+    tab.type("Add a prerequisite", topic)
+    expect_fit(tab, 390, filler.can_wrap)
+    tab.press("enter")
+    expect tab.count(css(".alert.danger")) == 1
+    expect_fits(tab, filler)
+
+    tab.visit("/plan")
+    expect_fits(tab, filler)
+    for (button, way_out) in [("Move the start", "Close"), ("Cancel the refresher", "Keep it")] {
+      tab.click(css("[aria-label^='{button}']"))
+      expect_fits(tab, filler)
+      tab.click(way_out)
+    }
+
+    tab.click(css("[aria-label^=Book]"))
+    expect_fits(tab, filler)
+
+    // Retiring a skill puts a badge after its name.
+    lead.send(Server.skills.set_retired(fractions, true))
+    for address in ["/", "/plan", "/skills"] {
+      tab.visit(address)
+      expect_fits(tab, filler)
+    }
+
+    tab.visit("/report")
+    tab.click(css("[name=topic][value='{limits}']"))
+    pick(tab, "Add another shaky skill", other)
+    expect_fits(tab, filler)
   })
 }
