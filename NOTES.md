@@ -34,7 +34,7 @@ The screens:
 - No name changes how the address or the words beside it read.
 - An open first screen shows the same "Set for" as a new one, within a minute of midnight in UTC.
 - A highlight in the flows, and its figures, belong to the topic or root that the keyboard or the pointer is on.
-- No lesson or quick check that the app accepts makes a screen wider than a phone.
+- No name, lesson or quick check that the app accepts makes a screen wider than a phone.
 
 ## Other rules that a user would notice
 - A session's topic is a skill in the Calculus strand. Another calculus skill can be its root, but the topic itself can't be ticked. If a ticked skill is chosen as the topic, its tick comes back when another is chosen.
@@ -62,6 +62,7 @@ The screens:
 - The history's search looks in topics and roots, and for a lead, in tutors' names and email addresses too.
 - People may share a name, and change their own. So wherever a lead is shown who filed a report, that account's address is with the name, even if it's disabled. Sorting by tutor goes by name and then by address.
 - A person's or a skill's name may be in any script, and is saved as it was typed. Its direction, and any invisible character that changes that, go no further than the name.
+- A long word wraps. A closed choice and the flows' labels may cut a long name short, and the line under the first screen's heading still has the chosen person's whole name and address. A run that a browser can't break, such as one syllable of 100 letters, is cut off at the screen's edge.
 - A disabled tutor's reports still count.
 - There may be several leads. A lead can make someone else a lead, and can demote or disable another, but not themselves.
 - An invitation belongs to the lead who sent it last. When a lead is disabled or made a tutor, each of theirs that hasn't been accepted is withdrawn in the same step, whatever its role, and even if it has expired or is disabled. Enabling or promoting them brings none back.

@@ -5,6 +5,19 @@
 
 :root { --font-heading: "Iowan Old Style", Charter, "Bitstream Charter", Georgia, serif }
 
+/* A name or a lesson may be one long word. A few scripts have runs that can't be broken even so,
+   and those are cut off. */
+body { overflow-wrap: anywhere }
+main { overflow-x: clip }
+
+/* Nor does such text push a notice's button, or a list of matches, out of sight. */
+[role=alert] :not(button) { min-width: 0 }
+[role=listbox] { max-width: 100% }
+[role=option] .dotted { white-space: normal }
+
+/* A number isn't broken. */
+.place, .helped, .number { white-space: nowrap }
+
 .brand { font-family: var(--font-heading) }
 .short-form { max-width: 28rem }
 section.stack { --gap: 0.75rem }
@@ -45,20 +58,16 @@ fieldset[name=code] { display: contents }
 .dotted { display: inline-flex; align-items: baseline; gap: 0.5em }
 .place { display: inline-block; width: 1.75rem; color: var(--muted-foreground); font-variant-numeric: tabular-nums }
 .filters :is(select, input) { width: auto }
-.filters select.person { max-width: min(24em, 90vw) }
+.filters select { max-width: min(24em, 90vw) }
 .legend { max-width: none; justify-content: center; font-size: 0.8rem; --gap: 0.25rem 1.25rem }
 form:has(.report) { width: 100%; max-width: none }
 .list:empty { display: none }
 .stats .badge { font-family: var(--font-sans); letter-spacing: normal }
 
-/* A lesson or a quick check may have a long link in it. */
-.written { white-space: pre-line; overflow-wrap: anywhere }
-
-/* A few scripts have runs that can't be broken at all. One is cut off, and doesn't widen the screen. */
-main { overflow-x: clip }
+/* A word such as "Pythagorean" has to fit half of a phone. */
+@media (width < 28rem) { .stats .root-name { font-size: 7vw } }
 
 /* Who filed a report. When the history's rows are cards, an address needs a card's whole width. */
-.filed-by { overflow-wrap: anywhere }
 .filed-by small { display: block }
 td:has(.filed-by) { flex-basis: 100%; order: 1 }
 

@@ -116,6 +116,21 @@ test "the three choices fit a phone, whether or not a topic with a long name is 
   })
 }
 
+test "an ordinary name isn't broken in the headline on a phone" {
+  set_time_limit(2m)
+  play(() => {
+    lead = lead_with_starter_map()
+    rename(lead, fractions, "Pythagorean")
+    report(lead, 1, limits, 0, shaky: [fractions])
+    tab = leads_phone()
+    for width in [320, 390] {
+      tab.resize(width, 800)
+      [count, name] = tab.bounding_boxes(css(".stats dt + dd")) else panic("there are two")
+      expect name.height <= count.height
+    }
+  })
+}
+
 fn rename(lead: TestClient, id: SkillId, name: SkillName) {
   saved = lead.send(Server.skills.one(id)).details
   _ = lead.send(Server.skills.update(id, Edit.of(saved, Details { ..saved, name })))

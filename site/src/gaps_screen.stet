@@ -73,7 +73,7 @@ view GapsScreen(
 // The id comes with the figures, so this doesn't name a new choice while the last one's are
 // showing.
 view WhoseReports(person_id: Text?, people: [Filer]) {
-  <p class="filed-by">
+  <p>
     "Every report"
     if people.first_where(it => person_id == it.id) is some(person) {
       " filed by {label_of(person)}"
@@ -102,7 +102,7 @@ view Filters(
     <select aria-label="Period" value={edit @period}>
       for choice in Period.all { <option value={choice.name}>{choice.label}</option> }
     </select>
-    <select class="person" aria-label="Filed by" value={edit @filed_by}>
+    <select aria-label="Filed by" value={edit @filed_by}>
       <option value="">"Everyone"</option>
       for person in people { <option value={person.id}>{label_of(person)}</option> }
     </select>
@@ -143,7 +143,7 @@ view Headlines(overview: Overview, all_skills: [Skill]) {
 
       <div>
         <dt>"Most common root"</dt>
-        <dd>
+        <dd class="root-name">
           {name_of(all_skills, first.skill)}
           if with_ids(all_skills, [first.skill]) is [skill] { <RetiredMark skill={skill}/> }
         </dd>

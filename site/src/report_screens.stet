@@ -25,7 +25,7 @@ view ReportScreen(id: Text) at "/reports/{id}" in Shell {
   <header>
     <hgroup>
       <h1>"A session on {@topic}"</h1>
-      <p class="filed-by">
+      <p>
         "{locale.date(@held.day)}, reported by {contained(@opened.tutor)}"
         // An address may have right-to-left letters too.
         if @tutor_email is some(email) { " " <bdi>"({email})"</bdi> }

@@ -105,6 +105,6 @@ pub view Written(text: Str, instead: Str) {
   if text.is_blank() {
     <p class="muted">{instead}</p>
   } else {
-    <p class="written">{text}</p>
+    <p style.white-space="pre-line">{text}</p>
   }
 }
