@@ -1,8 +1,5 @@
 # Notes
 
-## Open question
-- **Should a tutor be able to choose other people under "Filed by"?** The ticket lists everyone who has a report, without saying for whom. A colleague's figures would show a tutor who filed those reports, and the list alone shows who has filed any, which a rule below forbids. So a lead gets the whole list, and a tutor gets only Everyone and themselves. Offering more means giving up that rule.
-
 ## Rules that must always hold
 Who may see and do what:
 - A visitor sees only the sign-in form. Nobody joins without an invitation from a lead.
@@ -98,3 +95,10 @@ Limits that the owner has accepted:
 - Reports aren't limited. One account can file enough to skew the ranking and slow the totals. A lead can disable it, and has to delete its reports one at a time.
 - Unsaved ticks aren't kept on the device, so a phone that discards the tab, or reloads without asking, loses them.
 - A removed lead's screen isn't wiped while it's offline or hidden. It keeps what it was showing, which may have names and addresses, until it's back.
+- The plan's today is UTC's, wherever the user is.
+- A removed lead's accepted invitations and their promotions stand, so whoever removes one should look over the leads in People.
+- People doesn't say that an invitation's mail was refused, or that disabling an invitee ended their link. Inviting again sends a new one.
+- Skill names that differ by an invisible character can count as different.
+- Signing out in one tab drops an unsaved report in another.
+- A lead who is made a tutor keeps an open "New skill" dialog, whose save is refused.
+- The history's search doesn't find "No gap".

@@ -2,14 +2,14 @@
 
 A web app for a tutoring service, written in Stet. The curriculum lead keeps a map of which math skills build on which. After a session, a tutor picks the calculus topic and ticks the earlier skills that were shaky or solid. The app traces each report to its *roots*, the deepest shaky skills, draws the flows from topics to roots, and ranks the refreshers that would help the most sessions. "Filed by" narrows those to one person's reports. A lead can choose anyone who has filed one, and a tutor only themselves.
 
-Under Plan, the lead sets the day that each topic starts and the days of each skill's refreshers. From past reports, the app forecasts how many sessions those would help, and suggests the refreshers that are missing. A skill's screen says whether each of its refreshers helped, comparing each topic with itself. The lead is also shown links that the reports suggest and the map lacks. NOTES.md has the rules, and the limits that the owner has accepted.
+Under Plan, the lead sets the day that each topic starts and the days of each skill's refreshers. From past reports, the app forecasts how many sessions those would help, and suggests the refreshers that are missing. The plan's today is UTC's, wherever the user is. A skill's screen says whether each of its refreshers helped, comparing each topic with itself. The lead is also shown links that the reports suggest and the map lacks. NOTES.md has the rules, and the limits that the owner has accepted.
 
 ## Starting it
     ADMIN_EMAIL=you@example.com ADMIN_PASSWORD=a-long-password stet run --watch
 
 Open http://127.0.0.1:8081 and sign in with those, as the lead. Load the starter map or add your own skills, and invite tutors under People. `stet run` prints each invitation's link in place of mailing it. It and the tests need Node 22.15 or later, and the tests also use Chromium and Python 3.
 
-Disabling a lead, or making them a tutor, withdraws the invitations of theirs that haven't been accepted. **An invitation that was saved before the app recorded senders has no known sender, and is left alone.** Withdraw it under People, or send it again, which makes it yours.
+Disabling a lead, or making them a tutor, withdraws the invitations of theirs that haven't been accepted. Their accepted invitations and their promotions stand, so whoever removes one should look over the leads in People. **An invitation that was saved before the app recorded senders has no known sender, and is left alone.** Withdraw it under People, or send it again, which makes it yours.
 
 **Back up before deploying the version that added the plan.** It keeps each saved refresher day, but an earlier version can't open the data afterward.
 
@@ -56,15 +56,15 @@ Three more rules are proved of the functions that decide them. That each screen'
 
 **Checked on every change,** which isn't saved if it fails: links and reports only mention skills that exist, a report doesn't tick its own topic, a skill has up to 100 refresher days and none twice, only a lead sets someone else's name, an open invitation keeps its sender, and that sender is still a lead who isn't disabled. The proved rules about who may change what, and about circles and skills' names, are checked then too.
 
-**Checked by the compiler:** no change skips its proof, and only three functions look inside a saved report. One opens it for its tutor or a lead, one gives every report, without its tutor, to the code that counts them, and one is the check above.
+**Checked by the compiler:** no change skips its proof, and only three functions look inside a saved report. One opens it for its tutor or a lead, one gives every report, without its tutor, to the code that counts them, and one is the check above. In the page, only site/src/today.stet reads the clock.
 
-**Only tested:** everything else. That includes which reports are accepted, that a correction saves what was entered, the rows of the history, its order and its search, the limits on dates and on 500 skills, which changes to the calendar are accepted and what they save, a skill's weekly figures, the suggested links, the wording of a refused circle, signing in, invitations and roles. The tests have stale screens, lost replies, a killed server, two leads acting at once, a reload or Back in each form, a lead who is made a tutor with a screen open, an invitation that's sent or accepted as its sender is removed, and data that an earlier version saved. test/busy_year.sh files 10,000 reports with the built server, and compares its flows and ranking with a separate count, for everyone and by person. test/full_map.sh does the same on a map of 500 skills, and test/crowded_reports.sh with reports that tick hundreds of them. Each fails if a read takes 3 seconds. The first and the last also compare the plan with a separate count, and the first does each refresher's effect too. slow/full_plan.sh, which takes over a minute and is run by hand, does both with 500 starts and 50,000 refreshers. test/many_invitations.sh disables a lead who has 10,000 open invitations. The map's layout is tested with up to 500 skills, and its drawing with 67. That no link touches another box is tested on the starter map's drawing, and on the layout of generated maps of 40 skills.
+**Only tested:** everything else. That includes which reports are accepted, that a correction saves what was entered, the rows of the history, its order and its search, the limits on dates and on 500 skills, which changes to the calendar are accepted and what they save, a skill's weekly figures, the suggested links, the wording of a refused circle, signing in, invitations and roles. The tests have stale screens, lost replies, a killed server, two leads acting at once, a reload or Back in each form, a lead who is made a tutor with a screen open, an invitation that's sent or accepted as its sender is removed, and data that an earlier version saved. test/busy_year.sh files 10,000 reports with the built server, and compares its flows and ranking with a separate count, for everyone and by person. test/full_map.sh does the same on a map of 500 skills, and test/crowded_reports.sh with reports that tick hundreds of them. Each fails if a read takes 3 seconds. The first and the last also compare the plan with a separate count, and the first does each refresher's effect too. slow/full_plan.sh, which takes over a minute and is run by hand, does both with 500 starts and 50,000 refreshers. test/many_invitations.sh disables a lead who has 10,000 open invitations. test/reading_order.sh gives a person and three skills names that change the direction of text, and checks the order in which Chromium draws each line. The screens are also measured from 320 to 1,280 pixels wide with the longest names, lessons and quick checks, and compared with new ones after midnight. The flows' highlight is checked against a separate count as reports come and go. The map's layout is tested with up to 500 skills, and its drawing with 67. That no link touches another box is tested on the starter map's drawing, and on the layout of generated maps of 40 skills.
 
 ## The code
-- share/ has the map and the tracing, which the server and the page both use. Start with session.stet.
+- share/ has the map, the tracing and how a name is written among other words, which the server and the page both use. Start with session.stet.
 - src/ is the server. state.stet has the saved data and its rules, and access.stet says who may see what. gaps.stet has the first screen's totals, and filers.stet its list of people. calendar.stet changes the plan, and plan.stet reads it. saved_links.stet, privacy.stet and the files that begin with true_ are only for the proofs.
 - site/ is the page, which starts in site/src/app.stet.
-- dev/chromium.sh starts Chromium for test/play.sh, so that cleaning up after it doesn't fail on a busy machine.
+- dev/chromium.sh starts Chromium for test/play.sh and test/reading_order.sh, so that cleaning up after them doesn't fail on a busy machine.
 
 The page uses Stet's look, data table, zoomable frame, combobox, dialogs, toasts, tooltips and icons. It leaves out `tree_view`, since a skill can be beneath several others, `MultiSelect`, since each link is saved or refused by itself, and `drafts.Autosave`, which can't keep a report's ticks. "Filed by" is a plain select and not a combobox, to match Topic and Period beside it. Stet has no part for charts, so the flows and the map are drawn here. The plan's calendar is the look's list and not a data table, since it's always in the order of its days, and shows each date once.
 
