@@ -5,7 +5,9 @@ import ../../share/totals { Overview }
 // A bar stands for one skill, or at the bottom of a long column, for all the rest.
 pub data Bar { skills: List<SkillId>, top: F64, height: F64 }
 
-pub fn Bar.skill(self) -> SkillId? { if @skills is [id] { id } else { none } }
+pub fn Bar.skill(self) -> SkillId? {
+  if @skills is [id] { id } else { none }
+}
 
 // `topic` and `root` are the positions of the bars that it joins.
 pub data Ribbon { topic: Int, root: Int, count: Int, topic_top: F64, root_top: F64, height: F64 }
