@@ -3,14 +3,14 @@ import server/access_test { Customer }
 import server/scenarios { Reply, TestClient, anonymous }
 import server/two_worlds
 import ../share/curriculum { Details }
-import ./account { joined, signed_in }
+import ./filers
+import ./gaps
+import ./helpers { id_of, joined, signed_in }
 import ./main { play }
-import ./people { invited }
 import ./reports { session_on }
 import ./skills { fractions, lead_with_map, limits }
 import ./starter_map
-import ./gaps
-import ./filers
+import ./people
 
 // This fails if a tutor can see or change what's another's, or use what's only for a lead. It finds
 // each export by itself, so what's meant to be shared is listed here.
@@ -33,7 +33,7 @@ test "each route keeps users apart" with scenarios {
 test "only a lead can tell what a tutor's email address is" with scenarios {
   set_time_limit(5m)
   two_worlds.run(play, worlds => {
-    (lead, (bo, _)) = (signed_in("lead"), invited("bo"))
+    (lead, bo) = (signed_in("lead"), joined("bo"))
     _ = worlds.secretly_either(
       owner: lead,
       outsiders: [copy bo, anonymous()],
@@ -65,8 +65,8 @@ type Sequel = corrected | deleted_by_tutor | deleted_by_lead | tutor_disabled
 // of her own, asks about the second of them after its sequel.
 fn expect_tutor_stays_hidden(sequel: Sequel) {
   two_worlds.run(play, worlds => {
-    (lead, (ann, ann_id), bo) = (lead_with_map(), invited("ann"), joined("bo"))
-    (cy, cy_id) = invited("cy", :lead)
+    (lead, ann, bo, cy) = (lead_with_map(), joined("ann"), joined("bo"), joined("cy", :lead))
+    (ann_id, cy_id) = (id_of(lead, "ann"), id_of(lead, "cy"))
     _ = lead.send(Server.people.set_role(cy_id, :tutor))
     (held, amended) = (session_on(limits, shaky: [fractions]), session_on(limits, days_ago: 9))
     _ = cy.send(Server.reports.file(held))
@@ -134,9 +134,10 @@ const only_for_leads = """
 
 // This is called for each of two tutors, on one server.
 fn set_up_users(name: Str) -> Customer {
-  ((tutor, tutor_id), signed_out, lead) = (invited(name), joined("old-{name}"), signed_in("lead"))
+  (tutor, signed_out, lead) = (joined(name), joined("old-{name}"), signed_in("lead"))
   expect signed_out.post("/_calls/sign_out", "").status() == 204
-  (leaver, leaver_id) = invited("left-{name}", :lead)
+  leaver = joined("left-{name}", :lead)
+  (tutor_id, leaver_id) = (id_of(lead, name), id_of(lead, "left-{name}"))
   topic = lead.send(Server.skills.add(Details { name: "Topic of {name}", strand: :calculus }))
   skill = lead.send(Server.skills.add(Details { name: "Skill of {name}", strand: :algebra }))
   other = lead.send(Server.skills.add(Details { name: "Other of {name}", strand: :algebra }))

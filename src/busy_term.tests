@@ -7,7 +7,7 @@ import server/scenarios { TestClient }
 import ../share/curriculum { SkillId }
 import ../share/prerequisites { Prerequisites, has_way_down }
 import ../share/session { Mark, Session }
-import ./account { joined, signed_in }
+import ./helpers { joined, signed_in }
 import ./main { play }
 import ./reports { march_1 }
 import ./skills { Skill }

@@ -3,15 +3,14 @@ import tasks
 import test_tabs { BrowserTab, css }
 import server/scenarios { TestClient }
 import ../share/curriculum { Details }
-import ./account { joined }
+import ./helpers { joined }
 import ./main { play }
-import ./people { invited }
+import ./plan
 import ./reports { session_on }
+import ./skills { lead_with_map }
 import ./starter_skills {
   chain_rule, factoring, fractions, lead_with_starter_map, limits, power_rule,
 }
-import ./plan
-import ./skills { lead_with_map }
 
 with scenarios
 
@@ -125,7 +124,7 @@ test "a retired skill gets no new refresher day, and keeps those it has until th
 
 test "a refresher that another lead has moved can't be moved or cancelled from its old day" {
   play(() => {
-    (lead, (bo, _)) = (lead_with_starter_map(), invited("bo", :lead))
+    (lead, bo) = (lead_with_starter_map(), joined("bo", :lead))
     add(lead, factoring, [9, 20])
     lead.send(Server.calendar.move_refresher(factoring, day(9), day(12)))
     expect refusal(bo, Server.calendar.move_refresher(factoring, day(9), day(each(9, 14)))) == gone
@@ -198,7 +197,7 @@ test "a skill that's no longer a topic keeps its start, which can be cleared but
 
 test "a start isn't set, moved or cleared by a lead who hasn't seen its latest day" {
   play(() => {
-    (lead, (bo, _)) = (lead_with_starter_map(), invited("bo", :lead))
+    (lead, bo) = (lead_with_starter_map(), joined("bo", :lead))
     start_on(lead, limits, 12)
     for stale in [
       starting(limits, none, 14),
@@ -264,7 +263,7 @@ test "a plan that's left open moves on at midnight" with test_tabs {
 test "of two leads who change one day at once, just one does, and two new days are both kept" {
   play(() => {
     simulate(only: [], () => {
-      leads = [lead_with_map(), invited("bo", :lead).0]
+      leads = [lead_with_map(), joined("bo", :lead)]
       topic = skills.limits
       start_on(leads[0], topic, 10)
       add(leads[0], topic, [9])

@@ -5,15 +5,14 @@
 import test_tabs
 import server/scenarios
 import ../share/curriculum { Details, SkillId }
-import ./account { signed_in }
 import ./calendar { refresher_days }
-import ./invitations { accepts, invite, listed }
-import ./main { play_with_files }
-import ./people { id_of }
-import ./skill_names { taken_by, try_adding, try_renaming }
-import ./starter_skills { exponent_rules, factoring, fractions, logarithms }
 import ./gaps
+import ./helpers { accepts, id_of, invite, signed_in, users }
+import ./main { play_with_files }
+import ./skill_names { taken_by, try_adding, try_renaming }
 import ./skills
+import ./starter_skills { exponent_rules, factoring, fractions, logarithms }
+import ./people
 
 with scenarios
 
@@ -47,9 +46,9 @@ test "an invitation with no known sender is left alone, unless it's sent again" 
     code = if is_sent_again { invite(signed_in("b"), "c") } else { code_of_c }
     withdrawn = lead.send(Server.people.set_disabled(id_of(lead, "b"), true))
     if is_sent_again {
-      expect withdrawn == ["c@example.com"] and listed(lead) == ["lead", "b"] and not accepts(code)
+      expect withdrawn == ["c@example.com"] and users(lead) == ["lead", "b"] and not accepts(code)
     } else {
-      expect withdrawn.is_empty() and listed(lead) == ["lead", "b", "c"] and accepts(code)
+      expect withdrawn.is_empty() and users(lead) == ["lead", "b", "c"] and accepts(code)
     }
   })
 }

@@ -5,8 +5,12 @@ import server/scenarios { TestClient, anonymous }
 import ../share/curriculum { SkillId }
 import ../share/period { Period }
 import ../share/totals { Overview }
+import ./account
+import ./busy_term
+import ./calendar
+import ./gaps
+import ./helpers { id_of, joined, take_name }
 import ./main { play }
-import ./namesakes { renamed }
 import ./people
 import ./refreshers { report }
 import ./reports { session_on }
@@ -15,31 +19,30 @@ import ./starter_skills {
   rational,
 }
 import ./state { UserName }
-import ./gaps
-import ./account
-import ./busy_term
-import ./calendar
 
 with scenarios, test_tabs
 
-data Tutor { client: TestClient, id: Text }
-data Team { lead: TestClient, a: Tutor, b: Tutor, c: Tutor }
-
-fn tutor(name: UserName) -> Tutor {
-  (client, id) = renamed(name.lower_ascii(), name)
-  Tutor { client, id }
+data Team {
+  lead: TestClient,
+  a: TestClient,
+  b: TestClient,
+  c: TestClient,
+  a_id: Text,
+  b_id: Text,
+  c_id: Text,
 }
 
 // A and B have six reports each, and C has none. B joins and files first, but is listed second.
 fn team() -> Team {
-  (lead, b, a, c) = (lead_with_starter_map(), tutor("B"), tutor("A"), tutor("C"))
-  report(b.client, 4, limits, -3, shaky: [fractions, rational])
-  report(a.client, 3, limits, -3, shaky: [factoring])
-  report(a.client, 1, chain_rule, -3, shaky: [fractions, power_rule])
-  report(a.client, 2, chain_rule, -40, shaky: [composition])
-  report(b.client, 1, limits, -3, shaky: [fractions, factoring])
-  report(b.client, 1, chain_rule, -3)
-  Team { lead, a, b, c }
+  lead = lead_with_starter_map()
+  (b, a, c) = (joined("b", name: "B"), joined("a", name: "A"), joined("c", name: "C"))
+  report(b, 4, limits, -3, shaky: [fractions, rational])
+  report(a, 3, limits, -3, shaky: [factoring])
+  report(a, 1, chain_rule, -3, shaky: [fractions, power_rule])
+  report(a, 2, chain_rule, -40, shaky: [composition])
+  report(b, 1, limits, -3, shaky: [fractions, factoring])
+  report(b, 1, chain_rule, -3)
+  Team { lead, a, b, c, a_id: id_of(lead, "a"), b_id: id_of(lead, "b"), c_id: id_of(lead, "c") }
 }
 
 // The sessions with a gap, all the sessions, and each refresher's.
@@ -56,15 +59,15 @@ fn summary(sent: Overview) -> Summary {
 
 test "the server counts just one person's reports, within the topic and the period" {
   play(() => {
-    Team { lead, a, b, c } = team()
+    Team { lead, a, a_id, b_id, c_id, .. } = team()
     expect summary(lead.send(Server.gaps.overview(:term, none)))
       == (11, 12, [(fractions, 6), (factoring, 4), (composition, 2)])
-    expect summary_of(lead, :term, none, b.id) == (5, 6, [(fractions, 5), (factoring, 1)])
-    expect summary_of(lead, :ever, none, c.id) == (0, 0, [])
-    for user in [lead, a.client] {
-      expect summary_of(user, :term, none, a.id)
+    expect summary_of(lead, :term, none, b_id) == (5, 6, [(fractions, 5), (factoring, 1)])
+    expect summary_of(lead, :ever, none, c_id) == (0, 0, [])
+    for user in [lead, a] {
+      expect summary_of(user, :term, none, a_id)
         == (6, 6, [(factoring, 3), (composition, 2), (fractions, 1)])
-      expect summary_of(user, :month, chain_rule, a.id) == (1, 1, [(fractions, 1)])
+      expect summary_of(user, :month, chain_rule, a_id) == (1, 1, [(fractions, 1)])
     }
   })
 }
@@ -73,17 +76,17 @@ const refusal = "Only a lead can see the gaps in someone else's sessions."
 
 test "a tutor can't choose anyone else, and the refusal doesn't say who has reports" {
   play(() => {
-    Team { lead, a, b, c } = team()
-    for id in [b.id, c.id, people.id_of(lead, "lead"), "nobody"] {
-      expect a.client.send(Server.gaps.of_person(:ever, none, id)) fails e
+    Team { lead, a, a_id, b_id, c_id, .. } = team()
+    for id in [b_id, c_id, id_of(lead, "lead"), "nobody"] {
+      expect a.send(Server.gaps.of_person(:ever, none, id)) fails e
         and e.kind is :forbidden
         and e.message == refusal
-      expect a.client.send(Server.filers.list(id)) fails e
+      expect a.send(Server.filers.list(id)) fails e
         and e.kind is :forbidden
         and e.message == refusal
     }
 
-    expect anonymous().send(Server.gaps.of_person(:ever, none, a.id)) fails e
+    expect anonymous().send(Server.gaps.of_person(:ever, none, a_id)) fails e
       and e.kind is :signed_out
   })
 }
@@ -94,17 +97,17 @@ fn offered(user: TestClient, chosen: Text? = none) -> List<Text> {
 
 test "a lead is offered each person who has a report, and a tutor only themselves" {
   play(() => {
-    Team { lead, a, b, c } = team()
+    Team { lead, b, c, a_id, c_id, .. } = team()
     expect offered(lead) == ["A a@example.com", "B b@example.com"]
-    expect offered(lead, a.id) == offered(lead)
-    expect offered(lead, c.id) == ["A a@example.com", "B b@example.com", "C c@example.com"]
+    expect offered(lead, a_id) == offered(lead)
+    expect offered(lead, c_id) == ["A a@example.com", "B b@example.com", "C c@example.com"]
     expect lead.send(Server.filers.list("nobody")) fails e and e.kind is :not_found
 
-    expect offered(b.client) == ["B b@example.com"]
-    expect offered(c.client).is_empty() and offered(c.client, c.id) == ["C c@example.com"]
+    expect offered(b) == ["B b@example.com"]
+    expect offered(c).is_empty() and offered(c, c_id) == ["C c@example.com"]
     expect anonymous().send(Server.filers.list(none)) fails e and e.kind is :signed_out
 
-    report(c.client, 1, limits, -366)
+    report(c, 1, limits, -366)
     expect offered(lead) == ["A a@example.com", "B b@example.com", "C c@example.com"]
   })
 }
@@ -115,7 +118,7 @@ test "the people go by name, whatever its case, and then by address" {
     people: List<(Text, UserName)> = [
       ("t10", "Sam"), ("a", "Zoe"), ("t2", "sam"), ("t1", "Sam"), ("t01", "Sam"), ("z", "ann"),
     ]
-    for (address, name) in people { report(renamed(address, name).0, 1, limits, 0) }
+    for (address, name) in people { report(joined(address, name: name), 1, limits, 0) }
     expect lead.send(Server.filers.list(none)).map(filer => Text(filer.email.cut('@').0))
       == ["z", "t01", "t1", "t2", "t10", "a"]
   })
@@ -143,16 +146,16 @@ const of_b = "5 of 6: Fractions 5, Factoring 1"
 
 test "choosing a person changes the headlines, the flows, the ranking and the subtitle" {
   play(() => {
-    Team { lead, a, b, .. } = team()
+    Team { lead, a_id, b_id, .. } = team()
     tab = lead.open_tab("/")
     expect choices(tab) == ["Everyone", "A (a@example.com)", "B (b@example.com)"]
     expect tab.value("Filed by") == "" and figures_on(tab) == everyones
 
-    tab.type("Filed by", a.id)
+    tab.type("Filed by", a_id)
     expect figures_on(tab) == of_a and subtitle(tab) == subtitle_for("A (a@example.com)")
     expect tab.texts(css(".together")).map(text => Text(text.cut(' ').0)) == ["50%", "83%", "100%"]
 
-    tab.type("Filed by", b.id)
+    tab.type("Filed by", b_id)
     expect figures_on(tab) == of_b and subtitle(tab) == subtitle_for("B (b@example.com)")
     expect gaps.ribbons(tab) == ["Limits → Fractions: 5", "Limits → Factoring: 1"]
 
@@ -164,9 +167,9 @@ test "choosing a person changes the headlines, the flows, the ranking and the su
 
 test "the person stays chosen through a topic's link, a reload, Back and an empty screen" {
   play(() => {
-    Team { lead, a, b, .. } = team()
+    Team { lead, a_id, b_id, .. } = team()
     tab = lead.open_tab("/")
-    tab.type("Filed by", a.id)
+    tab.type("Filed by", a_id)
     tab.type("Period", "month")
     expect figures_on(tab) == "4 of 4: Factoring 3, Fractions 1"
     tab.click(css(".topics a", text: "Chain rule"))
@@ -176,18 +179,18 @@ test "the person stays chosen through a topic's link, a reload, Back and an empt
     bookmarked = lead.open_tab(tab.address())
     for shown in [tab, bookmarked] {
       expect ["Topic", "Period", "Filed by"].map(label => shown.value(label))
-        == ["{chain_rule}", "month", a.id]
+        == ["{chain_rule}", "month", a_id]
       expect figures_on(shown) == "1 of 1: Fractions 1"
     }
 
     tab.back()
-    expect figures_on(tab) == "4 of 4: Factoring 3, Fractions 1" and tab.value("Filed by") == a.id
+    expect figures_on(tab) == "4 of 4: Factoring 3, Fractions 1" and tab.value("Filed by") == a_id
 
-    tab.type("Filed by", b.id)
+    tab.type("Filed by", b_id)
     tab.type("Topic", "{chain_rule}")
     expect tab.is_visible("Nothing was shaky in 1 session.")
     tab.type("Topic", "{power_rule}")
-    expect tab.is_visible("No sessions to trace") and tab.value("Filed by") == b.id
+    expect tab.is_visible("No sessions to trace") and tab.value("Filed by") == b_id
     expect tab.is_visible("None has been reported by this person for these topics and dates.")
   })
 }
@@ -195,20 +198,20 @@ test "the person stays chosen through a topic's link, a reload, Back and an empt
 test "a tutor chooses themselves on a phone, and each open screen follows their reports" {
   set_time_limit(2m)
   play(() => {
-    Team { lead, a, .. } = team()
-    (phone, desk) = (a.client.open_tab("/"), lead.open_tab("/?filed_by={a.id}"))
+    Team { lead, a, a_id, .. } = team()
+    (phone, desk) = (a.open_tab("/"), lead.open_tab("/?filed_by={a_id}"))
     phone.resize(390, 800)
     expect choices(phone) == ["Everyone", "A (a@example.com)"] and figures_on(phone) == everyones
-    phone.type("Filed by", a.id)
+    phone.type("Filed by", a_id)
     expect figures_on(phone) == of_a
 
     held = session_on(limits, shaky: [factoring])
-    id = a.client.send(Server.reports.file(held))
+    id = a.send(Server.reports.file(held))
     expect_figures([phone, desk], "7 of 7: Factoring 4, Composition 2, Fractions 1")
     corrected = session_on(limits)
-    _ = a.client.send(Server.reports.correct(id, Edit.of(held, corrected)))
+    _ = a.send(Server.reports.correct(id, Edit.of(held, corrected)))
     expect_figures([phone, desk], "6 of 7: Factoring 3, Composition 2, Fractions 1")
-    a.client.send(Server.reports.delete(Seen.of(reports.Report { id, session: corrected })))
+    a.send(Server.reports.delete(Seen.of(reports.Report { id, session: corrected })))
     expect_figures([phone, desk], of_a)
   })
 }
@@ -219,17 +222,17 @@ fn expect_figures(tabs: [BrowserTab], expected: Str) {
 
 test "two people with one name are both offered, even if one is disabled" {
   play(() => {
-    Team { lead, a, b, .. } = team()
+    Team { lead, b, a_id, b_id, .. } = team()
     tab = lead.open_tab("/")
-    _ = b.client.send(Server.account.rename(Edit.of(UserName("B"), UserName("A"))))
-    _ = lead.send(Server.people.set_disabled(b.id, true))
+    take_name(b, "A")
+    _ = lead.send(Server.people.set_disabled(b_id, true))
     expect becomes_true(15s, () => {
       choices(tab) == ["Everyone", "A (a@example.com)", "A (b@example.com)"]
     })
 
-    tab.type("Filed by", a.id)
+    tab.type("Filed by", a_id)
     expect figures_on(tab) == of_a and subtitle(tab) == subtitle_for("A (a@example.com)")
-    tab.type("Filed by", b.id)
+    tab.type("Filed by", b_id)
     expect figures_on(tab) == of_b and subtitle(tab) == subtitle_for("A (b@example.com)")
   })
 }
@@ -238,11 +241,11 @@ test "two people with one name are both offered, even if one is disabled" {
 test "a person who takes another's name and address is shown with their own, and their own figures" {
   name = UserName("A (a@example.com)" + each("\u{202e}", "\u{2069}\u{202e}", "\u{2067}"))
   play(() => {
-    (lead, a, (b, b_id)) = (lead_with_starter_map(), tutor("A"), renamed("b", name))
-    report(a.client, 3, limits, 0, shaky: [factoring])
+    (lead, a, b) = (lead_with_starter_map(), joined("a", name: "A"), joined("b", name: name))
+    report(a, 3, limits, 0, shaky: [factoring])
     report(b, 4, limits, 0, shaky: [fractions])
     tab = lead.open_tab("/")
-    tab.type("Filed by", b_id)
+    tab.type("Filed by", id_of(lead, "b"))
     expect figures_on(tab) == "4 of 4: Fractions 4"
     expect subtitle(tab).ends_with(" (b@example.com), traced down to its deepest shaky skills.")
     expect b.send(Server.account.my_name()) == name
@@ -252,7 +255,7 @@ test "a person who takes another's name and address is shown with their own, and
 test "a person whose last report is deleted stays chosen, until another choice is made" {
   play(() => {
     (lead, label) = (team().lead, "Curriculum lead (lead@example.com)")
-    (tab, lead_id) = (lead.open_tab("/"), people.id_of(lead, "lead"))
+    (tab, lead_id) = (lead.open_tab("/"), id_of(lead, "lead"))
     id = report(lead, 1, limits, 0, shaky: [fractions])[0]
     expect becomes_true(15s, () => choices(tab).last() == label)
     tab.type("Filed by", lead_id)
@@ -270,8 +273,8 @@ test "a person whose last report is deleted stays chosen, until another choice i
 
 test "a tutor who opens a lead's bookmark is refused, and is sent nothing about that person" {
   play(() => {
-    Team { a, b, .. } = team()
-    tab = a.client.open_tab("/?filed_by={b.id}")
+    Team { a, b_id, .. } = team()
+    tab = a.open_tab("/?filed_by={b_id}")
     expect tab.is_visible(refusal) and figures_on(tab) == "none"
     tab.click("Go to the first screen")
     expect figures_on(tab) == everyones and not tab.received_text().contains("b@example.com")
@@ -280,12 +283,12 @@ test "a tutor who opens a lead's bookmark is refused, and is sent nothing about 
 
 test "a lead who is made a tutor loses the other people, and a chosen one's figures" {
   play(() => {
-    Team { lead, b, c, .. } = team()
-    _ = lead.send(Server.people.set_role(c.id, :lead))
-    (whole, chosen) = (c.client.open_tab("/"), c.client.open_tab("/?filed_by={b.id}"))
+    Team { lead, c, b_id, c_id, .. } = team()
+    _ = lead.send(Server.people.set_role(c_id, :lead))
+    (whole, chosen) = (c.open_tab("/"), c.open_tab("/?filed_by={b_id}"))
     expect choices(whole).size == 3 and figures_on(chosen) == of_b
 
-    _ = lead.send(Server.people.set_role(c.id, :tutor))
+    _ = lead.send(Server.people.set_role(c_id, :tutor))
     expect becomes_true(15s, () => choices(whole) == ["Everyone"] and chosen.is_visible(refusal))
     expect figures_on(whole) == everyones and figures_on(chosen) == "none"
     expect not chosen.screen().contains("b@example.com")
@@ -294,10 +297,10 @@ test "a lead who is made a tutor loses the other people, and a chosen one's figu
 
 test "while a choice can't reach the server, the subtitle still says whose figures are showing" {
   play(() => {
-    Team { lead, a, b, .. } = team()
-    tab = lead.open_tab("/?filed_by={a.id}")
+    Team { lead, a_id, b_id, .. } = team()
+    tab = lead.open_tab("/?filed_by={a_id}")
     tab.set_network(:offline)
-    tab.type("Filed by", b.id)
+    tab.type("Filed by", b_id)
     expect figures_on(tab) == of_a and subtitle(tab) == subtitle_for("A (a@example.com)")
     tab.set_network(:ok)
     expect_figures([tab], of_b)
@@ -308,9 +311,9 @@ test "while a choice can't reach the server, the subtitle still says whose figur
 test "the three choices fit a phone, with the longest name and a long address" {
   set_time_limit(2m)
   play(() => {
-    (lead, (tutor, id)) = (team().lead, renamed("w".repeat(64), UserName("W".repeat(100))))
+    (lead, tutor) = (team().lead, joined("w".repeat(64), name: UserName("W".repeat(100))))
     report(tutor, 1, limits, 0, shaky: [fractions])
-    tab = lead.open_tab("/?filed_by={id}")
+    tab = lead.open_tab("/?filed_by={id_of(lead, tutor.name)}")
     for width in [320, 390, 768, 1024] {
       tab.resize(width, 800)
       boxes = tab.bounding_boxes(css(".filters select, h1 + p"))
@@ -329,7 +332,7 @@ test "a person's short ranking shows, even if a later page of everyone's was ope
     report(lead, 1, limits, 0, shaky: [fractions])
     tab = lead.open_tab("/")
     tab.click("Next page")
-    tab.type("Filed by", people.id_of(lead, "lead"))
+    tab.type("Filed by", id_of(lead, "lead"))
     expect figures_on(tab) == "1 of 1: Fractions 1"
   })
 }
@@ -337,11 +340,11 @@ test "a person's short ranking shows, even if a later page of everyone's was ope
 test "on a wide screen, choosing a person doesn't move the choices to another row" {
   set_time_limit(2m)
   play(() => {
-    Team { lead, a, .. } = team()
+    Team { lead, a_id, .. } = team()
     tab = lead.open_tab("/")
     tab.resize(1100, 800)
     before = tab.bounding_box("Filed by").x
-    tab.type("Filed by", a.id)
+    tab.type("Filed by", a_id)
     expect tab.bounding_box("Filed by").x == before
   })
 }
@@ -349,11 +352,11 @@ test "on a wide screen, choosing a person doesn't move the choices to another ro
 test "the plan, the map and a skill's screen use everyone's reports, whoever was chosen" {
   set_time_limit(2m)
   play(() => {
-    Team { lead, a, .. } = team()
+    Team { lead, a_id, .. } = team()
     calendar.start_on(lead, limits, 10)
     calendar.start_on(lead, chain_rule, 38)
     tab = lead.open_tab("/")
-    tab.type("Filed by", a.id)
+    tab.type("Filed by", a_id)
     tab.click("Plan")
     expect tab.texts(css("#total .count")) == ["11", "0", "0"]
 

@@ -2,13 +2,13 @@ import calls { Edit, Seen }
 import test_tabs { BrowserTab, becomes_true, css }
 import server/scenarios { TestClient, anonymous }
 import ../share/curriculum { Details }
-import ./account { joined, signed_in }
+import ./helpers { id_of, joined, signed_in }
 import ./main { play }
-import ./people { invited }
 import ./reports { session_on }
 import ./skills {
   chain_rule, exponents, factoring, fractions, lead_with_map, limits, pick, rational, unit_circle,
 }
+import ./people
 
 with scenarios, test_tabs
 
@@ -174,13 +174,13 @@ test "retiring skills changes no total, since they keep their links and their re
 
 test "the totals follow a correction and a deletion, and keep a disabled tutor's reports" {
   play(() => {
-    (lead, (ann, ann_id)) = (lead_with_map(), invited("ann"))
+    (lead, ann) = (lead_with_map(), joined("ann"))
     (held, corrected) =
       (session_on(limits, shaky: [fractions]), session_on(limits, shaky: [factoring]))
     ids = List.filled_by(4, _ => ann.send(Server.reports.file(held)))
     _ = ann.send(Server.reports.correct(ids[0], Edit.of(held, corrected)))
     ann.send(Server.reports.delete(Seen.of(ann.send(Server.reports.one(ids[1])).report)))
-    _ = lead.send(Server.people.set_disabled(ann_id, true))
+    _ = lead.send(Server.people.set_disabled(id_of(lead, "ann"), true))
     expect lead.send(Server.gaps.overview(:month, none)).ranking.map(it => (it.skill, it.sessions))
       == [(fractions, 2), (factoring, 1)]
   })

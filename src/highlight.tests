@@ -4,14 +4,14 @@ import random
 import test_tabs { BrowserTab, css, wait }
 import server/scenarios { TestClient }
 import ../share/curriculum { Details, SkillId }
-import ./account { signed_in }
+import ./helpers { signed_in }
 import ./main { play }
 import ./refreshers { report }
+import ./reports
+import ./skills
 import ./starter_skills {
   chain_rule, composition, exponent_rules, fractions, lead_with_starter_map, limits, power_rule,
 }
-import ./reports
-import ./skills
 
 with scenarios, test_tabs
 

@@ -3,30 +3,14 @@ import calls
 import tasks
 import test_tabs { css }
 import server/scenarios { TestClient, anonymous, checkpoint, kill, start }
-import ./account { mailed_code, signed_in }
+import ./helpers { accepts, id_of, invite, joined, signed_in, users }
 import ./main { play }
-import ./people { id_of, invited }
 import ./reset
 import ./roles { Role }
+import ./people
+import ./account
 
 with scenarios
-
-// Returns the code in the invitation's link.
-pub fn invite(sender: TestClient, name: Str, role: Role = :tutor) -> Text {
-  since = checkpoint()
-  sender.send(Server.people.invite(name, "{name}@example.com", role))
-  mailed_code(name, since)
-}
-
-// Tries a link, and returns whether it let its holder choose a password.
-pub fn accepts(code: Str) -> Bool {
-  anonymous().send(Server.reset.set_password(code, "a-password")) catch _ { return false }
-  true
-}
-
-pub fn listed(lead: TestClient) -> List<Text> {
-  lead.send(Server.people.list()).map(person => Text(person.email.cut('@').0))
-}
 
 fn is_mailed_a_reset(name: Str) -> Bool {
   scenarios.wait(11m)  // Nobody is mailed twice in ten minutes.
@@ -38,7 +22,7 @@ fn is_mailed_a_reset(name: Str) -> Bool {
 
 test "disabling a lead ends their invitations for good, and nobody else's" with test_tabs {
   play(() => {
-    (lead, (b, b_id)) = (signed_in("lead"), invited("b", :lead))
+    (lead, b) = (signed_in("lead"), joined("b", :lead))
     (to_c, to_d, to_e) = (invite(b, "c", :lead), invite(b, "d"), invite(lead, "e"))
     tab = lead.open_tab("/people")
     tab.click("Disable b@example.com")
@@ -50,11 +34,14 @@ test "disabling a lead ends their invitations for good, and nobody else's" with 
       start([])
     }
 
-    if each(false, true) { _ = lead.send(Server.people.set_disabled(b_id, false)) }
+    if each(false, true) {
+      _ = lead.send(Server.people.set_disabled(id_of(lead, "b"), false))
+    }
+
     expect not accepts(to_c) and not accepts(to_d)
     expect notices == ["These invitations were withdrawn: c@example.com, d@example.com"]
     expect not is_mailed_a_reset("c")
-    expect listed(lead) == ["lead", "b", "e"]
+    expect users(lead) == ["lead", "b", "e"]
     expect accepts(to_e) and is_mailed_a_reset("e")
 
     to_d_again = invite(lead, "d")
@@ -64,13 +51,13 @@ test "disabling a lead ends their invitations for good, and nobody else's" with 
 
 test "making a lead a tutor ends the invitations that haven't been accepted" with test_tabs {
   play(() => {
-    (lead, (b, _)) = (signed_in("lead"), invited("b", :lead))
+    (lead, b) = (signed_in("lead"), joined("b", :lead))
     to_c = invite(b, "c")
     expect accepts(invite(b, "d"))
     tab = lead.open_tab("/people")
     tab.click("Make b@example.com tutor")
     tab.click("Make b@example.com lead")
-    expect not accepts(to_c) and listed(lead) == ["lead", "b", "d"]
+    expect not accepts(to_c) and users(lead) == ["lead", "b", "d"]
     expect tab.texts(css(".alert")) == ["This invitation was withdrawn: c@example.com"]
     expect signed_in("d").send(Server.account.my_name()) == "d"
   })
@@ -79,7 +66,7 @@ test "making a lead a tutor ends the invitations that haven't been accepted" wit
 test "an invitation belongs to whoever sent it last" with test_tabs {
   is_last_from_b = each(false, true)
   play(() => {
-    (lead, (b, _)) = (signed_in("lead"), invited("b", :lead))
+    (lead, b) = (signed_in("lead"), joined("b", :lead))
     _ = invite(if is_last_from_b { lead } else { b }, "c")
     latest = invite(if is_last_from_b { b } else { lead }, "c")
     tab = lead.open_tab("/people")
@@ -91,7 +78,7 @@ test "an invitation belongs to whoever sent it last" with test_tabs {
 
 test "an invitation that has expired or been disabled is withdrawn too, which frees its address" {
   play(() => {
-    (lead, (b, b_id)) = (signed_in("lead"), invited("b", :lead))
+    (lead, b) = (signed_in("lead"), joined("b", :lead))
     _ = invite(b, "c")
     if each(false, true) {
       scenarios.wait(scenarios.day * 8)
@@ -99,7 +86,7 @@ test "an invitation that has expired or been disabled is withdrawn too, which fr
       _ = lead.send(Server.people.set_disabled(id_of(lead, "c"), true))
     }
 
-    expect lead.send(Server.people.set_disabled(b_id, true)) == ["c@example.com"]
+    expect lead.send(Server.people.set_disabled(id_of(lead, "b"), true)) == ["c@example.com"]
     expect accepts(invite(lead, "c"))
   })
 }
@@ -107,7 +94,7 @@ test "an invitation that has expired or been disabled is withdrawn too, which fr
 test "the lead is told what was withdrawn even if the reply is lost, until they're removed too"
     with test_tabs {
   play(() => {
-    (lead, (a, a_id), (b, _)) = (signed_in("lead"), invited("a", :lead), invited("b", :lead))
+    (lead, a, b) = (signed_in("lead"), joined("a", :lead), joined("b", :lead))
     _ = invite(b, "c")
     tab = a.open_tab("/people")
     tab.set_network(:lost_reply(1))
@@ -115,7 +102,7 @@ test "the lead is told what was withdrawn even if the reply is lost, until they'
     test_tabs.wait(1m)
     expect tab.texts(css(".alert")) == ["This invitation was withdrawn: c@example.com"]
 
-    _ = lead.send(Server.people.set_role(a_id, :tutor))
+    _ = lead.send(Server.people.set_role(id_of(lead, "a"), :tutor))
     expect test_tabs.becomes_true(15s, () => not tab.screen().contains("c@example.com"))
   })
 }
@@ -125,8 +112,8 @@ test "an invitation that's sent or accepted as its sender is removed is either i
   is_disabling = each(false, true)
   play(() => {
     simulate(only: [], () => {
-      (lead, (b, b_id)) = (signed_in("lead"), invited("b", :lead))
-      to_c = invite(b, "c", :lead)
+      (lead, b) = (signed_in("lead"), joined("b", :lead))
+      (b_id, to_c) = (id_of(lead, "b"), invite(b, "c", :lead))
       replies = tasks.map_index(3, i => match i {
         0 => anonymous().post_call(Server.reset.set_password(to_c, "a-password"))
         1 => b.post_call(Server.people.invite("d", "d@example.com", :lead))
@@ -138,7 +125,7 @@ test "an invitation that's sent or accepted as its sender is removed is either i
       expect replies[2].status() == 200 and replies.all(reply => reply.status() < 500)
       expect replies[2].contains("c@example.com") == not has_joined
       expect replies[2].contains("d@example.com") == was_sent
-      expect listed(lead) == if has_joined { ["lead", "b", "c"] } else { ["lead", "b"] }
+      expect users(lead) == if has_joined { ["lead", "b", "c"] } else { ["lead", "b"] }
     })
   })
 }
@@ -209,7 +196,7 @@ fn Model.expect_withdrawn<T: Owned>(edit self, call: calls.ExportCall<T>) {
   for name, it in copy @accounts {
     is_orphan = it.sender is some(sender) and not @is_lead(sender)
     if is_orphan { @accounts.retain((other, _) => other != name) }
-    expect listed(@lead).has(name) == not is_orphan
+    expect users(@lead).has(name) == not is_orphan
     expect reply.contains("{name}@example.com") == is_orphan
   }
 }
@@ -228,7 +215,7 @@ test "whatever is done to whom, an invitation lasts only while its last sender s
 
     for step in opening + steps {
       model.take_step(step)
-      expect listed(model.lead) == model.accounts.keys()
+      expect users(model.lead) == model.accounts.keys()
     }
 
     for code in model.codes {

@@ -3,14 +3,13 @@ import calls { Edit }
 import test_tabs { BrowserTab, css }
 import server/scenarios { TestClient }
 import ../share/curriculum { Details, Lesson, QuickCheck, SkillId, SkillName }
-import ./account { sign_in_by_form }
 import ./calendar
+import ./helpers { id_of, joined, sign_in_by_form }
 import ./main { play }
-import ./namesakes { renamed }
-import ./starter_skills { fractions, lead_with_starter_map, limits }
-import ./state { UserName }
 import ./refreshers { report }
 import ./skills { pick }
+import ./starter_skills { fractions, lead_with_starter_map, limits }
+import ./state { UserName }
 
 with scenarios, test_tabs
 
@@ -148,7 +147,7 @@ test "whatever the longest names are made of, each screen fits, with its dialogs
     // This gets a suggested link and a suggested refresher.
     other = SkillName("Q" + filler.text(39))
     unlinked = lead.send(Server.skills.add(Details { name: other, strand: :algebra }))
-    (tutor, tutor_id) = renamed("w".repeat(64), UserName(filler.text(100)))
+    tutor = joined("w".repeat(64), name: UserName(filler.text(100)))
     id = report(tutor, 3, limits, 0, shaky: [fractions, unlinked])[0]
     calendar.start_on(lead, limits, 10)
     calendar.add(lead, fractions, [3])
@@ -156,7 +155,7 @@ test "whatever the longest names are made of, each screen fits, with its dialogs
     tab = leads_phone()
     for address in [
       "/",
-      "/?filed_by={tutor_id}&topic={limits}",
+      "/?filed_by={id_of(lead, tutor.name)}&topic={limits}",
       "/reports",
       "/reports/{id}",
       "/people",

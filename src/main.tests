@@ -1,9 +1,9 @@
 // Scenes run the real main on a simulated network, disk and clock.
 import test_tabs { css }
 import server/scenarios
-import ./account { joined }       // so that stet eval has it
 import ./busy_term { busy_term }  // and this
 import ./gaps { with_reports }
+import ./helpers { joined, signed_in }
 import ./plan { with_coming_topics }  // and this
 
 // Starts the server on an empty disk, and runs a scene.
@@ -24,7 +24,7 @@ pub fn play_with_files(files: [(Str, [u8])], scene: fn()) {
 
 test "each link in the header leads to its screen" with scenarios, test_tabs {
   play(() => {
-    tab = account.signed_in("lead").open_tab("/account")
+    tab = signed_in("lead").open_tab("/account")
     for (label, address) in [
       ("Gaps", "/"), ("Report", "/report"), ("History", "/reports"), ("Skills", "/skills"),
       ("People", "/people"), ("Plan", "/plan"),

@@ -1,7 +1,7 @@
 import test_tabs { css }
 import server/scenarios
 import ../share/curriculum { Details }
-import ./account { joined }
+import ./helpers { joined }
 import ./main { play }
 import ./reports { session_on }
 import ./skills { chain_rule, exponents, fractions, lead_with_map, limits, unit_circle }

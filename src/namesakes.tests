@@ -3,31 +3,26 @@ import calls { Edit }
 import test_tabs { BrowserTab, css }
 import extra/data_table { Query }
 import server/scenarios { TestClient }
+import ./helpers { id_of, joined, take_name }
 import ./main { play }
-import ./people { invited }
+import ./report_list
 import ./reports { session_on }
 import ./skills { lead_with_map, limits }
 import ./state { UserName }
-import ./account
-import ./report_list
+import ./people
 
 with scenarios, test_tabs
-
-// Returns someone who has joined as `user`@example.com and then taken this name, and their id.
-pub fn renamed(user: Str, name: UserName) -> (TestClient, Text) {
-  (tutor, id) = invited(user)
-  _ = tutor.send(Server.account.rename(Edit.of(tutor.send(Server.account.my_name()), name)))
-  (tutor, id)
-}
 
 fn tutors_shown(tab: BrowserTab) -> List<Text> { tab.texts(css("tbody td:nth-child(3)")) }
 
 test "a lead tells two tutors with one name apart by their addresses, and a tutor is shown none" {
   play(() => {
-    (lead, (t2, t2_id), (t1, _)) = (lead_with_map(), renamed("t2", "Tutor"), renamed("t1", "Tutor"))
+    (lead, t2, t1) = (lead_with_map(), joined("t2", name: "Tutor"), joined("t1", name: "Tutor"))
     filing = Server.reports.file(session_on(limits))
     ids = [t2.send(filing), t1.send(filing), t2.send(filing), t1.send(filing)]
-    if each(false, true) { _ = lead.send(Server.people.set_disabled(t2_id, true)) }
+    if each(false, true) {
+      _ = lead.send(Server.people.set_disabled(id_of(lead, "t2"), true))
+    }
 
     (tab, one, two) = (lead.open_tab("/reports"), "Tutor t1@example.com", "Tutor t2@example.com")
     expect tutors_shown(tab) == [one, two, one, two]
@@ -69,13 +64,13 @@ test "whatever their names, each report shows a lead its own tutor, who can be s
   set_time_limit(3m)
   play(() => {
     lead = lead_with_map()
-    tutors = Who.all.map(who => renamed(who.name, UserName(drawn.names[Int(who)].text)))
+    tutors = Who.all.map(who => joined(who.name, name: UserName(drawn.names[Int(who)].text)))
     filed = drawn.filers.map(who => {
-      (who, tutors[Int(who)].0.send(Server.reports.file(session_on(limits))))
+      (who, tutors[Int(who)].send(Server.reports.file(session_on(limits))))
     })
 
     if drawn.disabled is some(who) {
-      _ = lead.send(Server.people.set_disabled(tutors[Int(who)].1, true))
+      _ = lead.send(Server.people.set_disabled(id_of(lead, who.name), true))
     }
 
     newest_first = drawn.filers.reversed()
@@ -106,7 +101,7 @@ fn Staffing.labels(self, filers: [Who]) -> List<Text> {
 
 test "a tutor who asks for a report's address gets none, whoever filed it and if nobody did" {
   play(() => {
-    (_, (ann, _), (bo, _)) = (lead_with_map(), invited("ann"), invited("bo"))
+    (_, ann, bo) = (lead_with_map(), joined("ann"), joined("bo"))
     id = ann.send(Server.reports.file(session_on(limits)))
     for asked in [id, "no-such-report"] {
       expect ann.send(Server.reports.tutor_email(asked)) is none
@@ -118,10 +113,10 @@ test "a tutor who asks for a report's address gets none, whoever filed it and if
 test "a lead's open history follows a new report and a change of name" {
   play(() => {
     tab = lead_with_map().open_tab("/reports")
-    (ann, _) = invited("ann")
+    ann = joined("ann")
     _ = ann.send(Server.reports.file(session_on(limits)))
     expect test_tabs.becomes_true(15s, () => tutors_shown(tab) == ["ann ann@example.com"])
-    _ = ann.send(Server.account.rename(Edit.of(UserName("ann"), UserName("Bo"))))
+    take_name(ann, "Bo")
     expect test_tabs.becomes_true(15s, () => tutors_shown(tab) == ["Bo ann@example.com"])
   })
 }
@@ -129,7 +124,7 @@ test "a lead's open history follows a new report and a change of name" {
 test "the history and a report fit the screen, with the longest name and a long address" {
   set_time_limit(2m)
   play(() => {
-    (lead, (tutor, _)) = (lead_with_map(), renamed("w".repeat(64), UserName("W".repeat(100))))
+    (lead, tutor) = (lead_with_map(), joined("w".repeat(64), name: UserName("W".repeat(100))))
     id = tutor.send(Server.reports.file(session_on(limits)))
     tab = lead.open_tab("/reports")
     for (address, shown) in [("/reports", css("tbody small")), ("/reports/{id}", css("hgroup p"))] {

@@ -2,8 +2,8 @@
 import test_tabs { BrowserTab, css, wait }
 import time
 import server/scenarios
-import ./account { sign_in_by_form }
 import ./calendar
+import ./helpers { sign_in_by_form }
 import ./main { play }
 import ./refreshers { report }
 import ./starter_skills { fractions, lead_with_starter_map, limits }

@@ -2,15 +2,15 @@ import calls { Edit }
 import test_tabs { BrowserTab, css }
 import server/scenarios { TestClient }
 import ../share/curriculum { Details }
-import ./account { joined }
 import ./calendar { add, change_strand, day, start_on }
+import ./helpers { joined }
 import ./main { play }
 import ./refreshers { report }
+import ./skills
 import ./starter_skills {
   chain_rule, composition, exponent_rules, factoring, fractions, lead_with_starter_map, limits,
   power_rule, rational, related_rates,
 }
-import ./skills
 
 with scenarios, test_tabs
 

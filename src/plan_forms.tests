@@ -2,10 +2,11 @@
 import test_tabs { BrowserTab, css }
 import server/scenarios
 import ./calendar { add, day, entries, refresher_days, start_of, start_on }
+import ./helpers { id_of, joined }
 import ./main { play }
-import ./people { invited }
 import ./skills { pick }
 import ./starter_skills { factoring, lead_with_starter_map, limits }
+import ./people
 
 with scenarios, test_tabs
 
@@ -48,7 +49,7 @@ test "a lead sets, moves and clears a start, and adds, moves and cancels a refre
 test "a lead who hasn't seen that another moved a start is told, and it stays" {
   set_time_limit(2m)
   play(() => {
-    (lead, (bo, _)) = (lead_with_starter_map(), invited("bo", :lead))
+    (lead, bo) = (lead_with_starter_map(), joined("bo", :lead))
     start_on(lead, limits, 10)
     (first, second) = (lead.open_tab("/plan"), bo.open_tab("/plan"))
     second.click("Move the start of Limits on Mar 11, 2027")
@@ -76,7 +77,7 @@ test "a lead is told if another moves what they're moving, clearing or cancellin
   )
 
   play(() => {
-    (lead, (bo, _)) = (lead_with_starter_map(), invited("bo", :lead))
+    (lead, bo) = (lead_with_starter_map(), joined("bo", :lead))
     start_on(lead, limits, 10)
     add(lead, factoring, [10])
     tab = bo.open_tab("/plan")
@@ -104,7 +105,7 @@ test "a lead is told if another moves what they're moving, clearing or cancellin
 test "a retired skill's days can't be moved, and a lead who's made a tutor loses the controls" {
   set_time_limit(2m)
   play(() => {
-    (lead, (bo, bo_id)) = (lead_with_starter_map(), invited("bo", :lead))
+    (lead, bo) = (lead_with_starter_map(), joined("bo", :lead))
     start_on(lead, limits, 10)
     add(lead, limits, [9])
     lead.send(Server.skills.set_retired(limits, true))
@@ -112,7 +113,7 @@ test "a retired skill's days can't be moved, and a lead who's made a tutor loses
     expect tab.texts(css("#ahead button")) == ["Cancel", "Clear"]
 
     pick(tab, "Add a refresher", "Factoring")
-    _ = lead.send(Server.people.set_role(bo_id, :tutor))
+    _ = lead.send(Server.people.set_role(id_of(lead, "bo"), :tutor))
     expect test_tabs.becomes_true(15s, () => tab.count(css("main :is(button, input), dialog")) == 0)
     expect entries(tab).size == 2
   })

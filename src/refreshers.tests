@@ -2,9 +2,9 @@ import calls { Edit }
 import test_tabs { css }
 import server/scenarios { TestClient }
 import ../share/session { Session }
-import ./account { joined, signed_in }
 import ./calendar { add, day }
 import ./earlier_data { play_on_earlier_refreshers }
+import ./helpers { joined, signed_in }
 import ./main { play }
 import ./reports { session_on }
 import ./starter_skills { chain_rule, factoring, lead_with_starter_map, limits, power_rule }

@@ -1,6 +1,6 @@
 import test_tabs { css }
 import server/scenarios { TestClient }
-import ./account { joined }
+import ./helpers { joined }
 import ./main { play }
 import ./reports { session_on }
 import ./skills { chain_rule, exponents, factoring, fractions, lead_with_map, limits }

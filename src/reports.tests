@@ -2,7 +2,7 @@ import test_tabs { css }
 import server/scenarios { Reply, TestClient, anonymous, kill, start }
 import ../share/curriculum { SkillId }
 import ../share/session { Mark }
-import ./account { joined, sign_in_by_form }
+import ./helpers { joined, sign_in_by_form }
 import ./main { play }
 import ./skills {
   chain_rule, factoring, fractions, lead_with_map, limits, pick, rational, unit_circle,

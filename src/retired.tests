@@ -2,8 +2,8 @@
 import test_tabs { BrowserTab, becomes_true, css }
 import server/scenarios
 import ../share/curriculum { SkillId }
-import ./account { joined }
 import ./gaps { with_reports }
+import ./helpers { joined }
 import ./main { play }
 import ./reports { session_on }
 import ./skills { chain_rule, exponents, factoring, fractions, lead_with_map, limits, unit_circle }

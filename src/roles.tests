@@ -3,11 +3,12 @@ import calls { Seen }
 import test_tabs { BrowserTab, becomes_true }
 import extra/data_table
 import server/scenarios { TestClient }
+import ./helpers { id_of, joined }
 import ./main { play }
-import ./people { invited }
+import ./report_list
 import ./reports { session_on }
 import ./skills { chain_rule, lead_with_map, limits, unit_circle }
-import ./report_list
+import ./people
 
 with scenarios, test_tabs
 
@@ -15,10 +16,10 @@ data Office { lead: TestClient, cy: TestClient, cy_id: Text, report_id: Text }
 
 // Annika files two reports, which suggest a link, and `report_id` is one of them.
 fn office_with_cy() -> Office {
-  (lead, (annika, _), (cy, cy_id)) = (lead_with_map(), invited("annika"), invited("cy", :lead))
+  (lead, annika, cy) = (lead_with_map(), joined("annika"), joined("cy", :lead))
   filing = Server.reports.file(session_on(limits, shaky: [unit_circle]))
   _ = annika.send(filing)
-  Office { lead, cy, cy_id, report_id: annika.send(filing) }
+  Office { lead, cy, cy_id: id_of(lead, "cy"), report_id: annika.send(filing) }
 }
 
 fn Office.demote_cy(self) { _ = @lead.send(Server.people.set_role(@cy_id, :tutor)) }

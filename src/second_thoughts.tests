@@ -2,7 +2,7 @@
 import test_tabs { BrowserTab, css }
 import server/scenarios
 import ../share/curriculum { Details, SkillId }
-import ./account { joined }
+import ./helpers { joined }
 import ./main { play }
 import ./reports { session_on }
 import ./skills { chain_rule, factoring, lead_with_map, limits, unit_circle }

@@ -3,7 +3,7 @@ import calls { Edit }
 import random
 import server/scenarios { TestClient }
 import ../share/curriculum { Details, SkillId, SkillName }
-import ./account { signed_in }
+import ./helpers { signed_in }
 import ./main { play }
 import ./skills
 import ./starter_map

@@ -2,9 +2,8 @@ import tasks
 import test_tabs { BrowserTab, css }
 import server/scenarios { TestClient, anonymous }
 import ../share/curriculum { Strand }
-import ./account { joined, signed_in }
+import ./helpers { joined, signed_in }
 import ./main { play }
-import ./people { invited }
 
 with scenarios
 
@@ -145,7 +144,7 @@ test "a retired skill can be given a prerequisite, and a circle through it is st
 test "if two leads each add half of a circle at once, only one half is saved" {
   play(() => {
     simulate(only: [], () => {
-      leads = [lead_with_map(), invited("ann", :lead).0]
+      leads = [lead_with_map(), joined("ann", :lead)]
       halves = [Server.skills.link(fractions, unit_circle), Server.skills.link(unit_circle, limits)]
       replies = tasks.map_index(2, i => leads[i].post_call(halves[i]))
       expect replies.count(reply => reply.status() == 200) == 1

@@ -1,7 +1,7 @@
 // The ids that the starter map gives to the skills in the tests of the plan.
 import server/scenarios { TestClient }
 import ../share/curriculum { SkillId }
-import ./account { signed_in }
+import ./helpers { signed_in }
 import ./starter_map
 
 pub const fractions: SkillId = 1
