@@ -5,12 +5,12 @@ import server/two_worlds
 import ../share/curriculum { Details }
 import ./filers
 import ./gaps
-import ./helpers { id_of, joined, signed_in }
+import ./helpers { id_of, joined, session_on, signed_in }
 import ./main { play }
-import ./reports { session_on }
+import ./people
+import ./reports
 import ./skills { fractions, lead_with_map, limits }
 import ./starter_map
-import ./people
 
 // This fails if a tutor can see or change what's another's, or use what's only for a lead. It finds
 // each export by itself, so what's meant to be shared is listed here.
@@ -68,7 +68,7 @@ fn expect_tutor_stays_hidden(sequel: Sequel) {
     (lead, ann, bo, cy) = (lead_with_map(), joined("ann"), joined("bo"), joined("cy", :lead))
     (ann_id, cy_id) = (id_of(lead, "ann"), id_of(lead, "cy"))
     _ = lead.send(Server.people.set_role(cy_id, :tutor))
-    (held, amended) = (session_on(limits, shaky: [fractions]), session_on(limits, days_ago: 9))
+    (held, amended) = (session_on(limits, shaky: [fractions]), session_on(limits, on_day: -9))
     _ = cy.send(Server.reports.file(held))
 
     filing = worlds.secretly_either(
@@ -142,8 +142,8 @@ fn set_up_users(name: Str) -> Customer {
   skill = lead.send(Server.skills.add(Details { name: "Skill of {name}", strand: :algebra }))
   other = lead.send(Server.skills.add(Details { name: "Other of {name}", strand: :algebra }))
   lead.send(Server.skills.link(topic, skill))
-  _ = tutor.send(Server.reports.file(session_on(topic, shaky: [skill], solid: [other])))
-  _ = leaver.send(Server.reports.file(session_on(topic, solid: [skill])))
+  helpers.report(tutor, topic, shaky: [skill], solid: [other])
+  helpers.report(leaver, topic, solid: [skill])
   _ = tutor.send(Server.gaps.of_person(:ever, none, tutor_id))
   _ = tutor.send(Server.filers.list(tutor_id))
   Customer {

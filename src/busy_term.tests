@@ -7,9 +7,9 @@ import server/scenarios { TestClient }
 import ../share/curriculum { SkillId }
 import ../share/prerequisites { Prerequisites, has_way_down }
 import ../share/session { Mark, Session }
-import ./helpers { joined, signed_in }
+import ./helpers { day, joined, signed_in }
 import ./main { play }
-import ./reports { march_1 }
+import ./reports
 import ./skills { Skill }
 import ./starter_map
 
@@ -57,7 +57,7 @@ fn made_up(all_skills: [Skill]) -> List<Session> {
       if roll >= 80 { marks[skill.id] = :solid }
     }
 
-    sessions.push(Session { topic, day: march_1(-rng.below(84)), marks })
+    sessions.push(Session { topic, day: day(-rng.below(84)), marks })
   }
 
   sessions

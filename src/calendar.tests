@@ -3,43 +3,17 @@ import tasks
 import test_tabs { BrowserTab, css }
 import server/scenarios { TestClient }
 import ../share/curriculum { Details }
-import ./helpers { joined }
+import ./helpers {
+  add_refreshers, day, joined, refresher_days, report, start_of, start_on, starting,
+}
 import ./main { play }
 import ./plan
-import ./reports { session_on }
 import ./skills { lead_with_map }
 import ./starter_skills {
   chain_rule, factoring, fractions, lead_with_starter_map, limits, power_rule,
 }
 
 with scenarios
-
-// So many days from the scene's today.
-pub fn day(number: Int) -> time.Date {
-  time.date(Clock.now()).plus_days(number) else panic("that's a date")
-}
-
-pub fn add(lead: TestClient, id: SkillId, numbers: [Int]) {
-  for number in numbers { lead.send(Server.calendar.add_refresher(id, day(number))) }
-}
-
-pub fn refresher_days(user: TestClient, id: SkillId) -> List<Int> {
-  user.send(Server.skills.one(id)).refresher_days.map(it => time.days_between(day(0), it))
-}
-
-// Sets, moves or clears a topic's start, as a lead who is up to date would.
-pub fn start_on(lead: TestClient, id: SkillId, number: Int?) {
-  _ = lead.send(starting(id, start_of(lead, id), number))
-}
-
-fn starting(id: SkillId, was: Int?, number: Int?) -> ExportCall<time.Date?> {
-  Server.calendar.set_start(id, Edit.of(was.map(day), number.map(day)))
-}
-
-pub fn start_of(user: TestClient, id: SkillId) -> Int? {
-  start = try user.send(Server.plan.whole()).starts.first_where(it => it.topic == id)
-  time.days_between(day(0), start.day)
-}
 
 pub fn change_strand(lead: TestClient, id: SkillId, strand: curriculum.Strand) {
   saved = lead.send(Server.skills.one(id)).details
@@ -57,8 +31,8 @@ const gone = "Someone else has moved or cancelled that refresher, so nothing was
 test "a lead adds, moves and cancels a skill's refreshers, and a tutor does none of that" {
   play(() => {
     (lead, ann) = (lead_with_starter_map(), joined("ann"))
-    add(lead, factoring, [9, -3, 30])
-    add(lead, fractions, [9])
+    add_refreshers(lead, factoring, [9, -3, 30])
+    add_refreshers(lead, fractions, [9])
     for change in [
       Server.calendar.add_refresher(factoring, day(1)),
       Server.calendar.move_refresher(factoring, day(9), day(1)),
@@ -95,13 +69,13 @@ test "a refresher's day may be 366 days away on either side, and changes nothing
 test "a skill has no day twice and no 101st, but one of its 100 can be moved" {
   play(() => {
     lead = lead_with_starter_map()
-    add(lead, factoring, [9, 10])
+    add_refreshers(lead, factoring, [9, 10])
     twice = "“Factoring” already has a refresher on that day."
     expect refusal(lead, Server.calendar.add_refresher(factoring, day(9))) == twice
     expect refusal(lead, Server.calendar.move_refresher(factoring, day(10), day(9))) == twice
     expect refresher_days(lead, factoring) == [9, 10]
 
-    add(lead, factoring, List.filled_by(98, i => 11 + i))
+    add_refreshers(lead, factoring, List.filled_by(98, i => 11 + i))
     expect refusal(lead, Server.calendar.add_refresher(factoring, day(0)))
       == "A skill can have up to 100 refreshers. Cancel one first."
     lead.send(Server.calendar.move_refresher(factoring, day(108), day(8)))
@@ -112,7 +86,7 @@ test "a skill has no day twice and no 101st, but one of its 100 can be moved" {
 test "a retired skill gets no new refresher day, and keeps those it has until they're cancelled" {
   play(() => {
     lead = lead_with_starter_map()
-    add(lead, factoring, [9, 10])
+    add_refreshers(lead, factoring, [9, 10])
     lead.send(Server.skills.set_retired(factoring, true))
     retired = "“Factoring” is retired, so it can't be given a new day."
     expect refusal(lead, Server.calendar.add_refresher(factoring, day(8))) == retired
@@ -125,7 +99,7 @@ test "a retired skill gets no new refresher day, and keeps those it has until th
 test "a refresher that another lead has moved can't be moved or cancelled from its old day" {
   play(() => {
     (lead, bo) = (lead_with_starter_map(), joined("bo", :lead))
-    add(lead, factoring, [9, 20])
+    add_refreshers(lead, factoring, [9, 20])
     lead.send(Server.calendar.move_refresher(factoring, day(9), day(12)))
     expect refusal(bo, Server.calendar.move_refresher(factoring, day(9), day(each(9, 14)))) == gone
     expect refusal(bo, Server.calendar.cancel_refresher(factoring, day(9))) == gone
@@ -138,7 +112,7 @@ test "a lead adds days on a skill's screen, and the ranking has the next or else
     with test_tabs {
   play(() => {
     (lead, ann) = (lead_with_starter_map(), joined("ann"))
-    _ = ann.send(Server.reports.file(session_on(limits, shaky: [fractions, factoring])))
+    report(ann, limits, shaky: [fractions, factoring])
     tab = lead.open_tab("/skills/{fractions}")
     tab.type("Day of the refresher", "2029-03-09")
     tab.click("Add day")
@@ -223,8 +197,8 @@ test "the calendar goes by day, folds the past away, and marks what's retired" w
     tab = ann.open_tab("/plan")
     expect tab.is_visible("Nothing is planned for today or later.") and tab.count(css("#past")) == 0
 
-    add(lead, factoring, [10, -1, 0])
-    add(lead, fractions, [10, 3])
+    add_refreshers(lead, factoring, [10, -1, 0])
+    add_refreshers(lead, fractions, [10, 3])
     for (topic, number) in [(chain_rule, 37), (limits, 10), (power_rule, -5)] {
       start_on(lead, topic, number)
     }
@@ -251,7 +225,7 @@ test "the calendar goes by day, folds the past away, and marks what's retired" w
 test "a plan that's left open moves on at midnight" with test_tabs {
   play(() => {
     lead = lead_with_starter_map()
-    add(lead, factoring, [0])
+    add_refreshers(lead, factoring, [0])
     scenarios.wait(14h + 43m)
     tab = lead.open_tab("/plan")
     expect entries(tab).size == 1
@@ -266,10 +240,10 @@ test "of two leads who change one day at once, just one does, and two new days a
       leads = [lead_with_map(), joined("bo", :lead)]
       topic = skills.limits
       start_on(leads[0], topic, 10)
-      add(leads[0], topic, [9])
+      add_refreshers(leads[0], topic, [9])
       saved = tasks.map_index(2, i => {
         moving = Server.calendar.move_refresher(topic, day(9), day(12 + i))
-        add(leads[i], topic, [20 + i])
+        add_refreshers(leads[i], topic, [20 + i])
         (refusal(leads[i], starting(topic, 10, 12 + i)) == "", refusal(leads[i], moving) == "")
       })
 

@@ -5,14 +5,13 @@
 import test_tabs
 import server/scenarios
 import ../share/curriculum { Details, SkillId }
-import ./calendar { refresher_days }
 import ./gaps
-import ./helpers { accepts, id_of, invite, signed_in, users }
+import ./helpers { accepts, add_refreshers, id_of, invite, refresher_days, signed_in, users }
 import ./main { play_with_files }
+import ./people
 import ./skill_names { taken_by, try_adding, try_renaming }
 import ./skills
 import ./starter_skills { exponent_rules, factoring, fractions, logarithms }
-import ./people
 
 with scenarios
 
@@ -86,7 +85,7 @@ test "a skill's one refresher day is kept, however old, with all else about the 
   play_on_earlier_refreshers(() => {
     lead = signed_in("lead")
     expect refresher_days(lead, factoring) == [-40] and refresher_days(lead, fractions).is_empty()
-    calendar.add(lead, factoring, [9])
+    add_refreshers(lead, factoring, [9])
     scenarios.kill()
     scenarios.start([])
 

@@ -7,13 +7,11 @@ import ../share/period { Period }
 import ../share/totals { Overview }
 import ./account
 import ./busy_term
-import ./calendar
 import ./gaps
-import ./helpers { id_of, joined, take_name }
+import ./helpers { delete_report, id_of, joined, report, session_on, start_on, take_name }
 import ./main { play }
 import ./people
-import ./refreshers { report }
-import ./reports { session_on }
+import ./reports
 import ./starter_skills {
   chain_rule, composition, factoring, fractions, lead_with_starter_map, limits, power_rule,
   rational,
@@ -36,12 +34,12 @@ data Team {
 fn team() -> Team {
   lead = lead_with_starter_map()
   (b, a, c) = (joined("b", name: "B"), joined("a", name: "A"), joined("c", name: "C"))
-  report(b, 4, limits, -3, shaky: [fractions, rational])
-  report(a, 3, limits, -3, shaky: [factoring])
-  report(a, 1, chain_rule, -3, shaky: [fractions, power_rule])
-  report(a, 2, chain_rule, -40, shaky: [composition])
-  report(b, 1, limits, -3, shaky: [fractions, factoring])
-  report(b, 1, chain_rule, -3)
+  report(b, limits, shaky: [fractions, rational], on_day: -3, times: 4)
+  report(a, limits, shaky: [factoring], on_day: -3, times: 3)
+  report(a, chain_rule, shaky: [fractions, power_rule], on_day: -3)
+  report(a, chain_rule, shaky: [composition], on_day: -40, times: 2)
+  report(b, limits, shaky: [fractions, factoring], on_day: -3)
+  report(b, chain_rule, on_day: -3)
   Team { lead, a, b, c, a_id: id_of(lead, "a"), b_id: id_of(lead, "b"), c_id: id_of(lead, "c") }
 }
 
@@ -107,7 +105,7 @@ test "a lead is offered each person who has a report, and a tutor only themselve
     expect offered(c).is_empty() and offered(c, c_id) == ["C c@example.com"]
     expect anonymous().send(Server.filers.list(none)) fails e and e.kind is :signed_out
 
-    report(c, 1, limits, -366)
+    report(c, limits, on_day: -366)
     expect offered(lead) == ["A a@example.com", "B b@example.com", "C c@example.com"]
   })
 }
@@ -118,7 +116,7 @@ test "the people go by name, whatever its case, and then by address" {
     people: List<(Text, UserName)> = [
       ("t10", "Sam"), ("a", "Zoe"), ("t2", "sam"), ("t1", "Sam"), ("t01", "Sam"), ("z", "ann"),
     ]
-    for (address, name) in people { report(joined(address, name: name), 1, limits, 0) }
+    for (address, name) in people { report(joined(address, name: name), limits) }
     expect lead.send(Server.filers.list(none)).map(filer => Text(filer.email.cut('@').0))
       == ["z", "t01", "t1", "t2", "t10", "a"]
   })
@@ -242,8 +240,8 @@ test "a person who takes another's name and address is shown with their own, and
   name = UserName("A (a@example.com)" + each("\u{202e}", "\u{2069}\u{202e}", "\u{2067}"))
   play(() => {
     (lead, a, b) = (lead_with_starter_map(), joined("a", name: "A"), joined("b", name: name))
-    report(a, 3, limits, 0, shaky: [factoring])
-    report(b, 4, limits, 0, shaky: [fractions])
+    report(a, limits, shaky: [factoring], times: 3)
+    report(b, limits, shaky: [fractions], times: 4)
     tab = lead.open_tab("/")
     tab.type("Filed by", id_of(lead, "b"))
     expect figures_on(tab) == "4 of 4: Fractions 4"
@@ -256,12 +254,12 @@ test "a person whose last report is deleted stays chosen, until another choice i
   play(() => {
     (lead, label) = (team().lead, "Curriculum lead (lead@example.com)")
     (tab, lead_id) = (lead.open_tab("/"), id_of(lead, "lead"))
-    id = report(lead, 1, limits, 0, shaky: [fractions])[0]
+    id = report(lead, limits, shaky: [fractions])[0]
     expect becomes_true(15s, () => choices(tab).last() == label)
     tab.type("Filed by", lead_id)
     expect figures_on(tab) == "1 of 1: Fractions 1"
 
-    lead.send(Server.reports.delete(Seen.of(lead.send(Server.reports.one(id)).report)))
+    delete_report(lead, id)
     expect becomes_true(15s, () => tab.is_visible("No sessions to trace"))
     if each(false, true) { tab.reload() }
     expect tab.value("Filed by") == lead_id and subtitle(tab) == subtitle_for(label)
@@ -312,7 +310,7 @@ test "the three choices fit a phone, with the longest name and a long address" {
   set_time_limit(2m)
   play(() => {
     (lead, tutor) = (team().lead, joined("w".repeat(64), name: UserName("W".repeat(100))))
-    report(tutor, 1, limits, 0, shaky: [fractions])
+    report(tutor, limits, shaky: [fractions])
     tab = lead.open_tab("/?filed_by={id_of(lead, tutor.name)}")
     for width in [320, 390, 768, 1024] {
       tab.resize(width, 800)
@@ -329,7 +327,7 @@ test "a person's short ranking shows, even if a later page of everyone's was ope
   set_time_limit(2m)
   play(() => {
     lead = busy_term.busy_term()
-    report(lead, 1, limits, 0, shaky: [fractions])
+    report(lead, limits, shaky: [fractions])
     tab = lead.open_tab("/")
     tab.click("Next page")
     tab.type("Filed by", id_of(lead, "lead"))
@@ -353,8 +351,8 @@ test "the plan, the map and a skill's screen use everyone's reports, whoever was
   set_time_limit(2m)
   play(() => {
     Team { lead, a_id, .. } = team()
-    calendar.start_on(lead, limits, 10)
-    calendar.start_on(lead, chain_rule, 38)
+    start_on(lead, limits, 10)
+    start_on(lead, chain_rule, 38)
     tab = lead.open_tab("/")
     tab.type("Filed by", a_id)
     tab.click("Plan")

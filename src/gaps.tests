@@ -1,14 +1,14 @@
-import calls { Edit, Seen }
+import calls { Edit }
 import test_tabs { BrowserTab, becomes_true, css }
 import server/scenarios { TestClient, anonymous }
 import ../share/curriculum { Details }
-import ./helpers { id_of, joined, signed_in }
+import ./helpers { delete_report, id_of, joined, report, session_on, signed_in }
 import ./main { play }
-import ./reports { session_on }
+import ./people
+import ./reports
 import ./skills {
   chain_rule, exponents, factoring, fractions, lead_with_map, limits, pick, rational, unit_circle,
 }
-import ./people
 
 with scenarios, test_tabs
 
@@ -19,19 +19,19 @@ pub fn with_reports() -> (TestClient, TestClient) {
     // Three paths lead to Fractions, which is this session's only root.
     session_on(chain_rule, shaky: [limits, rational, factoring, exponents, fractions]),
     // The solid skill doesn't hide Fractions.
-    session_on(limits, shaky: [rational, fractions], solid: [factoring], days_ago: 6),
-    session_on(limits, shaky: [fractions], days_ago: 7),
+    session_on(limits, shaky: [rational, fractions], solid: [factoring], on_day: -6),
+    session_on(limits, shaky: [fractions], on_day: -7),
     // The roots are Factoring and Exponents.
     session_on(
       chain_rule,
       shaky: [rational, factoring, exponents],
       solid: [fractions],
-      days_ago: 27,
+      on_day: -27,
     ),
-    session_on(limits, shaky: [factoring], days_ago: 28),
-    session_on(limits, solid: [fractions], days_ago: 83),
+    session_on(limits, shaky: [factoring], on_day: -28),
+    session_on(limits, solid: [fractions], on_day: -83),
     // This one is a day too old for the last 12 weeks.
-    session_on(limits, shaky: [unit_circle], days_ago: 84),
+    session_on(limits, shaky: [unit_circle], on_day: -84),
   ]
 
   for i, held in sessions {
@@ -88,7 +88,7 @@ test "an open screen follows a change to the map, which traces the old reports a
     expect becomes_true(15s, () => tab.texts(css(".helped")) == ["3", "2", "1"])
     expect tab.texts(css("tbody a")) == ["Fractions", "Exponents", "Factoring"]
 
-    _ = ann.send(Server.reports.file(session_on(limits, shaky: [exponents])))
+    report(ann, limits, shaky: [exponents])
     expect becomes_true(15s, () => tab.is_visible("Beneath 3 sessions, tied with 1 other"))
   })
 }
@@ -99,7 +99,7 @@ test "the screen says why it has nothing to draw, and a visitor gets no totals" 
     expect ann.open_tab("/").is_visible("There are no skills yet")
     _ = lead_with_map()
     expect ann.open_tab("/").is_visible("No sessions to trace")
-    _ = ann.send(Server.reports.file(session_on(limits, solid: [fractions])))
+    report(ann, limits, solid: [fractions])
     expect ann.open_tab("/").is_visible("Nothing was shaky in 1 session.")
     expect anonymous().send(Server.gaps.overview(:ever, none)) fails e and e.kind is :signed_out
   })
@@ -179,7 +179,7 @@ test "the totals follow a correction and a deletion, and keep a disabled tutor's
       (session_on(limits, shaky: [fractions]), session_on(limits, shaky: [factoring]))
     ids = List.filled_by(4, _ => ann.send(Server.reports.file(held)))
     _ = ann.send(Server.reports.correct(ids[0], Edit.of(held, corrected)))
-    ann.send(Server.reports.delete(Seen.of(ann.send(Server.reports.one(ids[1])).report)))
+    delete_report(ann, ids[1])
     _ = lead.send(Server.people.set_disabled(id_of(lead, "ann"), true))
     expect lead.send(Server.gaps.overview(:month, none)).ranking.map(it => (it.skill, it.sessions))
       == [(fractions, 2), (factoring, 1)]
@@ -212,7 +212,7 @@ test "pointing at the other roots doesn't count a session once for each of them"
       lead.send(Server.skills.add(Details { name: "Root {i}", strand: :algebra }))
     })
 
-    _ = lead.send(Server.reports.file(session_on(limits, shaky: roots)))
+    report(lead, limits, shaky: roots)
     tab = lead.open_tab("/")
     tab.hover(css(".roots span", text: "2 other roots"))
     expect tab.texts(css(".topics .lit small")) == ["1 of 1 had a gap"]

@@ -3,15 +3,22 @@
 //
 // `Server.FILE.NAME(…)` makes the call that the page would. A client's `send` sends it and returns
 // the result, or fails as it would on the page. `post_call` returns the whole reply.
-import calls { Edit }
+import calls { Edit, ExportCall, Seen }
 import test_tabs { BrowserTab }
+import time
 import server/scenarios {
   Checkpoint, TestClient, anonymous, as_user, becomes_true, checkpoint, last_as_reply,
 }
+import ../share/curriculum { SkillId }
+import ../share/session { Mark, Session }
 import ./account
+import ./calendar
 import ./people
+import ./plan
+import ./reports
 import ./reset
 import ./roles { Role }
+import ./skills
 import ./state { UserName }
 
 // ## People
@@ -71,4 +78,68 @@ pub fn id_of(lead: TestClient, user: Str) -> Text {
 // Everyone who is listed under People.
 pub fn users(lead: TestClient) -> List<Text> {
   lead.send(Server.people.list()).map(person => Text(person.email.cut('@').0))
+}
+
+// ## Days
+// A day is a number of days after the scene's today, in UTC, so -1 is yesterday. A scene starts on
+// Monday, March 1, 2027, at 09:00.
+
+pub fn day(number: Int) -> time.Date {
+  time.date(Clock.now()).plus_days(number) else panic("that's a date")
+}
+
+// ## Reports
+
+// What a report would say, for a test that needs the value itself.
+pub fn session_on(
+  topic: SkillId,
+  shaky: [SkillId] = [],
+  solid: [SkillId] = [],
+  on_day: Int = 0,
+) -> Session {
+  var marks = Map.of(shaky, skill => (skill, Mark.shaky))
+  for skill in solid { marks[skill] = :solid }
+  Session { topic, day: day(on_day), marks }
+}
+
+// Files such a report so many `times`, and returns the ids.
+pub fn report(
+  tutor: TestClient,
+  topic: SkillId,
+  shaky: [SkillId] = [],
+  solid: [SkillId] = [],
+  on_day: Int = 0,
+  times: Int = 1,
+) -> ignorable List<Text> {
+  held = session_on(topic, shaky: shaky, solid: solid, on_day: on_day)
+  List.filled_by(times, _ => tutor.send(Server.reports.file(held)))
+}
+
+pub fn delete_report(person: TestClient, id: Text) {
+  person.send(Server.reports.delete(Seen.of(person.send(Server.reports.one(id)).report)))
+}
+
+// ## The calendar
+
+pub fn add_refreshers(lead: TestClient, id: SkillId, numbers: [Int]) {
+  for number in numbers { lead.send(Server.calendar.add_refresher(id, day(number))) }
+}
+
+pub fn refresher_days(person: TestClient, id: SkillId) -> List<Int> {
+  person.send(Server.skills.one(id)).refresher_days.map(it => time.days_between(day(0), it))
+}
+
+// Sets, moves or clears a topic's start, as a lead who is up to date would.
+pub fn start_on(lead: TestClient, id: SkillId, number: Int?) {
+  _ = lead.send(starting(id, start_of(lead, id), number))
+}
+
+// The call for that, from a lead who last saw the start on the day `was`.
+pub fn starting(id: SkillId, was: Int?, number: Int?) -> ExportCall<time.Date?> {
+  Server.calendar.set_start(id, Edit.of(was.map(day), number.map(day)))
+}
+
+pub fn start_of(person: TestClient, id: SkillId) -> Int? {
+  start = try person.send(Server.plan.whole()).starts.first_where(it => it.topic == id)
+  time.days_between(day(0), start.day)
 }

@@ -1,13 +1,10 @@
 // What's lit in the flows, as reports come and go beneath the keyboard.
-import calls { Seen }
 import random
 import test_tabs { BrowserTab, css, wait }
 import server/scenarios { TestClient }
 import ../share/curriculum { Details, SkillId }
-import ./helpers { signed_in }
+import ./helpers { delete_report, report, signed_in }
 import ./main { play }
-import ./refreshers { report }
-import ./reports
 import ./skills
 import ./starter_skills {
   chain_rule, composition, exponent_rules, fractions, lead_with_starter_map, limits, power_rule,
@@ -19,12 +16,6 @@ fn lit(tab: BrowserTab) -> List<Text> { tab.texts(css(".flows .lit a")) }
 
 // Each bar's name and then its figure, with the topics first.
 fn bars(tab: BrowserTab) -> Text { tab.texts(css(".flows :is(a, small)")).join(", ") }
-
-fn delete(lead: TestClient, ids: [Text]) {
-  for id in ids {
-    lead.send(Server.reports.delete(Seen.of(lead.send(Server.reports.one(id)).report)))
-  }
-}
 
 test "the highlight stays with the keyboard when new reports reorder the flows" {
   set_time_limit(2m)
@@ -41,11 +32,11 @@ test "the highlight stays with the keyboard when new reports reorder the flows" 
 
   play(() => {
     lead = lead_with_starter_map()
-    report(lead, 3, limits, 0, shaky: [fractions])
-    report(lead, 2, chain_rule, 0, shaky: [composition])
+    report(lead, limits, shaky: [fractions], times: 3)
+    report(lead, chain_rule, shaky: [composition], times: 2)
     tab = lead.open_tab("/")
     tab.focus(css(".flows a", text: focused))
-    report(lead, 2, chain_rule, 0, shaky: [composition])
+    report(lead, chain_rule, shaky: [composition], times: 2)
     wait(5s)
     expect tab.is_focused(css(".flows a", text: focused))
     expect lit(tab) == ["Limits", "Fractions"] and bars(tab) == expected
@@ -56,16 +47,16 @@ test "the highlight ends when its topic leaves the flows, and doesn't come back 
   set_time_limit(2m)
   play(() => {
     lead = lead_with_starter_map()
-    report(lead, 3, limits, 0, shaky: [fractions])
-    ids = report(lead, 2, chain_rule, 0, shaky: [composition])
-    report(lead, 1, power_rule, 0, shaky: [exponent_rules])
+    report(lead, limits, shaky: [fractions], times: 3)
+    ids = report(lead, chain_rule, shaky: [composition], times: 2)
+    report(lead, power_rule, shaky: [exponent_rules])
     tab = lead.open_tab("/")
     tab.focus(css(".flows a", text: "Chain rule"))
-    delete(lead, ids)
+    for id in ids { delete_report(lead, id) }
     wait(5s)
     expect tab.texts(css(".topics a")) == ["Limits", "Power rule"] and lit(tab).is_empty()
 
-    report(lead, 2, chain_rule, 0, shaky: [composition])
+    report(lead, chain_rule, shaky: [composition], times: 2)
     wait(5s)
     expect tab.count(css(".topics a")) == 3 and lit(tab).is_empty()
   })
@@ -75,8 +66,8 @@ test "the pointer doesn't end the keyboard's highlight by leaving another bar" {
   set_time_limit(2m)
   play(() => {
     lead = lead_with_starter_map()
-    report(lead, 3, limits, 0, shaky: [fractions])
-    report(lead, 2, chain_rule, 0, shaky: [composition])
+    report(lead, limits, shaky: [fractions], times: 3)
+    report(lead, chain_rule, shaky: [composition], times: 2)
     tab = lead.open_tab("/")
     tab.hover(css(".flows a", text: "Chain rule"))
     tab.focus(css(".flows a", text: "Limits"))
@@ -89,7 +80,7 @@ test "the pointer doesn't end the keyboard's highlight by leaving another bar" {
 data Filed { id: Text, topic: SkillId, root: SkillId }
 
 fn file(lead: TestClient, topic: SkillId, root: SkillId) -> Filed {
-  Filed { id: report(lead, 1, topic, 0, shaky: [root])[0], topic, root }
+  Filed { id: report(lead, topic, shaky: [root])[0], topic, root }
 }
 
 fn ids_of(names: [Text]) -> List<SkillId> {
@@ -137,7 +128,7 @@ test "however reports come and go, what's lit and its figures belong to where th
       if rng.below(2) == 0 or filed.size < 8 {
         filed.push(file(lead, SkillId(1 + rng.below(13)), SkillId(14 + rng.below(13))))
       } else {
-        delete(lead, [filed.remove(rng.below(filed.size)).id])
+        delete_report(lead, filed.remove(rng.below(filed.size)).id)
       }
 
       wait(3s)

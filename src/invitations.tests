@@ -3,12 +3,12 @@ import calls
 import tasks
 import test_tabs { css }
 import server/scenarios { TestClient, anonymous, checkpoint, kill, start }
+import ./account
 import ./helpers { accepts, id_of, invite, joined, signed_in, users }
 import ./main { play }
+import ./people
 import ./reset
 import ./roles { Role }
-import ./people
-import ./account
 
 with scenarios
 

@@ -3,10 +3,8 @@ import calls { Edit }
 import test_tabs { BrowserTab, css }
 import server/scenarios { TestClient }
 import ../share/curriculum { Details, Lesson, QuickCheck, SkillId, SkillName }
-import ./calendar
-import ./helpers { id_of, joined, sign_in_by_form }
+import ./helpers { add_refreshers, id_of, joined, report, sign_in_by_form, start_on }
 import ./main { play }
-import ./refreshers { report }
 import ./skills { pick }
 import ./starter_skills { fractions, lead_with_starter_map, limits }
 import ./state { UserName }
@@ -87,7 +85,7 @@ test "whatever the longest lesson and quick check are made of, each screen that 
   play(() => {
     lead = lead_with_starter_map()
     write_about_fractions(lead, Lesson(filler.text(1_000)), QuickCheck(filler.text(200)))
-    id = report(lead, 1, limits, 0, shaky: [fractions])[0]
+    id = report(lead, limits, shaky: [fractions])[0]
     tab = leads_phone()
     for address in ["/reports/{id}/correct", "/skills/{fractions}"] {
       tab.visit(address)
@@ -120,7 +118,7 @@ test "an ordinary name isn't broken in the headline on a phone" {
   play(() => {
     lead = lead_with_starter_map()
     rename(lead, fractions, "Pythagorean")
-    report(lead, 1, limits, 0, shaky: [fractions])
+    report(lead, limits, shaky: [fractions])
     tab = leads_phone()
     for width in [320, 390] {
       tab.resize(width, 800)
@@ -148,9 +146,9 @@ test "whatever the longest names are made of, each screen fits, with its dialogs
     other = SkillName("Q" + filler.text(39))
     unlinked = lead.send(Server.skills.add(Details { name: other, strand: :algebra }))
     tutor = joined("w".repeat(64), name: UserName(filler.text(100)))
-    id = report(tutor, 3, limits, 0, shaky: [fractions, unlinked])[0]
-    calendar.start_on(lead, limits, 10)
-    calendar.add(lead, fractions, [3])
+    id = report(tutor, limits, shaky: [fractions, unlinked], times: 3)[0]
+    start_on(lead, limits, 10)
+    add_refreshers(lead, fractions, [3])
 
     tab = leads_phone()
     for address in [

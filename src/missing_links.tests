@@ -1,9 +1,8 @@
 import test_tabs { css }
 import server/scenarios
 import ../share/curriculum { Details }
-import ./helpers { joined }
+import ./helpers { joined, report }
 import ./main { play }
-import ./reports { session_on }
 import ./skills { chain_rule, exponents, fractions, lead_with_map, limits, unit_circle }
 
 with scenarios, test_tabs
@@ -11,14 +10,11 @@ with scenarios, test_tabs
 test "the lead is offered a link that two recent sessions suggest, and adds it" {
   play(() => {
     (lead, ann) = (lead_with_map(), joined("ann"))
-    sessions = [
-      // Fractions is beneath Limits already, and Chain rule is above it.
-      session_on(limits, shaky: [unit_circle, fractions, chain_rule, exponents]),
-      session_on(limits, shaky: [unit_circle, fractions, chain_rule], solid: [exponents]),
-      session_on(limits, shaky: [unit_circle, exponents], days_ago: 84),
-    ]
 
-    for held in sessions { _ = ann.send(Server.reports.file(held)) }
+    // Fractions is beneath Limits already, and Chain rule is above it.
+    report(ann, limits, shaky: [unit_circle, fractions, chain_rule, exponents])
+    report(ann, limits, shaky: [unit_circle, fractions, chain_rule], solid: [exponents])
+    report(ann, limits, shaky: [unit_circle, exponents], on_day: -84)
     expect not ann.open_tab("/skills").is_visible("Links that may be missing")
     expect ann.send(Server.missing_links.list()) fails e and e.kind is :forbidden
 
@@ -42,7 +38,7 @@ test "the six best supported links are suggested, and none from a retired topic"
     })
 
     for shaky in [loose[..], loose[..], loose[5..], loose[6..]] {
-      _ = ann.send(Server.reports.file(session_on(limits, shaky: shaky)))
+      report(ann, limits, shaky: shaky)
     }
 
     expect lead.send(Server.missing_links.list()).map(it => (it.skill, it.sessions))

@@ -1,15 +1,14 @@
 // A lead can tell who filed each report, whatever the tutors call themselves.
-import calls { Edit }
 import test_tabs { BrowserTab, css }
 import extra/data_table { Query }
 import server/scenarios { TestClient }
-import ./helpers { id_of, joined, take_name }
+import ./helpers { id_of, joined, report, take_name }
 import ./main { play }
+import ./people
 import ./report_list
-import ./reports { session_on }
+import ./reports
 import ./skills { lead_with_map, limits }
 import ./state { UserName }
-import ./people
 
 with scenarios, test_tabs
 
@@ -18,8 +17,7 @@ fn tutors_shown(tab: BrowserTab) -> List<Text> { tab.texts(css("tbody td:nth-chi
 test "a lead tells two tutors with one name apart by their addresses, and a tutor is shown none" {
   play(() => {
     (lead, t2, t1) = (lead_with_map(), joined("t2", name: "Tutor"), joined("t1", name: "Tutor"))
-    filing = Server.reports.file(session_on(limits))
-    ids = [t2.send(filing), t1.send(filing), t2.send(filing), t1.send(filing)]
+    ids = [t2, t1, t2, t1].flat_map(tutor => report(tutor, limits))
     if each(false, true) {
       _ = lead.send(Server.people.set_disabled(id_of(lead, "t2"), true))
     }
@@ -65,9 +63,7 @@ test "whatever their names, each report shows a lead its own tutor, who can be s
   play(() => {
     lead = lead_with_map()
     tutors = Who.all.map(who => joined(who.name, name: UserName(drawn.names[Int(who)].text)))
-    filed = drawn.filers.map(who => {
-      (who, tutors[Int(who)].send(Server.reports.file(session_on(limits))))
-    })
+    filed = drawn.filers.map(who => { (who, report(tutors[Int(who)], limits)[0]) })
 
     if drawn.disabled is some(who) {
       _ = lead.send(Server.people.set_disabled(id_of(lead, who.name), true))
@@ -102,7 +98,7 @@ fn Staffing.labels(self, filers: [Who]) -> List<Text> {
 test "a tutor who asks for a report's address gets none, whoever filed it and if nobody did" {
   play(() => {
     (_, ann, bo) = (lead_with_map(), joined("ann"), joined("bo"))
-    id = ann.send(Server.reports.file(session_on(limits)))
+    id = report(ann, limits)[0]
     for asked in [id, "no-such-report"] {
       expect ann.send(Server.reports.tutor_email(asked)) is none
       expect bo.send(Server.reports.tutor_email(asked)) is none
@@ -114,7 +110,7 @@ test "a lead's open history follows a new report and a change of name" {
   play(() => {
     tab = lead_with_map().open_tab("/reports")
     ann = joined("ann")
-    _ = ann.send(Server.reports.file(session_on(limits)))
+    report(ann, limits)
     expect test_tabs.becomes_true(15s, () => tutors_shown(tab) == ["ann ann@example.com"])
     take_name(ann, "Bo")
     expect test_tabs.becomes_true(15s, () => tutors_shown(tab) == ["Bo ann@example.com"])
@@ -125,7 +121,7 @@ test "the history and a report fit the screen, with the longest name and a long 
   set_time_limit(2m)
   play(() => {
     (lead, tutor) = (lead_with_map(), joined("w".repeat(64), name: UserName("W".repeat(100))))
-    id = tutor.send(Server.reports.file(session_on(limits)))
+    id = report(tutor, limits)[0]
     tab = lead.open_tab("/reports")
     for (address, shown) in [("/reports", css("tbody small")), ("/reports/{id}", css("hgroup p"))] {
       tab.visit(Text(address))

@@ -2,10 +2,8 @@
 import test_tabs { BrowserTab, css, wait }
 import time
 import server/scenarios
-import ./calendar
-import ./helpers { sign_in_by_form }
+import ./helpers { add_refreshers, report, sign_in_by_form, start_on }
 import ./main { play }
-import ./refreshers { report }
 import ./starter_skills { fractions, lead_with_starter_map, limits }
 
 with scenarios, test_tabs
@@ -23,15 +21,15 @@ test "an open ranking moves on to the next refresher at midnight, or stays on th
   (days, next): (List<Int>, Text) = each(([0, 7], "Mar 8, 2027"), ([-9, 0], "Mar 1, 2027"))
   play(() => {
     lead = lead_with_starter_map()
-    report(lead, 1, limits, 0, shaky: [fractions])
-    calendar.add(lead, fractions, days)
+    report(lead, limits, shaky: [fractions])
+    add_refreshers(lead, fractions, days)
     tab = lead.open_tab("/")
     wait_until(-2m)
     expect sessions_and_day(tab) == ["1", "Mar 1, 2027"]
     wait_until(1m)
     expect sessions_and_day(tab) == ["1", next]
 
-    report(lead, 1, limits, 0, shaky: [fractions])
+    report(lead, limits, shaky: [fractions])
     tab.type("Period", "month")
     expect sessions_and_day(tab) == ["2", next]
   })
@@ -44,9 +42,9 @@ test "a minute after midnight in UTC, a screen that was left open shows what a n
   play(() => {
     // At midnight a refresher passes, a topic starts and a report leaves the last 12 weeks.
     lead = lead_with_starter_map()
-    for day in [0, -83] { report(lead, 1, limits, day, shaky: [fractions]) }
-    calendar.add(lead, fractions, [0, 1, 7])
-    calendar.start_on(lead, limits, 1)
+    for number in [0, -83] { report(lead, limits, shaky: [fractions], on_day: number) }
+    add_refreshers(lead, fractions, [0, 1, 7])
+    start_on(lead, limits, 1)
 
     wait_until(-2m)
     tab = test_tabs.open_blank_tab()

@@ -1,6 +1,6 @@
 import tasks
-import test_tabs { open_tab }
-import server/scenarios { TestClient, anonymous, checkpoint }
+import test_tabs
+import server/scenarios { checkpoint }
 import ./helpers { accepts, id_of, invite, joined, mailed_code, signed_in }
 import ./main { play }
 import ./people

@@ -2,10 +2,9 @@ import calls { Edit }
 import test_tabs { BrowserTab, css }
 import server/scenarios { TestClient }
 import ../share/curriculum { Details }
-import ./calendar { add, change_strand, day, start_on }
-import ./helpers { joined }
+import ./calendar { change_strand }
+import ./helpers { add_refreshers, day, joined, report, start_on }
 import ./main { play }
-import ./refreshers { report }
 import ./skills
 import ./starter_skills {
   chain_rule, composition, exponent_rules, factoring, fractions, lead_with_starter_map, limits,
@@ -21,13 +20,13 @@ pub fn with_coming_topics() -> (TestClient, TestClient) {
     start_on(lead, topic, number)
   }
 
-  report(ann, 3, limits, -200, shaky: [factoring])
-  report(ann, 2, limits, -200, shaky: [fractions, factoring])
-  report(ann, 1, limits, -200, shaky: [fractions, rational])
-  report(ann, 1, limits, -200)
-  report(ann, 4, chain_rule, -200, shaky: [composition])
-  report(ann, 2, chain_rule, -200, shaky: [fractions])
-  report(ann, 9, power_rule, -200, shaky: [exponent_rules])
+  report(ann, limits, shaky: [factoring], on_day: -200, times: 3)
+  report(ann, limits, shaky: [fractions, factoring], on_day: -200, times: 2)
+  report(ann, limits, shaky: [fractions, rational], on_day: -200)
+  report(ann, limits, on_day: -200)
+  report(ann, chain_rule, shaky: [composition], on_day: -200, times: 4)
+  report(ann, chain_rule, shaky: [fractions], on_day: -200, times: 2)
+  report(ann, power_rule, shaky: [exponent_rules], on_day: -200, times: 9)
   (lead, ann)
 }
 
@@ -82,7 +81,7 @@ test "a tie between days goes to the earliest, and a later day wins with more se
     for number in [37, 0] {
       best = lead.send(Server.plan.whole()).suggestions.first_where(it => it.skill == fractions)
       expect best == Suggestion { skill: fractions, day: day(number), sessions: 3 }
-      report(lead, 1, chain_rule, 0, shaky: [fractions])
+      report(lead, chain_rule, shaky: [fractions])
     }
   })
 }
@@ -104,7 +103,7 @@ test "a session is helped once any of its roots has a refresher in time, and cov
     expect forecast_on(tab) == expected("6/3/1", "6/2/2", "12/5/3")
     tab.click("Book Factoring on Mar 10, 2027")
     expect forecast_on(tab) == expected("6/6/6", "6/2/2", "12/8/8")
-    add(lead, fractions, [30])
+    add_refreshers(lead, fractions, [30])
     expect_all_booked(tab)
     expect tab.is_visible(css("button, input, select"))
 
@@ -126,7 +125,7 @@ test "a refresher is in time from 28 days before its topic until the day before"
   play(() => {
     (lead, _) = with_coming_topics()
     tab = lead.open_tab("/plan")
-    add(lead, factoring, [10])
+    add_refreshers(lead, factoring, [10])
     expect forecast_on(tab) == expected("6/0/0", "6/0/0", "12/0/0")
     lead.send(Server.calendar.move_refresher(factoring, day(10), day(-19)))
     expect forecast_on(tab) == expected("6/0/0", "6/0/0", "12/0/0")
@@ -143,7 +142,7 @@ test "the forecast follows today's map, and drops a topic that's retired or has 
   play(() => {
     (lead, _) = with_coming_topics()
     tab = lead.open_tab("/plan")
-    add(lead, factoring, [9])
+    add_refreshers(lead, factoring, [9])
     lead.send(Server.skills.link(factoring, fractions))
     expect forecast_on(tab) == expected("6/3/3", "6/0/0", "12/3/3")
     lead.send(Server.skills.set_retired(fractions, true))
@@ -167,7 +166,7 @@ test "a retired skill's refresher still counts, and a topic in another strand is
   set_time_limit(2m)
   play(() => {
     (lead, _) = with_coming_topics()
-    add(lead, fractions, [9])
+    add_refreshers(lead, fractions, [9])
     lead.send(Server.skills.set_retired(fractions, true))
     change_strand(lead, chain_rule, :algebra)
     tab = lead.open_tab("/plan")
@@ -180,7 +179,7 @@ test "a topic whose reports have no gap shows zeros, and a plan with no topics s
   set_time_limit(2m)
   play(() => {
     lead = lead_with_starter_map()
-    report(lead, 1, limits, 0)
+    report(lead, limits)
     tab = lead.open_tab("/plan")
     expect tab.screen().contains("No topic is coming.")
     start_on(lead, limits, 1)
@@ -198,7 +197,7 @@ test "the plan fits a phone, with the longest names and its past unfolded" {
       _ = lead.send(Server.skills.update(id, Edit.of(saved, Details { ..saved, name })))
     }
 
-    add(lead, factoring, [-40, 40])
+    add_refreshers(lead, factoring, [-40, 40])
     tab = lead.open_tab("/plan")
     tab.resize(each(320, 390, 768), 800)
     tab.click("Past (1)")
@@ -214,7 +213,7 @@ test "a long calendar is printed whole, and a folded past is left off" {
   set_time_limit(2m)
   play(() => {
     lead = lead_with_starter_map()
-    add(lead, factoring, List.filled_by(100, i => i - 1))
+    add_refreshers(lead, factoring, List.filled_by(100, i => i - 1))
     tab = lead.open_tab("/plan")
     tab.set_printing(true)
     test_tabs.wait(1s)

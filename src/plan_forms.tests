@@ -1,12 +1,12 @@
 // A lead changing the calendar on the Plan screen.
 import test_tabs { BrowserTab, css }
 import server/scenarios
-import ./calendar { add, day, entries, refresher_days, start_of, start_on }
-import ./helpers { id_of, joined }
+import ./calendar { entries }
+import ./helpers { add_refreshers, day, id_of, joined, refresher_days, start_of, start_on }
 import ./main { play }
+import ./people
 import ./skills { pick }
 import ./starter_skills { factoring, lead_with_starter_map, limits }
-import ./people
 
 with scenarios, test_tabs
 
@@ -79,7 +79,7 @@ test "a lead is told if another moves what they're moving, clearing or cancellin
   play(() => {
     (lead, bo) = (lead_with_starter_map(), joined("bo", :lead))
     start_on(lead, limits, 10)
-    add(lead, factoring, [10])
+    add_refreshers(lead, factoring, [10])
     tab = bo.open_tab("/plan")
     tab.click(button)
     if answer == "Save" { tab.type("Day", "{day(14)}") }
@@ -107,7 +107,7 @@ test "a retired skill's days can't be moved, and a lead who's made a tutor loses
   play(() => {
     (lead, bo) = (lead_with_starter_map(), joined("bo", :lead))
     start_on(lead, limits, 10)
-    add(lead, limits, [9])
+    add_refreshers(lead, limits, [9])
     lead.send(Server.skills.set_retired(limits, true))
     tab = bo.open_tab("/plan")
     expect tab.texts(css("#ahead button")) == ["Cancel", "Clear"]

@@ -1,30 +1,13 @@
 import calls { Edit }
 import test_tabs { css }
 import server/scenarios { TestClient }
-import ../share/session { Session }
-import ./calendar { add, day }
 import ./earlier_data { play_on_earlier_refreshers }
-import ./helpers { joined, signed_in }
+import ./helpers { add_refreshers, day, joined, report, session_on, signed_in }
 import ./main { play }
-import ./reports { session_on }
+import ./reports
 import ./starter_skills { chain_rule, factoring, lead_with_starter_map, limits, power_rule }
 
 with scenarios, test_tabs
-
-fn session_of_day(number: Int, topic: SkillId, shaky: [SkillId]) -> Session {
-  Session { ..session_on(topic, shaky: shaky), day: day(number) }
-}
-
-// Files `count` such reports, and returns their ids.
-pub fn report(
-  tutor: TestClient,
-  count: Int,
-  topic: SkillId,
-  on_day: Int,
-  shaky: [SkillId] = [],
-) -> ignorable List<Text> {
-  List.filled_by(count, _ => tutor.send(Server.reports.file(session_of_day(on_day, topic, shaky))))
-}
 
 // Before, After and the sentence beneath them, for each of Factoring's refreshers.
 fn verdicts(user: TestClient) -> List<Text> {
@@ -42,19 +25,23 @@ test "a refresher that the earlier program saved is judged by like with like" {
   play_on_earlier_refreshers(() => {
     lead = signed_in("lead")
     expect lead.open_tab("/skills/{factoring}").is_visible("Set for Jan 21, 2027")
-    report(lead, 4, limits, -300, shaky: [factoring])
-    report(lead, 6, limits, -300)
-    report(lead, 1, limits, -12, shaky: [factoring])
-    ids = report(lead, 4, limits, -12)
-    report(lead, 10, power_rule, -50)
-    report(lead, 15, power_rule, -39)
-    report(lead, 4, chain_rule, -30, shaky: [factoring])
+    report(lead, limits, shaky: [factoring], on_day: -300, times: 4)
+    report(lead, limits, on_day: -300, times: 6)
+    report(lead, limits, shaky: [factoring], on_day: -12)
+    ids = report(lead, limits, on_day: -12, times: 4)
+    report(lead, power_rule, on_day: -50, times: 10)
+    report(lead, power_rule, on_day: -39, times: 15)
+    report(lead, chain_rule, shaky: [factoring], on_day: -30, times: 4)
     expect verdicts(lead) == ["10%", "5%", basis(20, 4)]
 
-    for number in [-40, -11] { report(lead, 5, limits, number, shaky: [factoring]) }
+    for number in [-40, -11] {
+      report(lead, limits, shaky: [factoring], on_day: number, times: 5)
+    }
+
     expect verdicts(lead) == ["10%", "5%", basis(20, 4)]
 
-    change = Edit.of(session_of_day(-12, limits, []), session_of_day(-12, limits, [factoring]))
+    change =
+      Edit.of(session_on(limits, on_day: -12), session_on(limits, shaky: [factoring], on_day: -12))
     _ = lead.send(Server.reports.correct(ids[0], change))
     expect verdicts(lead) == ["10%", "10%", basis(20, 4)]
   })
@@ -63,16 +50,16 @@ test "a refresher that the earlier program saved is judged by like with like" {
 test "it can't tell until a topic has five sessions on each side, and each day has its own answer" {
   play(() => {
     (lead, ann) = (lead_with_starter_map(), joined("ann"))
-    add(lead, factoring, [-40])
-    report(ann, 5, limits, -50, shaky: [factoring])
-    report(ann, 4, limits, -30)
-    report(ann, 10, power_rule, -30)
+    add_refreshers(lead, factoring, [-40])
+    report(ann, limits, shaky: [factoring], on_day: -50, times: 5)
+    report(ann, limits, on_day: -30, times: 4)
+    report(ann, power_rule, on_day: -30, times: 10)
     expect verdicts(ann) == ["{cannot_tell}, which leaves out 14 later sessions."]
 
-    report(ann, 1, limits, -30)
+    report(ann, limits, on_day: -30)
     expect verdicts(ann) == ["100%", "0%", basis(5, 10)]
 
-    add(lead, factoring, [5])
+    add_refreshers(lead, factoring, [5])
     expect verdicts(ann) == [
       "100%",
       "0%",
@@ -85,10 +72,10 @@ test "it can't tell until a topic has five sessions on each side, and each day h
 test "a session is compared if it's 366 days before the refresher, but not 367" {
   play(() => {
     lead = lead_with_starter_map()
-    report(lead, 5, limits, -366)
-    add(lead, factoring, [0, 1])
+    report(lead, limits, on_day: -366, times: 5)
+    add_refreshers(lead, factoring, [0, 1])
     scenarios.wait(48h)
-    report(lead, 5, limits, 0)
+    report(lead, limits, times: 5)
     expect lead.send(Server.refreshers.effects(factoring)).map(it => (it.compared, it.left_out))
       == [(5, 0), (0, 5)]
   })
@@ -97,10 +84,16 @@ test "a session is compared if it's 366 days before the refresher, but not 367" 
 test "a shaky skill that has another beneath it isn't a root on either side" {
   play(() => {
     lead = lead_with_starter_map()
-    add(lead, factoring, [-7])
+    add_refreshers(lead, factoring, [-7])
     for number in [-8, -6] {
-      report(lead, 1, limits, number, shaky: [factoring])
-      report(lead, 4, limits, number, shaky: [factoring, starter_skills.expanding_brackets])
+      report(lead, limits, shaky: [factoring], on_day: number)
+      report(
+        lead,
+        limits,
+        shaky: [factoring, starter_skills.expanding_brackets],
+        on_day: number,
+        times: 4,
+      )
     }
 
     expect verdicts(lead) == ["20%", "20%", basis(5, 0)]
@@ -117,6 +110,6 @@ fn sides_of(earlier: (Int, Int), later: (Int, Int)) -> Sides {
 // The topics would have 5/3, 5/3, 5/3 and 0 sessions with the root, which is 12.5% of 40.
 test "thirds that add up to half a percent don't fall short of it" {
   third = sides_of((2, 6), (0, 5))
-  before = compare(reports.march_1(), [third, third, third, sides_of((0, 5), (0, 25))]).before
+  before = compare(day(0), [third, third, third, sides_of((0, 5), (0, 25))]).before
   expect before.rooted * 1000 / before.sessions == 125
 }

@@ -1,8 +1,7 @@
 import test_tabs { css }
 import server/scenarios { TestClient }
-import ./helpers { joined }
+import ./helpers { joined, report }
 import ./main { play }
-import ./reports { session_on }
 import ./skills { chain_rule, exponents, factoring, fractions, lead_with_map, limits }
 
 with scenarios, test_tabs
@@ -10,13 +9,9 @@ with scenarios, test_tabs
 // Returns the lead, and Ann, who has filed two of the three reports.
 fn with_three_reports() -> (TestClient, TestClient) {
   (lead, ann, bo) = (lead_with_map(), joined("ann"), joined("bo"))
-  _ = ann.send(Server.reports.file(session_on(limits, solid: [fractions], days_ago: 1)))
-  _ = bo.send(Server.reports.file(session_on(limits, shaky: [factoring, fractions])))
-  _ = ann.send(
-    Server.reports.file(
-      session_on(chain_rule, shaky: [limits, factoring, exponents], solid: [fractions], days_ago: 3)
-    )
-  )
+  report(ann, limits, solid: [fractions], on_day: -1)
+  report(bo, limits, shaky: [factoring, fractions])
+  report(ann, chain_rule, shaky: [limits, factoring, exponents], solid: [fractions], on_day: -3)
   (lead, ann)
 }
 
@@ -97,7 +92,7 @@ test "a tick survives the arrow keys passing over that skill among the topics" {
 test "a tutor's search doesn't match their own name, which their list doesn't show" {
   play(() => {
     (_, salim) = (lead_with_map(), joined("salim"))
-    for topic in [limits, chain_rule] { _ = salim.send(Server.reports.file(session_on(topic))) }
+    for topic in [limits, chain_rule] { report(salim, topic) }
     expect salim.open_tab("/reports?search=lim").texts(css("tbody a")) == ["Limits"]
   })
 }

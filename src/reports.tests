@@ -1,30 +1,10 @@
 import test_tabs { css }
 import server/scenarios { Reply, TestClient, anonymous, kill, start }
-import ../share/curriculum { SkillId }
-import ../share/session { Mark }
-import ./helpers { joined, sign_in_by_form }
+import ./helpers { day, delete_report, joined, report, session_on, sign_in_by_form }
 import ./main { play }
-import ./skills {
-  chain_rule, factoring, fractions, lead_with_map, limits, pick, rational, unit_circle,
-}
+import ./skills { chain_rule, factoring, fractions, lead_with_map, limits, pick }
 
 with scenarios
-
-// The day is counted from the one on which every scene starts, Monday, March 1, 2027.
-pub fn march_1(plus_days: Int = 0) -> time.Date {
-  time.Date.of(2027, 3, 1)?.plus_days(plus_days) else panic("that's a date")
-}
-
-pub fn session_on(
-  topic: SkillId,
-  shaky: [SkillId] = [],
-  solid: [SkillId] = [],
-  days_ago: Int = 0,
-) -> Session {
-  var marks = Map.of(shaky, skill => (skill, Mark.shaky))
-  for skill in solid { marks[skill] = :solid }
-  Session { topic, day: march_1(-days_ago), marks }
-}
 
 fn refusal(tutor: TestClient, held: Session) -> Text {
   _ = tutor.send(Server.reports.file(held)) catch e { return e.message }
@@ -39,12 +19,12 @@ test "a report needs a calculus topic, skills that exist, and a day in the past 
     expect refusal(ann, session_on(99)) == "There's no such skill."
     expect refusal(ann, session_on(limits, solid: [99])) == "There's no such skill."
     expect refusal(ann, session_on(limits, shaky: [limits])).contains("not the topic itself")
-    expect refusal(ann, session_on(limits, days_ago: -1)).contains("hasn't come yet")
-    expect refusal(ann, session_on(limits, days_ago: 367)).contains("over a year ago")
-    expect refusal(ann, session_on(limits, days_ago: 366)) == ""
+    expect refusal(ann, session_on(limits, on_day: 1)).contains("hasn't come yet")
+    expect refusal(ann, session_on(limits, on_day: -367)).contains("over a year ago")
+    expect refusal(ann, session_on(limits, on_day: -366)) == ""
 
     scenarios.wait(1h)  // At 10:00 UTC, it's already tomorrow in Kiribati.
-    expect refusal(ann, session_on(limits, days_ago: -1)) == ""
+    expect refusal(ann, session_on(limits, on_day: 1)) == ""
   })
 }
 
@@ -100,11 +80,11 @@ test "a retired skill may be ticked, and a report that has passed a year old may
   play(() => {
     (lead, ann) = (lead_with_map(), joined("ann"))
     lead.send(Server.skills.set_retired(fractions, true))
-    held = session_on(limits, shaky: [fractions], days_ago: 366)
+    held = session_on(limits, shaky: [fractions], on_day: -366)
     id = ann.send(Server.reports.file(held))
 
     scenarios.wait(24h)
-    corrected = session_on(limits, solid: [fractions], days_ago: 366)
+    corrected = session_on(limits, solid: [fractions], on_day: -367)
     expect refusal(ann, corrected).contains("over a year ago")
     expect ann.send(Server.reports.correct(id, Edit.of(held, corrected))) == corrected
   })
@@ -116,7 +96,7 @@ test "a correction is checked as a new report is" {
     id = ann.send(Server.reports.file(held))
     for wrong in [
       session_on(factoring),
-      session_on(limits, days_ago: -5),
+      session_on(limits, on_day: 5),
       session_on(limits, shaky: [limits]),
     ] {
       expect ann.send(Server.reports.correct(id, Edit.of(held, wrong))) fails e
@@ -128,7 +108,7 @@ test "a correction is checked as a new report is" {
 test "another tutor can't open, correct or delete a report, and a lead can't correct it" {
   play(() => {
     (lead, ann, bo) = (lead_with_map(), joined("ann"), joined("bo"))
-    id = ann.send(Server.reports.file(session_on(limits, shaky: [fractions])))
+    id = report(ann, limits, shaky: [fractions])[0]
     seen = lead.send(Server.reports.one(id)).report
     correcting = Server.reports.correct(id, Edit.of(seen.session, session_on(chain_rule)))
 
@@ -149,7 +129,7 @@ test "a lead can't delete a report that has been corrected since they saw it" {
     _ = ann.send(Server.reports.correct(id, Edit.of(held, session_on(chain_rule))))
     expect lead.send(Server.reports.delete(Seen.of(seen))) fails e and e.code == "changed_elsewhere"
 
-    lead.send(Server.reports.delete(Seen.of(lead.send(Server.reports.one(id)).report)))
+    delete_report(lead, id)
     expect ann.send(Server.reports.one(id)) fails e and e.kind is :not_found
   })
 }

@@ -3,9 +3,8 @@ import test_tabs { BrowserTab, becomes_true, css }
 import server/scenarios
 import ../share/curriculum { SkillId }
 import ./gaps { with_reports }
-import ./helpers { joined }
+import ./helpers { joined, report }
 import ./main { play }
-import ./reports { session_on }
 import ./skills { chain_rule, exponents, factoring, fractions, lead_with_map, limits, unit_circle }
 
 with scenarios, test_tabs
@@ -24,9 +23,7 @@ fn most_common_root(tab: BrowserTab) -> Text {
 test "a retired skill keeps its place in the ranking, and is marked until it's brought back" {
   play(() => {
     (lead, ann) = (lead_with_map(), joined("ann"))
-    for root in [fractions, fractions, factoring] {
-      _ = ann.send(Server.reports.file(session_on(limits, shaky: [root])))
-    }
+    for root in [fractions, fractions, factoring] { report(ann, limits, shaky: [root]) }
 
     lead.send(Server.skills.set_retired(fractions, true))
     tab = (if each(false, true) { copy lead } else { ann }).open_tab("/")
@@ -43,9 +40,7 @@ test "whichever roots are retired, just those are marked, and no place or figure
   set_time_limit(2m)
   play(() => {
     (lead, ann) = with_reports()
-    for _ in 0..2 {
-      _ = ann.send(Server.reports.file(session_on(chain_rule, shaky: [exponents])))
-    }
+    report(ann, chain_rule, shaky: [exponents], times: 2)
 
     roots: List<(SkillId, Text)> = [
       (fractions, "Fractions"),

@@ -3,12 +3,12 @@ import calls { Seen }
 import test_tabs { BrowserTab, becomes_true }
 import extra/data_table
 import server/scenarios { TestClient }
-import ./helpers { id_of, joined }
+import ./helpers { id_of, joined, report }
 import ./main { play }
-import ./report_list
-import ./reports { session_on }
-import ./skills { chain_rule, lead_with_map, limits, unit_circle }
 import ./people
+import ./report_list
+import ./reports
+import ./skills { chain_rule, lead_with_map, limits, unit_circle }
 
 with scenarios, test_tabs
 
@@ -17,9 +17,8 @@ data Office { lead: TestClient, cy: TestClient, cy_id: Text, report_id: Text }
 // Annika files two reports, which suggest a link, and `report_id` is one of them.
 fn office_with_cy() -> Office {
   (lead, annika, cy) = (lead_with_map(), joined("annika"), joined("cy", :lead))
-  filing = Server.reports.file(session_on(limits, shaky: [unit_circle]))
-  _ = annika.send(filing)
-  Office { lead, cy, cy_id: id_of(lead, "cy"), report_id: annika.send(filing) }
+  ids = report(annika, limits, shaky: [unit_circle], times: 2)
+  Office { lead, cy, cy_id: id_of(lead, "cy"), report_id: ids[1] }
 }
 
 fn Office.demote_cy(self) { _ = @lead.send(Server.people.set_role(@cy_id, :tutor)) }
@@ -83,7 +82,7 @@ test "the server refuses what her old screens would send, and her own reports st
   play(() => {
     office = office_with_cy()
     cy = office.cy
-    own_id = cy.send(Server.reports.file(session_on(chain_rule)))
+    own_id = report(cy, chain_rule)[0]
     seen = cy.send(Server.reports.one(office.report_id)).report
     office.demote_cy()
 

@@ -1,10 +1,10 @@
 // Whatever a tutor tries in a report's form, they can take it back.
-import test_tabs { BrowserTab, css }
+import test_tabs
 import server/scenarios
-import ../share/curriculum { Details, SkillId }
-import ./helpers { joined }
+import ../share/curriculum { Details }
+import ./helpers { joined, session_on }
 import ./main { play }
-import ./reports { session_on }
+import ./reports
 import ./skills { chain_rule, factoring, lead_with_map, limits, unit_circle }
 
 with scenarios, test_tabs

@@ -1,9 +1,8 @@
 // Nothing that a person has entered goes without their saying so. Add each new form to `Form`.
-import test_tabs { BrowserTab, css }
+import test_tabs { BrowserTab }
 import server/scenarios
-import ./calendar
+import ./helpers { add_refreshers, report }
 import ./main { play }
-import ./reports { session_on }
 import ./skills { fractions, lead_with_map, limits, pick }
 
 with scenarios, test_tabs
@@ -27,7 +26,7 @@ fn Form.is_in_dialog(self) -> Bool {
 // Returns a tab in which the form has been begun, and a text that shows only while that work does.
 fn Form.begin(self) -> (BrowserTab, Text) {
   lead = lead_with_map()
-  report_id = lead.send(Server.reports.file(session_on(limits)))
+  report_id = report(lead, limits)[0]
   tab = lead.open_tab("/reports")
   match self {
     :new_report => {
@@ -53,7 +52,7 @@ fn Form.begin(self) -> (BrowserTab, Text) {
       pick(tab, "Add a refresher", "Fractions")
     }
     :moved_refresher => {
-      calendar.add(lead, fractions, [1])
+      add_refreshers(lead, fractions, [1])
       tab.click("Plan")
       tab.click("Move the refresher of Fractions on Mar 2, 2027")
     }
