@@ -2,10 +2,9 @@ import calls { Edit, Seen }
 import server/access_test { Customer }
 import server/scenarios { Reply, TestClient, anonymous }
 import server/two_worlds
-import ../share/curriculum { Details }
 import ./filers
 import ./gaps
-import ./helpers { id_of, joined, session_on, signed_in }
+import ./helpers { id_of, joined, new_skill, session_on, signed_in }
 import ./main { play }
 import ./people
 import ./reports
@@ -138,9 +137,9 @@ fn set_up_users(name: Str) -> Customer {
   expect signed_out.post("/_calls/sign_out", "").status() == 204
   leaver = joined("left-{name}", :lead)
   (tutor_id, leaver_id) = (id_of(lead, name), id_of(lead, "left-{name}"))
-  topic = lead.send(Server.skills.add(Details { name: "Topic of {name}", strand: :calculus }))
-  skill = lead.send(Server.skills.add(Details { name: "Skill of {name}", strand: :algebra }))
-  other = lead.send(Server.skills.add(Details { name: "Other of {name}", strand: :algebra }))
+  topic = new_skill(lead, "Topic of {name}", :calculus)
+  skill = new_skill(lead, "Skill of {name}", :algebra)
+  other = new_skill(lead, "Other of {name}", :algebra)
   lead.send(Server.skills.link(topic, skill))
   helpers.report(tutor, topic, shaky: [skill], solid: [other])
   helpers.report(leaver, topic, solid: [skill])

@@ -1,6 +1,6 @@
 import test_tabs { open_tab }
 import server/scenarios { Reply, anonymous, checkpoint }
-import ./helpers { joined, mailed_code, sign_in_by_form, signed_in }
+import ./helpers { joined, mailed_code, refusal, sign_in_by_form, signed_in }
 import ./main { play }
 import ./people
 

@@ -1,10 +1,9 @@
-import calls { ExportCall }
 import tasks
 import test_tabs { BrowserTab, css }
-import server/scenarios { TestClient }
-import ../share/curriculum { Details }
+import server/scenarios
 import ./helpers {
-  add_refreshers, day, joined, refresher_days, report, start_of, start_on, starting,
+  add_refreshers, day, edit_skill, joined, refresher_days, refusal, report, reschedule, start_of,
+  start_on, starting,
 }
 import ./main { play }
 import ./plan
@@ -14,16 +13,6 @@ import ./starter_skills {
 }
 
 with scenarios
-
-pub fn change_strand(lead: TestClient, id: SkillId, strand: curriculum.Strand) {
-  saved = lead.send(Server.skills.one(id)).details
-  _ = lead.send(Server.skills.update(id, Edit.of(saved, Details { ..saved, strand })))
-}
-
-fn refusal<T: Owned>(user: TestClient, call: ExportCall<T>) -> Text {
-  _ = user.send(call) catch e { return e.message }
-  ""
-}
 
 const too_far = "Choose a day within a year of today."
 const gone = "Someone else has moved or cancelled that refresher, so nothing was changed."
@@ -42,7 +31,7 @@ test "a lead adds, moves and cancels a skill's refreshers, and a tutor does none
     }
 
     expect refresher_days(ann, factoring) == [-3, 9, 30]
-    lead.send(Server.calendar.move_refresher(factoring, day(-3), day(12)))
+    reschedule(lead, factoring, -3, 12)
     lead.send(Server.calendar.cancel_refresher(factoring, day(9)))
     expect refresher_days(ann, factoring) == [12, 30] and refresher_days(ann, fractions) == [9]
   })
@@ -52,12 +41,11 @@ test "a refresher's day may be 366 days away on either side, and changes nothing
   play(() => {
     (lead, side) = (lead_with_starter_map(), each(-1, 1))
     before = lead.send(Server.skills.one(factoring))
-    expect refusal(lead, Server.calendar.add_refresher(factoring, day(367 * side))) == too_far
+    expect refusal(() => add_refreshers(lead, factoring, [367 * side])) == too_far
 
     saved = day(366 * side)
     lead.send(Server.calendar.add_refresher(factoring, saved))
-    expect refusal(lead, Server.calendar.move_refresher(factoring, saved, day(367 * side)))
-      == too_far
+    expect refusal(() => reschedule(lead, factoring, 366 * side, 367 * side)) == too_far
 
     scenarios.wait(24h)  // A day that has since become too old may be saved again as it is.
     lead.send(Server.calendar.move_refresher(factoring, saved, saved))
@@ -71,14 +59,14 @@ test "a skill has no day twice and no 101st, but one of its 100 can be moved" {
     lead = lead_with_starter_map()
     add_refreshers(lead, factoring, [9, 10])
     twice = "“Factoring” already has a refresher on that day."
-    expect refusal(lead, Server.calendar.add_refresher(factoring, day(9))) == twice
-    expect refusal(lead, Server.calendar.move_refresher(factoring, day(10), day(9))) == twice
+    expect refusal(() => add_refreshers(lead, factoring, [9])) == twice
+    expect refusal(() => reschedule(lead, factoring, 10, 9)) == twice
     expect refresher_days(lead, factoring) == [9, 10]
 
     add_refreshers(lead, factoring, List.filled_by(98, i => 11 + i))
-    expect refusal(lead, Server.calendar.add_refresher(factoring, day(0)))
+    expect refusal(() => add_refreshers(lead, factoring, [0]))
       == "A skill can have up to 100 refreshers. Cancel one first."
-    lead.send(Server.calendar.move_refresher(factoring, day(108), day(8)))
+    reschedule(lead, factoring, 108, 8)
     expect refresher_days(lead, factoring) == List.filled_by(100, i => 8 + i)
   })
 }
@@ -89,8 +77,8 @@ test "a retired skill gets no new refresher day, and keeps those it has until th
     add_refreshers(lead, factoring, [9, 10])
     lead.send(Server.skills.set_retired(factoring, true))
     retired = "“Factoring” is retired, so it can't be given a new day."
-    expect refusal(lead, Server.calendar.add_refresher(factoring, day(8))) == retired
-    expect refusal(lead, Server.calendar.move_refresher(factoring, day(9), day(8))) == retired
+    expect refusal(() => add_refreshers(lead, factoring, [8])) == retired
+    expect refusal(() => reschedule(lead, factoring, 9, 8)) == retired
     lead.send(Server.calendar.cancel_refresher(factoring, day(10)))
     expect refresher_days(lead, factoring) == [9]
   })
@@ -100,10 +88,10 @@ test "a refresher that another lead has moved can't be moved or cancelled from i
   play(() => {
     (lead, bo) = (lead_with_starter_map(), joined("bo", :lead))
     add_refreshers(lead, factoring, [9, 20])
-    lead.send(Server.calendar.move_refresher(factoring, day(9), day(12)))
-    expect refusal(bo, Server.calendar.move_refresher(factoring, day(9), day(each(9, 14)))) == gone
-    expect refusal(bo, Server.calendar.cancel_refresher(factoring, day(9))) == gone
-    bo.send(Server.calendar.move_refresher(factoring, day(20), day(21)))
+    reschedule(lead, factoring, 9, 12)
+    expect refusal(() => reschedule(bo, factoring, 9, each(9, 14))) == gone
+    expect refusal(() => bo.send(Server.calendar.cancel_refresher(factoring, day(9)))) == gone
+    reschedule(bo, factoring, 20, 21)
     expect refresher_days(lead, factoring) == [12, 21]
   })
 }
@@ -139,9 +127,9 @@ test "only a lead sets a start, on a calculus topic and within 366 days" {
   play(() => {
     (lead, ann, side) = (lead_with_starter_map(), joined("ann"), each(-1, 1))
     expect ann.send(starting(limits, none, 10)) fails e and e.kind is :forbidden
-    expect refusal(lead, starting(fractions, none, 10))
+    expect refusal(() => lead.send(starting(fractions, none, 10)))
       == "“Fractions” isn't a calculus topic, so it has no start day."
-    expect refusal(lead, starting(limits, none, 367 * side)) == too_far
+    expect refusal(() => lead.send(starting(limits, none, 367 * side))) == too_far
     expect ann.send(Server.plan.whole()).starts.is_empty()
 
     start_on(lead, limits, 366 * side)
@@ -159,7 +147,7 @@ test "a skill that's no longer a topic keeps its start, which can be cleared but
     if each(false, true) {
       lead.send(Server.skills.set_retired(limits, true))
     } else {
-      change_strand(lead, limits, :functions)
+      edit_skill(lead, limits, strand: :functions)
     }
 
     expect lead.send(starting(limits, 10, 12)) fails e and e.kind is :invalid
@@ -204,7 +192,7 @@ test "the calendar goes by day, folds the past away, and marks what's retired" w
     }
 
     lead.send(Server.skills.set_retired(fractions, true))
-    change_strand(lead, chain_rule, :algebra)
+    edit_skill(lead, chain_rule, strand: :algebra)
     test_tabs.wait(5s)
     expect entries(tab) == [
       "Mar 1, 2027: Factoring refresher",
@@ -242,9 +230,9 @@ test "of two leads who change one day at once, just one does, and two new days a
       start_on(leads[0], topic, 10)
       add_refreshers(leads[0], topic, [9])
       saved = tasks.map_index(2, i => {
-        moving = Server.calendar.move_refresher(topic, day(9), day(12 + i))
         add_refreshers(leads[i], topic, [20 + i])
-        (refusal(leads[i], starting(topic, 10, 12 + i)) == "", refusal(leads[i], moving) == "")
+        is_started = refusal(() => leads[i].send(starting(topic, 10, 12 + i))) is none
+        (is_started, refusal(() => reschedule(leads[i], topic, 9, 12 + i)) is none)
       })
 
       expect saved.count(it => it.0) == 1 and saved.count(it => it.1) == 1

@@ -6,10 +6,12 @@ import test_tabs
 import server/scenarios
 import ../share/curriculum { Details, SkillId }
 import ./gaps
-import ./helpers { accepts, add_refreshers, id_of, invite, refresher_days, signed_in, users }
+import ./helpers {
+  accepts, add_refreshers, edit_skill, id_of, invite, new_skill, refresher_days, refusal, signed_in,
+  taken_by, users,
+}
 import ./main { play_with_files }
 import ./people
-import ./skill_names { taken_by, try_adding, try_renaming }
 import ./skills
 import ./starter_skills { exponent_rules, factoring, fractions, logarithms }
 
@@ -73,10 +75,11 @@ test "a pair of skills with one name are both ranked, and either can be changed"
     expect changed.details == Details { ..saved, lesson: "Walk around it." } and changed.is_retired
 
     twin = lead.send(Server.skills.one(if id == one_space { two_spaces } else { one_space }))
-    expect try_adding(lead, "Unit   circle") == taken_by("Unit circle")
-    expect try_renaming(lead, id, twin.details.name) == taken_by(twin.details.name)
-    expect try_renaming(lead, id, "Unit   circle") == taken_by(twin.details.name)
-    expect try_renaming(lead, id, "Radians") is none
+    expect refusal(() => new_skill(lead, "Unit   circle", :algebra)) == taken_by("Unit circle")
+    expect refusal(() => edit_skill(lead, id, name: twin.details.name))
+      == taken_by(twin.details.name)
+    expect refusal(() => edit_skill(lead, id, name: "Unit   circle")) == taken_by(twin.details.name)
+    expect refusal(() => edit_skill(lead, id, name: "Radians")) is none
     expect lead.send(Server.gaps.overview(:ever, none)) == totals
   })
 }

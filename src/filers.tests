@@ -70,7 +70,7 @@ test "the server counts just one person's reports, within the topic and the peri
   })
 }
 
-const refusal = "Only a lead can see the gaps in someone else's sessions."
+const only_for_leads = "Only a lead can see the gaps in someone else's sessions."
 
 test "a tutor can't choose anyone else, and the refusal doesn't say who has reports" {
   play(() => {
@@ -78,10 +78,10 @@ test "a tutor can't choose anyone else, and the refusal doesn't say who has repo
     for id in [b_id, c_id, id_of(lead, "lead"), "nobody"] {
       expect a.send(Server.gaps.of_person(:ever, none, id)) fails e
         and e.kind is :forbidden
-        and e.message == refusal
+        and e.message == only_for_leads
       expect a.send(Server.filers.list(id)) fails e
         and e.kind is :forbidden
-        and e.message == refusal
+        and e.message == only_for_leads
     }
 
     expect anonymous().send(Server.gaps.of_person(:ever, none, a_id)) fails e
@@ -273,7 +273,7 @@ test "a tutor who opens a lead's bookmark is refused, and is sent nothing about 
   play(() => {
     Team { a, b_id, .. } = team()
     tab = a.open_tab("/?filed_by={b_id}")
-    expect tab.is_visible(refusal) and figures_on(tab) == "none"
+    expect tab.is_visible(only_for_leads) and figures_on(tab) == "none"
     tab.click("Go to the first screen")
     expect figures_on(tab) == everyones and not tab.received_text().contains("b@example.com")
   })
@@ -287,7 +287,10 @@ test "a lead who is made a tutor loses the other people, and a chosen one's figu
     expect choices(whole).size == 3 and figures_on(chosen) == of_b
 
     _ = lead.send(Server.people.set_role(c_id, :tutor))
-    expect becomes_true(15s, () => choices(whole) == ["Everyone"] and chosen.is_visible(refusal))
+    expect becomes_true(
+      15s,
+      () => choices(whole) == ["Everyone"] and chosen.is_visible(only_for_leads),
+    )
     expect figures_on(whole) == everyones and figures_on(chosen) == "none"
     expect not chosen.screen().contains("b@example.com")
   })

@@ -1,8 +1,7 @@
 import calls { Edit }
 import test_tabs { BrowserTab, becomes_true, css }
 import server/scenarios { TestClient, anonymous }
-import ../share/curriculum { Details }
-import ./helpers { delete_report, id_of, joined, report, session_on, signed_in }
+import ./helpers { delete_report, id_of, joined, new_skill, report, session_on, signed_in }
 import ./main { play }
 import ./people
 import ./reports
@@ -190,9 +189,7 @@ test "a map with many foundations can be zoomed until it's readable, even on a p
   set_time_limit(2m)
   play(() => {
     lead = lead_with_map()
-    for number in 1..=60 {
-      _ = lead.send(Server.skills.add(Details { name: "Basic {number}", strand: :arithmetic }))
-    }
+    for number in 1..=60 { new_skill(lead, "Basic {number}", :arithmetic) }
 
     tab = lead.open_tab("/skills")
     tab.resize(390, 800)
@@ -208,9 +205,7 @@ test "a map with many foundations can be zoomed until it's readable, even on a p
 test "pointing at the other roots doesn't count a session once for each of them" {
   play(() => {
     lead = lead_with_map()
-    roots = List.filled_by(12, i => {
-      lead.send(Server.skills.add(Details { name: "Root {i}", strand: :algebra }))
-    })
+    roots = List.filled_by(12, i => { new_skill(lead, "Root {i}", :algebra) })
 
     report(lead, limits, shaky: roots)
     tab = lead.open_tab("/")
@@ -223,9 +218,7 @@ test "whichever bar is pointed at, a figure across from it counts one topic's se
   set_time_limit(2m)
   play(() => {
     lead = signed_in("lead")
-    for id in 1..=26 {
-      _ = lead.send(Server.skills.add(Details { name: "{id}", strand: :calculus }))
-    }
+    for id in 1..=26 { new_skill(lead, "{id}", :calculus) }
 
     // Skills 1 to 13 are the topics and the rest are the roots, so each column has a shared bar.
     roots = List.filled_by(13, i => SkillId(14 + i))

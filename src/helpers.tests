@@ -3,13 +3,13 @@
 //
 // `Server.FILE.NAME(…)` makes the call that the page would. A client's `send` sends it and returns
 // the result, or fails as it would on the page. `post_call` returns the whole reply.
-import calls { Edit, ExportCall, Seen }
+import calls { CallError, Edit, ExportCall, Seen }
 import test_tabs { BrowserTab }
 import time
 import server/scenarios {
   Checkpoint, TestClient, anonymous, as_user, becomes_true, checkpoint, last_as_reply,
 }
-import ../share/curriculum { SkillId }
+import ../share/curriculum { Details, Lesson, QuickCheck, SkillId, SkillName, Strand }
 import ../share/session { Mark, Session }
 import ./account
 import ./calendar
@@ -20,6 +20,12 @@ import ./reset
 import ./roles { Role }
 import ./skills
 import ./state { UserName }
+
+// Returns the message that a call is refused with, or none if it's accepted.
+pub fn refusal<T>(attempt: fn() -> T fails CallError) -> Text? {
+  _ = attempt() catch e { return e.message }
+  none
+}
 
 // ## People
 // The person `user` has the address `user`@example.com, and the password "a-password".
@@ -62,8 +68,7 @@ pub fn mailed_code(user: Str, since: Checkpoint) -> Text {
 
 // Tries a link, and returns whether it let its holder choose a password.
 pub fn accepts(code: Str) -> Bool {
-  anonymous().send(Server.reset.set_password(code, "a-password")) catch _ { return false }
-  true
+  refusal(() => anonymous().send(Server.reset.set_password(code, "a-password"))) is none
 }
 
 pub fn take_name(person: TestClient, name: UserName) {
@@ -79,6 +84,42 @@ pub fn id_of(lead: TestClient, user: Str) -> Text {
 pub fn users(lead: TestClient) -> List<Text> {
   lead.send(Server.people.list()).map(person => Text(person.email.cut('@').0))
 }
+
+// ## Skills
+
+pub fn new_skill(
+  lead: TestClient,
+  name: SkillName,
+  strand: Strand,
+  builds_on: [SkillId] = [],
+) -> ignorable SkillId {
+  id = lead.send(Server.skills.add(Details { name, strand }))
+  for prerequisite in builds_on { lead.send(Server.skills.link(id, prerequisite)) }
+  id
+}
+
+// Changes what's given, as a lead who is up to date would.
+pub fn edit_skill(
+  lead: TestClient,
+  id: SkillId,
+  name: SkillName? = none,
+  strand: Strand? = none,
+  quick_check: QuickCheck? = none,
+  lesson: Lesson? = none,
+) {
+  saved = lead.send(Server.skills.one(id)).details
+  edited = Details {
+    name: name else saved.name,
+    strand: strand else saved.strand,
+    quick_check: quick_check else saved.quick_check,
+    lesson: lesson else saved.lesson,
+  }
+
+  _ = lead.send(Server.skills.update(id, Edit.of(saved, edited)))
+}
+
+// The refusal of a name that this skill has.
+pub fn taken_by(name: Str) -> Text { "There's already a skill called “{name}”." }
 
 // ## Days
 // A day is a number of days after the scene's today, in UTC, so -1 is yesterday. A scene starts on
@@ -123,6 +164,10 @@ pub fn delete_report(person: TestClient, id: Text) {
 
 pub fn add_refreshers(lead: TestClient, id: SkillId, numbers: [Int]) {
   for number in numbers { lead.send(Server.calendar.add_refresher(id, day(number))) }
+}
+
+pub fn reschedule(lead: TestClient, id: SkillId, from: Int, to: Int) {
+  lead.send(Server.calendar.move_refresher(id, day(from), day(to)))
 }
 
 pub fn refresher_days(person: TestClient, id: SkillId) -> List<Int> {

@@ -2,10 +2,9 @@
 import random
 import test_tabs { BrowserTab, css, wait }
 import server/scenarios { TestClient }
-import ../share/curriculum { Details, SkillId }
-import ./helpers { delete_report, report, signed_in }
+import ../share/curriculum { SkillId }
+import ./helpers { delete_report, new_skill, report, signed_in }
 import ./main { play }
-import ./skills
 import ./starter_skills {
   chain_rule, composition, exponent_rules, fractions, lead_with_starter_map, limits, power_rule,
 }
@@ -112,9 +111,7 @@ test "however reports come and go, what's lit and its figures belong to where th
   var rng = random.new(each(1..=4))
   play(() => {
     lead = signed_in("lead")
-    for id in 1..=26 {
-      _ = lead.send(Server.skills.add(Details { name: "{id}", strand: :calculus }))
-    }
+    for id in 1..=26 { new_skill(lead, "{id}", :calculus) }
 
     var filed = List.filled_by(11, i => file(lead, SkillId(1 + i), SkillId(14 + i)))
     tab = lead.open_tab("/")

@@ -1,9 +1,11 @@
 // Whatever the app accepts has to fit a phone.
 import calls { Edit }
 import test_tabs { BrowserTab, css }
-import server/scenarios { TestClient }
-import ../share/curriculum { Details, Lesson, QuickCheck, SkillId, SkillName }
-import ./helpers { add_refreshers, id_of, joined, report, sign_in_by_form, start_on }
+import server/scenarios
+import ../share/curriculum { Lesson, QuickCheck, SkillName }
+import ./helpers {
+  add_refreshers, edit_skill, id_of, joined, new_skill, report, sign_in_by_form, start_on,
+}
 import ./main { play }
 import ./skills { pick }
 import ./starter_skills { fractions, lead_with_starter_map, limits }
@@ -31,12 +33,6 @@ fn expect_fit(tab: BrowserTab, width: Int, can_wrap: Bool = true) {
   expect (bar.x, bar.width, bar.y + bar.height) == (0.0, F64(width), 800.0)
 }
 
-fn write_about_fractions(lead: TestClient, lesson: Lesson, quick_check: QuickCheck) {
-  saved = lead.send(Server.skills.one(fractions)).details
-  written = Details { ..saved, lesson, quick_check }
-  _ = lead.send(Server.skills.update(fractions, Edit.of(saved, written)))
-}
-
 const worksheet =
   "Worksheet: https://docs.example.com/document/d/1BxiMVs0XRA5nFMdKvBdBZjgmUUqptlbs74OgvE2upms/edit"
 
@@ -44,7 +40,7 @@ test "a link in a lesson and a quick check wraps, and all of it can be read" {
   set_time_limit(2m)
   play(() => {
     lead = lead_with_starter_map()
-    write_about_fractions(lead, worksheet, worksheet)
+    edit_skill(lead, fractions, quick_check: worksheet, lesson: worksheet)
     tab = lead.open_tab("/skills/{fractions}")
     for width in [390, 1280] {
       expect_fit(tab, width)
@@ -84,7 +80,8 @@ test "whatever the longest lesson and quick check are made of, each screen that 
   filler = each(Filler.all)
   play(() => {
     lead = lead_with_starter_map()
-    write_about_fractions(lead, Lesson(filler.text(1_000)), QuickCheck(filler.text(200)))
+    (quick_check, lesson) = (QuickCheck(filler.text(200)), Lesson(filler.text(1_000)))
+    edit_skill(lead, fractions, quick_check: quick_check, lesson: lesson)
     id = report(lead, limits, shaky: [fractions])[0]
     tab = leads_phone()
     for address in ["/reports/{id}/correct", "/skills/{fractions}"] {
@@ -101,8 +98,7 @@ test "the three choices fit a phone, whether or not a topic with a long name is 
   set_time_limit(2m)
   play(() => {
     lead = lead_with_starter_map()
-    details = Details { name: "FUNDAMENTAL THEOREM OF CALCULUS PART TWO", strand: :calculus }
-    id = lead.send(Server.skills.add(details))
+    id = new_skill(lead, "FUNDAMENTAL THEOREM OF CALCULUS PART TWO", :calculus)
     tab = lead.open_tab("/")
     for topic in ["", "{id}"] {
       tab.type("Topic", topic)
@@ -117,7 +113,7 @@ test "an ordinary name isn't broken in the headline on a phone" {
   set_time_limit(2m)
   play(() => {
     lead = lead_with_starter_map()
-    rename(lead, fractions, "Pythagorean")
+    edit_skill(lead, fractions, name: "Pythagorean")
     report(lead, limits, shaky: [fractions])
     tab = leads_phone()
     for width in [320, 390] {
@@ -128,23 +124,18 @@ test "an ordinary name isn't broken in the headline on a phone" {
   })
 }
 
-fn rename(lead: TestClient, id: SkillId, name: SkillName) {
-  saved = lead.send(Server.skills.one(id)).details
-  _ = lead.send(Server.skills.update(id, Edit.of(saved, Details { ..saved, name })))
-}
-
 test "whatever the longest names are made of, each screen fits, with its dialogs and messages" {
   set_time_limit(5m)
   filler = each(Filler.all)
   play(() => {
     lead = lead_with_starter_map()
     (root, topic) = (SkillName(filler.text(40)), SkillName("M" + filler.text(39)))
-    rename(lead, fractions, root)
-    rename(lead, limits, topic)
+    edit_skill(lead, fractions, name: root)
+    edit_skill(lead, limits, name: topic)
 
     // This gets a suggested link and a suggested refresher.
     other = SkillName("Q" + filler.text(39))
-    unlinked = lead.send(Server.skills.add(Details { name: other, strand: :algebra }))
+    unlinked = new_skill(lead, other, :algebra)
     tutor = joined("w".repeat(64), name: UserName(filler.text(100)))
     id = report(tutor, limits, shaky: [fractions, unlinked], times: 3)[0]
     start_on(lead, limits, 10)

@@ -1,7 +1,6 @@
 import test_tabs { css }
 import server/scenarios
-import ../share/curriculum { Details }
-import ./helpers { joined, report }
+import ./helpers { joined, new_skill, report }
 import ./main { play }
 import ./skills { chain_rule, exponents, fractions, lead_with_map, limits, unit_circle }
 
@@ -33,9 +32,7 @@ test "the lead is offered a link that two recent sessions suggest, and adds it" 
 test "the six best supported links are suggested, and none from a retired topic" {
   play(() => {
     (lead, ann) = (lead_with_map(), joined("ann"))
-    loose = List.filled_by(7, i => {
-      lead.send(Server.skills.add(Details { name: "Loose {i}", strand: :algebra }))
-    })
+    loose = List.filled_by(7, i => { new_skill(lead, "Loose {i}", :algebra) })
 
     for shaky in [loose[..], loose[..], loose[5..], loose[6..]] {
       report(ann, limits, shaky: shaky)

@@ -1,9 +1,8 @@
-import calls { Edit }
 import test_tabs { BrowserTab, css }
 import server/scenarios { TestClient }
-import ../share/curriculum { Details }
-import ./calendar { change_strand }
-import ./helpers { add_refreshers, day, joined, report, start_on }
+import ../share/curriculum
+import ./calendar
+import ./helpers { add_refreshers, day, edit_skill, joined, report, reschedule, start_on }
 import ./main { play }
 import ./skills
 import ./starter_skills {
@@ -127,9 +126,9 @@ test "a refresher is in time from 28 days before its topic until the day before"
     tab = lead.open_tab("/plan")
     add_refreshers(lead, factoring, [10])
     expect forecast_on(tab) == expected("6/0/0", "6/0/0", "12/0/0")
-    lead.send(Server.calendar.move_refresher(factoring, day(10), day(-19)))
+    reschedule(lead, factoring, 10, -19)
     expect forecast_on(tab) == expected("6/0/0", "6/0/0", "12/0/0")
-    lead.send(Server.calendar.move_refresher(factoring, day(-19), day(-18)))
+    reschedule(lead, factoring, -19, -18)
     expect forecast_on(tab) == expected("6/5/3", "6/0/0", "12/5/3")
     expect tab.texts(css("#suggestions a")) == ["Fractions", "Composition"]
     lead.send(Server.calendar.cancel_refresher(factoring, day(-18)))
@@ -168,7 +167,7 @@ test "a retired skill's refresher still counts, and a topic in another strand is
     (lead, _) = with_coming_topics()
     add_refreshers(lead, fractions, [9])
     lead.send(Server.skills.set_retired(fractions, true))
-    change_strand(lead, chain_rule, :algebra)
+    edit_skill(lead, chain_rule, strand: :algebra)
     tab = lead.open_tab("/plan")
     expect forecast_on(tab) == ["Limits 6/3/1", "Related rates No reports", "6/3/1"]
     expect tab.texts(css(".reach")) == ["3 sessions"]
@@ -192,9 +191,8 @@ test "the plan fits a phone, with the longest names and its past unfolded" {
   play(() => {
     (lead, _) = with_coming_topics()
     for id in [limits, factoring] {
-      saved = lead.send(Server.skills.one(id)).details
       name = curriculum.SkillName.of("{id}".pad_end(40, fill: 'm')) else panic("that's 40 letters")
-      _ = lead.send(Server.skills.update(id, Edit.of(saved, Details { ..saved, name })))
+      edit_skill(lead, id, name: name)
     }
 
     add_refreshers(lead, factoring, [-40, 40])

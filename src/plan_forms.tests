@@ -2,7 +2,9 @@
 import test_tabs { BrowserTab, css }
 import server/scenarios
 import ./calendar { entries }
-import ./helpers { add_refreshers, day, id_of, joined, refresher_days, start_of, start_on }
+import ./helpers {
+  add_refreshers, day, id_of, joined, refresher_days, reschedule, start_of, start_on,
+}
 import ./main { play }
 import ./people
 import ./skills { pick }
@@ -87,7 +89,7 @@ test "a lead is told if another moves what they're moving, clearing or cancellin
     if is_cut_off { tab.set_network(:offline) }
 
     start_on(lead, limits, 12)
-    lead.send(Server.calendar.move_refresher(factoring, day(10), day(12)))
+    reschedule(lead, factoring, 10, 12)
     test_tabs.wait(5s)
     if is_cut_off or answer == "Save" {
       tab.click(answer)

@@ -1,30 +1,29 @@
 import test_tabs { css }
 import server/scenarios { Reply, TestClient, anonymous, kill, start }
-import ./helpers { day, delete_report, joined, report, session_on, sign_in_by_form }
+import ./helpers { day, delete_report, joined, refusal, report, session_on, sign_in_by_form }
 import ./main { play }
 import ./skills { chain_rule, factoring, fractions, lead_with_map, limits, pick }
 
 with scenarios
 
-fn refusal(tutor: TestClient, held: Session) -> Text {
-  _ = tutor.send(Server.reports.file(held)) catch e { return e.message }
-  ""
-}
+const too_old = "That's over a year ago. Is the year right?"
 
 test "a report needs a calculus topic, skills that exist, and a day in the past year" {
   play(() => {
     (_, ann) = (lead_with_map(), joined("ann"))
-    expect refusal(ann, session_on(factoring))
-      .contains("“Factoring” isn't one of the calculus topics")
-    expect refusal(ann, session_on(99)) == "There's no such skill."
-    expect refusal(ann, session_on(limits, solid: [99])) == "There's no such skill."
-    expect refusal(ann, session_on(limits, shaky: [limits])).contains("not the topic itself")
-    expect refusal(ann, session_on(limits, on_day: 1)).contains("hasn't come yet")
-    expect refusal(ann, session_on(limits, on_day: -367)).contains("over a year ago")
-    expect refusal(ann, session_on(limits, on_day: -366)) == ""
+    expect refusal(() => report(ann, factoring))
+      == "“Factoring” isn't one of the calculus topics now. Choose another."
+    expect refusal(() => report(ann, 99)) == "There's no such skill."
+    expect refusal(() => report(ann, limits, solid: [99])) == "There's no such skill."
+    expect refusal(() => report(ann, limits, shaky: [limits]))
+      == "Tick the earlier skills, and not the topic itself."
+    expect refusal(() => report(ann, limits, on_day: 1))
+      == "That day hasn't come yet. Report a session once it's over."
+    expect refusal(() => report(ann, limits, on_day: -367)) == too_old
+    expect refusal(() => report(ann, limits, on_day: -366)) is none
 
     scenarios.wait(1h)  // At 10:00 UTC, it's already tomorrow in Kiribati.
-    expect refusal(ann, session_on(limits, on_day: 1)) == ""
+    expect refusal(() => report(ann, limits, on_day: 1)) is none
   })
 }
 
@@ -69,7 +68,8 @@ test "a retired topic takes no new reports, but an earlier one can be corrected"
     (lead, ann, held) = (lead_with_map(), joined("ann"), session_on(limits))
     id = ann.send(Server.reports.file(held))
     lead.send(Server.skills.set_retired(limits, true))
-    expect refusal(ann, held).contains("“Limits” isn't one of the calculus topics")
+    expect refusal(() => report(ann, limits))
+      == "“Limits” isn't one of the calculus topics now. Choose another."
 
     corrected = session_on(limits, shaky: [fractions])
     expect ann.send(Server.reports.correct(id, Edit.of(held, corrected))) == corrected
@@ -85,7 +85,7 @@ test "a retired skill may be ticked, and a report that has passed a year old may
 
     scenarios.wait(24h)
     corrected = session_on(limits, solid: [fractions], on_day: -367)
-    expect refusal(ann, corrected).contains("over a year ago")
+    expect refusal(() => ann.send(Server.reports.file(corrected))) == too_old
     expect ann.send(Server.reports.correct(id, Edit.of(held, corrected))) == corrected
   })
 }

@@ -1,8 +1,7 @@
 // Whatever a tutor tries in a report's form, they can take it back.
 import test_tabs
 import server/scenarios
-import ../share/curriculum { Details }
-import ./helpers { joined, session_on }
+import ./helpers { joined, new_skill, session_on }
 import ./main { play }
 import ./reports
 import ./skills { chain_rule, factoring, lead_with_map, limits, unit_circle }
@@ -23,7 +22,7 @@ test "a correction that's tried and taken back leaves the report as it was" {
   (first, is_retired) = (each(Detour.all), each(false, true))
   play(() => {
     (lead, ann) = (lead_with_map(), joined("ann"))
-    rates = lead.send(Server.skills.add(Details { name: "Related rates", strand: :calculus }))
+    rates = new_skill(lead, "Related rates", :calculus)
     held = session_on(chain_rule, shaky: [limits, factoring], solid: [rates, unit_circle])
     id = ann.send(Server.reports.file(held))
     for skill in [chain_rule, factoring] { lead.send(Server.skills.set_retired(skill, is_retired)) }

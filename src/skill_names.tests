@@ -1,29 +1,13 @@
 // Names that look alike are one name, so that a root's sessions aren't split between two skills.
-import calls { Edit }
 import random
-import server/scenarios { TestClient }
-import ../share/curriculum { Details, SkillId, SkillName }
-import ./helpers { signed_in }
+import server/scenarios
+import ../share/curriculum { SkillId, SkillName }
+import ./helpers { edit_skill, new_skill, refusal, signed_in, taken_by }
 import ./main { play }
 import ./skills
 import ./starter_map
 
 with scenarios
-
-// These return the refusal, or none if the name was accepted.
-pub fn try_adding(lead: TestClient, name: SkillName) -> Text? {
-  _ = lead.send(Server.skills.add(Details { name, strand: :algebra })) catch e { return e.message }
-  none
-}
-
-pub fn try_renaming(lead: TestClient, id: SkillId, name: SkillName) -> Text? {
-  saved = lead.send(Server.skills.one(id)).details
-  renaming = Server.skills.update(id, Edit.of(saved, Details { ..saved, name }))
-  _ = lead.send(renaming) catch e { return e.message }
-  none
-}
-
-pub fn taken_by(name: Str) -> Text { "There's already a skill called “{name}”." }
 
 test "a skill can't be given another spacing of another's name, but can of its own" {
   (logarithms, unit_circle): (SkillId, SkillId) = (16, 18)
@@ -33,12 +17,12 @@ test "a skill can't be given another spacing of another's name, but can of its o
     lead.send(Server.skills.set_retired(unit_circle, each(false, true)))
     alike: List<SkillName> = ["Unit  circle", "unit\u{a0}CIRCLE"]
     for name in alike {
-      expect try_adding(lead, name) == taken_by("Unit circle")
-      expect try_renaming(lead, logarithms, name) == taken_by("Unit circle")
+      expect refusal(() => new_skill(lead, name, :algebra)) == taken_by("Unit circle")
+      expect refusal(() => edit_skill(lead, logarithms, name: name)) == taken_by("Unit circle")
     }
 
-    expect try_adding(lead, "Unitcircle") is none
-    expect try_renaming(lead, unit_circle, "Unit  circle") is none
+    expect refusal(() => new_skill(lead, "Unitcircle", :algebra)) is none
+    expect refusal(() => edit_skill(lead, unit_circle, name: "Unit  circle")) is none
     expect lead.send(Server.skills.one(unit_circle)).details.name == "Unit  circle"
   })
 }
@@ -75,15 +59,15 @@ test "however it's spaced, a name is refused just when another skill has it" (se
     for _ in 0..60 {
       (id, typed) = (SkillId(1 + rng.below(names.size + 1)), draw_name(edit rng))
       holders = names.filter((other, name) => other != id and name.plain == typed.plain)
-      refusal = holders.values().first().map(holder => taken_by(holder.text))
+      expected = holders.values().first().map(holder => taken_by(holder.text))
       if names.has(id) {
         lead.send(Server.skills.set_retired(id, rng.below(2) == 0))
-        expect try_renaming(lead, id, typed.text) == refusal
+        expect refusal(() => edit_skill(lead, id, name: typed.text)) == expected
       } else {
-        expect try_adding(lead, typed.text) == refusal
+        expect refusal(() => new_skill(lead, typed.text, :algebra)) == expected
       }
 
-      if refusal is none { names[id] = typed }
+      if expected is none { names[id] = typed }
     }
 
     expect lead.send(Server.skills.list()).map(skill => skill.details.name)

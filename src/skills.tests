@@ -2,7 +2,7 @@ import tasks
 import test_tabs { BrowserTab, css }
 import server/scenarios { TestClient, anonymous }
 import ../share/curriculum { Strand }
-import ./helpers { joined, signed_in }
+import ./helpers { joined, new_skill, signed_in }
 import ./main { play }
 
 with scenarios
@@ -24,19 +24,14 @@ pub const chain_rule: SkillId = 7
 // Nothing builds on Unit circle.
 pub fn lead_with_map() -> TestClient {
   lead = signed_in("lead")
-  add_linked(lead, "Fractions", :arithmetic, [])
-  add_linked(lead, "Factoring", :algebra, [fractions])
-  add_linked(lead, "Exponents", :algebra, [fractions])
-  add_linked(lead, "Rational expressions", :algebra, [factoring, fractions])
-  add_linked(lead, "Unit circle", :trigonometry, [])
-  add_linked(lead, "Limits", :calculus, [rational])
-  add_linked(lead, "Chain rule", :calculus, [limits, exponents])
+  new_skill(lead, "Fractions", :arithmetic)
+  new_skill(lead, "Factoring", :algebra, builds_on: [fractions])
+  new_skill(lead, "Exponents", :algebra, builds_on: [fractions])
+  new_skill(lead, "Rational expressions", :algebra, builds_on: [factoring, fractions])
+  new_skill(lead, "Unit circle", :trigonometry)
+  new_skill(lead, "Limits", :calculus, builds_on: [rational])
+  new_skill(lead, "Chain rule", :calculus, builds_on: [limits, exponents])
   lead
-}
-
-fn add_linked(lead: TestClient, name: SkillName, strand: Strand, builds_on: [SkillId]) {
-  id = lead.send(Server.skills.add(Details { name, strand }))
-  for prerequisite in builds_on { lead.send(Server.skills.link(id, prerequisite)) }
 }
 
 pub fn pick(tab: BrowserTab, field: Str, name: Str) {

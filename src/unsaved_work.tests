@@ -1,7 +1,7 @@
 // Nothing that a person has entered goes without their saying so. Add each new form to `Form`.
 import test_tabs { BrowserTab }
 import server/scenarios
-import ./helpers { add_refreshers, report }
+import ./helpers { add_refreshers, new_skill, report }
 import ./main { play }
 import ./skills { fractions, lead_with_map, limits, pick }
 
