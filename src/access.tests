@@ -8,8 +8,9 @@ import ./helpers { id_of, joined, new_skill, session_on, signed_in }
 import ./main { play }
 import ./people
 import ./reports
-import ./skills { fractions, lead_with_map, limits }
+import ./samples { lead_with_small_map, small }
 import ./starter_map
+import ./skills
 
 // This fails if a tutor can see or change what's another's, or use what's only for a lead. It finds
 // each export by itself, so what's meant to be shared is listed here.
@@ -46,8 +47,8 @@ test "only a lead can tell what a tutor's email address is" with scenarios {
 test "a tutor can't tell which other tutor filed a report" with scenarios {
   set_time_limit(5m)
   two_worlds.run(play, worlds => {
-    (lead, ann, bo, cy) = (lead_with_map(), joined("ann"), joined("bo"), joined("cy"))
-    filing = Server.reports.file(session_on(limits, shaky: [fractions]))
+    (lead, ann, bo, cy) = (lead_with_small_map(), joined("ann"), joined("bo"), joined("cy"))
+    filing = Server.reports.file(session_on(small.limits, shaky: [small.fractions]))
     _ = worlds.secretly_either(
       owner: lead,
       outsiders: [copy cy, anonymous()],
@@ -64,10 +65,11 @@ type Sequel = corrected | deleted_by_tutor | deleted_by_lead | tutor_disabled
 // of her own, asks about the second of them after its sequel.
 fn expect_tutor_stays_hidden(sequel: Sequel) {
   two_worlds.run(play, worlds => {
-    (lead, ann, bo, cy) = (lead_with_map(), joined("ann"), joined("bo"), joined("cy", :lead))
+    (lead, ann, bo, cy) = (lead_with_small_map(), joined("ann"), joined("bo"), joined("cy", :lead))
     (ann_id, cy_id) = (id_of(lead, "ann"), id_of(lead, "cy"))
     _ = lead.send(Server.people.set_role(cy_id, :tutor))
-    (held, amended) = (session_on(limits, shaky: [fractions]), session_on(limits, on_day: -9))
+    (held, amended) =
+      (session_on(small.limits, shaky: [small.fractions]), session_on(small.limits, on_day: -9))
     _ = cy.send(Server.reports.file(held))
 
     filing = worlds.secretly_either(

@@ -7,11 +7,11 @@ import server/scenarios { TestClient }
 import ../share/curriculum { SkillId }
 import ../share/prerequisites { Prerequisites, has_way_down }
 import ../share/session { Mark, Session }
-import ./helpers { day, joined, signed_in }
+import ./helpers { day, joined }
 import ./main { play }
 import ./reports
+import ./samples { lead_with_starter_map }
 import ./skills { Skill }
-import ./starter_map
 
 // How many students in a hundred are shaky on a skill.
 table shaky_percent(name: Str) -> Int {
@@ -24,8 +24,7 @@ table shaky_percent(name: Str) -> Int {
 
 // Returns the lead.
 pub fn busy_term() -> TestClient {
-  lead = signed_in("lead")
-  lead.send(Server.starter_map.load())
+  lead = lead_with_starter_map()
   tutors = ["maya", "tomas", "priya"].map(name => joined(name))
   for i, held in made_up(lead.send(Server.skills.list())) {
     _ = tutors[i % tutors.size].send(Server.reports.file(held))

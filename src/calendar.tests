@@ -7,10 +7,8 @@ import ./helpers {
 }
 import ./main { play }
 import ./plan
-import ./skills { lead_with_map }
-import ./starter_skills {
-  chain_rule, factoring, fractions, lead_with_starter_map, limits, power_rule,
-}
+import ./samples { chain_rule, factoring, fractions, lead_with_starter_map, limits, power_rule }
+import ./skills
 
 with scenarios
 
@@ -225,19 +223,18 @@ test "a plan that's left open moves on at midnight" with test_tabs {
 test "of two leads who change one day at once, just one does, and two new days are both kept" {
   play(() => {
     simulate(only: [], () => {
-      leads = [lead_with_map(), joined("bo", :lead)]
-      topic = skills.limits
-      start_on(leads[0], topic, 10)
-      add_refreshers(leads[0], topic, [9])
+      leads = [lead_with_starter_map(), joined("bo", :lead)]
+      start_on(leads[0], limits, 10)
+      add_refreshers(leads[0], limits, [9])
       saved = tasks.map_index(2, i => {
-        add_refreshers(leads[i], topic, [20 + i])
-        is_started = refusal(() => leads[i].send(starting(topic, 10, 12 + i))) is none
-        (is_started, refusal(() => reschedule(leads[i], topic, 9, 12 + i)) is none)
+        add_refreshers(leads[i], limits, [20 + i])
+        is_started = refusal(() => leads[i].send(starting(limits, 10, 12 + i))) is none
+        (is_started, refusal(() => reschedule(leads[i], limits, 9, 12 + i)) is none)
       })
 
       expect saved.count(it => it.0) == 1 and saved.count(it => it.1) == 1
-      expect start_of(leads[0], topic) == if saved[0].0 { 12 } else { 13 }
-      expect refresher_days(leads[0], topic) == [if saved[0].1 { 12 } else { 13 }, 20, 21]
+      expect start_of(leads[0], limits) == if saved[0].0 { 12 } else { 13 }
+      expect refresher_days(leads[0], limits) == [if saved[0].1 { 12 } else { 13 }, 20, 21]
     })
   })
 }

@@ -12,8 +12,9 @@ import ./helpers {
 }
 import ./main { play_with_files }
 import ./people
+import ./samples { exponent_rules, factoring, fractions, logarithms, unit_circle }
 import ./skills
-import ./starter_skills { exponent_rules, factoring, fractions, logarithms }
+import ./starter_skills
 
 with scenarios
 
@@ -54,7 +55,7 @@ test "an invitation with no known sender is left alone, unless it's sent again" 
   })
 }
 
-const one_space: SkillId = 18
+const one_space = unit_circle
 const two_spaces: SkillId = 31
 
 test "a pair of skills with one name are both ranked, and either can be changed" with test_tabs {

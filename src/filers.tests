@@ -12,7 +12,7 @@ import ./helpers { delete_report, id_of, joined, report, session_on, start_on, t
 import ./main { play }
 import ./people
 import ./reports
-import ./starter_skills {
+import ./samples {
   chain_rule, composition, factoring, fractions, lead_with_starter_map, limits, power_rule,
   rational,
 }

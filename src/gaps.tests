@@ -1,44 +1,14 @@
 import calls { Edit }
 import test_tabs { BrowserTab, becomes_true, css }
-import server/scenarios { TestClient, anonymous }
-import ./helpers { delete_report, id_of, joined, new_skill, report, session_on, signed_in }
+import server/scenarios { anonymous }
+import ./helpers { delete_report, id_of, joined, new_skill, report, session_on }
 import ./main { play }
 import ./people
 import ./reports
-import ./skills {
-  chain_rule, exponents, factoring, fractions, lead_with_map, limits, pick, rational, unit_circle,
-}
+import ./samples { ids_named, lead_with_numbered_map, lead_with_small_map, small, with_reports }
+import ./skills { pick }
 
 with scenarios, test_tabs
-
-// Returns the lead and Ann, once Ann and Bo have reported these sessions.
-pub fn with_reports() -> (TestClient, TestClient) {
-  (lead, ann, bo) = (lead_with_map(), joined("ann"), joined("bo"))
-  sessions = [
-    // Three paths lead to Fractions, which is this session's only root.
-    session_on(chain_rule, shaky: [limits, rational, factoring, exponents, fractions]),
-    // The solid skill doesn't hide Fractions.
-    session_on(limits, shaky: [rational, fractions], solid: [factoring], on_day: -6),
-    session_on(limits, shaky: [fractions], on_day: -7),
-    // The roots are Factoring and Exponents.
-    session_on(
-      chain_rule,
-      shaky: [rational, factoring, exponents],
-      solid: [fractions],
-      on_day: -27,
-    ),
-    session_on(limits, shaky: [factoring], on_day: -28),
-    session_on(limits, solid: [fractions], on_day: -83),
-    // This one is a day too old for the last 12 weeks.
-    session_on(limits, shaky: [unit_circle], on_day: -84),
-  ]
-
-  for i, held in sessions {
-    _ = (if i % 2 == 0 { ann } else { bo }).send(Server.reports.file(held))
-  }
-
-  (lead, ann)
-}
 
 test "the headlines and the ranking count each root once for each session" {
   play(() => {
@@ -68,7 +38,7 @@ test "the totals can be narrowed to a period and a topic" {
     tab.type("Period", "ever")
     expect tab.texts(css("tbody a")) == ["Fractions", "Factoring", "Exponents", "Unit circle"]
     expect tab.is_visible("83%") and tab.is_visible("86% of 7 reported")
-    tab.type("Topic", "{limits}")
+    tab.type("Topic", "{small.limits}")
     tab.reload()
     expect tab.texts(css("tbody a")) == ["Fractions", "Factoring", "Unit circle"]
     expect tab.texts(css(".helped")) == ["2", "1", "1"]
@@ -81,13 +51,13 @@ test "an open screen follows a change to the map, which traces the old reports a
   play(() => {
     (lead, ann) = with_reports()
     tab = ann.open_tab("/")
-    lead.send(Server.skills.link(factoring, exponents))
+    lead.send(Server.skills.link(small.factoring, small.exponents))
     expect becomes_true(15s, () => tab.texts(css(".helped")) == ["3", "1", "1"])
-    lead.send(Server.skills.unlink(exponents, fractions))
+    lead.send(Server.skills.unlink(small.exponents, small.fractions))
     expect becomes_true(15s, () => tab.texts(css(".helped")) == ["3", "2", "1"])
     expect tab.texts(css("tbody a")) == ["Fractions", "Exponents", "Factoring"]
 
-    report(ann, limits, shaky: [exponents])
+    report(ann, small.limits, shaky: [small.exponents])
     expect becomes_true(15s, () => tab.is_visible("Beneath 3 sessions, tied with 1 other"))
   })
 }
@@ -96,9 +66,9 @@ test "the screen says why it has nothing to draw, and a visitor gets no totals" 
   play(() => {
     ann = joined("ann")
     expect ann.open_tab("/").is_visible("There are no skills yet")
-    _ = lead_with_map()
+    _ = lead_with_small_map()
     expect ann.open_tab("/").is_visible("No sessions to trace")
-    report(ann, limits, solid: [fractions])
+    report(ann, small.limits, solid: [small.fractions])
     expect ann.open_tab("/").is_visible("Nothing was shaky in 1 session.")
     expect anonymous().send(Server.gaps.overview(:ever, none)) fails e and e.kind is :signed_out
   })
@@ -158,7 +128,7 @@ test "the map draws every link, counts each root, and lights what's beneath a sk
     expect tab.count(css("path.lit")) == 1
 
     pick(tab, "Find a skill", "Unit circle")
-    expect tab.address() == "/skills/{unit_circle}"
+    expect tab.address() == "/skills/{small.unit_circle}"
   })
 }
 
@@ -166,29 +136,34 @@ test "retiring skills changes no total, since they keep their links and their re
   play(() => {
     (lead, ann) = with_reports()
     before = ann.send(Server.gaps.overview(:ever, none))
-    for id in [fractions, rational, limits] { lead.send(Server.skills.set_retired(id, true)) }
+    for id in [small.fractions, small.rational, small.limits] {
+      lead.send(Server.skills.set_retired(id, true))
+    }
+
     expect ann.send(Server.gaps.overview(:ever, none)) == before
   })
 }
 
 test "the totals follow a correction and a deletion, and keep a disabled tutor's reports" {
   play(() => {
-    (lead, ann) = (lead_with_map(), joined("ann"))
-    (held, corrected) =
-      (session_on(limits, shaky: [fractions]), session_on(limits, shaky: [factoring]))
+    (lead, ann) = (lead_with_small_map(), joined("ann"))
+    (held, corrected) = (
+      session_on(small.limits, shaky: [small.fractions]),
+      session_on(small.limits, shaky: [small.factoring]),
+    )
     ids = List.filled_by(4, _ => ann.send(Server.reports.file(held)))
     _ = ann.send(Server.reports.correct(ids[0], Edit.of(held, corrected)))
     delete_report(ann, ids[1])
     _ = lead.send(Server.people.set_disabled(id_of(lead, "ann"), true))
     expect lead.send(Server.gaps.overview(:month, none)).ranking.map(it => (it.skill, it.sessions))
-      == [(fractions, 2), (factoring, 1)]
+      == [(small.fractions, 2), (small.factoring, 1)]
   })
 }
 
 test "a map with many foundations can be zoomed until it's readable, even on a phone" {
   set_time_limit(2m)
   play(() => {
-    lead = lead_with_map()
+    lead = lead_with_small_map()
     for number in 1..=60 { new_skill(lead, "Basic {number}", :arithmetic) }
 
     tab = lead.open_tab("/skills")
@@ -204,10 +179,10 @@ test "a map with many foundations can be zoomed until it's readable, even on a p
 
 test "pointing at the other roots doesn't count a session once for each of them" {
   play(() => {
-    lead = lead_with_map()
+    lead = lead_with_small_map()
     roots = List.filled_by(12, i => { new_skill(lead, "Root {i}", :algebra) })
 
-    report(lead, limits, shaky: roots)
+    report(lead, small.limits, shaky: roots)
     tab = lead.open_tab("/")
     tab.hover(css(".roots span", text: "2 other roots"))
     expect tab.texts(css(".topics .lit small")) == ["1 of 1 had a gap"]
@@ -217,10 +192,7 @@ test "pointing at the other roots doesn't count a session once for each of them"
 test "whichever bar is pointed at, a figure across from it counts one topic's sessions with one root" {
   set_time_limit(2m)
   play(() => {
-    lead = signed_in("lead")
-    for id in 1..=26 { new_skill(lead, "{id}", :calculus) }
-
-    // Skills 1 to 13 are the topics and the rest are the roots, so each column has a shared bar.
+    lead = lead_with_numbered_map()
     roots = List.filled_by(13, i => SkillId(14 + i))
     sessions = List.filled_by(20, i => {
       session_on(i % 13 + 1, shaky: roots.filter(root => (root + i) % 5 < 3))
@@ -231,7 +203,8 @@ test "whichever bar is pointed at, a figure across from it counts one topic's se
     for (near, far, phrase) in [
       ("topics", "roots", "on this topic"), ("roots", "topics", "with this root"),
     ] {
-      (pointed, across) = (ids_in(tab, near), ids_in(tab, far))
+      pointed = ids_named(tab.texts(css(".{near} a")))
+      across = ids_named(tab.texts(css(".{far} a")))
       for i in 0..11 {
         tab.hover(css(".{near} li:nth-child({i + 1}) > div"))
         counts = across.filter_map(other => {
@@ -245,9 +218,4 @@ test "whichever bar is pointed at, a figure across from it counts one topic's se
       }
     }
   })
-}
-
-// The skills in a column of the diagram, if each is named by its id.
-fn ids_in(tab: BrowserTab, column: Str) -> List<SkillId> {
-  tab.texts(css(".{column} a")).map(name => SkillId(name.to_int() else panic("it's a number")))
 }

@@ -3,10 +3,11 @@ import random
 import test_tabs { BrowserTab, css, wait }
 import server/scenarios { TestClient }
 import ../share/curriculum { SkillId }
-import ./helpers { delete_report, new_skill, report, signed_in }
+import ./helpers { delete_report, report }
 import ./main { play }
-import ./starter_skills {
-  chain_rule, composition, exponent_rules, fractions, lead_with_starter_map, limits, power_rule,
+import ./samples {
+  chain_rule, composition, exponent_rules, fractions, ids_named, lead_with_numbered_map,
+  lead_with_starter_map, limits, power_rule,
 }
 
 with scenarios, test_tabs
@@ -75,23 +76,20 @@ test "the pointer doesn't end the keyboard's highlight by leaving another bar" {
   })
 }
 
-// Skills 1 to 13 are the topics and 14 to 26 the roots, and each is named by its id.
+// A report on the numbered map.
 data Filed { id: Text, topic: SkillId, root: SkillId }
 
 fn file(lead: TestClient, topic: SkillId, root: SkillId) -> Filed {
   Filed { id: report(lead, topic, shaky: [root])[0], topic, root }
 }
 
-fn ids_of(names: [Text]) -> List<SkillId> {
-  names.map(name => SkillId(name.to_int() else panic("it's a number")))
-}
-
 // What each bar that has a link should be like, going by where the keyboard really is.
 fn expect_highlight_of_focus(tab: BrowserTab, filed: [Filed]) {
-  shown = ids_of(tab.texts(css(".flows a")))
-  focused = ids_of(tab.texts(css(".flows a:focus"))).first()
+  shown = ids_named(tab.texts(css(".flows a")))
+  focused = ids_named(tab.texts(css(".flows a:focus"))).first()
   of_focus = filed.filter(it => focused == it.topic or focused == it.root)
-  expect ids_of(lit(tab)) == shown.filter(id => of_focus.any(it => it.topic == id or it.root == id))
+  expect ids_named(lit(tab))
+    == shown.filter(id => of_focus.any(it => it.topic == id or it.root == id))
   expect tab.count(css(".has-focus")) == if focused is none { 0 } else { 1 }
   expect tab.texts(css(".flows small")) == shown.map(id => {
     all = filed.count(it => it.topic == id or it.root == id)
@@ -110,9 +108,7 @@ test "however reports come and go, what's lit and its figures belong to where th
   set_time_limit(3m)
   var rng = random.new(each(1..=4))
   play(() => {
-    lead = signed_in("lead")
-    for id in 1..=26 { new_skill(lead, "{id}", :calculus) }
-
+    lead = lead_with_numbered_map()
     var filed = List.filled_by(11, i => file(lead, SkillId(1 + i), SkillId(14 + i)))
     tab = lead.open_tab("/")
     for step in 0..30 {

@@ -7,8 +7,8 @@ import ./helpers {
   add_refreshers, edit_skill, id_of, joined, new_skill, report, sign_in_by_form, start_on,
 }
 import ./main { play }
+import ./samples { fractions, lead_with_starter_map, limits }
 import ./skills { pick }
-import ./starter_skills { fractions, lead_with_starter_map, limits }
 import ./state { UserName }
 
 with scenarios, test_tabs

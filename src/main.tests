@@ -1,10 +1,10 @@
 // Scenes run the real main on a simulated network, disk and clock.
+//
+// `stet eval src/main.stet` can use whatever is imported here, which is why some of it is.
 import test_tabs { css }
 import server/scenarios
-import ./busy_term { busy_term }  // and this
-import ./gaps { with_reports }
 import ./helpers { joined, signed_in }
-import ./plan { with_coming_topics }  // and this
+import ./samples { with_coming_topics, with_reports }
 
 // Starts the server on an empty disk, and runs a scene.
 pub fn play(scene: fn()) { play_with_files([], scene) }

@@ -2,45 +2,56 @@ import test_tabs { css }
 import server/scenarios
 import ./helpers { joined, new_skill, report }
 import ./main { play }
-import ./skills { chain_rule, exponents, fractions, lead_with_map, limits, unit_circle }
+import ./samples { lead_with_small_map, small }
+import ./skills
 
 with scenarios, test_tabs
 
 test "the lead is offered a link that two recent sessions suggest, and adds it" {
   play(() => {
-    (lead, ann) = (lead_with_map(), joined("ann"))
+    (lead, ann) = (lead_with_small_map(), joined("ann"))
 
     // Fractions is beneath Limits already, and Chain rule is above it.
-    report(ann, limits, shaky: [unit_circle, fractions, chain_rule, exponents])
-    report(ann, limits, shaky: [unit_circle, fractions, chain_rule], solid: [exponents])
-    report(ann, limits, shaky: [unit_circle, exponents], on_day: -84)
+    report(ann, small.limits, shaky: [
+      small.unit_circle,
+      small.fractions,
+      small.chain_rule,
+      small.exponents,
+    ])
+    report(
+      ann,
+      small.limits,
+      shaky: [small.unit_circle, small.fractions, small.chain_rule],
+      solid: [small.exponents],
+    )
+    report(ann, small.limits, shaky: [small.unit_circle, small.exponents], on_day: -84)
     expect not ann.open_tab("/skills").is_visible("Links that may be missing")
     expect ann.send(Server.missing_links.list()) fails e and e.kind is :forbidden
 
-    lead.send(Server.skills.set_retired(unit_circle, true))
+    lead.send(Server.skills.set_retired(small.unit_circle, true))
     expect lead.send(Server.missing_links.list()).is_empty()
-    lead.send(Server.skills.set_retired(unit_circle, false))
+    lead.send(Server.skills.set_retired(small.unit_circle, false))
 
     tab = lead.open_tab("/skills")
     expect tab.texts(css(".missing-link")) == ["Unit circle was shaky in 2 sessions on Limits."]
     tab.click("Put Unit circle beneath Limits")
     expect not tab.is_visible("Links that may be missing")
-    expect lead.send(Server.skills.one(limits)).builds_on.has(unit_circle)
+    expect lead.send(Server.skills.one(small.limits)).builds_on.has(small.unit_circle)
   })
 }
 
 test "the six best supported links are suggested, and none from a retired topic" {
   play(() => {
-    (lead, ann) = (lead_with_map(), joined("ann"))
+    (lead, ann) = (lead_with_small_map(), joined("ann"))
     loose = List.filled_by(7, i => { new_skill(lead, "Loose {i}", :algebra) })
 
     for shaky in [loose[..], loose[..], loose[5..], loose[6..]] {
-      report(ann, limits, shaky: shaky)
+      report(ann, small.limits, shaky: shaky)
     }
 
     expect lead.send(Server.missing_links.list()).map(it => (it.skill, it.sessions))
       == [(loose[6], 4), (loose[5], 3), (loose[0], 2), (loose[1], 2), (loose[2], 2), (loose[3], 2)]
-    lead.send(Server.skills.set_retired(limits, true))
+    lead.send(Server.skills.set_retired(small.limits, true))
     expect lead.send(Server.missing_links.list()).is_empty()
   })
 }

@@ -7,7 +7,7 @@ import ./main { play }
 import ./people
 import ./report_list
 import ./reports
-import ./skills { lead_with_map, limits }
+import ./samples { lead_with_small_map, small }
 import ./state { UserName }
 
 with scenarios, test_tabs
@@ -16,8 +16,9 @@ fn tutors_shown(tab: BrowserTab) -> List<Text> { tab.texts(css("tbody td:nth-chi
 
 test "a lead tells two tutors with one name apart by their addresses, and a tutor is shown none" {
   play(() => {
-    (lead, t2, t1) = (lead_with_map(), joined("t2", name: "Tutor"), joined("t1", name: "Tutor"))
-    ids = [t2, t1, t2, t1].flat_map(tutor => report(tutor, limits))
+    (lead, t2, t1) =
+      (lead_with_small_map(), joined("t2", name: "Tutor"), joined("t1", name: "Tutor"))
+    ids = [t2, t1, t2, t1].flat_map(tutor => report(tutor, small.limits))
     if each(false, true) {
       _ = lead.send(Server.people.set_disabled(id_of(lead, "t2"), true))
     }
@@ -61,9 +62,9 @@ test "whatever their names, each report shows a lead its own tutor, who can be s
 ) {
   set_time_limit(3m)
   play(() => {
-    lead = lead_with_map()
+    lead = lead_with_small_map()
     tutors = Who.all.map(who => joined(who.name, name: UserName(drawn.names[Int(who)].text)))
-    filed = drawn.filers.map(who => { (who, report(tutors[Int(who)], limits)[0]) })
+    filed = drawn.filers.map(who => { (who, report(tutors[Int(who)], small.limits)[0]) })
 
     if drawn.disabled is some(who) {
       _ = lead.send(Server.people.set_disabled(id_of(lead, who.name), true))
@@ -97,8 +98,8 @@ fn Staffing.labels(self, filers: [Who]) -> List<Text> {
 
 test "a tutor who asks for a report's address gets none, whoever filed it and if nobody did" {
   play(() => {
-    (_, ann, bo) = (lead_with_map(), joined("ann"), joined("bo"))
-    id = report(ann, limits)[0]
+    (_, ann, bo) = (lead_with_small_map(), joined("ann"), joined("bo"))
+    id = report(ann, small.limits)[0]
     for asked in [id, "no-such-report"] {
       expect ann.send(Server.reports.tutor_email(asked)) is none
       expect bo.send(Server.reports.tutor_email(asked)) is none
@@ -108,9 +109,9 @@ test "a tutor who asks for a report's address gets none, whoever filed it and if
 
 test "a lead's open history follows a new report and a change of name" {
   play(() => {
-    tab = lead_with_map().open_tab("/reports")
+    tab = lead_with_small_map().open_tab("/reports")
     ann = joined("ann")
-    report(ann, limits)
+    report(ann, small.limits)
     expect test_tabs.becomes_true(15s, () => tutors_shown(tab) == ["ann ann@example.com"])
     take_name(ann, "Bo")
     expect test_tabs.becomes_true(15s, () => tutors_shown(tab) == ["Bo ann@example.com"])
@@ -120,8 +121,8 @@ test "a lead's open history follows a new report and a change of name" {
 test "the history and a report fit the screen, with the longest name and a long address" {
   set_time_limit(2m)
   play(() => {
-    (lead, tutor) = (lead_with_map(), joined("w".repeat(64), name: UserName("W".repeat(100))))
-    id = report(tutor, limits)[0]
+    (lead, tutor) = (lead_with_small_map(), joined("w".repeat(64), name: UserName("W".repeat(100))))
+    id = report(tutor, small.limits)[0]
     tab = lead.open_tab("/reports")
     for (address, shown) in [("/reports", css("tbody small")), ("/reports/{id}", css("hgroup p"))] {
       tab.visit(Text(address))

@@ -4,7 +4,7 @@ import time
 import server/scenarios
 import ./helpers { add_refreshers, report, sign_in_by_form, start_on }
 import ./main { play }
-import ./starter_skills { fractions, lead_with_starter_map, limits }
+import ./samples { fractions, lead_with_starter_map, limits }
 
 with scenarios, test_tabs
 

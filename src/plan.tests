@@ -1,33 +1,15 @@
 import test_tabs { BrowserTab, css }
-import server/scenarios { TestClient }
+import server/scenarios
 import ../share/curriculum
 import ./calendar
-import ./helpers { add_refreshers, day, edit_skill, joined, report, reschedule, start_on }
+import ./helpers { add_refreshers, day, edit_skill, report, reschedule, start_on }
 import ./main { play }
-import ./skills
-import ./starter_skills {
-  chain_rule, composition, exponent_rules, factoring, fractions, lead_with_starter_map, limits,
-  power_rule, rational, related_rates,
+import ./samples {
+  chain_rule, factoring, fractions, lead_with_starter_map, limits, with_coming_topics,
 }
+import ./skills
 
 with scenarios, test_tabs
-
-// Returns the lead and Ann, with three topics coming and reports on two of them.
-pub fn with_coming_topics() -> (TestClient, TestClient) {
-  (lead, ann) = (lead_with_starter_map(), joined("ann"))
-  for (topic, number) in [(limits, 10), (related_rates, 20), (chain_rule, 37)] {
-    start_on(lead, topic, number)
-  }
-
-  report(ann, limits, shaky: [factoring], on_day: -200, times: 3)
-  report(ann, limits, shaky: [fractions, factoring], on_day: -200, times: 2)
-  report(ann, limits, shaky: [fractions, rational], on_day: -200)
-  report(ann, limits, on_day: -200)
-  report(ann, chain_rule, shaky: [composition], on_day: -200, times: 4)
-  report(ann, chain_rule, shaky: [fractions], on_day: -200, times: 2)
-  report(ann, power_rule, shaky: [exponent_rules], on_day: -200, times: 9)
-  (lead, ann)
-}
 
 // Each coming topic's sessions with a gap, helped and covered, and then the total's. The screen is
 // first given time to follow a change.

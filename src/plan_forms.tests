@@ -7,8 +7,8 @@ import ./helpers {
 }
 import ./main { play }
 import ./people
+import ./samples { factoring, lead_with_starter_map, limits }
 import ./skills { pick }
-import ./starter_skills { factoring, lead_with_starter_map, limits }
 
 with scenarios, test_tabs
 

@@ -5,7 +5,9 @@ import ./earlier_data { play_on_earlier_refreshers }
 import ./helpers { add_refreshers, day, joined, report, session_on, signed_in }
 import ./main { play }
 import ./reports
-import ./starter_skills { chain_rule, factoring, lead_with_starter_map, limits, power_rule }
+import ./samples {
+  chain_rule, expanding_brackets, factoring, lead_with_starter_map, limits, power_rule,
+}
 
 with scenarios, test_tabs
 
@@ -87,13 +89,7 @@ test "a shaky skill that has another beneath it isn't a root on either side" {
     add_refreshers(lead, factoring, [-7])
     for number in [-8, -6] {
       report(lead, limits, shaky: [factoring], on_day: number)
-      report(
-        lead,
-        limits,
-        shaky: [factoring, starter_skills.expanding_brackets],
-        on_day: number,
-        times: 4,
-      )
+      report(lead, limits, shaky: [factoring, expanding_brackets], on_day: number, times: 4)
     }
 
     expect verdicts(lead) == ["20%", "20%", basis(5, 0)]

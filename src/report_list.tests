@@ -2,16 +2,22 @@ import test_tabs { css }
 import server/scenarios { TestClient }
 import ./helpers { joined, report }
 import ./main { play }
-import ./skills { chain_rule, exponents, factoring, fractions, lead_with_map, limits }
+import ./samples { lead_with_small_map, small }
 
 with scenarios, test_tabs
 
 // Returns the lead, and Ann, who has filed two of the three reports.
 fn with_three_reports() -> (TestClient, TestClient) {
-  (lead, ann, bo) = (lead_with_map(), joined("ann"), joined("bo"))
-  report(ann, limits, solid: [fractions], on_day: -1)
-  report(bo, limits, shaky: [factoring, fractions])
-  report(ann, chain_rule, shaky: [limits, factoring, exponents], solid: [fractions], on_day: -3)
+  (lead, ann, bo) = (lead_with_small_map(), joined("ann"), joined("bo"))
+  report(ann, small.limits, solid: [small.fractions], on_day: -1)
+  report(bo, small.limits, shaky: [small.factoring, small.fractions])
+  report(
+    ann,
+    small.chain_rule,
+    shaky: [small.limits, small.factoring, small.exponents],
+    solid: [small.fractions],
+    on_day: -3,
+  )
   (lead, ann)
 }
 
@@ -62,7 +68,7 @@ test "a tutor opens a report and corrects it" {
 
 test "a report is filed once, whatever the network does, and the form is then empty" {
   play(() => {
-    _ = lead_with_map()
+    _ = lead_with_small_map()
     tab = joined("ann").open_tab("/report")
     tab.click("Limits")
     tab.click("Factoring was shaky")
@@ -91,8 +97,8 @@ test "a tick survives the arrow keys passing over that skill among the topics" {
 
 test "a tutor's search doesn't match their own name, which their list doesn't show" {
   play(() => {
-    (_, salim) = (lead_with_map(), joined("salim"))
-    for topic in [limits, chain_rule] { report(salim, topic) }
+    (_, salim) = (lead_with_small_map(), joined("salim"))
+    for topic in [small.limits, small.chain_rule] { report(salim, topic) }
     expect salim.open_tab("/reports?search=lim").texts(css("tbody a")) == ["Limits"]
   })
 }

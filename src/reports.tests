@@ -2,7 +2,8 @@ import test_tabs { css }
 import server/scenarios { Reply, TestClient, anonymous, kill, start }
 import ./helpers { day, delete_report, joined, refusal, report, session_on, sign_in_by_form }
 import ./main { play }
-import ./skills { chain_rule, factoring, fractions, lead_with_map, limits, pick }
+import ./samples { lead_with_small_map, small }
+import ./skills { pick }
 
 with scenarios
 
@@ -10,20 +11,20 @@ const too_old = "That's over a year ago. Is the year right?"
 
 test "a report needs a calculus topic, skills that exist, and a day in the past year" {
   play(() => {
-    (_, ann) = (lead_with_map(), joined("ann"))
-    expect refusal(() => report(ann, factoring))
+    (_, ann) = (lead_with_small_map(), joined("ann"))
+    expect refusal(() => report(ann, small.factoring))
       == "“Factoring” isn't one of the calculus topics now. Choose another."
     expect refusal(() => report(ann, 99)) == "There's no such skill."
-    expect refusal(() => report(ann, limits, solid: [99])) == "There's no such skill."
-    expect refusal(() => report(ann, limits, shaky: [limits]))
+    expect refusal(() => report(ann, small.limits, solid: [99])) == "There's no such skill."
+    expect refusal(() => report(ann, small.limits, shaky: [small.limits]))
       == "Tick the earlier skills, and not the topic itself."
-    expect refusal(() => report(ann, limits, on_day: 1))
+    expect refusal(() => report(ann, small.limits, on_day: 1))
       == "That day hasn't come yet. Report a session once it's over."
-    expect refusal(() => report(ann, limits, on_day: -367)) == too_old
-    expect refusal(() => report(ann, limits, on_day: -366)) is none
+    expect refusal(() => report(ann, small.limits, on_day: -367)) == too_old
+    expect refusal(() => report(ann, small.limits, on_day: -366)) is none
 
     scenarios.wait(1h)  // At 10:00 UTC, it's already tomorrow in Kiribati.
-    expect refusal(() => report(ann, limits, on_day: 1)) is none
+    expect refusal(() => report(ann, small.limits, on_day: 1)) is none
   })
 }
 
@@ -31,13 +32,13 @@ test "a report needs a calculus topic, skills that exist, and a day in the past 
 fn post_report(tutor: TestClient, members: Str) -> Reply {
   tutor.post(
     "/_calls/reports/file",
-    "\{\"held\":\{\"topic\":{limits},\"day\":\"2027-03-01\",{members}}}",
+    "\{\"held\":\{\"topic\":{small.limits},\"day\":\"2027-03-01\",{members}}}",
   )
 }
 
 test "a report that's sent with a student's name is refused, and the name isn't kept" {
   play(() => {
-    (_, ann, since) = (lead_with_map(), joined("ann"), scenarios.checkpoint())
+    (_, ann, since) = (lead_with_small_map(), joined("ann"), scenarios.checkpoint())
     expect post_report(ann, `"marks":[[1,"shaky"]]`).status() == 200
     for members in [
       `"marks":[],"student":"Zelda"`,
@@ -55,7 +56,7 @@ test "a report that's sent with a student's name is refused, and the name isn't 
 
 test "a skill can't be ticked twice, or as both shaky and solid" {
   play(() => {
-    (_, ann) = (lead_with_map(), joined("ann"))
+    (_, ann) = (lead_with_small_map(), joined("ann"))
     for second in ["shaky", "solid"] {
       reply = post_report(ann, "\"marks\":[[1,\"shaky\"],[1,\"{second}\"]]")
       expect reply.status() == 400 and reply.contains("appears twice")
@@ -65,26 +66,26 @@ test "a skill can't be ticked twice, or as both shaky and solid" {
 
 test "a retired topic takes no new reports, but an earlier one can be corrected" {
   play(() => {
-    (lead, ann, held) = (lead_with_map(), joined("ann"), session_on(limits))
+    (lead, ann, held) = (lead_with_small_map(), joined("ann"), session_on(small.limits))
     id = ann.send(Server.reports.file(held))
-    lead.send(Server.skills.set_retired(limits, true))
-    expect refusal(() => report(ann, limits))
+    lead.send(Server.skills.set_retired(small.limits, true))
+    expect refusal(() => report(ann, small.limits))
       == "“Limits” isn't one of the calculus topics now. Choose another."
 
-    corrected = session_on(limits, shaky: [fractions])
+    corrected = session_on(small.limits, shaky: [small.fractions])
     expect ann.send(Server.reports.correct(id, Edit.of(held, corrected))) == corrected
   })
 }
 
 test "a retired skill may be ticked, and a report that has passed a year old may be corrected" {
   play(() => {
-    (lead, ann) = (lead_with_map(), joined("ann"))
-    lead.send(Server.skills.set_retired(fractions, true))
-    held = session_on(limits, shaky: [fractions], on_day: -366)
+    (lead, ann) = (lead_with_small_map(), joined("ann"))
+    lead.send(Server.skills.set_retired(small.fractions, true))
+    held = session_on(small.limits, shaky: [small.fractions], on_day: -366)
     id = ann.send(Server.reports.file(held))
 
     scenarios.wait(24h)
-    corrected = session_on(limits, solid: [fractions], on_day: -367)
+    corrected = session_on(small.limits, solid: [small.fractions], on_day: -367)
     expect refusal(() => ann.send(Server.reports.file(corrected))) == too_old
     expect ann.send(Server.reports.correct(id, Edit.of(held, corrected))) == corrected
   })
@@ -92,12 +93,12 @@ test "a retired skill may be ticked, and a report that has passed a year old may
 
 test "a correction is checked as a new report is" {
   play(() => {
-    (_, ann, held) = (lead_with_map(), joined("ann"), session_on(limits))
+    (_, ann, held) = (lead_with_small_map(), joined("ann"), session_on(small.limits))
     id = ann.send(Server.reports.file(held))
     for wrong in [
-      session_on(factoring),
-      session_on(limits, on_day: 5),
-      session_on(limits, shaky: [limits]),
+      session_on(small.factoring),
+      session_on(small.limits, on_day: 5),
+      session_on(small.limits, shaky: [small.limits]),
     ] {
       expect ann.send(Server.reports.correct(id, Edit.of(held, wrong))) fails e
         and e.kind is :invalid
@@ -107,10 +108,10 @@ test "a correction is checked as a new report is" {
 
 test "another tutor can't open, correct or delete a report, and a lead can't correct it" {
   play(() => {
-    (lead, ann, bo) = (lead_with_map(), joined("ann"), joined("bo"))
-    id = report(ann, limits, shaky: [fractions])[0]
+    (lead, ann, bo) = (lead_with_small_map(), joined("ann"), joined("bo"))
+    id = report(ann, small.limits, shaky: [small.fractions])[0]
     seen = lead.send(Server.reports.one(id)).report
-    correcting = Server.reports.correct(id, Edit.of(seen.session, session_on(chain_rule)))
+    correcting = Server.reports.correct(id, Edit.of(seen.session, session_on(small.chain_rule)))
 
     expect bo.send(Server.reports.one(id)) fails e and e.kind is :not_found
     expect bo.send(correcting) fails e and e.kind is :not_found
@@ -123,10 +124,10 @@ test "another tutor can't open, correct or delete a report, and a lead can't cor
 
 test "a lead can't delete a report that has been corrected since they saw it" {
   play(() => {
-    (lead, ann, held) = (lead_with_map(), joined("ann"), session_on(limits))
+    (lead, ann, held) = (lead_with_small_map(), joined("ann"), session_on(small.limits))
     id = ann.send(Server.reports.file(held))
     seen = lead.send(Server.reports.one(id)).report
-    _ = ann.send(Server.reports.correct(id, Edit.of(held, session_on(chain_rule))))
+    _ = ann.send(Server.reports.correct(id, Edit.of(held, session_on(small.chain_rule))))
     expect lead.send(Server.reports.delete(Seen.of(seen))) fails e and e.code == "changed_elsewhere"
 
     delete_report(lead, id)
@@ -136,8 +137,8 @@ test "a lead can't delete a report that has been corrected since they saw it" {
 
 test "a report is filed once, even if it's sent again after the server is killed" {
   play(() => {
-    (_, ann) = (lead_with_map(), joined("ann"))
-    held = session_on(limits, shaky: [factoring], solid: [fractions])
+    (_, ann) = (lead_with_small_map(), joined("ann"))
+    held = session_on(small.limits, shaky: [small.factoring], solid: [small.fractions])
     same_call = ann.with_header("idempotency-key", "k1")
     id = same_call.send(Server.reports.file(held))
     kill()
@@ -152,7 +153,7 @@ test "a report is filed once, even if it's sent again after the server is killed
 test "the form lists what's beneath the topic, and shows the roots as they're ticked"
     with test_tabs {
   play(() => {
-    lead = lead_with_map()
+    lead = lead_with_small_map()
     tab = joined("ann").open_tab("/report")
     expect tab.texts(css(".topics label")) == ["Limits", "Chain rule"]
     tab.click("Limits")
@@ -168,7 +169,7 @@ test "the form lists what's beneath the topic, and shows the roots as they're ti
     pick(tab, "Add another shaky skill", "Unit circle")
     expect tab.texts(css(".trace strong")) == ["Rational expressions", "Unit circle"]
 
-    lead.send(Server.skills.set_retired(fractions, true))
+    lead.send(Server.skills.set_retired(small.fractions, true))
     expect test_tabs.becomes_true(15s, () => not tab.is_visible("Fractions"))
     expect tab.attribute("Factoring was solid", "aria-pressed") == "true"
   })
@@ -176,7 +177,7 @@ test "the form lists what's beneath the topic, and shows the roots as they're ti
 
 test "a day in the future is explained, and the ticks stay" with test_tabs {
   play(() => {
-    _ = lead_with_map()
+    _ = lead_with_small_map()
     tab = joined("ann").open_tab("/report")
     expect tab.value("Day of the session") == "2027-03-01"
     tab.click("Chain rule")
@@ -197,7 +198,7 @@ test "a day in the future is explained, and the ticks stay" with test_tabs {
 test "Enter on a topic, or in the search for another skill, doesn't file the report"
     with test_tabs {
   play(() => {
-    _ = lead_with_map()
+    _ = lead_with_small_map()
     tab = joined("ann").open_tab("/report")
     tab.click("Limits")
     tab.press("enter")
@@ -210,11 +211,11 @@ test "Enter on a topic, or in the search for another skill, doesn't file the rep
 test "if the topic is retired while the form is open, the tutor chooses another and keeps their ticks"
     with test_tabs {
   play(() => {
-    lead = lead_with_map()
+    lead = lead_with_small_map()
     tab = joined("ann").open_tab("/report")
     tab.click("Limits")
     tab.click("Factoring was shaky")
-    lead.send(Server.skills.set_retired(limits, true))
+    lead.send(Server.skills.set_retired(small.limits, true))
     tab.click("File report")
     expect tab.is_visible("“Limits” isn't one of the calculus topics now. Choose another.")
 
@@ -226,7 +227,7 @@ test "if the topic is retired while the form is open, the tutor chooses another 
 
 test "a tutor is asked before a link takes them from a half-filled report" with test_tabs {
   play(() => {
-    _ = lead_with_map()
+    _ = lead_with_small_map()
     tab = joined("ann").open_tab("/report")
     tab.click("History")  // A form that they haven't begun lets them go.
     tab.click("Report")
@@ -243,7 +244,7 @@ test "a tutor is asked before a link takes them from a half-filled report" with 
 
 test "a form that was left open overnight files the new day's date" with test_tabs {
   play(() => {
-    _ = lead_with_map()
+    _ = lead_with_small_map()
     tab = joined("ann").open_tab("/report")
     tab.hide()
     test_tabs.wait(24h)
@@ -261,7 +262,7 @@ test "the day is the tutor's own when they begin a report, and then stays as it 
     each(("UTC", 0h), ("Pacific/Auckland", 13h), ("Pacific/Honolulu", -10h))
   idle = each(0h, 90m, 16h)
   play(() => {
-    _ = lead_with_map()
+    _ = lead_with_small_map()
     _ = joined("ann")
     tab = test_tabs.open_blank_tab()
     tab.set_time_zone(zone)

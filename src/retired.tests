@@ -2,10 +2,10 @@
 import test_tabs { BrowserTab, becomes_true, css }
 import server/scenarios
 import ../share/curriculum { SkillId }
-import ./gaps { with_reports }
 import ./helpers { joined, report }
 import ./main { play }
-import ./skills { chain_rule, exponents, factoring, fractions, lead_with_map, limits, unit_circle }
+import ./samples { lead_with_small_map, small, with_reports }
+import ./skills
 
 with scenarios, test_tabs
 
@@ -22,15 +22,17 @@ fn most_common_root(tab: BrowserTab) -> Text {
 
 test "a retired skill keeps its place in the ranking, and is marked until it's brought back" {
   play(() => {
-    (lead, ann) = (lead_with_map(), joined("ann"))
-    for root in [fractions, fractions, factoring] { report(ann, limits, shaky: [root]) }
+    (lead, ann) = (lead_with_small_map(), joined("ann"))
+    for root in [small.fractions, small.fractions, small.factoring] {
+      report(ann, small.limits, shaky: [root])
+    }
 
-    lead.send(Server.skills.set_retired(fractions, true))
+    lead.send(Server.skills.set_retired(small.fractions, true))
     tab = (if each(false, true) { copy lead } else { ann }).open_tab("/")
     expect ranking(tab) == ["Fractions Retired 2", "Factoring 1"]
     expect most_common_root(tab) == "Fractions Retired | Beneath 2 sessions"
 
-    lead.send(Server.skills.set_retired(fractions, false))
+    lead.send(Server.skills.set_retired(small.fractions, false))
     expect becomes_true(15s, () => ranking(tab) == ["Fractions 2", "Factoring 1"])
     expect most_common_root(tab) == "Fractions | Beneath 2 sessions"
   })
@@ -40,17 +42,17 @@ test "whichever roots are retired, just those are marked, and no place or figure
   set_time_limit(2m)
   play(() => {
     (lead, ann) = with_reports()
-    report(ann, chain_rule, shaky: [exponents], times: 2)
+    report(ann, small.chain_rule, shaky: [small.exponents], times: 2)
 
     roots: List<(SkillId, Text)> = [
-      (fractions, "Fractions"),
-      (factoring, "Factoring"),
-      (exponents, "Exponents"),
-      (unit_circle, "Unit circle"),
+      (small.fractions, "Fractions"),
+      (small.factoring, "Factoring"),
+      (small.exponents, "Exponents"),
+      (small.unit_circle, "Unit circle"),
     ]
 
     // Fractions and Exponents are tied at the top of the first, and Exponents leads the second.
-    tab = ann.open_tab(each("/?period=ever", "/?topic={chain_rule}"))
+    tab = ann.open_tab(each("/?period=ever", "/?topic={small.chain_rule}"))
     unmarked = ranking(tab) + [most_common_root(tab)]
     places = tab.texts(css(".place"))
     for choice in 0..16 {

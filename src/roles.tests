@@ -8,7 +8,8 @@ import ./main { play }
 import ./people
 import ./report_list
 import ./reports
-import ./skills { chain_rule, lead_with_map, limits, unit_circle }
+import ./samples { lead_with_small_map, small }
+import ./skills
 
 with scenarios, test_tabs
 
@@ -16,8 +17,8 @@ data Office { lead: TestClient, cy: TestClient, cy_id: Text, report_id: Text }
 
 // Annika files two reports, which suggest a link, and `report_id` is one of them.
 fn office_with_cy() -> Office {
-  (lead, annika, cy) = (lead_with_map(), joined("annika"), joined("cy", :lead))
-  ids = report(annika, limits, shaky: [unit_circle], times: 2)
+  (lead, annika, cy) = (lead_with_small_map(), joined("annika"), joined("cy", :lead))
+  ids = report(annika, small.limits, shaky: [small.unit_circle], times: 2)
   Office { lead, cy, cy_id: id_of(lead, "cy"), report_id: ids[1] }
 }
 
@@ -82,13 +83,14 @@ test "the server refuses what her old screens would send, and her own reports st
   play(() => {
     office = office_with_cy()
     cy = office.cy
-    own_id = report(cy, chain_rule)[0]
+    own_id = report(cy, small.chain_rule)[0]
     seen = cy.send(Server.reports.one(office.report_id)).report
     office.demote_cy()
 
     expect cy.send(Server.reports.one(seen.id)) fails e and e.kind is :not_found
     expect cy.send(Server.reports.delete(Seen.of(seen))) fails e and e.kind is :not_found
-    expect cy.send(Server.skills.link(limits, unit_circle)) fails e and e.kind is :forbidden
+    expect cy.send(Server.skills.link(small.limits, small.unit_circle)) fails e
+      and e.kind is :forbidden
     expect cy.send(Server.people.set_role(office.cy_id, :lead)) fails e and e.kind is :forbidden
     expect cy.send(Server.report_list.page(data_table.Query {})).rows.map(it => it.id) == [own_id]
   })

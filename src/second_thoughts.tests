@@ -4,7 +4,8 @@ import server/scenarios
 import ./helpers { joined, new_skill, session_on }
 import ./main { play }
 import ./reports
-import ./skills { chain_rule, factoring, lead_with_map, limits, unit_circle }
+import ./samples { lead_with_small_map, small }
+import ./skills
 
 with scenarios, test_tabs
 
@@ -21,11 +22,16 @@ test "a correction that's tried and taken back leaves the report as it was" {
   set_time_limit(3m)
   (first, is_retired) = (each(Detour.all), each(false, true))
   play(() => {
-    (lead, ann) = (lead_with_map(), joined("ann"))
+    (lead, ann) = (lead_with_small_map(), joined("ann"))
     rates = new_skill(lead, "Related rates", :calculus)
-    held = session_on(chain_rule, shaky: [limits, factoring], solid: [rates, unit_circle])
+    held = session_on(small.chain_rule, shaky: [small.limits, small.factoring], solid: [
+      rates,
+      small.unit_circle,
+    ])
     id = ann.send(Server.reports.file(held))
-    for skill in [chain_rule, factoring] { lead.send(Server.skills.set_retired(skill, is_retired)) }
+    for skill in [small.chain_rule, small.factoring] {
+      lead.send(Server.skills.set_retired(skill, is_retired))
+    }
 
     // Each is tried alone, and with another topic or two chosen meanwhile.
     tab = ann.open_tab("/reports/{id}/correct")

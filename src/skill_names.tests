@@ -4,16 +4,14 @@ import server/scenarios
 import ../share/curriculum { SkillId, SkillName }
 import ./helpers { edit_skill, new_skill, refusal, signed_in, taken_by }
 import ./main { play }
+import ./samples { lead_with_starter_map, logarithms, unit_circle }
 import ./skills
-import ./starter_map
 
 with scenarios
 
 test "a skill can't be given another spacing of another's name, but can of its own" {
-  (logarithms, unit_circle): (SkillId, SkillId) = (16, 18)
   play(() => {
-    lead = signed_in("lead")
-    lead.send(Server.starter_map.load())
+    lead = lead_with_starter_map()
     lead.send(Server.skills.set_retired(unit_circle, each(false, true)))
     alike: List<SkillName> = ["Unit  circle", "unit\u{a0}CIRCLE"]
     for name in alike {

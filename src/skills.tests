@@ -1,38 +1,12 @@
 import tasks
 import test_tabs { BrowserTab, css }
-import server/scenarios { TestClient, anonymous }
+import server/scenarios { anonymous }
 import ../share/curriculum { Strand }
-import ./helpers { joined, new_skill, signed_in }
+import ./helpers { joined, signed_in }
 import ./main { play }
+import ./samples { lead_with_small_map, small }
 
 with scenarios
-
-// The ids that `lead_with_map` gives its skills.
-pub const fractions: SkillId = 1
-pub const factoring: SkillId = 2
-pub const exponents: SkillId = 3
-pub const rational: SkillId = 4
-pub const unit_circle: SkillId = 5
-pub const limits: SkillId = 6
-pub const chain_rule: SkillId = 7
-
-// Signs the lead in, and has them make this map, in which two paths lead from Limits to Fractions.
-//
-//     Chain rule → Limits → Rational expressions → Factoring → Fractions
-//                ↘ Exponents → Fractions         ↘ Fractions
-//
-// Nothing builds on Unit circle.
-pub fn lead_with_map() -> TestClient {
-  lead = signed_in("lead")
-  new_skill(lead, "Fractions", :arithmetic)
-  new_skill(lead, "Factoring", :algebra, builds_on: [fractions])
-  new_skill(lead, "Exponents", :algebra, builds_on: [fractions])
-  new_skill(lead, "Rational expressions", :algebra, builds_on: [factoring, fractions])
-  new_skill(lead, "Unit circle", :trigonometry)
-  new_skill(lead, "Limits", :calculus, builds_on: [rational])
-  new_skill(lead, "Chain rule", :calculus, builds_on: [limits, exponents])
-  lead
-}
 
 pub fn pick(tab: BrowserTab, field: Str, name: Str) {
   tab.type(field, name)
@@ -85,7 +59,7 @@ test "the map takes 500 skills and no more, even if one is retired" {
 
 test "a lead links and unlinks a prerequisite, and both skills show it" with test_tabs {
   play(() => {
-    tab = lead_with_map().open_tab("/skills/{limits}")
+    tab = lead_with_small_map().open_tab("/skills/{small.limits}")
     pick(tab, "Add a prerequisite", "Unit circle")
     expect tab.texts(css("#builds-on a")) == ["Rational expressions", "Unit circle"]
     tab.click("Unlink Rational expressions")
@@ -97,41 +71,42 @@ test "a lead links and unlinks a prerequisite, and both skills show it" with tes
 
 test "a circular link is refused, and the lead is shown the circle" with test_tabs {
   play(() => {
-    lead = lead_with_map()
-    tab = lead.open_tab("/skills/{fractions}")
+    lead = lead_with_small_map()
+    tab = lead.open_tab("/skills/{small.fractions}")
     pick(tab, "Add a prerequisite", "Limits")
     expect tab.texts(css(".alert")) == [
       "That would make a circle: Fractions would build on Limits, which builds on Rational expressions, which builds on Fractions.",
     ]
     expect tab.is_visible("Nothing is beneath this skill.")
     expect not tab.screen().contains("may not have been saved")
-    expect lead.send(Server.skills.link(limits, limits)) fails e
+    expect lead.send(Server.skills.link(small.limits, small.limits)) fails e
       and e.message == "A skill can't build on itself."
-    expect lead.send(Server.skills.link(limits, 99)) fails e and e.kind is :not_found
+    expect lead.send(Server.skills.link(small.limits, 99)) fails e and e.kind is :not_found
   })
 }
 
 test "a retired skill isn't offered as a prerequisite, but a link to it is accepted"
     with test_tabs {
   play(() => {
-    lead = lead_with_map()
-    lead.send(Server.skills.set_retired(unit_circle, true))
-    tab = lead.open_tab("/skills/{limits}")
+    lead = lead_with_small_map()
+    lead.send(Server.skills.set_retired(small.unit_circle, true))
+    tab = lead.open_tab("/skills/{small.limits}")
     tab.type("Add a prerequisite", "n")
     expect tab.texts(css("[role=option]")) == ["Fractions", "Factoring", "Exponents", "Chain rule"]
 
     // A screen that's a moment out of date sends this.
-    lead.send(Server.skills.link(limits, unit_circle))
-    expect lead.send(Server.skills.one(limits)).builds_on == [rational, unit_circle]
+    lead.send(Server.skills.link(small.limits, small.unit_circle))
+    expect lead.send(Server.skills.one(small.limits)).builds_on
+      == [small.rational, small.unit_circle]
   })
 }
 
 test "a retired skill can be given a prerequisite, and a circle through it is still refused" {
   play(() => {
-    lead = lead_with_map()
-    lead.send(Server.skills.set_retired(rational, true))
-    lead.send(Server.skills.link(rational, unit_circle))
-    expect lead.send(Server.skills.link(unit_circle, limits)) fails e
+    lead = lead_with_small_map()
+    lead.send(Server.skills.set_retired(small.rational, true))
+    lead.send(Server.skills.link(small.rational, small.unit_circle))
+    expect lead.send(Server.skills.link(small.unit_circle, small.limits)) fails e
       and e.message.starts_with("That would make a circle")
   })
 }
@@ -139,8 +114,11 @@ test "a retired skill can be given a prerequisite, and a circle through it is st
 test "if two leads each add half of a circle at once, only one half is saved" {
   play(() => {
     simulate(only: [], () => {
-      leads = [lead_with_map(), joined("ann", :lead)]
-      halves = [Server.skills.link(fractions, unit_circle), Server.skills.link(unit_circle, limits)]
+      leads = [lead_with_small_map(), joined("ann", :lead)]
+      halves = [
+        Server.skills.link(small.fractions, small.unit_circle),
+        Server.skills.link(small.unit_circle, small.limits),
+      ]
       replies = tasks.map_index(2, i => leads[i].post_call(halves[i]))
       expect replies.count(reply => reply.status() == 200) == 1
       expect replies.count(reply => reply.contains("would make a circle")) == 1
@@ -150,9 +128,9 @@ test "if two leads each add half of a circle at once, only one half is saved" {
 
 test "a lead renames a skill, but not over another lead's change" with test_tabs {
   play(() => {
-    lead = lead_with_map()
-    as_it_was = lead.send(Server.skills.one(exponents)).details
-    tab = lead.open_tab("/skills/{exponents}")
+    lead = lead_with_small_map()
+    as_it_was = lead.send(Server.skills.one(small.exponents)).details
+    tab = lead.open_tab("/skills/{small.exponents}")
     tab.click("Edit")
     tab.type("Name", "Factoring")
     tab.click("Save")
@@ -162,26 +140,28 @@ test "a lead renames a skill, but not over another lead's change" with test_tabs
     expect tab.texts(css("h1")) == ["Powers"] and tab.texts(css("#builds-on a")) == ["Fractions"]
 
     late = Edit.of(as_it_was, Details { ..as_it_was, name: "Indices" })
-    expect lead.send(Server.skills.update(exponents, late)) fails e
+    expect lead.send(Server.skills.update(small.exponents, late)) fails e
       and e.code == "changed_elsewhere"
   })
 }
 
 test "a tutor is offered no way to change the map, and the server refuses each" with test_tabs {
   play(() => {
-    (_, ann) = (lead_with_map(), joined("ann"))
-    tab = ann.open_tab("/skills/{limits}")
+    (_, ann) = (lead_with_small_map(), joined("ann"))
+    tab = ann.open_tab("/skills/{small.limits}")
     expect tab.texts(css("#builds-on a")) == ["Rational expressions"]
     expect tab.count(css("main button")) == 0 and tab.count(css("main input")) == 0
     expect not ann.open_tab("/skills").is_visible("New skill")
 
-    details = ann.send(Server.skills.one(limits)).details
+    details = ann.send(Server.skills.one(small.limits)).details
     expect ann.send(Server.skills.add(details)) fails e and e.kind is :forbidden
-    expect ann.send(Server.skills.update(limits, Edit.of(details, details))) fails e
+    expect ann.send(Server.skills.update(small.limits, Edit.of(details, details))) fails e
       and e.kind is :forbidden
-    expect ann.send(Server.skills.link(limits, unit_circle)) fails e and e.kind is :forbidden
-    expect ann.send(Server.skills.unlink(limits, rational)) fails e and e.kind is :forbidden
-    expect ann.send(Server.skills.set_retired(limits, true)) fails e and e.kind is :forbidden
+    expect ann.send(Server.skills.link(small.limits, small.unit_circle)) fails e
+      and e.kind is :forbidden
+    expect ann.send(Server.skills.unlink(small.limits, small.rational)) fails e
+      and e.kind is :forbidden
+    expect ann.send(Server.skills.set_retired(small.limits, true)) fails e and e.kind is :forbidden
     expect anonymous().send(Server.skills.list()) fails e and e.kind is :signed_out
   })
 }

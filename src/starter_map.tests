@@ -2,6 +2,7 @@ import test_tabs { BrowserTab, css }
 import server/scenarios
 import ./helpers { joined, signed_in }
 import ./main { play }
+import ./samples { lead_with_starter_map }
 import ./skills
 
 with scenarios
@@ -89,8 +90,7 @@ test "each link of the starter map goes from its skill to its prerequisite, and 
     with test_tabs {
   set_time_limit(2m)
   play(() => {
-    lead = signed_in("lead")
-    lead.send(Server.starter_map.load())
+    lead = lead_with_starter_map()
     all_skills = lead.send(Server.skills.list())
     var links = List<List<Text>>()
     for skill in all_skills {

@@ -3,7 +3,8 @@ import test_tabs { BrowserTab }
 import server/scenarios
 import ./helpers { add_refreshers, new_skill, report }
 import ./main { play }
-import ./skills { fractions, lead_with_map, limits, pick }
+import ./samples { lead_with_small_map, small }
+import ./skills { pick }
 
 with scenarios, test_tabs
 
@@ -25,8 +26,8 @@ fn Form.is_in_dialog(self) -> Bool {
 
 // Returns a tab in which the form has been begun, and a text that shows only while that work does.
 fn Form.begin(self) -> (BrowserTab, Text) {
-  lead = lead_with_map()
-  report_id = report(lead, limits)[0]
+  lead = lead_with_small_map()
+  report_id = report(lead, small.limits)[0]
   tab = lead.open_tab("/reports")
   match self {
     :new_report => {
@@ -39,10 +40,10 @@ fn Form.begin(self) -> (BrowserTab, Text) {
       tab.click("New skill")
     }
     :skill => {
-      tab.visit("/skills/{fractions}")
+      tab.visit("/skills/{small.fractions}")
       tab.click("Edit")
     }
-    :refresher_day => tab.visit("/skills/{fractions}")
+    :refresher_day => tab.visit("/skills/{small.fractions}")
     :start => {
       tab.click("Plan")
       pick(tab, "Set a topic's start", "Limits")
@@ -52,7 +53,7 @@ fn Form.begin(self) -> (BrowserTab, Text) {
       pick(tab, "Add a refresher", "Fractions")
     }
     :moved_refresher => {
-      add_refreshers(lead, fractions, [1])
+      add_refreshers(lead, small.fractions, [1])
       tab.click("Plan")
       tab.click("Move the refresher of Fractions on Mar 2, 2027")
     }
