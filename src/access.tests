@@ -9,8 +9,8 @@ import ./main { play }
 import ./people
 import ./reports
 import ./samples { lead_with_small_map, small }
-import ./starter_map
 import ./skills
+import ./starter_map
 
 // This fails if a tutor can see or change what's another's, or use what's only for a lead. It finds
 // each export by itself, so what's meant to be shared is listed here.

@@ -1,9 +1,9 @@
 import tasks
-import test_tabs { BrowserTab, css }
+import test_tabs { css }
 import server/scenarios
 import ./helpers {
-  add_refreshers, day, edit_skill, joined, refresher_days, refusal, report, reschedule, start_of,
-  start_on, starting,
+  add_refreshers, calendar_rows, day, edit_skill, joined, refresher_days, refusal, report,
+  reschedule, start_of, start_on, starting,
 }
 import ./main { play }
 import ./plan
@@ -171,12 +171,6 @@ test "a start isn't set, moved or cleared by a lead who hasn't seen its latest d
   })
 }
 
-pub fn entries(tab: BrowserTab, part: Str = "ahead") -> List<Text> {
-  days = tab.texts(css("#{part} time"))
-  names = tab.texts(css("#{part} .entry"))
-  List.filled_by(days.size, i => "{days[i]}: {names[i]}")
-}
-
 test "the calendar goes by day, folds the past away, and marks what's retired" with test_tabs {
   play(() => {
     (lead, ann) = (lead_with_starter_map(), joined("ann"))
@@ -192,7 +186,7 @@ test "the calendar goes by day, folds the past away, and marks what's retired" w
     lead.send(Server.skills.set_retired(fractions, true))
     edit_skill(lead, chain_rule, strand: :algebra)
     test_tabs.wait(5s)
-    expect entries(tab) == [
+    expect calendar_rows(tab) == [
       "Mar 1, 2027: Factoring refresher",
       "Mar 4, 2027: Fractions refresher Retired",
       "Mar 11, 2027: Limits starts",
@@ -203,7 +197,7 @@ test "the calendar goes by day, folds the past away, and marks what's retired" w
 
     expect not tab.is_visible("Feb 28, 2027")
     tab.click("Past (2)")
-    expect entries(tab, "past")
+    expect calendar_rows(tab, "past")
       == ["Feb 24, 2027: Power rule starts", "Feb 28, 2027: Factoring refresher"]
   })
 }
@@ -214,9 +208,9 @@ test "a plan that's left open moves on at midnight" with test_tabs {
     add_refreshers(lead, factoring, [0])
     scenarios.wait(14h + 43m)
     tab = lead.open_tab("/plan")
-    expect entries(tab).size == 1
+    expect calendar_rows(tab).size == 1
     test_tabs.wait(18m)
-    expect entries(tab).is_empty() and tab.is_visible("Past (1)")
+    expect calendar_rows(tab).is_empty() and tab.is_visible("Past (1)")
   })
 }
 

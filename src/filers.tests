@@ -8,7 +8,10 @@ import ../share/totals { Overview }
 import ./account
 import ./busy_term
 import ./gaps
-import ./helpers { delete_report, id_of, joined, report, session_on, start_on, take_name }
+import ./helpers {
+  delete_report, expect_fit, id_of, joined, ranking_rows, report, ribbons, session_on, start_on,
+  take_name,
+}
 import ./main { play }
 import ./people
 import ./reports
@@ -133,9 +136,7 @@ fn subtitle_for(person: Str) -> Text {
 // The sessions with a gap, of how many, and then the ranking.
 fn figures_on(tab: BrowserTab) -> Text {
   [with_gap, share, ..] = tab.texts(css(".stats dd")) else return "none"
-  (names, counts) = (tab.texts(css("tbody a")), tab.texts(css(".helped")))
-  ranking = List.filled_by(names.size, i => "{names[i]} {counts[i]}")
-  "{with_gap} of {share.words().list()[2]}: {ranking.join(", ")}"
+  "{with_gap} of {share.words().list()[2]}: {ranking_rows(tab).join(", ")}"
 }
 
 const everyones = "11 of 12: Fractions 6, Factoring 4, Composition 2"
@@ -155,7 +156,7 @@ test "choosing a person changes the headlines, the flows, the ranking and the su
 
     tab.type("Filed by", b_id)
     expect figures_on(tab) == of_b and subtitle(tab) == subtitle_for("B (b@example.com)")
-    expect gaps.ribbons(tab) == ["Limits → Fractions: 5", "Limits → Factoring: 1"]
+    expect ribbons(tab) == ["Limits → Fractions: 5", "Limits → Factoring: 1"]
 
     tab.type("Filed by", "")
     expect figures_on(tab) == everyones and tab.address() == "/"
@@ -315,13 +316,11 @@ test "the three choices fit a phone, with the longest name and a long address" {
     (lead, tutor) = (team().lead, joined("w".repeat(64), name: UserName("W".repeat(100))))
     report(tutor, limits, shaky: [fractions])
     tab = lead.open_tab("/?filed_by={id_of(lead, tutor.name)}")
+    parts: Text = ".filters select, h1 + p"
     for width in [320, 390, 768, 1024] {
-      tab.resize(width, 800)
-      boxes = tab.bounding_boxes(css(".filters select, h1 + p"))
-      expect boxes.size == 4 and not tab.overflows_horizontally(css("html"))
-      for box in boxes {
-        expect box.x >= 0.0 and box.width >= 100.0 and box.x + box.width <= F64(width)
-      }
+      expect_fit(tab, width, parts: [parts])
+      boxes = tab.bounding_boxes(css(parts))
+      expect boxes.size == 4 and boxes.all(box => box.width >= 100.0)
     }
   })
 }

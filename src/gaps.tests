@@ -1,12 +1,12 @@
 import calls { Edit }
-import test_tabs { BrowserTab, becomes_true, css }
+import test_tabs { becomes_true, css }
 import server/scenarios { anonymous }
-import ./helpers { delete_report, id_of, joined, new_skill, report, session_on }
+import ./helpers { delete_report, id_of, joined, new_skill, pick, report, ribbons, session_on }
 import ./main { play }
 import ./people
 import ./reports
 import ./samples { ids_named, lead_with_numbered_map, lead_with_small_map, small, with_reports }
-import ./skills { pick }
+import ./skills
 
 with scenarios, test_tabs
 
@@ -71,12 +71,6 @@ test "the screen says why it has nothing to draw, and a visitor gets no totals" 
     report(ann, small.limits, solid: [small.fractions])
     expect ann.open_tab("/").is_visible("Nothing was shaky in 1 session.")
     expect anonymous().send(Server.gaps.overview(:ever, none)) fails e and e.kind is :signed_out
-  })
-}
-
-pub fn ribbons(tab: BrowserTab) -> List<Text> {
-  List.filled_by(tab.count(css(".flows path")), i => {
-    tab.attribute(css(".flows path:nth-child({i + 1})"), "data-tip") else ""
   })
 }
 

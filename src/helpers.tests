@@ -4,7 +4,7 @@
 // `Server.FILE.NAME(…)` makes the call that the page would. A client's `send` sends it and returns
 // the result, or fails as it would on the page. `post_call` returns the whole reply.
 import calls { CallError, Edit, ExportCall, Seen }
-import test_tabs { BrowserTab }
+import test_tabs { BrowserTab, css }
 import time
 import server/scenarios {
   Checkpoint, TestClient, anonymous, as_user, becomes_true, checkpoint, last_as_reply,
@@ -187,4 +187,61 @@ pub fn starting(id: SkillId, was: Int?, number: Int?) -> ExportCall<time.Date?> 
 pub fn start_of(person: TestClient, id: SkillId) -> Int? {
   start = try person.send(Server.plan.whole()).starts.first_where(it => it.topic == id)
   time.days_between(day(0), start.day)
+}
+
+// ## Screens
+
+// Chooses a skill in a field that searches for one.
+pub fn pick(tab: BrowserTab, field: Str, name: Str) {
+  tab.type(field, name)
+  tab.click(css("[role=option]", text: name))
+}
+
+// Each row's name, its badges if it has any, and its sessions.
+pub fn ranking_rows(tab: BrowserTab) -> List<Text> {
+  List.filled_by(tab.count(css("tbody tr")), i => {
+    tab.texts(css("tbody tr:nth-child({i + 1}) :is(a, .badge, .helped)")).join(" ")
+  })
+}
+
+// The tooltip of each ribbon in the flows.
+pub fn ribbons(tab: BrowserTab) -> List<Text> {
+  List.filled_by(tab.count(css(".flows path")), i => {
+    tab.attribute(css(".flows path:nth-child({i + 1})"), "data-tip") else ""
+  })
+}
+
+// `part` is "ahead" or "past".
+pub fn calendar_rows(tab: BrowserTab, part: Str = "ahead") -> List<Text> {
+  days = tab.texts(css("#{part} time"))
+  names = tab.texts(css("#{part} .entry"))
+  List.filled_by(days.size, i => "{days[i]}: {names[i]}")
+}
+
+// At this width the screen doesn't scroll sideways, and text that can wrap isn't cut off. On a
+// phone, no table scrolls either, each control is in sight, and the navigation bar is along the
+// bottom. Whatever matches a selector in `parts` is on the screen, and holds nothing wider than
+// itself.
+pub fn expect_fit(tab: BrowserTab, width: Int, parts: List<Text> = [], can_wrap: Bool = true) {
+  tab.resize(width, 800)
+  (is_phone, place) = (width <= 390, "{tab.address()} at {width}")
+  var frames: List<Text> = ["html"]
+  if can_wrap { frames += ["main", "main p", "dialog"] }
+  if can_wrap and is_phone { frames.push(":has(> table)") }
+  frames.retain(it => tab.count(css(it)) > 0)
+  too_wide = (frames + parts).filter(it => tab.overflows_horizontally(css(it)))
+  expect too_wide.map(it => "{it} of {place}").is_empty()
+
+  var in_sight = copy parts
+  if is_phone { in_sight.push("button, select, input, [role=listbox]") }
+  for selector in in_sight {
+    boxes = tab.bounding_boxes(css(selector))
+    out_of_sight = boxes.filter(box => box.x < 0.0 or box.x + box.width > F64(width))
+    expect out_of_sight.map(box => "{selector} is {box.x} across {place}").is_empty()
+  }
+
+  if is_phone {
+    bar = tab.bounding_box(css("header nav"))
+    expect (bar.x, bar.width, bar.y + bar.height) == (0.0, F64(width), 800.0)
+  }
 }

@@ -4,34 +4,15 @@ import test_tabs { BrowserTab, css }
 import server/scenarios
 import ../share/curriculum { Lesson, QuickCheck, SkillName }
 import ./helpers {
-  add_refreshers, edit_skill, id_of, joined, new_skill, report, sign_in_by_form, start_on,
+  add_refreshers, edit_skill, expect_fit, id_of, joined, new_skill, pick, report, sign_in_by_form,
+  start_on,
 }
 import ./main { play }
 import ./samples { fractions, lead_with_starter_map, limits }
-import ./skills { pick }
 import ./state { UserName }
+import ./skills
 
 with scenarios, test_tabs
-
-// The screen doesn't scroll sideways, and text that can wrap isn't cut off. On a phone, no table
-// scrolls either, each control is in sight, and the navigation bar is along the bottom.
-fn expect_fit(tab: BrowserTab, width: Int, can_wrap: Bool = true) {
-  tab.resize(width, 800)
-  (is_phone, place) = (width <= 390, "{tab.address()} at {width}")
-  var frames: List<Text> = ["html"]
-  if can_wrap { frames += ["main", "main p", "dialog"] }
-  if can_wrap and is_phone { frames.push(":has(> table)") }
-  too_wide = frames.filter(it => tab.count(css(it)) > 0 and tab.overflows_horizontally(css(it)))
-  expect too_wide.map(it => "{it} of {place}").is_empty()
-  if not is_phone { return }
-
-  controls = tab.bounding_boxes(css("button, select, input, [role=listbox]"))
-  out_of_sight = controls.filter(box => box.x < 0.0 or box.x + box.width > F64(width))
-  expect out_of_sight.map(box => "{box.x} across {place}").is_empty()
-
-  bar = tab.bounding_box(css("header nav"))
-  expect (bar.x, bar.width, bar.y + bar.height) == (0.0, F64(width), 800.0)
-}
 
 const worksheet =
   "Worksheet: https://docs.example.com/document/d/1BxiMVs0XRA5nFMdKvBdBZjgmUUqptlbs74OgvE2upms/edit"
@@ -43,9 +24,8 @@ test "a link in a lesson and a quick check wraps, and all of it can be read" {
     edit_skill(lead, fractions, quick_check: worksheet, lesson: worksheet)
     tab = lead.open_tab("/skills/{fractions}")
     for width in [390, 1280] {
-      expect_fit(tab, width)
-      shown = css("p", text: worksheet)
-      expect tab.count(shown) == 2 and not tab.overflows_horizontally(shown)
+      expect_fit(tab, width, parts: ["main p"])
+      expect tab.count(css("main p", text: worksheet)) == 2
     }
   })
 }
@@ -71,8 +51,8 @@ fn leads_phone() -> BrowserTab {
   tab
 }
 
-fn expect_fits(tab: BrowserTab, filler: Filler) {
-  for width in [1280, 768, 320, 390] { expect_fit(tab, width, filler.can_wrap) }
+fn expect_fit_at_each_width(tab: BrowserTab, filler: Filler) {
+  for width in [1280, 768, 320, 390] { expect_fit(tab, width, can_wrap: filler.can_wrap) }
 }
 
 test "whatever the longest lesson and quick check are made of, each screen that has them fits" {
@@ -86,11 +66,11 @@ test "whatever the longest lesson and quick check are made of, each screen that 
     tab = leads_phone()
     for address in ["/reports/{id}/correct", "/skills/{fractions}"] {
       tab.visit(address)
-      expect_fits(tab, filler)
+      expect_fit_at_each_width(tab, filler)
     }
 
     tab.click("Edit")
-    expect_fits(tab, filler)
+    expect_fit_at_each_width(tab, filler)
   })
 }
 
@@ -102,9 +82,8 @@ test "the three choices fit a phone, whether or not a topic with a long name is 
     tab = lead.open_tab("/")
     for topic in ["", "{id}"] {
       tab.type("Topic", topic)
-      expect_fit(tab, 390)
-      boxes = tab.bounding_boxes(css(".filters select"))
-      expect boxes.size == 3 and boxes.all(box => box.x >= 0.0 and box.x + box.width <= 390.0)
+      expect_fit(tab, 390, parts: [".filters select"])
+      expect tab.bounding_boxes(css(".filters select")).size == 3
     }
   })
 }
@@ -153,37 +132,37 @@ test "whatever the longest names are made of, each screen fits, with its dialogs
       "/skills/{fractions}",
     ] {
       tab.visit(address)
-      expect_fits(tab, filler)
+      expect_fit_at_each_width(tab, filler)
     }
 
     // A list of matches, and the refusal of a circle.
     tab.type("Add a prerequisite", topic)
-    expect_fit(tab, 390, filler.can_wrap)
+    expect_fit(tab, 390, can_wrap: filler.can_wrap)
     tab.press("enter")
     expect tab.count(css(".alert.danger")) == 1
-    expect_fits(tab, filler)
+    expect_fit_at_each_width(tab, filler)
 
     tab.visit("/plan")
-    expect_fits(tab, filler)
+    expect_fit_at_each_width(tab, filler)
     for (button, way_out) in [("Move the start", "Close"), ("Cancel the refresher", "Keep it")] {
       tab.click(css("[aria-label^='{button}']"))
-      expect_fits(tab, filler)
+      expect_fit_at_each_width(tab, filler)
       tab.click(way_out)
     }
 
     tab.click(css("[aria-label^=Book]"))
-    expect_fits(tab, filler)
+    expect_fit_at_each_width(tab, filler)
 
     // Retiring a skill puts a badge after its name.
     lead.send(Server.skills.set_retired(fractions, true))
     for address in ["/", "/plan", "/skills"] {
       tab.visit(address)
-      expect_fits(tab, filler)
+      expect_fit_at_each_width(tab, filler)
     }
 
     tab.visit("/report")
     tab.click(css("[name=topic][value='{limits}']"))
     pick(tab, "Add another shaky skill", other)
-    expect_fits(tab, filler)
+    expect_fit_at_each_width(tab, filler)
   })
 }

@@ -12,18 +12,9 @@ test "the lead is offered a link that two recent sessions suggest, and adds it" 
     (lead, ann) = (lead_with_small_map(), joined("ann"))
 
     // Fractions is beneath Limits already, and Chain rule is above it.
-    report(ann, small.limits, shaky: [
-      small.unit_circle,
-      small.fractions,
-      small.chain_rule,
-      small.exponents,
-    ])
-    report(
-      ann,
-      small.limits,
-      shaky: [small.unit_circle, small.fractions, small.chain_rule],
-      solid: [small.exponents],
-    )
+    both_times = [small.unit_circle, small.fractions, small.chain_rule]
+    report(ann, small.limits, shaky: both_times + [small.exponents])
+    report(ann, small.limits, shaky: both_times, solid: [small.exponents])
     report(ann, small.limits, shaky: [small.unit_circle, small.exponents], on_day: -84)
     expect not ann.open_tab("/skills").is_visible("Links that may be missing")
     expect ann.send(Server.missing_links.list()) fails e and e.kind is :forbidden

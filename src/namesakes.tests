@@ -2,7 +2,7 @@
 import test_tabs { BrowserTab, css }
 import extra/data_table { Query }
 import server/scenarios { TestClient }
-import ./helpers { id_of, joined, report, take_name }
+import ./helpers { expect_fit, id_of, joined, report, take_name }
 import ./main { play }
 import ./people
 import ./report_list
@@ -124,13 +124,11 @@ test "the history and a report fit the screen, with the longest name and a long 
     (lead, tutor) = (lead_with_small_map(), joined("w".repeat(64), name: UserName("W".repeat(100))))
     id = report(tutor, small.limits)[0]
     tab = lead.open_tab("/reports")
-    for (address, shown) in [("/reports", css("tbody small")), ("/reports/{id}", css("hgroup p"))] {
+    for (address, shown) in [("/reports", "tbody small"), ("/reports/{id}", "hgroup p")] {
       tab.visit(Text(address))
       for width in [320, 390, 768, 1024] {
-        tab.resize(width, 800)
-        box = tab.bounding_box(shown)
-        expect box.x >= 0.0 and box.x + box.width <= F64(width)
-        expect not tab.overflows_horizontally(shown) and not tab.overflows_horizontally(css("html"))
+        expect_fit(tab, width, parts: [shown])
+        expect tab.bounding_boxes(css(shown)).size == 1
       }
     }
   })

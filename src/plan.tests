@@ -2,7 +2,9 @@ import test_tabs { BrowserTab, css }
 import server/scenarios
 import ../share/curriculum
 import ./calendar
-import ./helpers { add_refreshers, day, edit_skill, report, reschedule, start_on }
+import ./helpers {
+  add_refreshers, calendar_rows, day, edit_skill, expect_fit, report, reschedule, start_on,
+}
 import ./main { play }
 import ./samples {
   chain_rule, factoring, fractions, lead_with_starter_map, limits, with_coming_topics,
@@ -179,12 +181,10 @@ test "the plan fits a phone, with the longest names and its past unfolded" {
 
     add_refreshers(lead, factoring, [-40, 40])
     tab = lead.open_tab("/plan")
-    tab.resize(each(320, 390, 768), 800)
+    width = each(320, 390, 768)
+    tab.resize(width, 800)
     tab.click("Past (1)")
-    for part in ["html", "nav", "#topics", "#suggestions", "#ahead", "#past"] {
-      expect (part, tab.overflows_horizontally(css(part))) == (part, false)
-    }
-
+    expect_fit(tab, width, parts: ["nav", "#topics", "#suggestions", "#ahead", "#past"])
     expect tab.bounding_boxes(css(".entry")).all(box => box.width >= 140.0)
   })
 }
@@ -197,7 +197,7 @@ test "a long calendar is printed whole, and a folded past is left off" {
     tab = lead.open_tab("/plan")
     tab.set_printing(true)
     test_tabs.wait(1s)
-    expect calendar.entries(tab).size == 99 and not tab.is_visible("Past (1)")
+    expect calendar_rows(tab).size == 99 and not tab.is_visible("Past (1)")
   })
 }
 

@@ -1,14 +1,14 @@
 // A lead changing the calendar on the Plan screen.
 import test_tabs { BrowserTab, css }
 import server/scenarios
-import ./calendar { entries }
 import ./helpers {
-  add_refreshers, day, id_of, joined, refresher_days, reschedule, start_of, start_on,
+  add_refreshers, calendar_rows, day, id_of, joined, pick, refresher_days, reschedule, start_of,
+  start_on,
 }
 import ./main { play }
 import ./people
 import ./samples { factoring, lead_with_starter_map, limits }
-import ./skills { pick }
+import ./skills
 
 with scenarios, test_tabs
 
@@ -27,7 +27,8 @@ test "a lead sets, moves and clears a start, and adds, moves and cancels a refre
     save_day(tab, 10)
     pick(tab, "Add a refresher", "Factoring")
     save_day(tab, 11)
-    expect entries(tab) == ["Mar 11, 2027: Limits starts", "Mar 12, 2027: Factoring refresher"]
+    expect calendar_rows(tab)
+      == ["Mar 11, 2027: Limits starts", "Mar 12, 2027: Factoring refresher"]
 
     tab.click("Move the refresher of Factoring on Mar 12, 2027")
     expect tab.value("Day") == "2027-03-12"
@@ -37,14 +38,15 @@ test "a lead sets, moves and clears a start, and adds, moves and cancels a refre
     save_day(tab, 12)
     tab.click("Clear the start of Limits on Mar 13, 2027")
     tab.click("Keep it")
-    expect entries(tab) == ["Mar 10, 2027: Factoring refresher", "Mar 13, 2027: Limits starts"]
+    expect calendar_rows(tab)
+      == ["Mar 10, 2027: Factoring refresher", "Mar 13, 2027: Limits starts"]
 
     tab.click("Clear the start of Limits on Mar 13, 2027")
     tab.click("Clear it")
-    expect entries(tab) == ["Mar 10, 2027: Factoring refresher"]
+    expect calendar_rows(tab) == ["Mar 10, 2027: Factoring refresher"]
     tab.click("Cancel the refresher of Factoring on Mar 10, 2027")
     tab.click("Cancel it")
-    expect entries(tab).is_empty() and tab.count(css("dialog")) == 0
+    expect calendar_rows(tab).is_empty() and tab.count(css("dialog")) == 0
   })
 }
 
@@ -117,6 +119,6 @@ test "a retired skill's days can't be moved, and a lead who's made a tutor loses
     pick(tab, "Add a refresher", "Factoring")
     _ = lead.send(Server.people.set_role(id_of(lead, "bo"), :tutor))
     expect test_tabs.becomes_true(15s, () => tab.count(css("main :is(button, input), dialog")) == 0)
-    expect entries(tab).size == 2
+    expect calendar_rows(tab).size == 2
   })
 }

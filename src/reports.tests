@@ -1,9 +1,9 @@
 import test_tabs { css }
 import server/scenarios { Reply, TestClient, anonymous, kill, start }
-import ./helpers { day, delete_report, joined, refusal, report, session_on, sign_in_by_form }
+import ./helpers { day, delete_report, joined, pick, refusal, report, session_on, sign_in_by_form }
 import ./main { play }
 import ./samples { lead_with_small_map, small }
-import ./skills { pick }
+import ./skills
 
 with scenarios
 

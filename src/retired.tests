@@ -2,19 +2,12 @@
 import test_tabs { BrowserTab, becomes_true, css }
 import server/scenarios
 import ../share/curriculum { SkillId }
-import ./helpers { joined, report }
+import ./helpers { joined, ranking_rows, report }
 import ./main { play }
 import ./samples { lead_with_small_map, small, with_reports }
 import ./skills
 
 with scenarios, test_tabs
-
-// Each row's name, its mark if it has one, and its sessions.
-fn ranking(tab: BrowserTab) -> List<Text> {
-  List.filled_by(tab.count(css("tbody tr")), i => {
-    tab.texts(css("tbody tr:nth-child({i + 1}) :is(a, .badge, .helped)")).join(" ")
-  })
-}
 
 fn most_common_root(tab: BrowserTab) -> Text {
   tab.texts(css(".stats > :nth-child(2) dd")).join(" | ")
@@ -29,11 +22,11 @@ test "a retired skill keeps its place in the ranking, and is marked until it's b
 
     lead.send(Server.skills.set_retired(small.fractions, true))
     tab = (if each(false, true) { copy lead } else { ann }).open_tab("/")
-    expect ranking(tab) == ["Fractions Retired 2", "Factoring 1"]
+    expect ranking_rows(tab) == ["Fractions Retired 2", "Factoring 1"]
     expect most_common_root(tab) == "Fractions Retired | Beneath 2 sessions"
 
     lead.send(Server.skills.set_retired(small.fractions, false))
-    expect becomes_true(15s, () => ranking(tab) == ["Fractions 2", "Factoring 1"])
+    expect becomes_true(15s, () => ranking_rows(tab) == ["Fractions 2", "Factoring 1"])
     expect most_common_root(tab) == "Fractions | Beneath 2 sessions"
   })
 }
@@ -53,7 +46,7 @@ test "whichever roots are retired, just those are marked, and no place or figure
 
     // Fractions and Exponents are tied at the top of the first, and Exponents leads the second.
     tab = ann.open_tab(each("/?period=ever", "/?topic={small.chain_rule}"))
-    unmarked = ranking(tab) + [most_common_root(tab)]
+    unmarked = ranking_rows(tab) + [most_common_root(tab)]
     places = tab.texts(css(".place"))
     for choice in 0..16 {
       var expected = copy unmarked
@@ -66,7 +59,7 @@ test "whichever roots are retired, just those are marked, and no place or figure
       }
 
       tab.reload()
-      expect ranking(tab) + [most_common_root(tab)] == expected
+      expect ranking_rows(tab) + [most_common_root(tab)] == expected
       expect tab.texts(css(".place")) == places
     }
   })

@@ -24,10 +24,8 @@ test "a correction that's tried and taken back leaves the report as it was" {
   play(() => {
     (lead, ann) = (lead_with_small_map(), joined("ann"))
     rates = new_skill(lead, "Related rates", :calculus)
-    held = session_on(small.chain_rule, shaky: [small.limits, small.factoring], solid: [
-      rates,
-      small.unit_circle,
-    ])
+    (shaky, solid) = ([small.limits, small.factoring], [rates, small.unit_circle])
+    held = session_on(small.chain_rule, shaky: shaky, solid: solid)
     id = ann.send(Server.reports.file(held))
     for skill in [small.chain_rule, small.factoring] {
       lead.send(Server.skills.set_retired(skill, is_retired))

@@ -1,17 +1,12 @@
 import tasks
-import test_tabs { BrowserTab, css }
+import test_tabs { css }
 import server/scenarios { anonymous }
 import ../share/curriculum { Strand }
-import ./helpers { joined, signed_in }
+import ./helpers { joined, pick, signed_in }
 import ./main { play }
 import ./samples { lead_with_small_map, small }
 
 with scenarios
-
-pub fn pick(tab: BrowserTab, field: Str, name: Str) {
-  tab.type(field, name)
-  tab.click(css("[role=option]", text: name))
-}
 
 test "a lead adds a skill, but not a second with the same name" with test_tabs {
   play(() => {

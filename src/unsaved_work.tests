@@ -1,10 +1,9 @@
 // Nothing that a person has entered goes without their saying so. Add each new form to `Form`.
 import test_tabs { BrowserTab }
 import server/scenarios
-import ./helpers { add_refreshers, new_skill, report }
+import ./helpers { add_refreshers, new_skill, pick, report }
 import ./main { play }
 import ./samples { lead_with_small_map, small }
-import ./skills { pick }
 
 with scenarios, test_tabs
 
