@@ -9,8 +9,8 @@ import ./helpers {
 }
 import ./main { play }
 import ./samples { fractions, lead_with_starter_map, limits }
-import ./state { UserName }
 import ./skills
+import ./state { UserName }
 
 with scenarios, test_tabs
 

@@ -2,12 +2,12 @@
 import test_tabs { BrowserTab, css }
 import server/scenarios
 import ./helpers {
-  add_refreshers, calendar_rows, day, id_of, joined, pick, refresher_days, reschedule, start_of,
-  start_on,
+  add_refreshers, calendar_rows, day, id_of, joined, pick, refresher_days, report, reschedule,
+  start_of, start_on,
 }
 import ./main { play }
 import ./people
-import ./samples { factoring, lead_with_starter_map, limits }
+import ./samples { chain_rule, factoring, lead_with_starter_map, limits }
 import ./skills
 
 with scenarios, test_tabs
@@ -47,6 +47,30 @@ test "a lead sets, moves and clears a start, and adds, moves and cancels a refre
     tab.click("Cancel the refresher of Factoring on Mar 10, 2027")
     tab.click("Cancel it")
     expect calendar_rows(tab).is_empty() and tab.count(css("dialog")) == 0
+  })
+}
+
+test "a topic's start and its refresher on the same day are moved and cleared separately" {
+  set_time_limit(2m)
+  play(() => {
+    lead = lead_with_starter_map()
+    start_on(lead, limits, 10)
+    start_on(lead, chain_rule, 20)
+    report(lead, chain_rule, shaky: [limits], times: 2)
+    add_refreshers(lead, limits, [10])
+    tab = lead.open_tab("/plan")
+    (first, second) = ("Mar 11, 2027: Limits starts", "Mar 21, 2027: Chain rule starts")
+    expect calendar_rows(tab) == [first, "Mar 11, 2027: Limits refresher", second]
+    expect tab.texts(css(".reach")) == ["2 sessions"]
+
+    tab.click("Move the refresher of Limits on Mar 11, 2027")
+    save_day(tab, 20)
+    expect calendar_rows(tab) == [first, second, "Mar 21, 2027: Limits refresher"]
+    expect tab.texts(css(".reach")) == ["0 sessions"]
+
+    tab.click("Clear the start of Limits on Mar 11, 2027")
+    tab.click("Clear it")
+    expect calendar_rows(tab) == [second, "Mar 21, 2027: Limits refresher"]
   })
 }
 

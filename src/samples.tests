@@ -17,8 +17,12 @@ pub const composition: SkillId = 15
 pub const logarithms: SkillId = 16
 pub const unit_circle: SkillId = 18
 pub const limits: SkillId = 20
+pub const derivative_as_limit: SkillId = 21
 pub const power_rule: SkillId = 22
+pub const product_rule: SkillId = 23
 pub const chain_rule: SkillId = 24
+pub const trig_derivatives: SkillId = 25
+pub const exp_derivatives: SkillId = 26
 pub const related_rates: SkillId = 27
 
 pub fn lead_with_starter_map() -> TestClient {
