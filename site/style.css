@@ -44,7 +44,6 @@ section.stack { --gap: 0.75rem }
 .sign-in-again[open] { display: grid; gap: 1rem }
 .sign-in-again > .row { order: -1 }
 .sign-in-again::backdrop { background: var(--background) }
-fieldset[name=code] { display: contents }
 
 /* A strand has the same color wherever it's drawn. */
 .strand-calculus { --strand: light-dark(#3d63a0, #86a9e0) }

@@ -1,8 +1,6 @@
-// Joining, signing in, and a user's own account.
+// Signing in, and a user's own account. An account is made by an invitation, in people.stet.
 import calls { Edit }
 import server/backend { Password, Session, User }
-import ../share/joining { anyone_may_join }
-import ./account_mail
 import ./roles
 import ./state { database, State }
 
@@ -22,10 +20,8 @@ export mutation rename(user: User, edit db: State, change: Edit<UserName>) -> Us
 
 export query is_lead(user: User) -> Bool { roles.is_lead(user.role) }
 
-// The page calls this twice: the first call mails a code, and the second brings it. Without that, a
-// stranger could take someone's address, and be given their records by a lead who goes by it. The
-// function that's passed last runs in the transaction that adds the user. It can refuse them or
-// save rows.
+// Nobody joins by themselves, since a stranger's reports would skew the ranking.
+// allow(unread): without these parameters, a caller would get another reply than this refusal
 export mutation join(
   edit session: Session,
   name: UserName,
@@ -33,13 +29,7 @@ export mutation join(
   password: Password,
   code: Text?,
 ) by anyone {
-  safe to repeat
-
-  if not anyone_may_join { fail calls.forbidden("You need an invitation to join.") }
-  account_mail.check_can_send()
-  backend.sign_up_with_code(edit session, email, password, code, database, (draft, user) => {
-    draft.state.names.insert(user.id, name)
-  })
+  fail calls.forbidden("You need an invitation to join.")
 }
 
 export mutation sign_in(edit session: Session, email: Text, password: Password) by anyone {

@@ -1,13 +1,9 @@
 import test_tabs { css, open_tab }
-import server/scenarios { Reply, anonymous, checkpoint }
-import ./helpers { joined, mailed_code, refusal, sign_in_by_form, signed_in, users }
+import server/scenarios { anonymous }
+import ./helpers { joined, sign_in_by_form, signed_in, users }
 import ./main { play }
 import ./people
 import ./samples { lead_with_starter_map }
-
-fn post_join(name: Str, code: Text?) -> Reply {
-  anonymous().post_call(Server.account.join(name, "{name}@example.com", "a-password", code))
-}
 
 test "signing in takes the right password, which its owner can change" with scenarios, test_tabs {
   play(() => {
@@ -23,17 +19,6 @@ test "signing in takes the right password, which its owner can change" with scen
   })
 }
 
-test "nobody joins without the code that was mailed to their address" with scenarios {
-  play(() => {
-    since = checkpoint()
-    _ = post_join("ann", none)
-    code = if anyone_may_join { mailed_code("ann", since) } else { "" }
-    refusal = if anyone_may_join { "That code is wrong" } else { "You need an invitation" }
-    expect post_join("bo", code).contains(refusal)
-    expect anonymous().send(Server.account.sign_in("bo@example.com", "a-password")) fails _
-  })
-}
-
 test "a visitor is only offered signing in, and a call to join is refused"
     with scenarios, test_tabs {
   play(() => {
@@ -41,7 +26,7 @@ test "a visitor is only offered signing in, and a call to join is refused"
     expect tab.is_visible("New here? Ask your curriculum lead for an invitation.")
     expect tab.texts(css("button")) == ["Sign in"]
 
-    for code in [none, some("123456")] {
+    for code in [none, some(""), some("123456")] {
       reply = anonymous().post_call(Server.account.join("bo", "bo@example.com", "a-password", code))
       expect reply.status() == 403 and reply.text_at("message") == "You need an invitation to join."
     }
