@@ -7,40 +7,40 @@ import ../../src/calendar
 import ../../src/plan { Plan }
 import ../../src/skills { Skill }
 import ./layout { Field, FormDialog }
+import ./plan_calendar { Entry }
 import ./skill_parts { name_of }
 
-// The day that the lead is choosing. The screen keeps this, and not a row of the calendar, so that
-// the dialog stays open if another lead moves that row.
-pub type Choosing =
-  | start(topic: SkillId)
-  | new_refresher(skill: SkillId)
-  | refresher(skill: SkillId, old_day: time.Date)
+// What the lead is choosing a day for: a row's Move, or a skill that was picked in the header. The
+// screen keeps this, and not the row, so that the dialog stays open if another lead moves that row.
+pub type Choosing = move(Entry) | set_start(topic: SkillId) | add_refresher(skill: SkillId)
 
 const form_id = "day"
 
 pub view DayDialog(choosing: Choosing, planned: Plan, all_skills: [Skill], on.close) {
-  live title = match choosing {
-    :start(topic) => "Start of {name_of(all_skills, topic)}"
-    :new_refresher(skill) => "New refresher of {name_of(all_skills, skill)}"
-    :refresher(skill, old_day) =>
-      "Move the {locale.date(old_day)} refresher of {name_of(all_skills, skill)}"
-  }
+  match choosing {
+    :set_start(skill) | :move(Entry { skill, kind: :start, .. }) => {
+      saved = planned.starts.first_where(it => it.topic == skill)?.day
+      title = "Start of {name_of(all_skills, skill)}"
 
-  <FormDialog title={@title} form_id={form_id} on.close={on.close()}>
-    match choosing {
-      :start(topic) => <StartForm
-        topic={topic}
-        saved={planned.starts.first_where(it => it.topic == topic)?.day}
-        on.close={on.close()}
-      />
-      :new_refresher(skill) => <RefresherForm skill={skill} old_day={none} on.close={on.close()}/>
-      :refresher(skill, old_day) => <RefresherForm
-        skill={skill}
-        old_day={old_day}
-        on.close={on.close()}
-      />
+      <FormDialog title={title} form_id={form_id} on.close={on.close()}>
+        <StartForm topic={skill} saved={saved} on.close={on.close()}/>
+      </FormDialog>
     }
-  </FormDialog>
+    :add_refresher(skill) => {
+      title = "New refresher of {name_of(all_skills, skill)}"
+
+      <FormDialog title={title} form_id={form_id} on.close={on.close()}>
+        <RefresherForm skill={skill} old_day={none} on.close={on.close()}/>
+      </FormDialog>
+    }
+    :move(Entry { skill, day, kind: :refresher(_) }) => {
+      title = "Move the {locale.date(day)} refresher of {name_of(all_skills, skill)}"
+
+      <FormDialog title={title} form_id={form_id} on.close={on.close()}>
+        <RefresherForm skill={skill} old_day={day} on.close={on.close()}/>
+      </FormDialog>
+    }
+  }
 }
 
 view StartForm(topic: SkillId, saved: time.Date?, on.close) {

@@ -29,12 +29,12 @@ view PlanScreen() at "/plan" in Shell {
         <SkillPicker
           label="Set a topic's start"
           choices={@all_skills.filter(is_topic)}
-          on.pick={@choosing = :start(value)}
+          on.pick={@choosing = :set_start(value)}
         />
         <SkillPicker
           label="Add a refresher"
           choices={@all_skills.filter(skill => not skill.is_retired)}
-          on.pick={@choosing = :new_refresher(value)}
+          on.pick={@choosing = :add_refresher(value)}
         />
       </div>
     }
@@ -77,13 +77,7 @@ view PlanScreen() at "/plan" in Shell {
         planned={@planned}
         all_skills={@all_skills}
         is_lead={@is_lead}
-        on.move={
-          @choosing = if value.is_start {
-            :start(value.skill)
-          } else {
-            :refresher(value.skill, value.day)
-          }
-        }
+        on.move={@choosing = :move(value)}
       />
     </section>
   }
