@@ -14,6 +14,21 @@ pub data Ribbon { topic: Int, root: Int, count: Int, topic_top: F64, root_top: F
 
 pub data Flows { topics: List<Bar>, roots: List<Bar>, ribbons: List<Ribbon>, height: F64 }
 
+// The two columns of bars.
+pub table Side | label: Str | shared_words: Str {
+  topics       | "Topics"   | "with this root"
+  roots        | "Roots"    | "on this topic"
+}
+
+pub fn Flows.bars(self, side: Side) -> [Bar] {
+  if side is :topics { @topics } else { @roots }
+}
+
+// The bar at one end of a ribbon.
+pub fn Flows.bar_of(self, ribbon: Ribbon, side: Side) -> read Bar {
+  if side is :topics { @topics[ribbon.topic] } else { @roots[ribbon.root] }
+}
+
 const max_bars = 11
 
 // All the ribbons together, unless that would make one session too thick.

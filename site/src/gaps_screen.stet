@@ -56,8 +56,7 @@ view GapsScreen(
       <FlowDiagram
         overview={@overview}
         all_skills={@all_skills}
-        period={@period}
-        filed_by={@filed_by}
+        topic_address={id => address_for(id, @period, @filed_by)}
       />
     </section>
     <section class="stack">
@@ -68,6 +67,12 @@ view GapsScreen(
       <Ranking overview={@overview} all_skills={@all_skills}/>
     </section>
   }
+}
+
+// This screen on another topic, with the other two choices kept.
+fn address_for(topic: SkillId, period: Period, filed_by: Text?) -> Href {
+  person_id = filed_by else return "/?topic={topic}&period={period.name}"
+  "/?topic={topic}&period={period.name}&filed_by={person_id}"
 }
 
 // The id comes with the figures, so this doesn't name a new choice while the last one's are
