@@ -6,7 +6,7 @@ import ../../src/skills { Skill }
 import ./figures
 import ./flow_highlight { highlight }
 import ./flow_layout { Bar, Flows, Side }
-import ./skill_parts { StrandLegend, name_of, strand_of }
+import ./skill_parts { StrandLegend, find_skill, name_of }
 
 pub view FlowDiagram(overview: Overview, all_skills: [Skill], topic_address: fn(SkillId) -> Href) {
   live flows = flow_layout.lay_out(overview)
@@ -108,8 +108,8 @@ view Ribbons(flows: Flows, lit: highlight, all_skills: [Skill]) {
 }
 
 fn color_of(bar: Bar, all_skills: [Skill]) -> Literal {
-  if bar.skill() is some(id) and strand_of(all_skills, id) is some(strand) {
-    strand.name
+  if bar.skill() is some(id) and find_skill(all_skills, id) is some(skill) {
+    skill.details.strand.name
   } else {
     "mixed"
   }

@@ -11,7 +11,7 @@ import ./figures { percent }
 import ./flow_diagram { FlowDiagram }
 import ./layout { Shell }
 import ./ranking { Ranking }
-import ./skill_parts { EmptyMap, RetiredMark, is_topic, name_of, with_ids }
+import ./skill_parts { EmptyMap, RetiredMark, find_skill, is_topic, name_of }
 
 view GapsScreen(
   edit period: Period = :term,
@@ -150,7 +150,7 @@ view Headlines(overview: Overview, all_skills: [Skill]) {
         <dt>"Most common root"</dt>
         <dd class="root-name">
           {name_of(all_skills, first.skill)}
-          if with_ids(all_skills, [first.skill]) is [skill] { <RetiredMark skill={skill}/> }
+          if find_skill(all_skills, first.skill) is some(skill) { <RetiredMark skill={skill}/> }
         </dd>
         <dd>
           "Beneath {figures.sessions(first.sessions)}"

@@ -9,7 +9,7 @@ import ../../src/calendar
 import ../../src/plan { Plan }
 import ../../src/skills { Skill }
 import ./figures
-import ./skill_parts { RetiredMark, SkillLink, is_topic, with_ids }
+import ./skill_parts { RetiredMark, SkillLink, find_skill, is_topic }
 
 // A row of the calendar.
 pub data Entry { day: time.Date, skill: SkillId, kind: EntryKind }
@@ -62,7 +62,7 @@ view Agenda(entries: [Entry], all_skills: [Skill], is_lead: Bool, on.move: Entry
     for i, entry in entries key entry.key() row_height 48 {
       <li class.same-day={i > 0 and entries[i - 1].day == entry.day}>
         <time datetime="{entry.day}">{locale.date(entry.day)}</time>
-        if with_ids(all_skills, [entry.skill]) is [skill] {
+        if find_skill(all_skills, entry.skill) is some(skill) {
           match entry.kind {
             :start => <StartRow
               topic={skill}

@@ -6,7 +6,7 @@ import ../../share/curriculum { max_skills }
 import ../../src/plan { ComingTopic, Plan }
 import ../../src/skills { Skill }
 import ./figures { percent }
-import ./skill_parts { SkillLink, with_ids }
+import ./skill_parts { SkillLink, find_skill }
 
 data TopicRow { coming: ComingTopic }
 
@@ -64,7 +64,7 @@ view TopicTable(topics: [ComingTopic], all_skills: [Skill]) {
     view cell(row, field) {
       counted = row.coming.figures
       match field {
-        "topic" => if with_ids(all_skills, [row.coming.topic]) is [skill] {
+        "topic" => if find_skill(all_skills, row.coming.topic) is some(skill) {
           <SkillLink skill={skill}/>
         }
         "start" => "{locale.date(row.coming.start)}"

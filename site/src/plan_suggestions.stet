@@ -8,7 +8,7 @@ import ../../share/names { contained }
 import ../../src/calendar
 import ../../src/forecast { Suggestion }
 import ../../src/skills { Skill }
-import ./skill_parts { SkillLink, with_ids }
+import ./skill_parts { SkillLink, find_skill }
 
 data SuggestedRow { place: Int, suggestion: Suggestion }
 
@@ -35,7 +35,7 @@ pub view Suggestions(suggestions: [Suggestion], all_skills: [Skill], is_lead: Bo
 
   <data_table.Table table={@table} label="Suggestions" id="suggestions">
     view cell(row, field) {
-      skill = with_ids(all_skills, [row.suggestion.skill]).first() else return
+      skill = find_skill(all_skills, row.suggestion.skill) else return
       (name, day) = (contained(skill.details.name), locale.date(row.suggestion.day))
       match field {
         "name" => {

@@ -7,7 +7,7 @@ import ../../share/curriculum { SkillId }
 import ../../share/totals { Overview }
 import ../../src/skills { Skill }
 import ./figures { percent }
-import ./skill_parts { RetiredMark, SkillLink, name_of, with_ids }
+import ./skill_parts { RetiredMark, SkillLink, find_skill, name_of }
 import ./today { current_day }
 
 data RankedRow { place: Int, skill: SkillId, sessions: Int, reach: Int, topics: Text }
@@ -46,7 +46,7 @@ pub view Ranking(overview: Overview, all_skills: [Skill]) {
 
   <data_table.Table table={@table} label="Refreshers">
     view cell(row, field) {
-      skill = with_ids(all_skills, [row.skill]).first() else return
+      skill = find_skill(all_skills, row.skill) else return
       match field {
         "name" => {
           <span class="place">"{row.place}"</span>

@@ -16,19 +16,20 @@ pub fn prerequisites_of(all_skills: [Skill]) -> Prerequisites {
 // Whether a new report can be about this skill.
 pub fn is_topic(skill: Skill) -> Bool { skill.details.strand == :calculus and not skill.is_retired }
 
+// It may be missing, since the list can be a moment behind another query that has a new skill in
+// it.
+pub fn find_skill(all_skills: [Skill], id: SkillId) -> read Skill? {
+  all_skills.first_where(skill => skill.id == id)
+}
+
 // The skills that have these ids, in the same order.
 pub fn with_ids(all_skills: [Skill], ids: [SkillId]) -> List<Skill> {
-  ids.filter_map(id => all_skills.first_where(skill => skill.id == id))
+  ids.filter_map(id => find_skill(all_skills, id))
 }
 
 // The name is ready to go among other words.
 pub fn name_of(all_skills: [Skill], id: SkillId) -> Text {
-  // The list can be a moment behind another query that has a new skill in it.
-  contained(all_skills.first_where(skill => skill.id == id)?.details.name else "…")
-}
-
-pub fn strand_of(all_skills: [Skill], id: SkillId) -> Strand? {
-  all_skills.first_where(skill => skill.id == id)?.details.strand
+  contained(find_skill(all_skills, id)?.details.name else "…")
 }
 
 pub view StrandName(strand: Strand) {
