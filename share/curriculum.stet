@@ -33,3 +33,8 @@ pub data Details {
   quick_check: QuickCheck = "",  // A question that shows a tutor whether the skill is shaky.
   lesson: Lesson = "",           // What a refresher on this skill should cover.
 }
+
+// Whether a new report can be about a skill, and whether it can be coming in the plan.
+pub fn is_topic(details: Details, is_retired: Bool) -> Bool {
+  details.strand == :calculus and not is_retired
+}

@@ -1,7 +1,7 @@
 // What the planned refreshers would do for the sessions that have been reported on the coming
 // topics. Days are numbers here, since a busy plan compares a great many of them.
 import time { DayNumber }
-import ../share/curriculum { SkillId, max_skills }
+import ../share/curriculum { SkillId, is_topic, max_skills }
 import ../share/prerequisites { Prerequisites }
 import ../share/session { Session, Tracer }
 import ./state { Skills }
@@ -34,8 +34,9 @@ pub fn schedule_of(skills: Skills, today: time.Date) -> Schedule {
 
     skill = skills.get(id) else continue
     schedule.refreshers[id] = skill.refresher_days.map(day => day.day_number())
-    is_topic = skill.details.strand == :calculus and not skill.is_retired
-    if is_topic and skill.start_day is some(start) and start.day_number() > today.day_number() {
+    if is_topic(skill.details, skill.is_retired)
+        and skill.start_day is some(start)
+        and start.day_number() > today.day_number() {
       schedule.starts[id] = start.day_number()
     }
   }

@@ -4,6 +4,7 @@ import time
 import server/backend { Now, Tx, User }
 import server/http
 import server/private_rows { Private }
+import ../share/curriculum { is_topic }
 import ../share/names { contained }
 import ../share/session { Session }
 import ./access
@@ -104,7 +105,7 @@ fn check_day(day: time.Date, now: Moment) {
 
 fn check_topic(db: State, held: Session) {
   topic = access.skill(db, held.topic)
-  if topic.details.strand != :calculus or topic.is_retired {
+  if not is_topic(topic.details, topic.is_retired) {
     fail calls.invalid(
       "“{contained(topic.details.name)}” isn't one of the calculus topics now. Choose another.",
       field: "topic",

@@ -13,8 +13,7 @@ pub fn prerequisites_of(all_skills: [Skill]) -> Prerequisites {
   Prerequisites { builds_on: Map.of(all_skills, skill => (skill.id, skill.builds_on)) }
 }
 
-// Whether a new report can be about this skill.
-pub fn is_topic(skill: Skill) -> Bool { skill.details.strand == :calculus and not skill.is_retired }
+pub fn is_topic(skill: Skill) -> Bool { curriculum.is_topic(skill.details, skill.is_retired) }
 
 // It may be missing, since the list can be a moment behind another query that has a new skill in
 // it.
