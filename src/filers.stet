@@ -1,10 +1,10 @@
 // The people that the first screen offers under "Filed by".
-import extra/text_order
 import server/backend { User }
 import server/http
 import server/members { Members }
 import ./access
 import ./account
+import ./people_order { sort_by_name_and_address }
 import ./state { State, database }
 
 pub data Filer { key id: Text, name: Text, email: Text }
@@ -22,9 +22,6 @@ pub fn listed(user: User, db: State, accounts: Members, chosen: Text?) -> List<F
     email: accounts.get(id)?.name else panic("an account's name goes when it does"),
   })
 
-  // Each sort settles the ties of the next, as in the history.
-  filers.sort_by(filer => filer.email[..])
-  text_order.sort_by(edit filers, filer => filer.email)
-  text_order.sort_by(edit filers, filer => filer.name)
+  sort_by_name_and_address(edit filers, filer => filer.name, filer => filer.email)
   filers
 }

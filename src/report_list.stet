@@ -12,6 +12,7 @@ import ../share/names { contained }
 import ../share/session { Tracer }
 import ./access { Filed }
 import ./account
+import ./people_order { sort_by_name_and_address }
 import ./state { State, database }
 
 // For a tutor, `tutor` and `tutor_email` are empty.
@@ -51,19 +52,12 @@ fn find_page(user: User, db: State, accounts: Members, query: Query) -> ServerPa
   order = query.order("-day")
   match order.field {
     "topic" => text_order.sort_by(edit found, report => report.topic)
-    "tutor" => sort_by_tutor(edit found)
+    "tutor" => sort_by_name_and_address(edit found, it => it.tutor, it => it.tutor_email)
     else => found.sort_by(report => report.day)
   }
 
   if order.is_descending { found.reverse() }
   query.page_of(found)
-}
-
-// Each sort settles the ties of the next. `text_order` ties two addresses such as t1@ and t01@.
-fn sort_by_tutor(edit found: List<ListedReport>) {
-  found.sort_by(report => report.tutor_email[..])
-  text_order.sort_by(edit found, report => report.tutor_email)
-  text_order.sort_by(edit found, report => report.tutor)
 }
 
 fn listed(
