@@ -14,21 +14,10 @@ view ReportsScreen(
   edit page_size: Int = 25,
 ) at "/reports" in Shell {
   live is_lead = await Server.account.is_lead()
-  live found = await Server.report_list.page(Query {
-    search: @search,
-    filter: @filter,
-    sort: @sort,
-    page: @page,
-    page_size: @page_size,
-  })
 
-  live query = Query {
-    search: @search,
-    filter: @filter,
-    sort: @sort,
-    page: @page,
-    page_size: @page_size,
-  }
+  // An awaited query may use only the screen's parameters, so this one can't be given `@query`.
+  live found = await Server.report_list.page(query_of(@search, @filter, @sort, @page, @page_size))
+  live query = query_of(@search, @filter, @sort, @page, @page_size)
 
   live columns = [
     data_table.column("topic", "Topic"),
@@ -72,4 +61,8 @@ view ReportsScreen(
     }
   </data_table.Table>
   <data_table.Footer table={@table}/>
+}
+
+fn query_of(search: Str, filter: Str, sort: Str, page: Int, page_size: Int) -> Query {
+  Query { search, filter, sort, page, page_size }
 }
