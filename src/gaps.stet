@@ -5,7 +5,7 @@ import ../share/curriculum { SkillId }
 import ../share/period { Period }
 import ../share/prerequisites { Prerequisites }
 import ../share/session { Session }
-import ../share/totals { Overview, Refresher }
+import ../share/totals { Overview, RankedRoot }
 import ./access
 import ./saved_links
 import ./state { State }
@@ -82,7 +82,7 @@ fn add_up(map: Prerequisites, sessions: [Session]) -> Overview {
   ranked = tally.ranking(traced)
   reach = tally.reach(traced, ranked)
   topics = tally.by_topic(traced)
-  ranking = List.filled_by(ranked.size, i => Refresher {
+  ranking = List.filled_by(ranked.size, i => RankedRoot {
     skill: ranked[i].skill,
     sessions: ranked[i].sessions,
     reach: reach[i],

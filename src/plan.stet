@@ -12,15 +12,16 @@ import ./true_plan
 pub data Start { topic: SkillId, day: time.Date }
 pub data ComingTopic { topic: SkillId, start: time.Date, figures: Figures }
 
-// `sessions` have the skill as a root, and a coming topic that the day is in time for.
-pub data Booking { skill: SkillId, day: time.Date, sessions: Int }
+// One of a skill's refresher days. `sessions` have the skill as a root, and a coming topic that the
+// day is in time for.
+pub data Refresher { skill: SkillId, day: time.Date, sessions: Int }
 
 // The suggestion for the most sessions comes first. Its ties and the other lists are in the order
 // that the skills were added.
 pub data Plan {
   today: time.Date,
   starts: List<Start>,
-  refreshers: List<Booking>,
+  refreshers: List<Refresher>,
   topics: List<ComingTopic>,
   total: Figures,
   suggestions: List<Suggestion>,
@@ -53,7 +54,7 @@ fn draw_up(
   plan = Plan {
     today,
     starts: starts_of(skills),
-    refreshers: bookings(skills, coming),
+    refreshers: refreshers_of(skills, coming),
     topics: coming_topics(schedule, coming),
     total: forecast.figures(coming, none),
     suggestions: suggestions(skills, schedule, coming),
@@ -90,18 +91,18 @@ fn starts_of(skills: Skills) -> List<Start> {
   skills.all().to_list().filter_map(((topic, skill)) => Start { topic, day: try skill.start_day })
 }
 
-fn bookings(skills: Skills, coming: [Outlook]) -> List<Booking> {
+fn refreshers_of(skills: Skills, coming: [Outlook]) -> List<Refresher> {
   claim every it in result {
     it.sessions == forecast.met_by(true_plan.needs_in(coming, it.skill), it.day.day_number())
   }
 
-  var found = List<Booking>()
+  var found = List<Refresher>()
   for row in skills.all() {
     if row.value().refresher_days.is_empty() { continue }
     needs = forecast.needs_of(coming, row.key())
     for day in row.value().refresher_days {
       sessions = forecast.met_by(needs, day.day_number())
-      found.push(Booking { skill: row.key(), day, sessions })
+      found.push(Refresher { skill: row.key(), day, sessions })
     }
   }
 

@@ -6,7 +6,7 @@ import ../share/chains
 import ../share/curriculum { SkillId }
 import ../share/prerequisites { Prerequisites }
 import ../share/session { Session, is_root }
-import ../share/totals { Overview, Refresher, RootCount, TopicTally }
+import ../share/totals { Overview, RankedRoot, RootCount, TopicTally }
 import ./tally { Traced }
 
 pub spec fn is_overview(sent: Overview, map: Prerequisites, sessions: [Session]) -> Bool {
@@ -45,7 +45,7 @@ spec fn is_tally(it: TopicTally, map: Prerequisites, on_topic: [Session]) -> Boo
 }
 
 // Each root is listed once, by the sessions that it would help and then by its id.
-spec fn is_ranking(ranking: [Refresher], map: Prerequisites, sessions: [Session]) -> Bool {
+spec fn is_ranking(ranking: [RankedRoot], map: Prerequisites, sessions: [Session]) -> Bool {
   opaque
 
   has_each_once = every skill: SkillId {
@@ -75,8 +75,8 @@ spec fn with_any_root(map: Prerequisites, sessions: [Session]) -> Int {
   sessions.count(held => any skill: SkillId { is_root(map, held.marks, skill) })
 }
 
-spec fn with_root_among(map: Prerequisites, sessions: [Session], refreshers: [Refresher]) -> Int {
-  sessions.count(held => any it in refreshers { is_root(map, held.marks, it.skill) })
+spec fn with_root_among(map: Prerequisites, sessions: [Session], ranked: [RankedRoot]) -> Int {
+  sessions.count(held => any it in ranked { is_root(map, held.marks, it.skill) })
 }
 
 pub spec fn with_shaky_skill(sessions: [Session]) -> Int {

@@ -85,7 +85,7 @@ proof fn reach_agrees(
   sessions: [Session],
   traced: [Traced],
   ranked: [RootCount],
-  ranking: [Refresher],
+  ranking: [RankedRoot],
 ) {
   require are_traces(traced, map, sessions)
   require ranking.size == ranked.size
@@ -98,7 +98,7 @@ proof fn reach_agrees(
   }
 }
 
-proof fn same_skills(ranked: [RootCount], ranking: [Refresher]) {
+proof fn same_skills(ranked: [RootCount], ranking: [RankedRoot]) {
   require ranking.size == ranked.size
     and every i in 0..ranked.size { ranking[i].skill == ranked[i].skill }
   claim every skill: SkillId {
@@ -115,7 +115,7 @@ pub proof fn ranking_agrees(
   sessions: [Session],
   traced: [Traced],
   ranked: [RootCount],
-  ranking: [Refresher],
+  ranking: [RankedRoot],
 ) {
   require are_traces(traced, map, sessions) and tally.is_ranking(ranked, traced)
   require ranking.size == ranked.size and every i in 0..ranked.size {

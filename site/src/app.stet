@@ -10,7 +10,7 @@ import ./new_report_screen
 import ./people_screen
 import ./plan_screen
 import ./report_screens
-import ./reports_screen
+import ./history_screen
 import ./reset_screens
 import ./skill_screen
 import ./sign_in { Welcome }

@@ -1,4 +1,4 @@
-import ../../share/totals { Refresher, RootCount, TopicTally }
+import ../../share/totals { RankedRoot, RootCount, TopicTally }
 
 type FewSkills = Int where 1 <= it <= 14
 
@@ -29,7 +29,7 @@ fn overview_of(sessions: [(FewSkills, FewSkills)]) -> Overview {
 
     helped = sessions.count(it => it.1 == id)
     if helped > 0 {
-      overview.ranking.push(Refresher { skill: id, sessions: helped, reach: 0 })
+      overview.ranking.push(RankedRoot { skill: id, sessions: helped, reach: 0 })
     }
   }
 

@@ -1,7 +1,7 @@
 // The map as a picture, with the foundations at the bottom.
 import extra/zoomable { Zoomable }
 import ../../share/curriculum { SkillId }
-import ../../share/totals { Refresher }
+import ../../share/totals { RankedRoot }
 import ../../src/skills { Skill }
 import ./figures
 import ./map_layout { Place }
@@ -13,7 +13,7 @@ const least_width = 1100.0
 const letters_in_a_line = 18
 
 // `ranking` says how often each skill has been a root.
-pub view MapDrawing(all_skills: [Skill], ranking: [Refresher]) {
+pub view MapDrawing(all_skills: [Skill], ranking: [RankedRoot]) {
   var focus: SkillId? = none
   live map = prerequisites_of(all_skills)
   live layout = map_layout.lay_out(@map, all_skills.map(skill => skill.id))

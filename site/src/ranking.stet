@@ -78,14 +78,14 @@ fn next_or_last(days: [time.Date], today: time.Date) -> time.Date? {
 
 fn rows(overview: Overview, all_skills: [Skill]) -> List<RankedRow> {
   var ranked = List<RankedRow>()
-  for refresher in overview.ranking {
+  for root in overview.ranking {
     ranked.push(RankedRow {
       // Refreshers that would help as many sessions share a place.
-      place: 1 + overview.ranking.count(other => other.sessions > refresher.sessions),
-      skill: refresher.skill,
-      sessions: refresher.sessions,
-      reach: refresher.reach,
-      topics: main_topics(overview, refresher.skill).map(id => name_of(all_skills, id)).join(", "),
+      place: 1 + overview.ranking.count(other => other.sessions > root.sessions),
+      skill: root.skill,
+      sessions: root.sessions,
+      reach: root.reach,
+      topics: main_topics(overview, root.skill).map(id => name_of(all_skills, id)).join(", "),
     })
   }
 

@@ -1,4 +1,4 @@
-// A tutor's own reports, or for a lead, everyone's.
+// The history, which lists a tutor's own reports, or for a lead, everyone's.
 import icons { Icon }
 import locale
 import extra/data_table { Query }
@@ -6,7 +6,7 @@ import ../../src/account
 import ../../src/report_list
 import ./layout { Shell }
 
-view ReportsScreen(
+view HistoryScreen(
   edit search: Text = "",
   edit filter: Text = "",
   edit sort: Text = "",
