@@ -1,27 +1,11 @@
-// Whether a skill's root has been rarer since each of its refreshers. Topics differ in how often
-// they have a root, so each is only compared with itself.
-part true_effects
-
-import time
+// The query behind "Did it help?", which did_it_help.stet works out. A call's address has its
+// file's name, so moving this would break open pages. Refreshers are added and moved in
+// calendar.stet.
 import server/backend { User }
-import ../share/curriculum { SkillId, least_sessions_compared }
-import ../share/prerequisites { Prerequisites }
-import ../share/session { Session, is_root }
+import ../share/curriculum { SkillId }
 import ./access
-import ./evidence { Share }
+import ./did_it_help { Effect, judge, no_share_changed }
 import ./state { State }
-import ./tally { Traced }
-
-// Of the sessions after a refresher, `compared` are on topics that have enough on each side, and
-// the rest are `left_out`. `after` is the share of those compared that have the root, and `before`
-// is what it would be if each topic had kept its earlier share.
-pub data Effect { key day: time.Date, compared: Int, left_out: Int, before: Share, after: Share }
-
-const days_before = 366
-const days_after = 28
-
-// A weighted share isn't a whole number of sessions, so an Effect's shares count millionths of one.
-const parts = 1_000_000
 
 // The earliest refresher comes first.
 export query effects(_: User, db: State, id: SkillId) -> List<Effect> {
@@ -37,93 +21,4 @@ export query effects(_: User, db: State, id: SkillId) -> List<Effect> {
   days = access.skill(db, id).refresher_days
   if days.is_empty() { return [] }
   judge(db.prerequisites(), access.unsigned_sessions(db), id, days)
-}
-
-fn judge(map: Prerequisites, sessions: [Session], id: SkillId, days: [time.Date]) -> List<Effect> {
-  claim every effect in result {
-    if no_share_changed(map, sessions, id, effect.day) { effect.before == effect.after }
-  }
-
-  traced = tally.trace(map, sessions)
-  topics = traced.group_by(held => held.topic)
-  var found = List<Effect>()
-  for day in days {
-    invariant every effect in found {
-      if no_share_changed(map, sessions, id, effect.day) { effect.before == effect.after }
-    }
-
-    var each_topic = List<Sides>()
-    for topic, on_topic in topics {
-      invariant if no_share_changed(map, sessions, id, day) { each_topic.all(is_steady) }
-
-      proof share_agrees(map, sessions, traced, topic, id, day, -366, -1)
-      proof share_agrees(map, sessions, traced, topic, id, day, 1, 28)
-      each_topic.push(sides(on_topic, id, day))
-    }
-
-    found.push(compare(day, each_topic))
-  }
-
-  found
-}
-
-// One topic's sessions on each side of a refresher.
-data Sides { earlier: Share, later: Share }
-
-fn sides(on_topic: [Traced], id: SkillId, day: time.Date) -> Sides {
-  Sides {
-    earlier: share_within(on_topic, id, day, -days_before, -1),
-    later: share_within(on_topic, id, day, 1, days_after),
-  }
-}
-
-// The sessions that were from `first` to `last` days after `day`.
-fn share_within(sessions: [Traced], id: SkillId, day: time.Date, first: Int, last: Int) -> Share {
-  claim result.sessions == sessions.count(held => is_within(held.day, day, first, last))
-  claim result.rooted
-    == sessions.count(held => is_within(held.day, day, first, last) and held.roots.has(id))
-
-  var share = Share { rooted: 0, sessions: 0 }
-  for held in sessions {
-    if first <= time.days_between(day, held.day) <= last {
-      share.sessions += 1
-      if held.roots.has(id) { share.rooted += 1 }
-    }
-  }
-
-  share
-}
-
-fn compare(day: time.Date, topics: [Sides]) -> Effect {
-  claim result.day == day and if topics.all(is_steady) { result.before == result.after }
-
-  var compared = 0, left_out = 0, before = 0, after = 0
-  for topic in topics {
-    invariant if topics.all(is_steady) { before == after }
-
-    if min(topic.earlier.sessions, topic.later.sessions) < least_sessions_compared {
-      left_out += topic.later.sessions
-    } else {
-      compared += topic.later.sessions
-      before += expected_parts(topic)
-      after += topic.later.rooted * parts
-    }
-  }
-
-  Effect {
-    day,
-    compared,
-    left_out,
-    before: Share { rooted: before, sessions: compared * parts },
-    after: Share { rooted: after, sessions: compared * parts },
-  }
-}
-
-// How many of the later sessions would have the root, at the earlier share. It's rounded up, so
-// that a total of exactly half a percent is rounded up on the page, as it would be for `after`.
-fn expected_parts(topic: Sides) -> Int {
-  require topic.earlier.sessions > 0
-  claim if have_one_share(topic.earlier, topic.later) { result == topic.later.rooted * parts }
-
-  (topic.earlier.rooted * topic.later.sessions * parts).ceil_div(topic.earlier.sessions)
 }

@@ -1,8 +1,8 @@
-// What the claims in refreshers.stet mean, counted straight from the ticks. None of it runs.
-part of refreshers
+// What the claims about "Did it help?" mean, counted straight from the ticks. None of it runs.
+part of did_it_help
 
 // Each topic with five sessions on each side has the root in the same share of both.
-spec fn no_share_changed(
+pub spec fn no_share_changed(
   map: Prerequisites,
   sessions: [Session],
   id: SkillId,

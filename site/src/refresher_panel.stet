@@ -3,7 +3,7 @@ import locale
 import widgets/toasts
 import ../../share/curriculum { least_sessions_compared }
 import ../../src/calendar
-import ../../src/refreshers { Effect }
+import ../../src/did_it_help { Effect }
 import ../../src/skills { Skill }
 import ./figures { percent }
 import ./layout { Field }

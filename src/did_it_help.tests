@@ -8,6 +8,7 @@ import ./reports
 import ./samples {
   chain_rule, expanding_brackets, factoring, lead_with_starter_map, limits, power_rule,
 }
+import ./refreshers
 
 with scenarios, test_tabs
 
