@@ -1,4 +1,4 @@
-"""The plan and each refresher's effect, counted plainly from the ticket's words."""
+"""The plan and each refresher's effect, counted plainly from the rules in README.md and NOTES.md."""
 import collections
 import concurrent.futures
 import datetime

@@ -18,6 +18,9 @@ view GapsScreen(
   edit topic: SkillId? = none,
   edit filed_by: Text? = none,
 ) at "/" in Shell {
+  // An awaited query can't be skipped, so both of these are always made. They're separate so that
+  // the server can count everyone's once for all the open screens, and with nobody chosen,
+  // `of_person` answers none without counting.
   live everyones = await Server.gaps.overview(@period, @topic)
   live persons = await Server.gaps.of_person(@period, @topic, @filed_by)
   live people = await Server.filers.list(@filed_by)
