@@ -1,10 +1,9 @@
 // Scenes run the real main on a simulated network, disk and clock.
-//
-// `stet eval src/main.stet` can use whatever is imported here, which is why some of it is.
 import test_tabs { css }
 import server/scenarios
-import ./helpers { joined, signed_in }
-import ./samples { with_coming_topics, with_reports }
+import ./busy_term { busy_term }                       // so that stet eval has it
+import ./helpers { joined, signed_in }                 // and these
+import ./samples { with_coming_topics, with_reports }  // and these
 
 // Starts the server on an empty disk, and runs a scene.
 pub fn play(scene: fn()) { play_with_files([], scene) }
