@@ -34,7 +34,7 @@ The screens:
 Skills:
 - The map has up to 500 skills. The starter map can only be loaded into an empty one, and brings no reports.
 - Two skills' names are the same if they match, ignoring case, once each run of white space is read as one space and the ends are trimmed. A name is saved as it was typed, and a skill may be renamed to another spacing of its own.
-- A retired skill keeps its name, its links, its days and its figures, and counts toward the 500. Its own prerequisites can still be changed.
+- A retired skill keeps its name, which no other can take, and its links, its days and its figures, and counts toward the 500. Its own prerequisites can still be changed.
   - It's marked "Retired" in the ranking, in "Most common root" and in the calendar.
   - The page doesn't offer it for a new report, a link or a day, or under Topic unless it's chosen there. A correction still offers what its report has.
   - The server refuses a new report on it or a new day for it, and accepts a tick on it or a new link to it.
@@ -60,18 +60,18 @@ The first screen:
 People:
 - People may share a name, and change their own, which is saved as it was typed. So wherever a lead is shown who filed a report, that account's address is with the name. The history's sort by tutor and "Filed by" go by name and then by address.
 - There may be several leads. A lead can make someone else a lead, and can demote or disable another, but not themselves. That person's open screens drop what was only for leads, and a disabled person's reports still count.
-- An invitation belongs to the lead who sent it last. When they're disabled or made a tutor, it's withdrawn in the same step, whatever its role and even if it has expired or is disabled. Enabling or promoting them brings none back. The lead who removed them sees the withdrawn addresses beneath their row, until leaving People.
+- An invitation belongs to the lead who sent it last. If they're disabled or made a tutor before it's accepted, it's withdrawn in the same step, whatever its role and even if it has expired or is disabled. Enabling or promoting them brings none back. The lead who removed them sees the withdrawn addresses beneath their row, until leaving People.
 
 The calendar:
 - A calculus topic has one start day or none. A skill's 100 refresher days include those that have passed. With 100 it's still suggested, and booking it is refused until one is cancelled.
-- A new day is within 366 days of today, and moving a day makes a new one. A saved day stays, however old, and can always be cleared or cancelled, which asks first. A lead can add a refresher on a skill's screen too.
+- A new day is within 366 days of today, and moving a day makes a new one. A saved day stays, however old, and can always be cleared or cancelled, which asks first. A lead can add a refresher on a skill's screen too, but moves or cancels one only in the plan.
 - A topic that's retired or moved to another strand keeps its start day, which the calendar marks. It's coming again if it's brought back in time.
 - A lead who changes a start day or a refresher that another has since changed is told, and nothing is saved. Changes to two different refreshers of one skill don't clash.
 - The calendar lists today and the days to come, and folds the past away. On one day, starts come before refreshers, each in the order that their skills were added.
 - A printout has up to 10,000 of the calendar's rows. It has the past only if that's open, and leaves out the link to the calendar at the top of the Plan screen.
 
 The forecast, and "Did it help?":
-- The forecast uses every report on the coming topics, however old. A refresher counts even if it has passed or its skill is retired, and its own number has sessions that another is in time for too.
+- The forecast uses every report on the coming topics, however old. A refresher counts even if it has passed or its skill is retired, and its own number has sessions that another is in time for too. Suggestions that would reach as many sessions share a place.
 - "Did it help?" judges each refresher day by the 366 days before it and the 28 after, without the day itself, and whatever other refreshers fall in those.
 - It compares only the topics with at least five sessions on each side, whether or not they're retired. If there's none, it can't tell yet.
 - After is the share of their later sessions that have the root. Before averages each topic's earlier share, weighted by its number of later sessions.

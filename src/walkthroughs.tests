@@ -1,5 +1,5 @@
-// What a person sees as they go from screen to screen, from a fresh start on the starter map.
-import test_tabs { becomes_true, css }
+// What a person sees as they go from screen to screen, from a fresh start.
+import test_tabs { becomes_true, css, open_tab }
 import server/scenarios
 import ./helpers { joined, new_skill, ranking_rows, report, sign_in_by_form, signed_in }
 import ./main { play }
@@ -11,6 +11,34 @@ import ./skills
 import ./account
 
 with scenarios, test_tabs
+
+test "the example in README.md gives the ranking that it shows" {
+  play(() => {
+    tab = open_tab("/")
+    sign_in_by_form(tab, "lead", "a-password")
+    tab.click("Load the starter map")
+    sessions: List<(Text, List<Text>)> = [
+      ("Limits", ["Rational expressions", "Fractions"]),
+      ("Limits", ["Factoring"]),
+      ("Chain rule", ["Power rule", "Composition", "Fractions"]),
+    ]
+
+    for (topic, shaky) in sessions {
+      tab.click("Report")
+      tab.click(topic)
+      for name in shaky { tab.click("{name} was shaky") }
+      tab.click("File report")
+    }
+
+    tab.click("Gaps")
+    cells = tab.texts(css("tbody :is(.place, a, .helped, .together, .beneath)"))
+    expect cells.chunks(5).map(row => row.join(" | ")) == [
+      "1 | Fractions | 2 | 67% of those with a gap | Limits, Chain rule",
+      "2 | Factoring | 1 | 100% of those with a gap | Limits",
+      "2 | Composition | 1 | 100% of those with a gap | Chain rule",
+    ]
+  })
+}
 
 test "a search for several words finds the rows that have them all, in any order and case" {
   play(() => {
